@@ -1,0 +1,63 @@
+// Early investments, such as SAFEs, which turn into shares at the next round.
+import ./units { Money, Percent, divide_up, whole }
+
+// The cap is post-money, as in a standard SAFE: it values the shares from before the round together
+// with all those that convert. So a capped investment is promised `amount / cap` of those shares.
+pub data Terms { amount: Money, cap: Money? = none, discount: Percent = 0 }
+  where cap is none or amount < (cap else 0)
+
+pub type Basis = cap | discount
+
+pub data Conversion {
+  cap_price: i128?,
+  discount_price: Money,
+  basis: Basis,
+  price: Money,
+  shares: Int,
+}
+
+// What the investment will be worth at a round's price, by the better of its two terms. `base` is
+// what the shares that the cap values are worth at that price.
+pub fn Terms.worth(self, base: Int) -> i128 {
+  require base >= 0
+
+  by_discount = divide_up(i128(@amount) * whole, whole - @discount)
+  cap = @cap else return by_discount
+  max(by_discount, divide_up(i128(@amount) * base, cap))
+}
+
+// Whether a price is at least what the discount alone would charge.
+spec fn Terms.covers_discount_price(self, price: Int, round_price: Int) -> Bool {
+  price * whole >= round_price * (whole - @discount)
+}
+
+// Whether a price is at least what the cap alone would charge.
+spec fn Terms.covers_cap_price(self, price: Int, round_price: Int, base: Int) -> Bool {
+  @cap is some(cap) and price * base >= round_price * cap
+}
+
+// The better of the two prices is the lowest that one of the terms allows by itself. A price with
+// both terms taken off would cover neither.
+pub spec fn Terms.is_better_price(self, price: Int, round_price: Int, base: Int) -> Bool {
+  (@covers_discount_price(price, round_price) or @covers_cap_price(price, round_price, base))
+    and not @covers_discount_price(price - 1, round_price)
+    and not @covers_cap_price(price - 1, round_price, base)
+}
+
+pub fn Terms.convert(self, round_price: Money, base: Money) -> Conversion {
+  claim @is_better_price(result.price, round_price, base)
+  claim result.shares == @amount / result.price
+
+  // Nobody pays more for having invested early.
+  claim result.price <= round_price
+
+  discount_price = Int(divide_up(i128(round_price) * (whole - @discount), whole))
+  cap_price = @cap.map(cap => divide_up(i128(round_price) * cap, base))
+  (basis, price) = if cap_price is some(capped) and capped < discount_price {
+    (Basis.cap, Int(capped))
+  } else {
+    (Basis.discount, discount_price)
+  }
+
+  Conversion { cap_price, discount_price, basis, price, shares: @amount / price }
+}
