@@ -15,7 +15,7 @@ pub fn CapTable.held_by(self, holder: Holder) -> Shares { @holdings.get(holder) 
 
 // A holder's part of the company, to the nearest hundredth of a point.
 pub fn CapTable.stake(self, holder: Holder) -> Int {
-  if @issued == 0 { 0 } else { percent_of(@held_by(holder), @issued) }
+  if @issued == 0 { 0 } else { Int(percent_of(@held_by(holder), @issued)) }
 }
 
 pub fn CapTable.issue(edit self, holder: Holder, shares: Int) {

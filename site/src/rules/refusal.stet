@@ -1,4 +1,11 @@
 import ./units { Shares }
 
+// The parts of the company that some terms promise, in hundredths of a point.
+pub data Promises { new_money: i128 = 0, pool: i128 = 0, early: i128 = 0 }
+
 // Why an event can't happen. An event that's refused changes nothing.
-pub type Refusal = too_many_shares | pool_too_small(left: Shares)
+pub type Refusal =
+  | whole_company(Promises)
+  | price_too_low
+  | too_many_shares
+  | pool_too_small(left: Shares)

@@ -24,10 +24,10 @@ pub fn divide_up(amount: i128, divisor: i128) -> i128 {
 }
 
 // What `part` is of `total`, to the nearest hundredth of a point.
-pub fn percent_of(part: i128, total: i128) -> Int {
+pub fn percent_of(part: i128, total: i128) -> i128 {
   require total > 0
 
-  Int((2 * part * whole + total) / (2 * total))
+  (2 * part * whole + total) / (2 * total)
 }
 
 expect divide_up(6, 3) == 2 and divide_up(7, 3) == 3 and divide_up(0, 3) == 0
