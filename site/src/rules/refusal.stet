@@ -6,6 +6,10 @@ pub data Promises { new_money: i128 = 0, pool: i128 = 0, early: i128 = 0 }
 // Why an event can't happen. An event that's refused changes nothing.
 pub type Refusal =
   | whole_company(Promises)
+  | no_shares_yet
+  | no_investors
+  | buys_no_share(investor: Text)
   | price_too_low
+  | too_much_money
   | too_many_shares
   | pool_too_small(left: Shares)

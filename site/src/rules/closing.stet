@@ -1,0 +1,98 @@
+// Closes a round: prices it, converts the early investments, sells shares and tops up the pool.
+import ./cap_table { CapTable }
+import ./early { Conversion }
+import ./event { EarlyInvestment, FundingRound, Investment }
+import ./issuance { Cause, Issuance, Issue }
+import ./pricing { Deal }
+import ./refusal { Refusal }
+import ./units { Money, Shares, max_money, whole }
+
+pub data Converted { investment: EarlyInvestment, conversion: Conversion }
+pub data Closing { deal: Deal, price: Money, converted: List<Converted>, issuance: Issuance }
+
+fn checked_money(amount: i128) -> Money {
+  if amount > max_money { fail Refusal.too_much_money }
+  Int(amount)
+}
+
+fn deal_for(round: FundingRound, table: CapTable, waiting: [EarlyInvestment]) -> Deal {
+  if table.issued == 0 { fail Refusal.no_shares_yet }
+  if round.investments.is_empty() { fail Refusal.no_investors }
+
+  new_money = checked_money(round.investments.sum(investment => i128(investment.amount)))
+  Deal {
+    post_money: match round.valuation {
+      :pre_money(valuation) => checked_money(valuation + new_money)
+      :post_money(valuation) => valuation
+    },
+    new_money,
+    pool_target: round.pool?.percent else 0,
+    early: waiting.map(investment => investment.terms),
+    issued: table.issued,
+    pool: table.held_by(:pool),
+  }
+}
+
+// The whole shares that an investor's money buys. Nobody's money is taken for nothing.
+fn sale(line: Int, investor: Str, amount: Money, price: Money, cause: Cause) -> Issue {
+  claim if succeeds {
+    result.shares * price <= amount < (result.shares + 1) * price
+  }
+
+  claim if succeeds { result.shares > 0 }
+
+  if amount < price { fail Refusal.buys_no_share(investor) }
+  shares = Shares.of(amount / price) else fail Refusal.too_many_shares
+  Issue { line, holder: :person(investor), shares, cause }
+}
+
+// Each early investor is issued what their money buys at the better of their two prices.
+spec fn all_convert(
+  early: [EarlyInvestment],
+  issues: [Issue],
+  round_price: Int,
+  base: Int,
+) -> Bool {
+  early.size <= issues.size and every i, investment in early {
+    issues[i].holder == :person(investment.investor) and any price: Money {
+      investment.terms.is_better_price(price, round_price, base)
+        and issues[i].shares == investment.terms.amount / price
+    }
+  }
+}
+
+pub fn close(round: FundingRound, table: CapTable, waiting: [EarlyInvestment]) -> Closing {
+  claim if succeeds { not result.deal.promises_everything() }
+  claim if succeeds {
+    all_convert(waiting, result.issuance.issues, result.price, result.deal.base(result.price))
+  }
+
+  // The pool reaches its target after everything else in the round has been counted.
+  claim if succeeds and round.pool is some(target) {
+    result.issuance.after.held_by(:pool) * whole >= target.percent * result.issuance.after.issued
+  }
+
+  deal = deal_for(round, table, waiting)
+  price = deal.price()
+  base = deal.base(price)
+
+  var issuance = Issuance(table), converted = List<Converted>()
+  for done, investment in waiting {
+    invariant issuance.issues.size == done
+    invariant all_convert(waiting[..done], issuance.issues, price, base)
+
+    EarlyInvestment { line, investor, terms } = investment
+    conversion = terms.convert(price, base)
+    issuance.add(sale(line, investor, terms.amount, conversion.price, :conversion))
+    converted.push(Converted { investment, conversion })
+  }
+
+  for Investment { line, investor, amount } in round.investments {
+    invariant all_convert(waiting, issuance.issues, price, base)
+
+    issuance.add(sale(line, investor, amount, price, :purchase))
+  }
+
+  if round.pool is some(target) { issuance.top_up(target) }
+  Closing { deal, price, converted, issuance }
+}

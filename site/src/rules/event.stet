@@ -1,0 +1,26 @@
+// The things that can happen to a company. Each part remembers its line of the notepad, counting
+// from 0, so that what it caused can be traced back to it.
+import ./cap_table { Holder }
+import ./early { Terms }
+import ./units { Money, Percent, Shares }
+
+pub data Allotment { line: Int, holder: Holder, shares: Shares }
+pub data PoolTarget { line: Int, percent: Percent }
+pub data EarlyInvestment { line: Int, investor: Text, terms: Terms }
+pub data Investment { line: Int, investor: Text, amount: Money }
+
+pub type Valuation = pre_money(Money) | post_money(Money)
+
+pub data FundingRound {
+  name: Text,
+  valuation: Valuation,
+  investments: List<Investment> = [],
+  pool: PoolTarget? = none,
+}
+
+pub type Event =
+  | allot(List<Allotment>)
+  | grant(name: Text, options: Shares)
+  | top_up(PoolTarget)
+  | early(EarlyInvestment)
+  | round(FundingRound)
