@@ -34,15 +34,15 @@ data Plan { shares: Large, pool: Small?, notes: [Note?; 4], pre: Large, new: Sma
 data Answer { price: F64, converted: List<F64>, pool: F64 }
 
 // Solves a round as a spreadsheet would, by going round the circular sum in shares until it
-// settles. If the terms promise everything it never does, and the answer is none.
+// settles. If the terms promise everything, the price sinks away and the answer is none.
 fn spreadsheet(plan: Plan, notes: [Note]) -> Answer? {
   old_pool = F64(plan.pool else 0) * 1000.0
   earlier = F64(plan.shares) * 1000.0 + old_pool
   var converted = notes.map(_ => 0.0), top_up = 0.0, last_price = 0.0
-  for _ in 0..20_000 {
+  loop {
     capitalization = earlier + converted.sum()
     price = F64(plan.pre) * 1000.0 / (capitalization + top_up)
-    if price < 0.000_001 { return none }
+    if price < 0.000_1 { return none }
     if (price - last_price).abs() < price * 1e-12 {
       return Answer { price, converted, pool: old_pool + top_up }
     }
@@ -57,8 +57,6 @@ fn spreadsheet(plan: Plan, notes: [Note]) -> Answer? {
 
     last_price = price
   }
-
-  none
 }
 
 fn run(plan: Plan, notes: [Note]) -> Company {
@@ -84,16 +82,12 @@ test "a round agrees with a spreadsheet that goes round the circular sum" (plan:
   expected = spreadsheet(plan, notes)
   company = run(plan, notes) catch refusal {
     expect refusal is :whole_company(_) | :price_too_low
-    expect (expected?.price else 0.0) < 0.000_1
+    expect expected is none
     return
   }
 
   price = F64(company.price else 0) / 1e6
-  answer = expected else {
-    // The spreadsheet gives up when the earlier holders keep only a sliver.
-    expect company.table.stake(:person("Maya")) < 20
-    return
-  }
+  answer = expected else panic("the round should have been refused")
 
   // The price is rounded down to a millionth, and the shares may be out by as much in proportion.
   expect -1e-9 <= answer.price - price <= 1.001e-6
