@@ -25,7 +25,8 @@ pub fn divide_up(amount: i128, divisor: i128) -> i128 {
 
 // What `part` is of `total`, to the nearest hundredth of a point.
 pub fn percent_of(part: i128, total: i128) -> i128 {
-  require total > 0
+  require part >= 0, total > 0
+  claim (2 * result - 1) * total <= 2 * part * whole < (2 * result + 1) * total
 
   (2 * part * whole + total) / (2 * total)
 }
