@@ -1,0 +1,77 @@
+// Reads and writes numbers as founders do, such as "5,000,000", "$2.5m" and "12.5%".
+import ../rules/units { dollar }
+
+pub table Currency | symbol: Str {
+  dollars          | "$"
+  pounds           | "£"
+  euros            | "€"
+}
+
+table Magnitude | suffix: Str | size: Int {
+  billion       | "b"         | 1_000_000_000
+  million       | "m"         | 1_000_000
+  thousand      | "k"         | 1_000
+  one           | ""          | 1
+}
+
+// Commas have to mark off thousands, so that "1,5m" is never taken for fifteen million.
+fn without_commas(digits: Str) -> Text? {
+  groups = digits.split(',').list()
+  if groups.size > 1 and not (1 <= groups[0].size <= 3) { return none }
+  if groups[1..].any(group => group.size != 3) { return none }
+  groups.join("")
+}
+
+// Reads a number and multiplies it by `unit`. It's none unless that gives a whole number.
+pub fn read_number(word: Str, unit: Int) -> i128? {
+  require 1 <= unit <= dollar
+
+  magnitude = try Magnitude.all.first_where(it => word.ends_with(it.suffix))
+  (before_point, after_point) = (try word.strip_suffix(magnitude.suffix)).cut('.')
+  fraction = after_point else ""
+  digits = "{try without_commas(before_point)}{fraction}"
+  if digits.size > 18 { return none }
+
+  scaled = i128(try digits.parse_digits(10)) * magnitude.size * unit
+  divisor = 10.pow(fraction.size)
+  if scaled % divisor == 0 { scaled / divisor } else { none }
+}
+
+// Writes `number` with a point before its last `places` digits, and drops the zeros at the end but
+// for the first `kept` places.
+fn decimal(number: Int, places: Int, kept: Int) -> Text {
+  require number >= 0
+
+  var fraction = (number % 10.pow(places)).zero_pad(places)
+  while fraction.size > kept and fraction.ends_with("0") { fraction.truncate(fraction.size - 1) }
+  units = (number / 10.pow(places)).with_commas()
+  if fraction.is_empty() { units } else { "{units}.{fraction}" }
+}
+
+// These three take hundredths of a percentage point.
+pub fn stake(hundredths: Int) -> Text { "{points(hundredths)}%" }
+pub fn points(hundredths: Int) -> Text { decimal(hundredths.abs(), 2, 2) }
+pub fn percent(hundredths: Int) -> Text { "{decimal(hundredths, 2, 0)}%" }
+
+pub fn change(hundredths: Int) -> Text {
+  sign = if hundredths < 0 { "−" } else if hundredths > 0 { "+" } else { "" }
+  "{sign}{points(hundredths)}"
+}
+
+// A share's price in full, so that anyone can check a count of shares with a calculator.
+pub fn Currency.price(self, price: Int) -> Text { "{@symbol}{decimal(price, 6, 2)}" }
+
+// An amount to two decimal places of its magnitude, such as "$1.25m".
+pub fn Currency.amount(self, amount: Int) -> Text {
+  for magnitude in Magnitude.all {
+    hundredth = magnitude.size * dollar / 100
+
+    // An amount that would round up to "1,000k" belongs to the next magnitude.
+    if magnitude != :one and amount >= 100 * hundredth - hundredth / 2_000 {
+      return "{@symbol}{decimal((amount + hundredth / 2) / hundredth, 2, 0)}{magnitude.suffix}"
+    }
+  }
+
+  cents = (amount + dollar / 200) / (dollar / 100)
+  "{@symbol}{decimal(cents, 2, if cents % 100 == 0 { 0 } else { 2 })}"
+}
