@@ -1,4 +1,3 @@
-import ./cap_table { Holder }
 import ./event { Allotment, FundingRound, Investment, PoolTarget }
 import ./units { dollar, whole }
 

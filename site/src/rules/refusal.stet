@@ -6,6 +6,7 @@ pub data Promises { new_money: i128 = 0, pool: i128 = 0, early: i128 = 0 }
 // Why an event can't happen. An event that's refused changes nothing.
 pub type Refusal =
   | whole_company(Promises)
+  | free_shares
   | no_shares_yet
   | no_investors
   | buys_no_share(investor: Text)

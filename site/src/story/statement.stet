@@ -1,0 +1,141 @@
+// Reads one line of the notepad.
+import ../rules/cap_table { Holder }
+import ../rules/early { Terms }
+import ../rules/event { Valuation }
+import ../rules/refusal { Promises, Refusal }
+import ../rules/units { Money, Percent, Shares, dollar, percent_of }
+import ./figures { Currency, read_number }
+
+pub type Statement =
+  | shares(holder: Holder, count: Shares)
+  | options(name: Text, count: Shares)
+  | pool(target: Percent)
+  | early(investor: Text, terms: Terms)
+  | invests(investor: Text, amount: Money)
+  | round(name: Text, valuation: Valuation)
+
+// A line that can't be read. One that can be read but is impossible fails with a Refusal.
+pub data Mistake { advice: Text }
+
+const share_verbs = ["has", "holds", "owns", "gets"]
+const money_verbs = ["invests", "lends"]
+const pool_words = ["the", "staff", "employee", "option", "options", "pool"]
+const joining_words = ["early", "at", "on", "with", "a", "an", "or", "and", "safe"]
+
+// `text` has no comment, and isn't blank.
+pub fn read_statement(text: Str, currency: Currency) -> Statement {
+  typed = text.words().list()
+  words = typed.map(word => plain(word))
+
+  if words.find_where(word => share_verbs.has(word) or money_verbs.has(word)) is some(verb) {
+    if verb == 0 {
+      fail Mistake { advice: "Begin with a name, as in “Maya has 4m shares”." }
+    }
+
+    name = typed[..verb].join(" ")
+    holder: Holder = if names_the_pool(words[..verb]) { :pool } else { :person(name) }
+    if share_verbs.has(words[verb]) { return read_holding(holder, words[verb + 1..]) }
+    if holder == :pool { fail Mistake { advice: "The option pool can't invest." } }
+    return read_investment(name, words[verb + 1..], currency)
+  }
+
+  if words is [.., "to", target] and names_the_pool(words[..words.size - 2]) {
+    percent = read_percent(target)
+    return :pool(Percent.of(percent) else fail Refusal.whole_company(Promises { pool: percent }))
+  }
+
+  if words.find_last_where(word => word == "at") is some(at) and at > 0 {
+    return :round(typed[..at].join(" "), read_valuation(words[at + 1..], currency))
+  }
+
+  fail Mistake {
+    advice: "Try “Maya has 4m shares”, “Ana invests {currency.symbol}100k at 20% discount”, "
+      + "“Seed at {currency.symbol}8m pre-money” or “Pool to 10%”.",
+  }
+}
+
+// A word in lower case, without the punctuation that a sentence would put after it.
+fn plain(word: Str) -> Text {
+  (word.strip_suffix(",") else word.strip_suffix(".") else word).lower_ascii()
+}
+
+fn names_the_pool(words: [Text]) -> Bool {
+  words.last() == "pool" and words.all(word => pool_words.has(word))
+}
+
+fn read_holding(holder: Holder, words: [Text]) -> Statement {
+  match (holder, words) {
+    (:person(name), [count, "options" | "option"]) => :options(name, read_shares(count))
+    (_, [count, "shares" | "share" | "options"]) => :shares(holder, read_shares(count))
+    else => fail Mistake { advice: "End with a number of shares or options, as in “4m shares”." }
+  }
+}
+
+fn read_investment(investor: Str, words: [Text], currency: Currency) -> Statement {
+  amount = read_money(words.first() else "", currency)
+  if words.size == 1 { return :invests(investor, amount) }
+  :early(investor, read_terms(amount, words[1..], currency))
+}
+
+fn read_terms(amount: Money, words: [Text], currency: Currency) -> Terms {
+  mistake = Mistake { advice: "Give the terms as in “at {currency.symbol}5m cap or 20% discount”." }
+  terms = words.filter(word => not joining_words.has(word))
+  if terms.is_empty() and not words.has("early") { fail mistake }
+
+  var cap: Money? = none, discount: Percent? = none
+  for term in terms.chunks(2) {
+    match term {
+      [figure, "cap"] if cap is none => cap = read_money(figure, currency)
+      [figure, "discount"] if discount is none => {
+        discount = some(Percent.of(read_percent(figure)) else fail Refusal.free_shares)
+      }
+      else => fail mistake
+    }
+  }
+
+  if cap is some(limit) and amount >= limit {
+    fail Refusal.whole_company(Promises { early: percent_of(amount, limit) })
+  }
+
+  Terms { amount, cap, discount: discount else 0 }
+}
+
+fn read_valuation(words: [Text], currency: Currency) -> Valuation {
+  match words.filter(word => word is not "a" | "an" | "valuation") {
+    [figure, "pre-money" | "pre"] => :pre_money(read_money(figure, currency))
+    [figure, "post-money" | "post"] => :post_money(read_money(figure, currency))
+    else => fail Mistake {
+      advice: "End with a valuation, as in “{currency.symbol}8m pre-money” or “post-money”.",
+    }
+  }
+}
+
+fn read_shares(word: Str) -> Shares {
+  count = read_number(word, 1) else 0
+  if count == 0 {
+    fail Mistake { advice: "Shares are whole numbers from 1 up, such as 250,000." }
+  }
+
+  Shares.of(count) else fail Refusal.too_many_shares
+}
+
+fn read_money(word: Str, currency: Currency) -> Money {
+  symbol = currency.symbol
+  if Currency.all.any(other => other != currency and word.starts_with(other.symbol)) {
+    fail Mistake {
+      advice: "This story is in {currency.name}, so write every amount with {symbol}.",
+    }
+  }
+
+  amount = read_number(word.strip_prefix(symbol) else word, dollar) else 0
+  if amount == 0 {
+    fail Mistake { advice: "Write an amount such as {symbol}250k or {symbol}1.5m." }
+  }
+
+  Money.of(amount) else fail Refusal.too_much_money
+}
+
+fn read_percent(word: Str) -> i128 {
+  read_number(word.strip_suffix("%") else "", 100)
+    else fail Mistake { advice: "Write a percentage such as 10% or 12.25%." }
+}

@@ -1,0 +1,64 @@
+const million = 1_000_000 * dollar
+
+fn line(text: Str) -> Statement { read_statement(text, :dollars) }
+
+test "shares and options" {
+  expect line("Maya Chen has 4,000,000 shares") == :shares(:person("Maya Chen"), 4_000_000)
+  expect line("The option pool HOLDS 1M shares.") == :shares(:pool, 1_000_000)
+  expect line("Tim Pool has 1 share") == :shares(:person("Tim Pool"), 1)
+  expect line("Priya gets 50k options") == :options("Priya", 50_000)
+  expect line("Option pool to 12.5%") == :pool(12_50)
+}
+
+test "an early investment's terms may come in either order" {
+  terms = each("at $5m cap or 20% discount", "with a 20% discount, and a 5m cap")
+  expect line("Ana invests $1m {terms}")
+    == :early("Ana", Terms { amount: million, cap: 5 * million, discount: 20_00 })
+}
+
+test "an investment is early only if it has terms or says so" {
+  expect line("Ana invests $1m early") == :early("Ana", Terms { amount: million })
+  expect line("Sam at Harbor invests $1m") == :invests("Sam at Harbor", million)
+}
+
+test "rounds" {
+  expect line("Series A at $8m pre-money") == :round("Series A", :pre_money(8 * million))
+  expect line("Seed at a $9m post-money valuation") == :round("Seed", :post_money(9 * million))
+}
+
+test "a line that's unfinished or doubtful is a mistake" {
+  text = each(
+    "Maya",
+    "has 5 shares",
+    "Maya has 1.5 shares",
+    "Maya has 0 shares",
+    "Maya has 5",
+    "Ana invests",
+    "Ana invests $0",
+    "Ana invests £1m",
+    "Ana invests $1m at",
+    "Ana invests $1m at $5m cap or $6m cap",
+    "Ana invests $1m at 20 discount",
+    "Ana invests $2 million",
+    "Pool invests $1m",
+    "Pool to 10",
+    "Pool to 10.125%",
+    "Seed at $8m",
+  )
+  expect line(text) fails Mistake { .. }
+}
+
+test "one line can promise away the whole company" {
+  expect line("Pool to 100%") fails Refusal.whole_company(Promises { pool: 100_00, .. })
+  expect line("Ana invests $5m at $5m cap") fails Refusal.whole_company(Promises {
+    early: 100_00,
+    ..,
+  })
+
+  expect line("Ana invests $1 at 100% discount") fails Refusal.free_shares
+}
+
+test "figures past the limits are refused" {
+  expect line("Maya has 1001b shares") fails Refusal.too_many_shares
+  expect line("Ana invests $999999999999b") fails Refusal.too_much_money
+}
