@@ -1,0 +1,40 @@
+const founding = "Maya has 600 shares\nTom has 400 shares\n"
+const seed = "Seed at $8m pre\n  Fund invests $2m\n"
+
+fn spans(text: Str) -> List<(Int, Int)> {
+  read_script(text).entries.map(entry => (entry.first_line, entry.last_line))
+}
+
+fn left_out(text: Str) -> List<Int> { read_script(text).problems.map(problem => problem.line) }
+
+test "the starting shares are one event, and later shares are each their own" {
+  later = "Kim gets 5 shares\nLee gets 5 shares"
+  expect spans(founding + seed + later) == [(0, 1), (2, 3), (4, 4), (5, 5)]
+}
+
+test "a pool belongs to a round only if it's indented, even past blank lines and comments" {
+  expect spans("{founding}{seed}\n# Hiring\n\tPool to 10% # agreed") == [(0, 1), (2, 6)]
+  expect spans("{founding}{seed}Pool to 10%") == [(0, 1), (2, 3), (4, 4)]
+}
+
+test "the lines under a mistyped round don't join the round before" {
+  text = "{founding}{seed}Series A at $30\n  Harbor invests $8m\n  Pool to 10%"
+  expect spans(text) == [(0, 1), (2, 3)]
+  expect left_out(text) == [4, 5, 6]
+}
+
+test "a line in the wrong place is left out alone" {
+  expect left_out("{founding}Fund invests $2m") == [2]
+  expect left_out("{founding}{seed}  Pool to 5%\n  Pool to 6%\n  Kim invests $1m") == [5]
+  expect left_out("{founding}{seed}  Ana invests $1k early\n  Kim inv\n  Lee invests $1m") == [4, 5]
+}
+
+test "a name is one person however it's capitalized" {
+  script = read_script("Zoë has 5 shares\nZOË\u{a0}gets 1 option")
+  expect script.entries[1].event == :grant("Zoë", 1)
+}
+
+test "the first amount outside a comment sets the currency" {
+  expect read_script("# Not $\nAna invests £5 early\nKim invests $5 early").currency == :pounds
+  expect read_script("").currency == :dollars
+}
