@@ -1,0 +1,94 @@
+import ../rules/dilution
+import ./examples { Example }
+import ./wording { explain }
+
+fn complaints(story: Story) -> List<Text> {
+  story.problems.map(problem => "{problem.line + 1}: {explain(problem.fault, story.currency)}")
+}
+
+test "the first example's prices are the ones worked out by hand" {
+  story = tell(Example.lumen.text)
+  expect story.problems.is_empty()
+
+  // The seed round's pool leaves $8.75m. Raj takes $250k, and Ana a tenth of it and of the pool's
+  // first 500,000 shares, so 8.55m shares are worth $7.625m. The next pool leaves $28m for the
+  // 13,214,754 shares outside it. The last round has $119m for 18,878,222 shares.
+  prices = story.scenes.filter_map(scene => scene.outcome.closing?.price)
+  expect prices == [891_812, 2_118_843, 6_303_559]
+}
+
+test "refused terms say what they promised, and the story goes on without them" {
+  story = tell(Example.overpromised.text)
+  expect story.scenes.map(scene => scene.title()) == ["Founding", "Ana invests", "Raj invests"]
+
+  // The round leaves 45%, and Ana's cap takes two fifths of that. Raj's $1.8m is 36% of $5m.
+  expect complaints(story) == [
+    "8: These terms promise 100% of the company to early investors, which leaves nothing for anyone else.",
+    "10: These terms promise 109% of the company: 40% to new investors, 15% to the pool, 54% to early investors.",
+  ]
+}
+
+test "a line shows the last scene to have begun" {
+  story = tell(Example.lumen.text)
+  expect [0, 5, 7, 8, 11, 14, 15, 99].map(line => story.position_at(line))
+    == [0, 0, 0, 1, 3, 3, 4, 6]
+}
+
+table Figure | text: Str {
+  speck      | "0.000001"
+  one        | "1"
+  few        | "70"
+  some_k     | "333k"
+  usual      | "2m"
+  large      | "9m"
+  huge       | "40b"
+  limit      | "1000b"
+}
+
+table Portion | text: Str {
+  zero        | "0%"
+  least       | "0.01%"
+  usual       | "15%"
+  most        | "99.99%"
+}
+
+type Name = maya | ana | fund
+
+type Passage =
+  | shares(Name, Figure)
+  | options(Name, Figure)
+  | pool(Portion)
+  | capped(Name, Figure, Figure, Portion)
+  | discounted(Name, Figure, Portion)
+  | round(Figure, Bool, Name, Figure, Portion)
+
+fn Passage.text(self) -> Text {
+  match self {
+    :shares(who, count) => "{who.name} has {count.text} shares"
+    :options(who, count) => "{who.name} gets {count.text} options"
+    :pool(target) => "Pool to {target.text}"
+    :capped(who, amount, cap, off) =>
+      "{who.name} invests {amount.text} at {cap.text} cap or {off.text} discount"
+    :discounted(who, amount, off) => "{who.name} invests {amount.text} at {off.text} discount"
+    :round(worth, is_pre, who, amount, target) =>
+      "Round at {worth.text} {if is_pre { "pre" } else { "post" }}\n"
+        + "  {who.name} invests {amount.text}\n  Pool to {target.text}"
+  }
+}
+
+test "a story of extreme figures is told or refused, and never overflows" (
+  passages: List<Passage>,
+) {
+  story = tell("maya has 1m shares\n{passages.map(passage => passage.text()).join("\n")}")
+  expect complaints(story).all(complaint => complaint.ends_with("."))
+  for position in 1..story.scenes.size {
+    scene = story.scenes[position]
+    if scene.event is :grant(_, _) { continue }
+    parts = dilution.divide(scene.outcome.issuance, :person("maya"))
+    expect parts.sum(part => part.points) == -story.change_at(position, :person("maya"))
+  }
+}
+
+test "any text can be told" (text: Text) {
+  expect tell(text).problems.all(problem => problem.line < text.lines().size)
+}
