@@ -62,16 +62,17 @@ pub fn change(hundredths: Int) -> Text {
 pub fn Currency.price(self, price: Int) -> Text { "{@symbol}{decimal(price, 6, 2)}" }
 
 // An amount to two decimal places of its magnitude, such as "$1.25m".
-pub fn Currency.amount(self, amount: Int) -> Text {
+pub fn Currency.amount(self, amount: i128) -> Text {
   for magnitude in Magnitude.all {
     hundredth = magnitude.size * dollar / 100
 
     // An amount that would round up to "1,000k" belongs to the next magnitude.
     if magnitude != :one and amount >= 100 * hundredth - hundredth / 2_000 {
-      return "{@symbol}{decimal((amount + hundredth / 2) / hundredth, 2, 0)}{magnitude.suffix}"
+      hundredths = Int((amount + hundredth / 2) / hundredth)
+      return "{@symbol}{decimal(hundredths, 2, 0)}{magnitude.suffix}"
     }
   }
 
-  cents = (amount + dollar / 200) / (dollar / 100)
+  cents = (Int(amount) + dollar / 200) / (dollar / 100)
   "{@symbol}{decimal(cents, 2, if cents % 100 == 0 { 0 } else { 2 })}"
 }

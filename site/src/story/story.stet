@@ -56,9 +56,9 @@ pub fn Story.position_at(self, line: Int) -> Int {
 }
 
 // Everyone who ever holds shares, in the order that they joined.
-pub fn Story.holders(self) -> List<Holder> {
+pub fn Story.people(self) -> List<Text> {
   last = @scenes.last() else return []
-  last.table().holdings.keys()
+  last.table().holdings.keys().filter(holder => holder != :pool).map(holder => name_of(holder))
 }
 
 // How a holder's stake changed in a scene, in hundredths of a point.

@@ -1,0 +1,27 @@
+// The rows of the ownership table.
+import fields
+import ../rules/cap_table { Holder }
+import ./story { Story, name_of }
+
+pub data Holding { name: Text, is_pool: Bool, shares: Int, stake: Int, change: Int }
+pub Holding is fields.Fields
+
+pub fn Holding.holder(self) -> Holder {
+  if @is_pool { :pool } else { :person(@name) }
+}
+
+pub fn holdings_at(story: Story, position: Int) -> List<Holding> {
+  require 0 <= position < story.scenes.size
+
+  // The rows add up to the total under them.
+  claim result.sum(row => row.shares) == story.scenes[position].table().issued
+
+  table = story.scenes[position].table()
+  table.holdings.map((holder, shares) => Holding {
+    name: name_of(holder),
+    is_pool: holder == :pool,
+    shares,
+    stake: table.stake(holder),
+    change: story.change_at(position, holder),
+  })
+}

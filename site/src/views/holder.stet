@@ -1,0 +1,21 @@
+import ../notepad
+import ../rules/cap_table { Holder }
+import ../story/story { name_of }
+
+// style.css has this many colors for people.
+const color_count = 12
+
+// The class that sets a holder's color. `people` is everyone in the story.
+pub fn color_class(people: [Text], holder: Holder) -> HtmlName {
+  :person(name) = holder else return "holder-pool"
+  "holder-{(people.find(name) else 0) % color_count}"
+}
+
+pub view Swatch(holder: Holder) {
+  <span class="swatch {color_class(notepad.people, holder)}"></span>
+}
+
+pub view HolderName(holder: Holder) {
+  <Swatch holder={holder}/>
+  {name_of(holder)}
+}

@@ -1,0 +1,6 @@
+.fall { color: var(--destructive) }
+
+.total {
+  margin: 0;
+  padding-top: 0.6rem;
+}

@@ -1,0 +1,18 @@
+import ../notepad
+import ./ownership_table { OwnershipTable }
+
+pub view Preview() {
+  <div class="preview">
+    if notepad.told.scenes.get(notepad.position) is some(scene) {
+      <section class="scene">
+        <h2>{scene.title()}</h2>
+        <OwnershipTable company={scene.outcome.company}/>
+      </section>
+    } else {
+      <div class="empty">
+        <h2>"Every company starts with shares"</h2>
+        <p>"Type a line such as “Maya has 4,000,000 shares”, and the story begins here."</p>
+      </div>
+    }
+  </div>
+}
