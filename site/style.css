@@ -4,7 +4,7 @@
 
 :root {
   --font-heading: "Iowan Old Style", "Palatino Linotype", Charter, Georgia, serif;
-  --paper: light-dark(#fbf8f0, #1b1a17);
+  --paper: light-dark(#f8f3e6, #1e1c18);
 }
 
 /* Each holder has one color everywhere. All of them are light enough to carry dark text. */

@@ -1,6 +1,6 @@
 import extra/panes { Pane, Panes }
-import ./notepad
 import ./views/preview { Preview }
+import ./views/sheet { Sheet }
 
 const side_by_side = [
   Pane { label: "Notepad pane", size: 520, least: 320 },
@@ -33,7 +33,7 @@ view Page() {
         is_stacked={@is_narrow}
       >
         view pane(index) {
-          if index == 0 { <notepad.Field/> } else { <Preview/> }
+          if index == 0 { <Sheet/> } else { <Preview/> }
         }
       </Panes>
     </main>

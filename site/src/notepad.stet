@@ -7,11 +7,37 @@ import ./story/story { tell }
 pub var text: Text = Example.lumen.text
 pub var cursor_line = 11
 
+// The field's own measures in pixels, by which the margin lines up with it.
+pub var row_height = 20.0
+pub var top_padding = 8.0
+
 pub live told = tell(@text)
 pub live position = @told.position_at(@cursor_line)
 pub live people = @told.people()
 
-fn watch_cursor(field: HTMLTextAreaElement) {
+// Moves the cursor to the end of a line. It leaves the focus alone, so a phone's keyboard stays
+// shut.
+pub fn go_to(line: Int) {
+  @cursor_line = line
+  lines = @text.split('\n').list()
+  Window.place_caret("notepad", lines[..min(line + 1, lines.size)].join("\n"))
+  Window.scroll_into_view("cursor-line")
+}
+
+pub fn edit_line(line: Int) {
+  Window.focus("notepad")
+  go_to(line)
+}
+
+fn pixels(field: HTMLTextAreaElement, property: Str) -> F64? {
+  length = window.get_computed_style(field).get_property_value(property)
+  (try length.strip_suffix("px")).to_float()
+}
+
+fn attach(field: HTMLTextAreaElement) {
+  @row_height = pixels(field, "line-height") else @row_height
+  @top_padding = pixels(field, "padding-top") else @top_padding
+
   document.on_selectionchange(_ => if field.matches(":focus") { read_cursor(field) })
   field.on_input(_ => read_cursor(field))
   field.on_keyup(_ => read_cursor(field))
@@ -37,6 +63,6 @@ pub view Field() {
     language="toml"
     value={edit @text}
     marks={@marks}
-    on.mount={if element.as<HTMLTextAreaElement>() is some(field) { watch_cursor(field) }}
+    on.mount={if element.as<HTMLTextAreaElement>() is some(field) { attach(field) }}
   />
 }

@@ -1,8 +1,9 @@
 .preview {
-  display: grid;
-  grid-template-columns: minmax(0, 1fr);
+  display: flex;
+  flex-direction: column;
   gap: 1.25rem;
-  padding: 1rem clamp(0.75rem, 2vw, 1.75rem) 3rem;
+  min-height: 100%;
+  padding: 1rem clamp(0.75rem, 2vw, 1.75rem) 0.75rem;
 }
 
 .scene {
@@ -13,6 +14,7 @@
 
 h2 {
   margin: 0;
-  font-size: 1.4rem;
+  font-family: var(--font-heading);
+  font-size: 1.45rem;
   overflow-wrap: anywhere;
 }

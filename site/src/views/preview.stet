@@ -1,5 +1,6 @@
 import ../notepad
 import ./ownership_table { OwnershipTable }
+import ./problems { Problems }
 
 pub view Preview() {
   <div class="preview">
@@ -14,5 +15,6 @@ pub view Preview() {
         <p>"Type a line such as “Maya has 4,000,000 shares”, and the story begins here."</p>
       </div>
     }
+    <Problems/>
   </div>
 }

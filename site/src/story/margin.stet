@@ -1,0 +1,48 @@
+// The short answers that stand beside the notepad's lines.
+import ../rules/closing { Converted }
+import ../rules/units { percent_of }
+import ./figures
+import ./story { Scene, Story }
+
+pub fn margin_notes(story: Story) -> Map<Int, Text> {
+  var notes = Map<Int, Text>()
+  for scene in story.scenes {
+    match scene.event {
+      :allot(_) => {}
+      :grant(_, options) => notes[scene.first_line] = stake_of(options, scene)
+      :early(_) => notes[scene.first_line] = "waiting"
+      :top_up(target) => notes[target.line] = "has enough"
+      :round(round) => if round.pool is some(target) { notes[target.line] = "has enough" }
+    }
+
+    for issue in scene.outcome.issuance.issues {
+      notes[issue.line] = if issue.cause == :top_up {
+        "+{issue.shares.with_commas()}"
+      } else {
+        stake_of(issue.shares, scene)
+      }
+    }
+
+    closing = scene.outcome.closing else continue
+    notes[scene.first_line] = story.currency.price(closing.price)
+    for converted in closing.converted { notes[converted.investment.line] = how(converted) }
+  }
+
+  for problem in story.problems {
+    notes[problem.line] = if problem.fault is :refused(_) { "refused" } else { "left out" }
+  }
+
+  notes
+}
+
+fn stake_of(shares: Int, scene: Scene) -> Text {
+  figures.stake(Int(percent_of(shares, scene.table().issued)))
+}
+
+fn how(converted: Converted) -> Str {
+  match converted.conversion.basis {
+    :cap => "by cap"
+    :discount if converted.investment.terms.discount == 0 => "full price"
+    :discount => "by discount"
+  }
+}

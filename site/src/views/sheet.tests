@@ -1,0 +1,53 @@
+import test_tabs { css, open_tab }
+import ../helpers { holdings, open_with, scene_title }
+
+with test_tabs
+
+test "each line has its answer in the margin" {
+  tab = open_with([
+    "Maya has 9m shares",
+    "Ana invests $500k at $5m cap",
+    "Seed at $8m pre",
+    "  Fund invests $2m",
+    "  Pool to 10%",
+    "Pool to 5%",
+    "Priya gets 500k options",
+    "Raj invests $1k early",
+  ])
+  expect tab.texts(css(".margin li")) == [
+    "Line 1: 100.00%", "Line 2: by cap", "Line 3: $0.70", "Line 4: 20.00%", "Line 5: +1,428,572",
+    "Line 6: has enough", "Line 7: 3.50%", "Line 8: waiting",
+  ]
+}
+
+test "the margin is level with the lines, down to the last" {
+  tab = open_tab("/")
+  note = tab.bounding_box(css(".margin li:last-child"))
+  tab.point_at(
+    "Notepad",
+    300.0,
+    note.y - tab.bounding_box("Notepad").y + each(2.0, note.height - 2.0),
+  )
+  tab.pointer_down()
+  tab.pointer_up()
+  expect scene_title(tab) == "Series B"
+  expect tab.bounding_box(css("#cursor-line")).y == note.y
+}
+
+test "a refused round issues nothing, and its message leads to the line to mend" {
+  tab = open_with([
+    "Maya has 600 shares",
+    "Seed at $6k post",
+    "  Fund invests $3k",
+    "  Pool to 50%",
+  ])
+  expect holdings(tab) == ["Maya 600 100.00% +100.00 —"]
+  expect tab.texts(css(".margin .faulty")) == ["Line 2: refused"]
+  expect tab.texts(css(".problems li span"))
+    == ["These terms promise 100% of the company: 50% to new investors, 50% to the pool."]
+
+  tab.click("Line 2")
+  for key in ["backspace", "backspace", "backspace", "r", "e"] { tab.press(key) }
+  expect scene_title(tab) == "Seed"
+  expect tab.count(css(".problems li")) == 0
+}
