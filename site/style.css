@@ -7,6 +7,13 @@
   --paper: light-dark(#f8f3e6, #1e1c18);
 }
 
+h2 {
+  margin: 0;
+  font-family: var(--font-heading);
+  font-size: 1.35rem;
+  overflow-wrap: anywhere;
+}
+
 /* Each holder has one color everywhere. All of them are light enough to carry dark text. */
 .holder-0 { --holder: #52bfa0 }
 .holder-1 { --holder: #a9dcb4 }

@@ -1,4 +1,5 @@
 import extra/panes { Pane, Panes }
+import widgets/tooltips { Tooltips }
 import ./views/preview { Preview }
 import ./views/sheet { Sheet }
 
@@ -37,5 +38,6 @@ view Page() {
         }
       </Panes>
     </main>
+    <Tooltips/>
   </div>
 }

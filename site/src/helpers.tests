@@ -17,3 +17,13 @@ pub fn scene_title(tab: BrowserTab) -> Text { tab.texts(css(".scene h2")).join("
 pub fn holdings(tab: BrowserTab) -> List<Text> {
   tab.texts(css(".ownership tbody tr:has(.swatch)"))
 }
+
+// The price is $1, so there are 10,000 shares after the round, and the stakes are easy to check.
+pub const small_story: [Str] = [
+  "Maya has 4,500 shares",
+  "Tom has 1,500 shares",
+  "Ana invests $800 at 20% discount",
+  "Seed at $8k pre",
+  "  Fund invests $2k",
+  "  Pool to 10%",
+]

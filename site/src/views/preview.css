@@ -11,10 +11,3 @@
   grid-template-columns: minmax(0, 1fr);
   gap: 0.75rem;
 }
-
-h2 {
-  margin: 0;
-  font-family: var(--font-heading);
-  font-size: 1.45rem;
-  overflow-wrap: anywhere;
-}

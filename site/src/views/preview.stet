@@ -1,10 +1,12 @@
 import ../notepad
+import ./chart { Chart }
 import ./ownership_table { OwnershipTable }
 import ./problems { Problems }
 
 pub view Preview() {
   <div class="preview">
     if notepad.told.scenes.get(notepad.position) is some(scene) {
+      <Chart/>
       <section class="scene">
         <h2>{scene.title()}</h2>
         <OwnershipTable company={scene.outcome.company}/>

@@ -1,0 +1,140 @@
+header {
+  display: flex;
+  align-items: center;
+  justify-content: space-between;
+  gap: 0.75rem;
+  margin-bottom: 0.5rem;
+}
+
+label {
+  display: flex;
+  align-items: center;
+  gap: 0.5rem;
+  color: var(--muted-foreground);
+  font-weight: 400;
+}
+
+select {
+  width: auto;
+  max-width: min(12rem, 28vw);
+}
+
+.scroller {
+  --height: clamp(15rem, 32dvh, 24rem);
+
+  display: flex;
+  padding: 3px;
+  overflow-x: auto;
+}
+
+.plot {
+  position: relative;
+  display: grid;
+  flex: 1 0 calc(var(--columns) * 4.25rem);
+  grid-template-columns: repeat(var(--columns), minmax(0, 1fr));
+}
+
+svg {
+  position: absolute;
+  width: 100%;
+  height: var(--height);
+  border-radius: 6px;
+}
+
+path {
+  vector-effect: non-scaling-stroke;
+}
+
+.band {
+  fill: var(--holder);
+  stroke: var(--background);
+  stroke-width: 0.75;
+}
+
+.followed {
+  fill: none;
+  stroke: #14231f;
+  stroke-width: 2;
+}
+
+.column {
+  position: relative;
+  display: flex;
+  flex-direction: column;
+  align-items: stretch;
+  justify-content: start;
+  padding: 0;
+  background: none;
+  text-align: center;
+}
+
+.slices {
+  position: relative;
+  height: var(--height);
+  transition: background-color 150ms;
+}
+
+.later:not(:hover) .slices { background: color-mix(in srgb, var(--background) 30%, transparent) }
+
+[aria-pressed="true"] { z-index: 1 }
+
+[aria-pressed="true"] .slices {
+  border-radius: 4px;
+  box-shadow: 0 0 0 2px var(--foreground);
+}
+
+.slice {
+  position: absolute;
+  inset-inline: 0;
+  display: flex;
+  align-items: center;
+  justify-content: center;
+  color: #14231f;
+  font-size: 0.72rem;
+  font-variant-numeric: tabular-nums;
+  line-height: 1;
+}
+
+.slice.hers {
+  font-size: 0.85rem;
+  font-weight: 700;
+}
+
+.caption {
+  max-height: 4.3em;
+  padding: 0.4rem 0.2rem 0;
+  overflow: hidden;
+  color: var(--muted-foreground);
+  font-size: 0.78rem;
+  line-height: 1.25;
+  overflow-wrap: anywhere;
+}
+
+.caption.round {
+  color: var(--foreground);
+  font-weight: 700;
+}
+
+.caption small {
+  display: block;
+  color: var(--muted-foreground);
+  font-size: 0.72rem;
+  font-weight: 400;
+}
+
+.names {
+  position: relative;
+  flex: 0 0 4.9rem;
+  height: var(--height);
+  font-size: 0.78rem;
+}
+
+.names span {
+  position: absolute;
+  inset-inline: 0.5rem 0;
+  overflow: hidden;
+  line-height: 1.2;
+  text-overflow: ellipsis;
+  white-space: nowrap;
+  translate: 0 50%;
+}
