@@ -138,3 +138,41 @@ path {
   white-space: nowrap;
   translate: 0 50%;
 }
+
+hgroup {
+  display: flex;
+  flex-flow: row wrap;
+  align-items: baseline;
+  gap: 0 0.75rem;
+}
+
+hgroup p {
+  margin: 0;
+  color: var(--muted-foreground);
+  font-size: 0.82rem;
+}
+
+/* On a thin band, the marker rises clear of the stakes that are written halfway up it. */
+.marker {
+  --line: calc(var(--height) * var(--level) / 100);
+
+  position: absolute;
+  top: max(0.8rem, var(--height) - max(var(--line), var(--line) / 2 + 1.6rem));
+  left: calc(100% * var(--column) / var(--columns));
+  z-index: 2;
+  width: auto;
+  padding: 0.15rem 0.45rem;
+  border: 1px solid #b3261e;
+  border-radius: 1rem;
+  background: white;
+  box-shadow: 0 1px 4px rgb(0 0 0 / 25%);
+  color: #b3261e;
+  font-size: 0.78rem;
+  font-weight: 700;
+  translate: -50% -50%;
+}
+
+.marker:is(:hover, [aria-expanded="true"]) {
+  background: #b3261e;
+  color: white;
+}

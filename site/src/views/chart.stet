@@ -1,4 +1,5 @@
 // Everyone's stake over time. The bands are stretched SVG, and the words lie over them in HTML.
+import page
 import ../following
 import ../notepad
 import ../rules/units { whole }
@@ -16,9 +17,25 @@ pub view Chart() {
   live bands = stack(notepad.told, following.name)
   live count = notepad.told.scenes.size
 
+  // A long story scrolls sideways, and the shown column has to stay in sight.
+  task follow_cursor {
+    restart on notepad.position
+
+    await next_draw()
+    frame = page.rect("#chart") else return
+    plot = page.rect("#chart svg") else return
+    shown = page.rect("#chart [aria-pressed=true]") else return
+    if shown.x >= frame.x and shown.x + shown.width <= frame.x + frame.width { return }
+    left = shown.x - plot.x - (frame.width - shown.width) / 2.0
+    Window.scroll("chart", left.to_int() else 0, 0)
+  }
+
   <section>
     <header>
-      <h2>"Everyone’s stake"</h2>
+      <hgroup>
+        <h2>"Everyone’s stake"</h2>
+        <p>"Click a drop to see what caused it."</p>
+      </hgroup>
       <label>
         "Following"
         <select value={following.name} on.change={following.follow(value)}>
@@ -39,6 +56,7 @@ pub view Chart() {
           <path class="followed" d={@bands[0].top_edge()}/>
         </svg>
         for position, scene in notepad.told.scenes key position {
+          <DropMarker position={position} scene={scene}/>
           <Column position={position} scene={scene} bands={@bands}/>
         }
       </div>
@@ -79,6 +97,28 @@ view Column(position: Int, scene: Scene, bands: [Band]) {
         <small>"{notepad.told.currency.amount(closing.deal.post_money)} post"</small>
       }
     </span>
+  </button>
+}
+
+// A button on the followed person's line, where it falls into this scene.
+view DropMarker(position: Int, scene: Scene) {
+  drop = -notepad.told.change_at(position, following.holder)
+
+  if drop <= 0 { return }
+
+  is_open = following.is_dividing and position == notepad.position
+
+  <button
+    class="plain marker"
+    style.--column={position}
+    style.--level={css_percent(scene.table().stake(following.holder) + drop / 2)}
+    aria-label="{following.name}’s drop at {scene.title()}"
+    aria-expanded={is_open}
+    on.click={
+      if is_open { following.stop_dividing() } else { following.divide_drop(following.name, scene) }
+    }
+  >
+    {figures.change(-drop)}
   </button>
 }
 

@@ -1,4 +1,7 @@
-.fall { color: var(--destructive) }
+.fall {
+  color: var(--destructive);
+  text-decoration: underline dotted;
+}
 
 .total {
   margin: 0;

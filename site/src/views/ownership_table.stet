@@ -1,11 +1,13 @@
 import extra/data_table { column }
+import ../following
 import ../notepad
 import ../rules/company { Company }
 import ../story/figures
-import ../story/ownership { holdings_at }
+import ../story/ownership { Holding, holdings_at }
+import ../story/story { Scene }
 import ./holder { HolderName }
 
-pub view OwnershipTable(company: Company) {
+pub view OwnershipTable(scene: Scene) {
   live rows = if notepad.told.scenes.is_empty() {
     []
   } else {
@@ -29,18 +31,30 @@ pub view OwnershipTable(company: Company) {
           "name" => <HolderName holder={row.holder()}/>
           "shares" => "{row.shares.with_commas()}"
           "stake" => <strong>{figures.stake(row.stake)}</strong>
-          "change" => <span class.fall={row.change < 0} class.muted={row.change == 0}>
-            {figures.change(row.change)}
-          </span>
-          else => <Worth company={company} shares={row.shares}/>
+          "change" => <Change row={row} scene={scene}/>
+          else => <Worth company={scene.outcome.company} shares={row.shares}/>
         }
       }
     </data_table.Table>
     <p class="total">
-      <strong>"{company.table.issued.with_commas()} shares in all"</strong>
+      <strong>"{scene.table().issued.with_commas()} shares in all"</strong>
       <span class="muted">", counting options and the pool"</span>
     </p>
   </div>
+}
+
+view Change(row: Holding, scene: Scene) {
+  if row.change < 0 and not row.is_pool {
+    <button
+      class="link fall"
+      data-tip="See what caused it"
+      on.click={following.divide_drop(row.name, scene)}
+    >
+      {figures.change(row.change)}
+    </button>
+  } else {
+    <span class.muted={row.change == 0}>{figures.change(row.change)}</span>
+  }
 }
 
 // Shares have no price until the first round.

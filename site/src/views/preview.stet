@@ -1,5 +1,7 @@
+import ../following
 import ../notepad
 import ./chart { Chart }
+import ./drop { Drop }
 import ./ownership_table { OwnershipTable }
 import ./problems { Problems }
 
@@ -7,9 +9,12 @@ pub view Preview() {
   <div class="preview">
     if notepad.told.scenes.get(notepad.position) is some(scene) {
       <Chart/>
+      if following.is_dividing and notepad.told.scenes.get(notepad.position - 1) is some(previous) {
+        <Drop scene={scene} previous={previous}/>
+      }
       <section class="scene">
         <h2>{scene.title()}</h2>
-        <OwnershipTable company={scene.outcome.company}/>
+        <OwnershipTable scene={scene}/>
       </section>
     } else {
       <div class="empty">
