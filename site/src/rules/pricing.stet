@@ -31,7 +31,7 @@ pub fn Deal.base(self, price: Int) -> Int {
   Int(max(0, @post_money - @new_money - @top_up_worth(price)))
 }
 
-fn Deal.early_worth(self, price: Int) -> i128 {
+pub fn Deal.early_worth(self, price: Int) -> i128 {
   base = @base(price)
   @early.sum(terms => terms.worth(base))
 }

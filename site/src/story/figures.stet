@@ -1,5 +1,5 @@
 // Reads and writes numbers as founders do, such as "5,000,000", "$2.5m" and "12.5%".
-import ../rules/units { dollar }
+import ../rules/units { dollar, max_money }
 
 pub table Currency | symbol: Str {
   dollars          | "$"
@@ -48,6 +48,10 @@ fn decimal(number: Int, places: Int, kept: Int) -> Text {
   if fraction.is_empty() { units } else { "{units}.{fraction}" }
 }
 
+pub fn shares(count: Int) -> Text {
+  if count == 1 { "1 share" } else { "{count.with_commas()} shares" }
+}
+
 // These three take hundredths of a percentage point.
 pub fn stake(hundredths: Int) -> Text { "{points(hundredths)}%" }
 pub fn points(hundredths: Int) -> Text { decimal(hundredths.abs(), 2, 2) }
@@ -59,7 +63,11 @@ pub fn change(hundredths: Int) -> Text {
 }
 
 // A share's price in full, so that anyone can check a count of shares with a calculator.
-pub fn Currency.price(self, price: Int) -> Text { "{@symbol}{decimal(price, 6, 2)}" }
+pub fn Currency.price(self, price: i128) -> Text {
+  // Only a cap that's far above the round, and so goes unused, can give such a price.
+  if price > max_money { return "over {@amount(max_money)}" }
+  "{@symbol}{decimal(Int(price), 6, 2)}"
+}
 
 // An amount to two decimal places of its magnitude, such as "$1.25m".
 pub fn Currency.amount(self, amount: i128) -> Text {
@@ -75,4 +83,9 @@ pub fn Currency.amount(self, amount: i128) -> Text {
 
   cents = (Int(amount) + dollar / 200) / (dollar / 100)
   "{@symbol}{decimal(cents, 2, if cents % 100 == 0 { 0 } else { 2 })}"
+}
+
+// An amount to the nearest dollar, such as "$1,250,000".
+pub fn Currency.in_full(self, amount: i128) -> Text {
+  "{@symbol}{Int((amount + dollar / 2) / dollar).with_commas()}"
 }

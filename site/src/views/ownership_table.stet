@@ -37,7 +37,7 @@ pub view OwnershipTable(scene: Scene) {
       }
     </data_table.Table>
     <p class="total">
-      <strong>"{scene.table().issued.with_commas()} shares in all"</strong>
+      <strong>"{figures.shares(scene.table().issued)} in all"</strong>
       <span class="muted">", counting options and the pool"</span>
     </p>
   </div>

@@ -11,3 +11,11 @@
   grid-template-columns: minmax(0, 1fr);
   gap: 0.75rem;
 }
+
+header {
+  display: flex;
+  flex-wrap: wrap;
+  align-items: center;
+  justify-content: space-between;
+  gap: 0.25rem 1.5rem;
+}

@@ -4,6 +4,8 @@ import ./chart { Chart }
 import ./drop { Drop }
 import ./ownership_table { OwnershipTable }
 import ./problems { Problems }
+import ./summary { Summary, Waiting }
+import ./workings { Workings }
 
 pub view Preview() {
   <div class="preview">
@@ -13,9 +15,11 @@ pub view Preview() {
         <Drop scene={scene} previous={previous}/>
       }
       <section class="scene">
-        <h2>{scene.title()}</h2>
+        <header><h2>{scene.title()}</h2><Summary scene={scene}/></header>
         <OwnershipTable scene={scene}/>
+        <Waiting investments={scene.outcome.company.waiting}/>
       </section>
+      if scene.outcome.closing is some(closing) { <Workings closing={closing}/> }
     } else {
       <div class="empty">
         <h2>"Every company starts with shares"</h2>

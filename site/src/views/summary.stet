@@ -1,0 +1,60 @@
+// What happened in a scene, in a sentence or a few figures.
+import ../notepad
+import ../rules/closing { Closing }
+import ../rules/event { EarlyInvestment }
+import ../rules/units { percent_of }
+import ../story/figures { percent }
+import ../story/story { Scene }
+
+pub view Summary(scene: Scene) {
+  issuance = scene.outcome.issuance
+  added = issuance.after.issued - issuance.before.issued
+  shares = figures.shares(added)
+
+  match scene.event {
+    :allot(_) if issuance.before.issued == 0 => <p>"The company starts with {shares}."</p>
+    :allot(_) => <p>"The company issues {shares}, which dilutes everyone else."</p>
+    :grant(_, _) => <p>"These options come out of the pool, so nobody is diluted."</p>
+    :top_up(_) if added == 0 => <p>"The pool is large enough already, so nothing changes."</p>
+    :top_up(_) => <p>"The pool gains {shares}. Outside a round, that dilutes everyone."</p>
+    :early(investment) => <Promise investment={investment}/>
+    :round(_) => if scene.outcome.closing is some(closing) { <Headline closing={closing}/> }
+  }
+}
+
+view Promise(investment: EarlyInvestment) {
+  terms = investment.terms
+
+  <p>
+    "This buys no shares until the next round."
+    if terms.cap is some(cap) {
+      " The cap promises at least {percent(Int(percent_of(terms.amount, cap)))} of the company,"
+      " before that round’s new money and pool top-up."
+    }
+    if terms.discount > 0 {
+      " The discount takes {percent(terms.discount)} off that round’s price."
+    }
+    if terms.cap is not none and terms.discount > 0 { " Only the better of the two applies." }
+  </p>
+}
+
+view Headline(closing: Closing) {
+  (currency, deal) = (notepad.told.currency, closing.deal)
+
+  <dl class="headline">
+    <div><dt>"Share price"</dt><dd>{currency.price(closing.price)}</dd></div>
+    <div><dt>"Pre-money"</dt><dd>{currency.amount(deal.post_money - deal.new_money)}</dd></div>
+    <div><dt>"Raised"</dt><dd>{currency.amount(deal.new_money)}</dd></div>
+    <div><dt>"Post-money"</dt><dd>{currency.amount(deal.post_money)}</dd></div>
+  </dl>
+}
+
+// The table can't show what hasn't converted, so this warns that more dilution is on its way.
+pub view Waiting(investments: [EarlyInvestment]) {
+  if investments.is_empty() { return }
+
+  each_one =
+    investments.map(it => "{notepad.told.currency.amount(it.terms.amount)} from {it.investor}")
+
+  <p class="alert warning waiting">"Not counted until the next round: {each_one.join(", ")}."</p>
+}
