@@ -1,7 +1,9 @@
 import extra/panes { Pane, Panes }
+import widgets/dialog { ConfirmDialog }
 import widgets/tooltips { Tooltips }
 import ./views/preview { Preview }
 import ./views/sheet { Sheet }
+import ./views/toolbar { Toolbar }
 
 const side_by_side = [
   Pane { label: "Notepad pane", size: 520, least: 320 },
@@ -26,7 +28,7 @@ task follow_width {
 
 view Page() {
   <div class="app">
-    <header><h1>"Funding Round Notepad"</h1></header>
+    <header><h1>"Funding Round Notepad"</h1><Toolbar/></header>
     <main>
       <Panes
         key={@is_narrow}
@@ -38,6 +40,7 @@ view Page() {
         }
       </Panes>
     </main>
+    <ConfirmDialog/>
     <Tooltips/>
   </div>
 }

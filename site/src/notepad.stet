@@ -1,11 +1,14 @@
 // The page's state is the notepad's text and its cursor. Every figure is derived from those.
 import browser
+import storage
 import extra/code_view { CodeField, Mark }
 import ./story/examples { Example }
 import ./story/story { tell }
 
-pub var text: Text = Example.lumen.text
-pub var cursor_line = 11
+live saved = storage.slot<Text>("notepad", Example.lumen.text, on.outside_change: take_saved_text())
+
+pub var text = @saved.value
+pub var cursor_line = opening_line(@text)
 
 // The field's own measures in pixels, by which the margin lines up with it.
 pub var row_height = 20.0
@@ -14,6 +17,19 @@ pub var top_padding = 8.0
 pub live told = tell(@text)
 pub live position = @told.position_at(@cursor_line)
 pub live people = @told.people()
+
+// A story opens at its first round, where there's most to see.
+fn opening_line(story_text: Str) -> Int {
+  tell(story_text).scenes.first_where(scene => scene.event is :round(_))?.first_line else 0
+}
+
+fn take_saved_text() { @text = @saved.value }
+
+pub fn replace_text(new_text: Str) {
+  @text = new_text
+  @saved.set(@text)
+  go_to(opening_line(new_text))
+}
 
 // Moves the cursor to the end of a line. It leaves the focus alone, so a phone's keyboard stays
 // shut.
@@ -62,6 +78,7 @@ pub view Field() {
     placeholder="Maya has 4,000,000 shares"
     language="toml"
     value={edit @text}
+    on.input={@saved.set(@text)}
     marks={@marks}
     on.mount={if element.as<HTMLTextAreaElement>() is some(field) { attach(field) }}
   />

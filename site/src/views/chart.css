@@ -30,7 +30,7 @@ select {
 .plot {
   position: relative;
   display: grid;
-  flex: 1 0 calc(var(--columns) * 4.25rem);
+  flex: 1 0 calc(var(--columns) * 4.6rem);
   grid-template-columns: repeat(var(--columns), minmax(0, 1fr));
 }
 
@@ -88,7 +88,8 @@ path {
   inset-inline: 0;
   display: flex;
   align-items: center;
-  justify-content: center;
+  justify-content: end;
+  padding-inline: 0.3rem;
   color: #14231f;
   font-size: 0.72rem;
   font-variant-numeric: tabular-nums;
@@ -96,6 +97,7 @@ path {
 }
 
 .slice.hers {
+  justify-content: center;
   font-size: 0.85rem;
   font-weight: 700;
 }

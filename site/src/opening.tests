@@ -1,0 +1,54 @@
+import test_tabs { BrowserTab, css, open_tab }
+import ./helpers { holdings, open_with, write }
+
+with test_tabs
+
+fn choose(tab: BrowserTab, title: Str) {
+  tab.click("New story")
+  tab.click(title)
+}
+
+fn rewrite(tab: BrowserTab, from: Str, to: Str) {
+  write(tab, [tab.value("Notepad").replace(from, to)])
+}
+
+test "the notepad outlasts a reload, even when it's empty" {
+  text = each("Kim has 7 shares", "")
+  tab = open_with([text])
+  tab.reload()
+  expect tab.value("Notepad") == text
+}
+
+test "two tabs take turns without losing each other's lines" {
+  (first, second) = (open_tab("/"), open_tab("/"))
+  write(first, ["Kim has 1 share"])
+  rewrite(second, "share", "share\nLee has 3 shares")
+  expect holdings(first) == ["Lee 3 75.00% +75.00 —", "Kim 1 25.00% +25.00 —"]
+}
+
+test "the page asks before it replaces what someone typed" {
+  tab = open_with(["Kim has 7 shares"])
+  choose(tab, "Blank page")
+  tab.press("escape")
+  expect tab.value("Notepad") == "Kim has 7 shares"
+  choose(tab, "Blank page")
+  tab.click("Replace")
+  tab.reload()
+  expect tab.value("Notepad") == ""
+}
+
+test "the example of a cap does what its comment says" {
+  tab = open_tab("/")
+  choose(tab, Example.cap_or_discount.title)
+  expect tab.texts(css(".taken dt")) == ["20% discount applies"]
+  rewrite(tab, "at $6m", "at $12m")
+  expect tab.texts(css(".taken dt")) == ["$5m cap applies"]
+}
+
+test "the example of a pool does what its comment says" {
+  tab = open_tab("/")
+  choose(tab, Example.pool_shuffle.title)
+  expect holdings(tab).has("Northwind 2,000,000 20.00% +20.00 $2m")
+  rewrite(tab, "  Pool", "Pool")
+  expect holdings(tab).has("Northwind 1,500,000 16.00% −4.00 $2m")
+}
