@@ -1,5 +1,6 @@
 import extra/panes { Pane, Panes }
 import widgets/dialog { ConfirmDialog }
+import widgets/toasts { ToastList }
 import widgets/tooltips { Tooltips }
 import ./views/preview { Preview }
 import ./views/sheet { Sheet }
@@ -41,6 +42,7 @@ view Page() {
       </Panes>
     </main>
     <ConfirmDialog/>
+    <ToastList/>
     <Tooltips/>
   </div>
 }

@@ -1,0 +1,58 @@
+import csv
+import test_tabs { open_tab }
+import ./helpers { open_with, write }
+
+with test_tabs
+
+const zoe = "Zoë has 5 shares # 100% & more?\n  "
+
+fn link_to(text: Str) -> Text {
+  tab = open_with([text])
+  tab.click("Share")
+  tab.click("Copy a link")
+  link = tab.copied() else panic("nothing was copied")
+  "/#{link.cut('#').1 else ""}"
+}
+
+test "a link opens the same story elsewhere, and later edits outlast a reload" {
+  set_time_limit(120s)
+  friend = open_tab(link_to(zoe), browser: "friend")
+  expect friend.value("Notepad") == zoe
+  write(friend, ["Kim has 7 shares"])
+  friend.reload()
+  expect friend.value("Notepad") == "Kim has 7 shares"
+  expect not friend.is_visible("Replace your story?")
+}
+
+test "a link asks before it replaces someone's own story" {
+  set_time_limit(120s)
+  link = link_to(zoe)
+  write(open_tab("/", browser: "friend"), ["Kim has 7 shares"])
+  friend = open_tab(link, browser: "friend")
+  expect friend.is_visible("Replace your story?")
+  (answer, kept) = each(("Cancel", "Kim has 7 shares"), ("Replace", zoe))
+  friend.click(answer)
+  expect friend.value("Notepad") == kept
+}
+
+test "a damaged link says so" {
+  expect open_tab("/#story=_-_").is_visible("That link is damaged, so its story can’t be opened.")
+}
+
+test "the download has each moment's table, and names what it leaves out" {
+  tab = open_with([
+    "Maya has 800 shares",
+    "Seed at $8k pre",
+    "  =Fund invests $2k",
+    "Kim gets 1 option",
+  ])
+  tab.click("Share")
+  tab.click("Download the tables (CSV)")
+  rows = csv.rows(tab.downloads()[0].text(), ',')
+  expect rows[1..].map(row => row.join(",")) == [
+    "1,Founding,Maya,800,100.00%,",
+    "2,Seed,Maya,800,80.00%,$10.00",
+    "2,Seed,'=Fund,200,20.00%,$10.00",
+    "4,Left out. The pool has 0 left. Top it up first.,,,,",
+  ]
+}
