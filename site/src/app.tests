@@ -35,3 +35,11 @@ test "an empty notepad says how to begin" {
   tab.type("Notepad", "Maya has 4,000,000 shares")
   expect holdings(tab) == ["Maya 4,000,000 100.00% +100.00 —"]
 }
+
+test "the help opens and closes" {
+  tab = open_tab("/")
+  tab.click("Help")
+  expect tab.is_visible("Rounding")
+  tab.click("Done")
+  expect not tab.is_visible("Rounding")
+}

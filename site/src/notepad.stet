@@ -3,6 +3,7 @@ import browser
 import storage
 import extra/code_view { CodeField, Mark }
 import ./story/examples { Example }
+import ./story/phrases { line_to_follow }
 import ./story/story { tell }
 
 live saved = storage.slot<Text>("notepad", Example.lumen.text, on.outside_change: take_saved_text())
@@ -31,18 +32,36 @@ pub fn replace_text(new_text: Str) {
   go_to(opening_line(new_text))
 }
 
+fn text_through(line: Int) -> Text {
+  lines = @text.split('\n').list()
+  lines[..min(line + 1, lines.size)].join("\n")
+}
+
 // Moves the cursor to the end of a line. It leaves the focus alone, so a phone's keyboard stays
 // shut.
 pub fn go_to(line: Int) {
   @cursor_line = line
-  lines = @text.split('\n').list()
-  Window.place_caret("notepad", lines[..min(line + 1, lines.size)].join("\n"))
+  Window.place_caret("notepad", text_through(line))
   Window.scroll_into_view("cursor-line")
 }
 
 pub fn edit_line(line: Int) {
   Window.focus("notepad")
   go_to(line)
+}
+
+// Adds an event near the cursor. It's entered as if it were typed, so the browser's Undo works.
+pub fn insert(event_text: Str) {
+  field = document.get_element_by_id("notepad")?.as<HTMLTextAreaElement>() else return
+  lines = @text.split('\n').list()
+  line = line_to_follow(lines, @cursor_line)
+  addition = if lines[line].is_empty() { event_text } else { "\n{event_text}" }
+  end = text_through(line).utf16_size()
+  field.set_selection_range(end, end)
+  field.focus(prevent_scroll: true)
+  _ = document.exec_command(:insert_text, addition)
+  read_cursor(field)
+  Window.scroll_into_view("cursor-line")
 }
 
 fn pixels(field: HTMLTextAreaElement, property: Str) -> F64? {

@@ -30,7 +30,7 @@ pub fn read_script(text: Str) -> Script {
 }
 
 // Text that's pasted from a document often has no-break spaces, so those become plain ones too.
-fn without_comment(line: Str) -> Text { line.cut('#').0.replace("\u{a0}", " ") }
+pub fn without_comment(line: Str) -> Text { line.cut('#').0.replace("\u{a0}", " ") }
 
 fn first_currency(text: Str) -> Currency {
   Currency.all.min_by(currency => text.find_bytes(currency.symbol) else text.size) else :dollars

@@ -1,6 +1,7 @@
 // The notepad, with the shown moment shaded and an answer in the margin of each line.
 import ../notepad
 import ../story/margin { margin_notes }
+import ./phrasebook { Phrasebook }
 
 pub view Sheet() {
   live notes = margin_notes(notepad.told).map((line, note) => (line, note)).sorted()
@@ -30,5 +31,6 @@ pub view Sheet() {
       class="blank"
       on.click={notepad.edit_line(notepad.text.bytes.count(byte => byte == '\n'))}
     ></div>
+    <Phrasebook/>
   </div>
 }

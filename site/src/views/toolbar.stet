@@ -6,10 +6,13 @@ import ../opening
 import ../sharing
 import ../story/examples { Example }
 import ../story/spreadsheet { to_csv }
+import ./help { Help }
 
 fn download(text: Str, name: Str) { Files.download(File([text], name)) }
 
 pub view Toolbar() {
+  var is_helping = false
+
   <Menu class="ghost" aria-label="New story">
     view label() {
       <Icon name={icons.file_plus}/><span class="wide-only">"New story"</span>
@@ -29,4 +32,8 @@ pub view Toolbar() {
     </MenuItem>
     <MenuItem on.click={download(notepad.text, "story.txt")}>"Download the notepad"</MenuItem>
   </Menu>
+  <button class="ghost" aria-label="Help" on.click={@is_helping = true}>
+    <Icon name={icons.book_open}/><span class="wide-only">"Help"</span>
+  </button>
+  if @is_helping { <Help on.close={@is_helping = false}/> }
 }

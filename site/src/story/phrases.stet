@@ -1,0 +1,30 @@
+// A sample of each kind of event, for someone to add and then change.
+import ./figures { Currency }
+import ./script { without_comment }
+
+pub table Phrase | label: Str      | sample: Str {
+  shares         | "Shares"        | "Sam has 1,000,000 shares"
+  early          | "Early money"   | "Kim invests $100k at $8m cap or 20% discount"
+  round          | "Round"         | "Next round at $200m pre-money\n  Orchard invests $25m\n  Pool to 10%"
+  pool           | "Pool top-up"   | "Pool to 15%"
+  grant          | "Staff options" | "Lee gets 50,000 options"
+}
+
+pub fn Phrase.text(self, currency: Currency) -> Text { @sample.replace("$", currency.symbol) }
+
+// The line that a new event should follow. That's the cursor's, unless it would split a round.
+pub fn line_to_follow(lines: [Str], cursor_line: Int) -> Int {
+  var last = min(cursor_line, lines.size - 1)
+  for line in last + 1..lines.size {
+    text = without_comment(lines[line])
+    if text.is_blank() { continue }
+    if not text[0].is_space() { break }
+    last = line
+  }
+
+  last
+}
+
+expect line_to_follow([""], 3) == 0
+expect line_to_follow(["a", "", "b", " c"], 0) == 0
+expect line_to_follow(["a", " b", "# c", " d", "", "e"], each(0..=3)) == 3

@@ -1,0 +1,27 @@
+import test_tabs { css, open_tab }
+import ../helpers { open_with, scene_title, small_story }
+
+with test_tabs
+
+test "the samples build a story from a blank page, with nothing left out" {
+  tab = open_with([""])
+  for phrase in Phrase.all { tab.click("Add {phrase.label.lower_ascii()}") }
+  expect tab.value("Notepad") == Phrase.all.map(phrase => phrase.sample).join("\n")
+  expect tab.count(css(".column")) == 5 and tab.count(css(".problems li")) == 0
+}
+
+test "a sample goes after the round that the cursor is in, and can be undone" {
+  tab = open_with(small_story)
+  tab.click("Show Seed")
+  tab.click("Add pool top-up")
+  expect tab.value("Notepad") == "{small_story.join("\n")}\nPool to 15%"
+  expect scene_title(tab) == "Pool to 15%"
+  tab.press("ctrl+z")
+  expect tab.value("Notepad") == small_story.join("\n")
+}
+
+test "a sample is in the story's currency" {
+  tab = open_with(["Maya has 1m shares", "Ana invests €5k early"])
+  tab.click("Add early money")
+  expect tab.has_text(css(".waiting"), "€100k from Kim")
+}
