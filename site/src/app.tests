@@ -43,3 +43,27 @@ test "the help opens and closes" {
   tab.click("Done")
   expect not tab.is_visible("Rounding")
 }
+
+test "the page fits a phone, and keeps its moment when the layout changes" {
+  tab = open_tab("/")
+  tab.click("Show Series B")
+  tab.resize(390, 800)
+  expect scene_title(tab) == "Series B"
+  expect not tab.overflows_horizontally(css("html"))
+  table = tab.bounding_box(css(".ownership table"))
+  column = tab.bounding_box("Show Series B")
+  expect table.x + table.width <= 390.0 and column.x + column.width <= 390.0
+}
+
+test "clicking and typing at random breaks nothing" {
+  set_time_limit(120s)
+  tab = open_tab("/")
+  expect tab.run_random_steps(60) succeeds
+}
+
+test "a long list of holders goes on to a second page" {
+  tab = open_with([List.filled_by(26, i => "Founder {i + 1} has {i + 1} shares").join("\n")])
+  expect holdings(tab).size == 25
+  tab.click("Next page")
+  expect holdings(tab) == ["Founder 1 1 0.28% +0.28 —"]
+}

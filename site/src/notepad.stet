@@ -72,6 +72,7 @@ fn pixels(field: HTMLTextAreaElement, property: Str) -> F64? {
 fn attach(field: HTMLTextAreaElement) {
   @row_height = pixels(field, "line-height") else @row_height
   @top_padding = pixels(field, "padding-top") else @top_padding
+  go_to(@cursor_line)
 
   document.on_selectionchange(_ => if field.matches(":focus") { read_cursor(field) })
   field.on_input(_ => read_cursor(field))

@@ -8,6 +8,7 @@ header {
 
 label {
   display: flex;
+  flex: none;
   align-items: center;
   gap: 0.5rem;
   color: var(--muted-foreground);
@@ -88,8 +89,8 @@ path {
   inset-inline: 0;
   display: flex;
   align-items: center;
-  justify-content: end;
-  padding-inline: 0.3rem;
+  justify-content: center;
+  padding-inline-start: max(0px, 6.3rem - 100%); /* In a narrow column, this dodges the marker. */
   color: #14231f;
   font-size: 0.72rem;
   font-variant-numeric: tabular-nums;
@@ -97,13 +98,20 @@ path {
 }
 
 .slice.hers {
-  justify-content: center;
+  z-index: 1;
+  padding: 0;
   font-size: 0.85rem;
   font-weight: 700;
 }
 
+/* A stake that won't fit in its band stands on top of it. */
+.slice.hers.thin {
+  align-items: end;
+  translate: 0 calc(-100% - 2px);
+}
+
 .caption {
-  max-height: 4.3em;
+  max-height: 5.6em;
   padding: 0.4rem 0.2rem 0;
   overflow: hidden;
   color: var(--muted-foreground);
@@ -159,7 +167,7 @@ hgroup p {
   --line: calc(var(--height) * var(--level) / 100);
 
   position: absolute;
-  top: max(0.8rem, var(--height) - max(var(--line), var(--line) / 2 + 1.6rem));
+  top: max(0.8rem, var(--height) - max(var(--line), var(--line) / 2 + 1.6rem, 2.5rem));
   left: calc(100% * var(--column) / var(--columns));
   z-index: 2;
   width: auto;

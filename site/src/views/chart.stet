@@ -37,8 +37,8 @@ pub view Chart() {
         <p>"Click a drop to see what caused it."</p>
       </hgroup>
       <label>
-        "Following"
-        <select value={following.name} on.change={following.follow(value)}>
+        <span class="wide-only">"Following"</span>
+        <select aria-label="Following" value={following.name} on.change={following.follow(value)}>
           for person in notepad.people { <option value={person}>{person}</option> }
         </select>
       </label>
@@ -81,11 +81,12 @@ view Column(position: Int, scene: Scene, bands: [Band]) {
         <span
           class="slice"
           class.hers={i == 0}
+          class.thin={stake < least_labeled}
           style.bottom="{css_percent(floor)}%"
           style.height="{css_percent(stake)}%"
           data-tip="{name_of(band.holder)}: {figures.stake(stake)}"
         >
-          if stake >= least_labeled and (i == 0 or position == notepad.position) {
+          if i == 0 or (stake >= least_labeled and position == notepad.position) {
             {figures.stake(stake)}
           }
         </span>

@@ -12,3 +12,16 @@
   height: auto;
   padding-block: 0.35rem;
 }
+
+.name {
+  width: max-content;
+  max-width: 24vw;
+  overflow-wrap: anywhere;
+  white-space: normal;
+}
+
+@media (max-width: 480px) {
+  .ownership :global(:is(td, th, button)) { font-size: 0.78rem }
+
+  .ownership :global(:is(td, th)) { padding-inline: 0.2rem }
+}

@@ -7,6 +7,8 @@ import ../story/ownership { Holding, holdings_at }
 import ../story/story { Scene }
 import ./holder { HolderName }
 
+const rows_on_a_page = data_table.Query {}.page_size
+
 pub view OwnershipTable(scene: Scene) {
   live rows = if notepad.told.scenes.is_empty() {
     []
@@ -15,20 +17,19 @@ pub view OwnershipTable(scene: Scene) {
   }
 
   live columns = [
-    column("name", "Holder", cell_class: "wrap"),
+    column("name", "Holder"),
     column("shares", "Shares"),
     column("stake", "Stake"),
     column("change", "Change"),
     column("worth", "Worth", numeric: true, has_data: false),
   ]
-  live table =
-    data_table.table(@rows, row => row.name, @columns, default_sort: "-shares", is_paged: false)
+  live table = data_table.table(@rows, row => row.name, @columns, default_sort: "-shares")
 
   <div class="ownership">
     <data_table.Table table={@table} label="Ownership" cards={false}>
       view cell(row, field) {
         match field {
-          "name" => <HolderName holder={row.holder()}/>
+          "name" => <div class="name"><HolderName holder={row.holder()}/></div>
           "shares" => "{row.shares.with_commas()}"
           "stake" => <strong>{figures.stake(row.stake)}</strong>
           "change" => <Change row={row} scene={scene}/>
@@ -36,6 +37,7 @@ pub view OwnershipTable(scene: Scene) {
         }
       }
     </data_table.Table>
+    if @rows.size > rows_on_a_page { <data_table.Footer table={@table}/> }
     <p class="total">
       <strong>"{figures.shares(scene.table().issued)} in all"</strong>
       <span class="muted">", counting options and the pool"</span>

@@ -71,3 +71,15 @@
   border-inline-end: 1px solid var(--border);
   cursor: text;
 }
+
+/* On a phone the lines need the whole width, and the preview has the same answers. */
+@media (max-width: 480px) {
+  .desk { --margin: 0px }
+
+  .margin { display: none }
+
+  .blank {
+    margin: 0;
+    border: 0;
+  }
+}

@@ -1,4 +1,7 @@
-p { margin: 0 }
+p {
+  flex: 1 1 20rem;
+  margin: 0;
+}
 
 .headline {
   display: flex;
