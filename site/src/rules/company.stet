@@ -31,6 +31,8 @@ fn promised_by_caps(waiting: [EarlyInvestment]) -> i128 {
 }
 
 pub fn Company.after(self, event: Event) -> Outcome {
+  claim if succeeds { identical(result.company.table, result.issuance.after) }
+
   // Caps that add up to the whole company are refused at once, without waiting for a round.
   claim if succeeds and event is :early(_) { promised_by_caps(result.company.waiting) < max_money }
 

@@ -20,10 +20,17 @@ pub data Conversion {
 // what the shares that the cap values are worth at that price.
 pub fn Terms.worth(self, base: Int) -> i128 {
   require base >= 0
+  claim @is_honored_by(result, base) and not @is_honored_by(result - 1, base)
 
   by_discount = divide_up(i128(@amount) * whole, whole - @discount)
   cap = @cap else return by_discount
   max(by_discount, divide_up(i128(@amount) * base, cap))
+}
+
+// Whether shares of this worth give the investor all that either term promised.
+spec fn Terms.is_honored_by(self, worth: Int, base: Int) -> Bool {
+  worth * (whole - @discount) >= @amount * whole
+    and if @cap is some(cap) { worth * cap >= @amount * base } else { true }
 }
 
 // Whether a price is at least what the discount alone would charge.
@@ -50,6 +57,9 @@ pub fn Terms.convert(self, round_price: Money, base: Money) -> Conversion {
 
   // Nobody pays more for having invested early.
   claim result.price <= round_price
+
+  // Nor do they take more than the round's price left room for, at the new investors' expense.
+  claim result.shares * round_price <= @worth(base)
 
   discount_price = Int(divide_up(i128(round_price) * (whole - @discount), whole))
   cap_price = @cap.map(cap => divide_up(i128(round_price) * cap, base))
