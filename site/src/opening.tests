@@ -52,3 +52,14 @@ test "the example of a pool does what its comment says" {
   rewrite(tab, "  Pool", "Pool")
   expect holdings(tab).has("Northwind 1,500,000 16.00% −4.00 $2m")
 }
+
+test "an indent made by Tab, and a sample that's added, are saved as typing is" {
+  tab = open_with(["Kim has 7 shares"])
+  tab.press("home")
+  tab.press("tab")
+  tab.reload()
+  expect tab.value("Notepad") == "  Kim has 7 shares"
+  tab.click("Add pool top-up")
+  tab.reload()
+  expect tab.value("Notepad") == "  Kim has 7 shares\nPool to 15%"
+}

@@ -29,6 +29,7 @@ pub view Sheet() {
     // The paper under the last line is somewhere to click and go on typing.
     <div
       class="blank"
+      role="presentation"
       on.click={notepad.edit_line(notepad.text.bytes.count(byte => byte == '\n'))}
     ></div>
     <Phrasebook/>
