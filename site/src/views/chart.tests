@@ -33,3 +33,17 @@ test "the chart follows whoever is chosen, until they leave the story" {
   expect tab.value("Following") == "Kim"
   expect tab.texts(css(".slice.hers")) == ["25.00%"]
 }
+
+test "her line, the labels and the marker stand where the stakes are" {
+  tab = open_with(small_story)
+  expect tab.texts(css(".caption small")) == ["$10k post"]
+  expect tab.attribute(css("path.followed"), "d") == "M0 2500 H176 C200 2500 200 5500 224 5500 H300"
+
+  // The marker is halfway down her drop from 75% to 45%, and each label is halfway up its band.
+  plot = tab.bounding_box(css("#chart svg"))
+  boxes = tab.bounding_boxes(css(".marker, [aria-pressed=true] .slice"))
+  for i, percent in [60.0, 22.5, 52.5, 65.0, 80.0, 95.0] {
+    middle = boxes[i].y + boxes[i].height / 2.0
+    expect (middle - plot.y - plot.height * (1.0 - percent / 100.0)).abs() < 1.0
+  }
+}

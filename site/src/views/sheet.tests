@@ -51,3 +51,14 @@ test "a refused round issues nothing, and its message leads to the line to mend"
   expect scene_title(tab) == "Seed"
   expect tab.count(css(".problems li")) == 0
 }
+
+test "the margin says which term each early investor got" {
+  tab = open_with([
+    "Maya has 9m shares",
+    "Ana invests $1k at $50m cap or 10% discount",
+    "Raj invests $1k at $50m cap",
+    "Seed at $8m pre",
+    "  Fund invests $2m",
+  ])
+  expect tab.texts(css(".margin li"))[1..3] == ["Line 2: by discount", "Line 3: full price"]
+}
