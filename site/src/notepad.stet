@@ -92,6 +92,7 @@ pub view Field() {
     @told.problems.map(it => Mark { line: it.line + 1, start: 0, end: lines[it.line].size })
   }
 
+  // The notation isn't TOML, but TOML's colors pick out its names, numbers and comments.
   <CodeField
     id="notepad"
     aria-label="Notepad"
