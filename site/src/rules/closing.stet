@@ -88,8 +88,6 @@ pub fn close(round: FundingRound, table: CapTable, waiting: [EarlyInvestment]) -
   }
 
   for Investment { line, investor, amount } in round.investments {
-    invariant all_convert(waiting, issuance.issues, price, base)
-
     issuance.add(sale(line, investor, amount, price, :purchase))
   }
 

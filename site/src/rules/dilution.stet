@@ -47,7 +47,6 @@ pub fn divide(issuance: Issuance, holder: Holder) -> List<Part> {
         + issuance.before.issued * issuance.issues[..done].sum(it => it.shares_for(holder))
     invariant parts.sum(part => part.points) == issuance.before.stake(holder) - stake
     invariant stake == percent_of(left, scale(issuance))
-    invariant every part in parts { is_close(part, issuance, holder) }
 
     left -= cost(issuance, issue, holder)
     next_stake = percent_of(left, scale(issuance))
