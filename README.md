@@ -42,10 +42,10 @@ These are **proved**, for every call that returns:
 - The parts of a drop add up exactly to the drop, and each is within 0.01 points of its exact cost.
 
 Those proofs take as given the formulas in `rules/pricing.stet` for what's spoken for and for what a
-cap is measured against. These are **only tested**:
+cap is measured against, and the code that hands them a round's figures. These are **only tested**:
 
-- Those formulas. Generated rounds are compared with a model that goes round the circular sum as a
-  spreadsheet would, for the price, the shares and whether the round is refused.
+- Those formulas and that code. Generated rounds are compared with a model that goes round the
+  circular sum as a spreadsheet would, for the price, the shares and whether the round is refused.
 - That conversions and the pool don't dilute a round's new investors, apart from rounding.
 - Reading the notepad, including its refusal of a 100% pool or discount, or of an investment as large
   as its cap.
