@@ -3,7 +3,7 @@ import ./cap_table { CapTable }
 import ./early { Conversion }
 import ./event { EarlyInvestment, FundingRound, Investment }
 import ./issuance { Cause, Issuance, Issue }
-import ./pricing { Deal }
+import ./pricing { Deal, least_price }
 import ./refusal { Refusal }
 import ./units { Money, Shares, max_money, whole }
 
@@ -41,6 +41,8 @@ fn sale(line: Int, investor: Str, amount: Money, price: Money, cause: Cause) -> 
 
   claim if succeeds { result.shares > 0 }
 
+  // A cap or a discount can take a price far below the round's, to where six places can't quote it.
+  if price < least_price { fail Refusal.price_too_low }
   if amount < price { fail Refusal.buys_no_share(investor) }
   shares = Shares.of(amount / price) else fail Refusal.too_many_shares
   Issue { line, holder: :person(investor), shares, cause }

@@ -58,6 +58,10 @@ fn spreadsheet(plan: Plan, notes: [Note]) -> Answer? {
   }
 }
 
+fn prices_paid(notes: [Note], answer: Answer) -> List<F64> {
+  List.filled_by(notes.size, i => F64(notes[i].amount) * 1000.0 / answer.converted[i])
+}
+
 fn run(plan: Plan, notes: [Note]) -> Company {
   var company = founded(plan.shares * 1000, (plan.pool else 0) * 1000)
   for i, note in notes {
@@ -81,7 +85,8 @@ test "a round agrees with a spreadsheet that goes round the circular sum" (plan:
   expected = spreadsheet(plan, notes)
   company = run(plan, notes) catch refusal {
     expect refusal is :whole_company(_) | :price_too_low
-    expect expected is none
+    is_too_cheap = expected is some(it) and prices_paid(notes, it).any(paid => paid < 0.000_1)
+    expect expected is none or (is_too_cheap and refusal is :price_too_low)
     return
   }
 
@@ -91,7 +96,8 @@ test "a round agrees with a spreadsheet that goes round the circular sum" (plan:
   // The price is rounded down to a millionth, and the shares may be out by as much in proportion.
   expect -1e-9 <= answer.price - price <= 1.001e-6
   for i, shares in answer.converted {
-    paid = F64(notes[i].amount) * 1000.0 / shares
+    paid = prices_paid(notes, answer)[i]
+    expect paid > 0.000_099
     held = F64(company.table.held_by(:person("Angel {i}")))
     expect (held - shares).abs() <= 1.001 + shares * 1.02e-6 / paid
   }
