@@ -51,9 +51,36 @@ pub spec fn Terms.is_better_price(self, price: Int, round_price: Int, base: Int)
     and not @covers_cap_price(price - 1, round_price, base)
 }
 
+// Each price that's shown is what its term alone would charge, rounded up.
+pub spec fn Conversion.quotes(self, terms: Terms, round_price: Int, base: Int) -> Bool {
+  terms.covers_discount_price(@discount_price, round_price)
+    and not terms.covers_discount_price(@discount_price - 1, round_price)
+    and if @cap_price is some(price) {
+      terms.covers_cap_price(price, round_price, base)
+        and not terms.covers_cap_price(price - 1, round_price, base)
+    } else {
+      terms.cap is none
+    }
+}
+
+// The term that's said to apply is the one whose price was paid. A tie goes to the discount.
+pub spec fn Conversion.names_the_term_paid(self) -> Bool {
+  match @basis {
+    :cap => @cap_price is some(capped) and @price == capped and capped < @discount_price
+    :discount => @price == @discount_price and if @cap_price is some(capped) { @price <= capped }
+  }
+}
+
+// The investor gets the whole shares that their money buys at the better price, and is told why.
+pub spec fn Conversion.honors(self, terms: Terms, round_price: Int, base: Int) -> Bool {
+  terms.is_better_price(@price, round_price, base)
+    and @shares == terms.amount / @price
+    and @quotes(terms, round_price, base)
+    and @names_the_term_paid()
+}
+
 pub fn Terms.convert(self, round_price: Money, base: Money) -> Conversion {
-  claim @is_better_price(result.price, round_price, base)
-  claim result.shares == @amount / result.price
+  claim result.honors(self, round_price, base)
 
   // Nobody pays more for having invested early.
   claim result.price <= round_price
