@@ -15,7 +15,35 @@ fn checked_money(amount: i128) -> Money {
   Int(amount)
 }
 
+// The figures that get priced are the ones that were typed.
+pub spec fn is_deal_for(
+  deal: Deal,
+  round: FundingRound,
+  table: CapTable,
+  waiting: [EarlyInvestment],
+) -> Bool {
+  deal.post_money == round.post_money()
+    and deal.new_money == round.new_money()
+    and deal.pool_target == round.pool_target()
+    and deal.early == waiting.map(investment => investment.terms)
+    and deal.issued == table.issued
+    and deal.pool == table.held_by(:pool)
+}
+
+// Whether the typed terms leave nothing for the earlier holders. New investors are promised their
+// money's worth, and the pool its part. A cap promises its part of what those two leave.
+pub spec fn promises_whole_company(round: FundingRound, waiting: [EarlyInvestment]) -> Bool {
+  to_pool = (round.post_money() * round.pool_target()).ceil_div(whole)
+  left = round.post_money() - round.new_money() - to_pool
+  left <= 0 or waiting.sum(investment => investment.terms.exact_worth(left)) >= left
+}
+
 fn deal_for(round: FundingRound, table: CapTable, waiting: [EarlyInvestment]) -> Deal {
+  claim if succeeds { is_deal_for(result, round, table, waiting) }
+  claim if succeeds {
+    result.promises_everything() == promises_whole_company(round, waiting)
+  }
+
   if table.issued == 0 { fail Refusal.no_shares_yet }
   if round.investments.is_empty() { fail Refusal.no_investors }
 
@@ -64,7 +92,9 @@ spec fn all_convert(
 }
 
 pub fn close(round: FundingRound, table: CapTable, waiting: [EarlyInvestment]) -> Closing {
-  claim if succeeds { not result.deal.promises_everything() }
+  claim if promises_whole_company(round, waiting) { fails }
+  claim if succeeds { is_deal_for(result.deal, round, table, waiting) }
+  claim if succeeds { result.deal.is_highest_price(result.price) }
   claim if succeeds {
     all_convert(waiting, result.issuance.issues, result.price, result.deal.base(result.price))
   }

@@ -21,10 +21,20 @@ pub data Conversion {
 pub fn Terms.worth(self, base: Int) -> i128 {
   require base >= 0
   claim @is_honored_by(result, base) and not @is_honored_by(result - 1, base)
+  claim result == @exact_worth(base)
 
   by_discount = divide_up(i128(@amount) * whole, whole - @discount)
   cap = @cap else return by_discount
   max(by_discount, divide_up(i128(@amount) * base, cap))
+}
+
+// The same for claims, whose numbers can't overflow.
+pub spec fn Terms.exact_worth(self, base: Int) -> Int {
+  claim @is_honored_by(result, base) and not @is_honored_by(result - 1, base)
+  claim result >= @amount
+
+  by_discount = (@amount * whole).ceil_div(whole - @discount)
+  if @cap is some(cap) { max(by_discount, (@amount * base).ceil_div(cap)) } else { by_discount }
 }
 
 // Whether shares of this worth give the investor all that either term promised.

@@ -18,6 +18,21 @@ pub data FundingRound {
   pool: PoolTarget? = none,
 }
 
+pub spec fn FundingRound.new_money(self) -> Int {
+  @investments.sum(investment => investment.amount)
+}
+
+pub spec fn FundingRound.post_money(self) -> Int {
+  match @valuation {
+    :pre_money(valuation) => valuation + @new_money()
+    :post_money(valuation) => valuation
+  }
+}
+
+pub spec fn FundingRound.pool_target(self) -> Int {
+  if @pool is some(target) { target.percent } else { 0 }
+}
+
 pub type Event =
   | allot(List<Allotment>)
   | grant(name: Text, options: Shares)

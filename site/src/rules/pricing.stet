@@ -23,37 +23,78 @@ pub data Deal {
 
 // What the pool's new shares are worth. Those that it already has count toward its target.
 pub fn Deal.top_up_worth(self, price: Int) -> i128 {
+  claim result == @exact_top_up(price)
+
   max(0, divide_up(i128(@post_money) * @pool_target, whole) - i128(price) * @pool)
 }
 
 // What's left for the earlier shares and those that convert, which are the ones that a cap values.
 pub fn Deal.base(self, price: Int) -> Int {
+  claim result == @exact_base(price)
+
   Int(max(0, @post_money - @new_money - @top_up_worth(price)))
 }
 
 pub fn Deal.early_worth(self, price: Int) -> i128 {
+  claim result == @exact_early_worth(price)
+
   base = @base(price)
   @early.sum(terms => terms.worth(base))
 }
 
 fn Deal.spoken_for(self, price: Int) -> i128 {
+  claim result == @exact_spoken_for(price)
+
   i128(price) * @issued + @early_worth(price) + @top_up_worth(price) + @new_money
 }
 
-// This is why the search can't miss a better answer: only one price fits while the next doesn't.
-pub proof fn Deal.more_is_spoken_for_at_a_higher_price(self, lower: Money, higher: Money) {
-  require lower <= higher
-  claim if @spoken_for(lower) returns less and @spoken_for(higher) returns more { less <= more }
+// These are the same four figures for claims, whose numbers can't overflow.
+pub spec fn Deal.exact_top_up(self, price: Int) -> Int {
+  max(0, (@post_money * @pool_target).ceil_div(whole) - price * @pool)
+}
 
-  prove @top_up_worth(lower) - @top_up_worth(higher) <= (higher - lower) * @issued
-  prove @base(lower) <= @base(higher)
-  prove every terms in @early { terms.worth(@base(lower)) <= terms.worth(@base(higher)) }
+pub spec fn Deal.exact_base(self, price: Int) -> Int {
+  max(0, @post_money - @new_money - @exact_top_up(price))
+}
 
-  sum_le(@early, terms => terms.worth(@base(lower)), terms => terms.worth(@base(higher)))
+pub spec fn Deal.exact_early_worth(self, price: Int) -> Int {
+  claim result >= 0
+
+  @early.sum(terms => terms.exact_worth(@exact_base(price)))
+}
+
+pub spec fn Deal.exact_spoken_for(self, price: Int) -> Int {
+  price * @issued + @exact_early_worth(price) + @exact_top_up(price) + @new_money
 }
 
 // At a price of zero the earlier holders have nothing, so all that's spoken for is a promise.
-pub fn Deal.promises_everything(self) -> Bool { @spoken_for(0) >= @post_money }
+pub spec fn Deal.promises_everything(self) -> Bool { @exact_spoken_for(0) >= @post_money }
+
+pub spec fn Deal.fits(self, price: Int) -> Bool { @exact_spoken_for(price) <= @post_money }
+
+pub spec fn Deal.is_highest_price(self, price: Int) -> Bool {
+  price >= least_price and @fits(price) and not @fits(price + 1)
+}
+
+// This is why the search can't miss a better answer: only one price fits while the next doesn't.
+pub proof fn Deal.more_is_spoken_for_at_a_higher_price(self, lower: Int, higher: Int) {
+  require lower <= higher
+  claim @exact_spoken_for(lower) <= @exact_spoken_for(higher)
+
+  (less, more) = (@exact_base(lower), @exact_base(higher))
+  prove @exact_top_up(lower) - @exact_top_up(higher) <= (higher - lower) * @issued
+  prove less <= more
+  prove every terms in @early { terms.exact_worth(less) <= terms.exact_worth(more) }
+
+  sum_le(@early, terms => terms.exact_worth(less), terms => terms.exact_worth(more))
+}
+
+pub proof fn Deal.no_higher_price_fits(self, price: Int, higher: Int) {
+  require @is_highest_price(price), price < higher
+  claim not @fits(higher)
+
+  @more_is_spoken_for_at_a_higher_price(price + 1, higher)
+}
 
 fn Deal.promises(self) -> Promises {
   Promises {
@@ -64,11 +105,10 @@ fn Deal.promises(self) -> Promises {
 }
 
 pub fn Deal.price(self) -> Money {
-  claim if @promises_everything() { fails }
-  claim if succeeds { @spoken_for(result) <= @post_money < @spoken_for(result + 1) }
-  claim if fails {
-    @promises_everything() or @spoken_for(least_price) > @post_money
-  }
+  claim if succeeds { @is_highest_price(result) }
+  claim fails == (@promises_everything() or not @fits(least_price))
+  claim if @promises_everything() { fails Refusal.whole_company(_) }
+  claim if fails and not @promises_everything() { fails Refusal.price_too_low }
 
   // Whatever their terms, the cash and the pool never take up the whole valuation between them.
   spec cash = @new_money + @early.sum(terms => terms.amount)
@@ -76,7 +116,7 @@ pub fn Deal.price(self) -> Money {
     cash * whole + @pool_target * @post_money < @post_money * whole
   }
 
-  if @promises_everything() { fail Refusal.whole_company(@promises()) }
+  if @spoken_for(0) >= @post_money { fail Refusal.whole_company(@promises()) }
   if @spoken_for(least_price) > @post_money { fail Refusal.price_too_low }
 
   var fits = least_price, too_high = @post_money + 1
