@@ -76,33 +76,9 @@ fn sale(line: Int, investor: Str, amount: Money, price: Money, cause: Cause) -> 
   Issue { line, holder: :person(investor), shares, cause }
 }
 
-// Each early investor is issued what their money buys at the better of their two prices.
-spec fn all_convert(
-  early: [EarlyInvestment],
-  issues: [Issue],
-  round_price: Int,
-  base: Int,
-) -> Bool {
-  early.size <= issues.size and every i, investment in early {
-    issues[i].holder == :person(investment.investor) and any price: Money {
-      investment.terms.is_better_price(price, round_price, base)
-        and issues[i].shares == investment.terms.amount / price
-    }
-  }
-}
-
 pub fn close(round: FundingRound, table: CapTable, waiting: [EarlyInvestment]) -> Closing {
   claim if promises_whole_company(round, waiting) { fails }
-  claim if succeeds { is_deal_for(result.deal, round, table, waiting) }
-  claim if succeeds { result.deal.is_highest_price(result.price) }
-  claim if succeeds {
-    all_convert(waiting, result.issuance.issues, result.price, result.deal.base(result.price))
-  }
-
-  // The pool reaches its target after everything else in the round has been counted.
-  claim if succeeds and round.pool is some(target) {
-    result.issuance.after.held_by(:pool) * whole >= target.percent * result.issuance.after.issued
-  }
+  claim if succeeds { result.settles(round, table, waiting) }
 
   deal = deal_for(round, table, waiting)
   price = deal.price()
@@ -110,8 +86,10 @@ pub fn close(round: FundingRound, table: CapTable, waiting: [EarlyInvestment]) -
 
   var issuance = Issuance(table), converted = List<Converted>()
   for done, investment in waiting {
-    invariant issuance.issues.size == done
-    invariant all_convert(waiting[..done], issuance.issues, price, base)
+    invariant identical(issuance.before, table) and issuance.issues.size == done
+    invariant all_convert(waiting[..done], converted, issuance.issues, price, base)
+    invariant has_gained(issuance.after, table, converted, [], price)
+    invariant issuance.after.held_by(:pool) == table.held_by(:pool)
 
     EarlyInvestment { line, investor, terms } = investment
     conversion = terms.convert(price, base)
@@ -119,10 +97,87 @@ pub fn close(round: FundingRound, table: CapTable, waiting: [EarlyInvestment]) -
     converted.push(Converted { investment, conversion })
   }
 
-  for Investment { line, investor, amount } in round.investments {
+  for done, Investment { line, investor, amount } in round.investments {
+    invariant identical(issuance.before, table) and issuance.issues.size == waiting.size + done
+    invariant all_convert(waiting, converted, issuance.issues, price, base)
+    invariant all_buy(round.investments[..done], issuance.issues[waiting.size..], price)
+    invariant has_gained(issuance.after, table, converted, round.investments[..done], price)
+    invariant issuance.after.held_by(:pool) == table.held_by(:pool)
+
     issuance.add(sale(line, investor, amount, price, :purchase))
   }
 
   if round.pool is some(target) { issuance.top_up(target) }
   Closing { deal, price, converted, issuance }
+}
+
+// All that a round does. Its issues are one for each early investor, one for each new investor and
+// any top-up, in that order, and there are no others.
+pub spec fn Closing.settles(
+  self,
+  round: FundingRound,
+  table: CapTable,
+  waiting: [EarlyInvestment],
+) -> Bool {
+  issues = @issuance.issues
+  is_deal_for(@deal, round, table, waiting)
+    and not promises_whole_company(round, waiting)
+    and @deal.is_highest_price(@price)
+    and identical(@issuance.before, table)
+    and all_convert(waiting, @converted, issues, @price, @deal.exact_base(@price))
+    and all_buy(round.investments, issues[waiting.size..], @price)
+    and @issuance.ends_by_topping_up(waiting.size + round.investments.size, round.pool)
+    and has_gained(@issuance.after, table, @converted, round.investments, @price)
+}
+
+// The first issues are the early investors', and each is just what the workings show.
+spec fn all_convert(
+  early: [EarlyInvestment],
+  converted: [Converted],
+  issues: [Issue],
+  round_price: Int,
+  base: Int,
+) -> Bool {
+  converted.size == early.size and early.size <= issues.size and every i, investment in early {
+    conversion = converted[i].conversion
+    converted[i].investment == investment
+      and conversion.honors(investment.terms, round_price, base)
+      and conversion.price >= least_price
+      and issues[i].gives(
+        :person(investment.investor),
+        conversion.shares,
+        investment.line,
+        :conversion,
+      )
+  }
+}
+
+// The first issues are the new investors', and each is the whole shares that their money buys.
+spec fn all_buy(investments: [Investment], issues: [Issue], price: Money) -> Bool {
+  investments.size <= issues.size and every i, it in investments {
+    issues[i].gives(:person(it.investor), it.amount / price, it.line, :purchase)
+  }
+}
+
+// Each person gains what their own money converts to or buys, even over several lines. So someone
+// who put in nothing holds what they held before.
+spec fn has_gained(
+  after: CapTable,
+  before: CapTable,
+  converted: [Converted],
+  investments: [Investment],
+  price: Money,
+) -> Bool {
+  sold = converted.sum(it => it.conversion.shares) + investments.sum(it => it.amount / price)
+  after.issued - after.held_by(:pool) == before.issued - before.held_by(:pool) + sold
+    and every name: Text {
+      after.held_by(:person(name))
+        == before.held_by(:person(name))
+          + converted.sum(it => if it.investment.investor == name {
+            it.conversion.shares
+          } else {
+            0
+          })
+          + investments.sum(it => if it.investor == name { it.amount / price } else { 0 })
+    }
 }

@@ -1,12 +1,16 @@
 import ./cap_table { CapTable, Holder }
 import ./event { PoolTarget }
-import ./units { Shares }
+import ./units { Shares, whole }
 
 pub type Cause = allotment | conversion | purchase | top_up
 pub data Issue { line: Int, holder: Holder, shares: Shares, cause: Cause }
 
 pub fn Issue.shares_for(self, holder: Holder) -> Shares {
   if @holder == holder { @shares } else { 0 }
+}
+
+pub spec fn Issue.gives(self, holder: Holder, shares: Int, line: Int, cause: Cause) -> Bool {
+  @holder == holder and @shares == shares and shares > 0 and @line == line and @cause == cause
 }
 
 // The new shares of one event. They account for every difference between the two tables.
@@ -35,4 +39,18 @@ pub fn Issuance.top_up(edit self, target: PoolTarget) {
   if shares > 0 {
     @issues.push(Issue { line: target.line, holder: :pool, shares, cause: :top_up })
   }
+}
+
+// Only a top-up follows the first `count` issues. It's the fewest shares that bring the pool to its
+// target once everything else is counted, and there's none if the pool has enough or no target.
+pub spec fn Issuance.ends_by_topping_up(self, count: Int, pool_target: PoolTarget?) -> Bool {
+  pool = @after.held_by(:pool)
+  added = pool - @before.held_by(:pool)
+  is_left_alone = @issues.size == count and added == 0
+  target = pool_target else return is_left_alone
+  is_topped_up = @issues.size == count + 1
+    and @issues.last() is some(issue)
+    and issue.gives(:pool, added, target.line, :top_up)
+    and (pool - 1) * whole < target.percent * (@after.issued - 1)
+  pool * whole >= target.percent * @after.issued and (is_left_alone or is_topped_up)
 }
