@@ -53,6 +53,7 @@ pub fn CapTable.grant(edit self, name: Str, options: Shares) {
 // Issues the fewest shares that bring the pool to `target`, and returns how many that took. They
 // also swell the total that the pool is measured against, which is why it divides by the rest.
 pub fn CapTable.top_up(edit self, target: Percent) -> Shares {
+  claim fails == (old self).is_out_of_reach(target)
   claim if fails { identical(self, old self) }
   claim if succeeds { @issued == old @issued + result }
   claim if succeeds { @held_by(:pool) * whole >= target * @issued }
@@ -66,4 +67,9 @@ pub fn CapTable.top_up(edit self, target: Percent) -> Shares {
   shares = Int(divide_up(shortfall, whole - target))
   @issue(:pool, shares)
   shares
+}
+
+// Whether the pool would be short of `target` even if it got every share that the limit allows.
+pub spec fn CapTable.is_out_of_reach(self, target: Percent) -> Bool {
+  (@held_by(:pool) + max_shares - @issued) * whole < target * max_shares
 }

@@ -5,7 +5,7 @@ import ./event { EarlyInvestment, FundingRound, Investment }
 import ./issuance { Cause, Issuance, Issue }
 import ./pricing { Deal, least_price }
 import ./refusal { Refusal }
-import ./units { Money, Shares, max_money, whole }
+import ./units { Money, Shares, max_money, max_shares, whole }
 
 pub data Converted { investment: EarlyInvestment, conversion: Conversion }
 pub data Closing { deal: Deal, price: Money, converted: List<Converted>, issuance: Issuance }
@@ -76,20 +76,37 @@ fn sale(line: Int, investor: Str, amount: Money, price: Money, cause: Cause) -> 
   Issue { line, holder: :person(investor), shares, cause }
 }
 
-pub fn close(round: FundingRound, table: CapTable, waiting: [EarlyInvestment]) -> Closing {
-  claim if promises_whole_company(round, waiting) { fails }
-  claim if succeeds { result.settles(round, table, waiting) }
+fn convert_all(
+  edit issuance: Issuance,
+  waiting: [EarlyInvestment],
+  price: Money,
+  base: Money,
+) -> List<Converted> {
+  proved require issuance.issues.is_empty()
+  spec table = old issuance.before
+  spec worth = waiting.sum(it => it.terms.exact_worth(base))
+  claim identical(issuance.before, table)
+  claim if succeeds {
+    issuance.issues.size == waiting.size
+      and all_convert(waiting, result, issuance.issues, price, base)
+      and has_gained(issuance.after, table, result, [], price)
+      and issuance.after.held_by(:pool) == table.held_by(:pool)
+      and (issuance.after.issued - table.issued) * price <= worth
+  }
 
-  deal = deal_for(round, table, waiting)
-  price = deal.price()
-  base = deal.base(price)
+  claim if fails refusal {
+    cannot_convert(refusal, waiting, price, base)
+      or (refusal == :too_many_shares and (max_shares - table.issued) * price < worth)
+  }
 
-  var issuance = Issuance(table), converted = List<Converted>()
+  var converted = List<Converted>()
   for done, investment in waiting {
     invariant identical(issuance.before, table) and issuance.issues.size == done
     invariant all_convert(waiting[..done], converted, issuance.issues, price, base)
     invariant has_gained(issuance.after, table, converted, [], price)
     invariant issuance.after.held_by(:pool) == table.held_by(:pool)
+    invariant (issuance.after.issued - table.issued) * price
+      <= worth - waiting[done..].sum(it => it.terms.exact_worth(base))
 
     EarlyInvestment { line, investor, terms } = investment
     conversion = terms.convert(price, base)
@@ -97,15 +114,59 @@ pub fn close(round: FundingRound, table: CapTable, waiting: [EarlyInvestment]) -
     converted.push(Converted { investment, conversion })
   }
 
-  for done, Investment { line, investor, amount } in round.investments {
-    invariant identical(issuance.before, table) and issuance.issues.size == waiting.size + done
-    invariant all_convert(waiting, converted, issuance.issues, price, base)
-    invariant all_buy(round.investments[..done], issuance.issues[waiting.size..], price)
-    invariant has_gained(issuance.after, table, converted, round.investments[..done], price)
-    invariant issuance.after.held_by(:pool) == table.held_by(:pool)
+  converted
+}
+
+fn sell_to_all(edit issuance: Issuance, investments: [Investment], price: Money) {
+  proved require price >= least_price
+  spec start = old issuance
+  spec money = investments.sum(it => it.amount)
+  claim identical(issuance.before, start.before)
+  claim if succeeds {
+    issuance.issues.size == start.issues.size + investments.size
+      and issuance.issues[..start.issues.size] == start.issues
+      and all_buy(investments, issuance.issues[start.issues.size..], price)
+      and has_gained(issuance.after, start.after, [], investments, price)
+      and issuance.after.held_by(:pool) == start.after.held_by(:pool)
+      and (issuance.after.issued - start.after.issued) * price <= money
+  }
+
+  claim if fails refusal {
+    cannot_buy(refusal, investments, price)
+      or (refusal == :too_many_shares and (max_shares - start.after.issued) * price < money)
+  }
+
+  for done, Investment { line, investor, amount } in investments {
+    invariant identical(issuance.before, start.before)
+    invariant issuance.issues.size == start.issues.size + done
+    invariant issuance.issues[..start.issues.size] == start.issues
+    invariant all_buy(investments[..done], issuance.issues[start.issues.size..], price)
+    invariant has_gained(issuance.after, start.after, [], investments[..done], price)
+    invariant issuance.after.held_by(:pool) == start.after.held_by(:pool)
+    invariant (issuance.after.issued - start.after.issued) * price
+      <= money - investments[done..].sum(it => it.amount)
 
     issuance.add(sale(line, investor, amount, price, :purchase))
   }
+}
+
+pub fn close(round: FundingRound, table: CapTable, waiting: [EarlyInvestment]) -> Closing {
+  claim if promises_whole_company(round, waiting) { fails }
+  claim if succeeds { result.settles(round, table, waiting) }
+  claim if fails refusal { is_reason_to_refuse(refusal, round, table, waiting) }
+
+  deal = deal_for(round, table, waiting)
+  price = deal.price()
+  base = deal.base(price)
+  prove waiting.sum(it => it.terms.exact_worth(base)) == deal.exact_early_worth(price)
+
+  var issuance = Issuance(table)
+  converted = convert_all(edit issuance, waiting, price, base)
+  sell_to_all(edit issuance, round.investments, price)
+
+  // The price left room for the pool, so a top-up passes the limit only if the valuation does.
+  proof deal.leaves_room_for_the_pool(price, issuance.after.issued - table.issued)
+  prove if issuance.after.is_out_of_reach(deal.pool_target) { deal.post_money > max_shares * price }
 
   if round.pool is some(target) { issuance.top_up(target) }
   Closing { deal, price, converted, issuance }
@@ -180,4 +241,49 @@ spec fn has_gained(
           })
           + investments.sum(it => if it.investor == name { it.amount / price } else { 0 })
     }
+}
+
+// A round is refused only for a reason that's true of it, so a sound one always closes.
+pub spec fn is_reason_to_refuse(
+  refusal: Refusal,
+  round: FundingRound,
+  table: CapTable,
+  waiting: [EarlyInvestment],
+) -> Bool {
+  match refusal {
+    :no_shares_yet => table.issued == 0
+    :no_investors => round.investments.is_empty()
+    :too_much_money => max(round.new_money(), round.post_money()) > max_money
+    :whole_company(_) => promises_whole_company(round, waiting)
+    else => any deal: Deal {
+      is_deal_for(deal, round, table, waiting)
+        and if deal.fits(least_price) {
+          any price: Money {
+            deal.is_highest_price(price)
+              and (cannot_convert(refusal, waiting, price, deal.exact_base(price))
+                or cannot_buy(refusal, round.investments, price)
+                or (refusal == :too_many_shares and deal.post_money > max_shares * price))
+          }
+        } else {
+          refusal == :price_too_low
+        }
+    }
+  }
+}
+
+spec fn cannot_convert(
+  refusal: Refusal,
+  waiting: [EarlyInvestment],
+  price: Int,
+  base: Int,
+) -> Bool {
+  any it in waiting {
+    (refusal == :price_too_low and it.terms.charges_at_most(least_price - 1, price, base))
+      or (refusal == :buys_no_share(it.investor)
+        and not it.terms.charges_at_most(it.terms.amount, price, base))
+  }
+}
+
+spec fn cannot_buy(refusal: Refusal, investments: [Investment], price: Int) -> Bool {
+  any it in investments { refusal == :buys_no_share(it.investor) and it.amount < price }
 }

@@ -53,12 +53,15 @@ spec fn Terms.covers_cap_price(self, price: Int, round_price: Int, base: Int) ->
   @cap is some(cap) and price * base >= round_price * cap
 }
 
+// Whether a price is at least what one of the two terms would charge by itself.
+pub spec fn Terms.charges_at_most(self, price: Int, round_price: Int, base: Int) -> Bool {
+  @covers_discount_price(price, round_price) or @covers_cap_price(price, round_price, base)
+}
+
 // The better of the two prices is the lowest that one of the terms allows by itself. A price with
 // both terms taken off would cover neither.
 pub spec fn Terms.is_better_price(self, price: Int, round_price: Int, base: Int) -> Bool {
-  (@covers_discount_price(price, round_price) or @covers_cap_price(price, round_price, base))
-    and not @covers_discount_price(price - 1, round_price)
-    and not @covers_cap_price(price - 1, round_price, base)
+  @charges_at_most(price, round_price, base) and not @charges_at_most(price - 1, round_price, base)
 }
 
 // Each price that's shown is what its term alone would charge, rounded up.
@@ -96,7 +99,7 @@ pub fn Terms.convert(self, round_price: Money, base: Money) -> Conversion {
   claim result.price <= round_price
 
   // Nor do they take more than the round's price left room for, at the new investors' expense.
-  claim result.shares * round_price <= @worth(base)
+  claim result.shares * round_price <= @exact_worth(base)
 
   discount_price = Int(divide_up(i128(round_price) * (whole - @discount), whole))
   cap_price = @cap.map(cap => divide_up(i128(round_price) * cap, base))
@@ -106,5 +109,15 @@ pub fn Terms.convert(self, round_price: Money, base: Money) -> Conversion {
     (Basis.discount, discount_price)
   }
 
+  proof @buys_no_more_than_its_worth(price, round_price, base)
   Conversion { cap_price, discount_price, basis, price, shares: @amount / price }
+}
+
+pub proof fn Terms.buys_no_more_than_its_worth(self, price: Money, round_price: Money, base: Int) {
+  require @charges_at_most(price, round_price, base)
+  claim (@amount / price) * round_price <= @exact_worth(base)
+
+  prove @amount * round_price <= @exact_worth(base) * price by {
+    cases @covers_discount_price(price, round_price)
+  }
 }

@@ -96,6 +96,13 @@ pub proof fn Deal.no_higher_price_fits(self, price: Int, higher: Int) {
   @more_is_spoken_for_at_a_higher_price(price + 1, higher)
 }
 
+// If the investors' `sold` shares are worth no more than was set aside for them, the pool's part of
+// the valuation is still there for it.
+pub proof fn Deal.leaves_room_for_the_pool(self, price: Money, sold: Int) {
+  require @fits(price), sold * price <= @exact_early_worth(price) + @new_money
+  claim (@issued - @pool + sold) * price * whole <= @post_money * (whole - @pool_target)
+}
+
 fn Deal.promises(self) -> Promises {
   Promises {
     new_money: percent_of(@new_money, @post_money),
