@@ -44,6 +44,10 @@ pub fn CapTable.grant(edit self, name: Str, options: Shares) {
     @held_by(:person(name)) == old @held_by(:person(name)) + options
   }
 
+  claim every other: Holder {
+    other == :pool or other == :person(name) or @held_by(other) == (old self).held_by(other)
+  }
+
   (left, held) = (@held_by(:pool), @held_by(:person(name)))
   if options > left { fail Refusal.pool_too_small(left) }
   @holdings[:pool] = left - options

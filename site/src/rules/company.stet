@@ -1,11 +1,11 @@
 // A company, and what each event does to it.
-import ./cap_table { CapTable }
-import ./closing { Closing, close }
+import ./cap_table { CapTable, Holder }
+import ./closing { Closing, close, is_reason_to_refuse }
 import ./early { Terms }
-import ./event { EarlyInvestment, Event }
+import ./event { Allotment, EarlyInvestment, Event }
 import ./issuance { Issuance, Issue }
 import ./refusal { Promises, Refusal }
-import ./units { Money, divide_up, max_money, percent_of }
+import ./units { Money, divide_up, max_money, max_shares, percent_of }
 
 // `waiting` has the early investments that haven't converted, and `price` is the last round's.
 pub data Company {
@@ -27,14 +27,26 @@ fn promised_by_cap(terms: Terms) -> i128 {
 }
 
 fn promised_by_caps(waiting: [EarlyInvestment]) -> i128 {
+  claim (result >= max_money) == caps_promise_everything(waiting)
+
   waiting.sum(investment => promised_by_cap(investment.terms))
 }
 
+// Whether the parts that the caps promise, each rounded up at its 18th place, come to one or more.
+spec fn caps_promise_everything(waiting: [EarlyInvestment]) -> Bool {
+  waiting.sum(it => if it.terms.cap is some(cap) {
+    (it.terms.amount * max_money).ceil_div(cap)
+  } else {
+    0
+  }) >= max_money
+}
+
 pub fn Company.after(self, event: Event) -> Outcome {
-  claim if succeeds { identical(result.company.table, result.issuance.after) }
+  claim if succeeds { result.follows(self, event) }
+  claim if fails refusal { @has_reason_to_refuse(event, refusal) }
 
   // Caps that add up to the whole company are refused at once, without waiting for a round.
-  claim if succeeds and event is :early(_) { promised_by_caps(result.company.waiting) < max_money }
+  claim if succeeds and event is :early(_) { not caps_promise_everything(result.company.waiting) }
 
   // An early investment waits until the next round, and never converts twice.
   claim if succeeds {
@@ -47,7 +59,12 @@ pub fn Company.after(self, event: Event) -> Outcome {
 
   var next = self, issuance = Issuance(@table)
   match event {
-    :allot(allotments) => for it in allotments {
+    :allot(allotments) => for done, it in allotments {
+      invariant identical(issuance.before, @table)
+        and are_allotted(allotments[..done], issuance.issues)
+      invariant issuance.after.issued + allotments[done..].sum(later => later.shares)
+        == @table.issued + allotments.sum(one => one.shares)
+
       issuance.add(Issue { line: it.line, holder: it.holder, shares: it.shares, cause: :allotment })
     }
     :grant(name, options) => {
@@ -75,4 +92,64 @@ pub fn Company.after(self, event: Event) -> Outcome {
 
   next.table = issuance.after
   Outcome { company: next, issuance }
+}
+
+// All that an event does to the company that it finds.
+pub spec fn Outcome.follows(self, before: Company, event: Event) -> Bool {
+  // A grant moves shares and issues none, so its issuance starts once they've moved.
+  starts_from_the_table = event is :grant(_, _) or identical(@issuance.before, before.table)
+  keeps_the_price = @closing is none and @company.price == before.price
+  changes_only_the_table = keeps_the_price and @company.waiting == before.waiting
+
+  starts_from_the_table and identical(@company.table, @issuance.after) and match event {
+    :allot(allotments) => changes_only_the_table and are_allotted(allotments, @issuance.issues)
+    :grant(name, options) => changes_only_the_table
+      and @issuance.issues.is_empty()
+      and is_granted(before.table, @company.table, name, options)
+    :top_up(target) =>
+      changes_only_the_table and before.table.issued > 0 and @issuance.ends_by_topping_up(0, target)
+    :early(investment) => keeps_the_price
+      and before.table.issued > 0
+      and identical(@company.table, before.table)
+      and @issuance.issues.is_empty()
+      and @company.waiting == before.waiting + [investment]
+      and not caps_promise_everything(@company.waiting)
+    :round(round) => @closing is some(closing)
+      and closing.settles(round, before.table, before.waiting)
+      and identical(@issuance, closing.issuance)
+      and @company.price == closing.price
+      and @company.waiting.is_empty()
+  }
+}
+
+spec fn are_allotted(allotments: [Allotment], issues: [Issue]) -> Bool {
+  issues == allotments.map(it => Issue {
+    line: it.line,
+    holder: it.holder,
+    shares: it.shares,
+    cause: :allotment,
+  })
+}
+
+spec fn is_granted(before: CapTable, after: CapTable, name: Text, options: Int) -> Bool {
+  after.issued == before.issued and every holder: Holder {
+    after.held_by(holder) - before.held_by(holder) == match holder {
+      :pool => -options
+      :person(person) => if person == name { options } else { 0 }
+    }
+  }
+}
+
+// An event is refused only for a reason that's true of it.
+pub spec fn Company.has_reason_to_refuse(self, event: Event, refusal: Refusal) -> Bool {
+  match (event, refusal) {
+    (:allot(allotments), :too_many_shares) =>
+      @table.issued + allotments.sum(it => it.shares) > max_shares
+    (:grant(_, options), :pool_too_small(left)) => left == @table.held_by(:pool) and options > left
+    (:top_up(_) | :early(_), :no_shares_yet) => @table.issued == 0
+    (:top_up(target), :too_many_shares) => @table.is_out_of_reach(target.percent)
+    (:early(investment), :whole_company(_)) => caps_promise_everything(@waiting + [investment])
+    (:round(round), _) => is_reason_to_refuse(refusal, round, @table, @waiting)
+    else => false
+  }
 }
