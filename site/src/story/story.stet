@@ -3,7 +3,7 @@ import ../rules/cap_table { CapTable, Holder }
 import ../rules/company { Company, Outcome }
 import ../rules/event { Event }
 import ./figures { Currency, percent }
-import ./script { Problem, read_script }
+import ./script { Entry, Problem, read_script }
 
 pub data Scene { first_line: Int, last_line: Int, event: Event, outcome: Outcome }
 
@@ -26,28 +26,67 @@ pub fn name_of(holder: Holder) -> Text {
 
 pub data Story { currency: Currency, scenes: List<Scene>, problems: List<Problem> }
 
+const unfounded = Company {}
+claim unfounded.table.issued == 0 and unfounded.waiting.is_empty() and unfounded.price is none
+
 // An event that's refused is left out, and the story goes on without it.
 pub fn tell(text: Str) -> Story {
+  // Each moment is its own event applied to the moment before, and nothing else. So an event that
+  // was refused in between has changed neither the table nor the waiting investments.
+  claim each_follows_the_last(result.scenes)
+
+  // Nothing that was read is dropped in silence.
+  claim if read_script(text) returns script {
+    any refused: List<Problem> {
+      accounts_for(script.entries, result.scenes, refused)
+        and is_permutation(result.problems, script.problems + refused)
+    }
+  }
+
   script = read_script(text)
-  var story = Story { currency: script.currency, scenes: [], problems: script.problems }
-  var company = Company {}
-  for entry in script.entries {
-    outcome = company.after(entry.event) catch refusal {
-      story.problems.push(Problem { line: entry.first_line, fault: :refused(refusal) })
+  var company = unfounded, scenes = List<Scene>(), refused = List<Problem>()
+  for done, entry in script.entries {
+    invariant identical(company, company_after(scenes)) and each_follows_the_last(scenes)
+    invariant accounts_for(script.entries[..done], scenes, refused)
+
+    Entry { first_line, last_line, event } = entry
+    outcome = company.after(event) catch refusal {
+      refused.push(Problem { line: first_line, fault: :refused(refusal) })
       continue
     }
 
     company = outcome.company
-    story.scenes.push(Scene {
-      first_line: entry.first_line,
-      last_line: entry.last_line,
-      event: entry.event,
-      outcome,
-    })
+    scenes.push(Scene { first_line, last_line, event, outcome })
   }
 
-  story.problems.sort_by(problem => problem.line)
-  story
+  problems = (script.problems + refused).sorted_by(problem => problem.line)
+  Story { currency: script.currency, scenes, problems }
+}
+
+spec fn company_after(scenes: [Scene]) -> Company {
+  if scenes.last() is some(scene) { scene.outcome.company } else { unfounded }
+}
+
+spec fn each_follows_the_last(scenes: [Scene]) -> Bool {
+  every i, scene in scenes {
+    scene.outcome.follows(company_after(scenes[..i]), scene.event)
+  }
+}
+
+// In order, each entry is either one scene or one refusal, whose reason was true at that moment.
+spec fn accounts_for(entries: [Entry], scenes: [Scene], refused: [Problem]) -> Bool {
+  entry = entries.last() else return scenes.is_empty() and refused.is_empty()
+  earlier = entries[..entries.size - 1]
+  is_played = scenes.last() is some(scene)
+    and (scene.first_line, scene.last_line) == (entry.first_line, entry.last_line)
+    and scene.event == entry.event
+    and accounts_for(earlier, scenes[..scenes.size - 1], refused)
+  is_refused = refused.last() is some(problem)
+    and problem.line == entry.first_line
+    and problem.fault is :refused(refusal)
+    and company_after(scenes).has_reason_to_refuse(entry.event, refusal)
+    and accounts_for(earlier, scenes, refused[..refused.size - 1])
+  is_played or is_refused
 }
 
 // The position of the scene that a cursor on `line` shows, which is the last to have begun by then.

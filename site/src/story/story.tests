@@ -28,6 +28,25 @@ test "refused terms say what they promised, and the story goes on without them" 
   ]
 }
 
+test "an early investment waits through a refused round, and a refused one never converts" {
+  story = tell("""
+    Maya has 9m shares
+    Ana invests $500k at $5m cap
+    Lee invests $900k at $1m cap
+    Seed at $10m pre
+      Fund invests $2m
+      Kim invests $0.50
+    Second try at $10m pre
+      Fund invests $2m
+    """)
+
+  // Kim's line refuses the round only after Ana's and the fund's shares have been worked out.
+  expect story.problems.map(problem => problem.line) == [2, 3]
+  expect story.scenes.map(scene => scene.title()) == ["Founding", "Ana invests", "Second try"]
+  expect story.scenes[2].table().holdings.map((holder, shares) => "{name_of(holder)} {shares}")
+    == ["Maya 9000000", "Ana 1000000", "Fund 2000000"]
+}
+
 test "a line shows the last scene to have begun" {
   story = tell(Example.lumen.text)
   expect [0, 5, 7, 8, 11, 14, 15, 99].map(line => story.position_at(line))
@@ -87,6 +106,22 @@ test "a story of extreme figures is told or refused, and never overflows" (
     parts = dilution.divide(scene.outcome.issuance, :person("maya"))
     expect parts.sum(part => part.points) == -story.change_at(position, :person("maya"))
   }
+}
+
+test "erasing the lines that are left out changes no figure" (passages: List<Passage>) {
+  // The second line ends the founding, which erasing a line could otherwise extend.
+  text = "maya has 1m shares\nPool to 5%\n{passages.map(passage => passage.text()).join("\n")}"
+  story = tell(text)
+  var lines = text.lines().map(_ => "")
+  for scene in story.scenes {
+    for line in scene.first_line..=scene.last_line { lines[line] = text.lines()[line] }
+  }
+
+  for problem in story.problems { lines[problem.line] = "" }
+
+  erased = tell(lines.join("\n"))
+  expect erased.problems.is_empty()
+  expect erased.scenes.map(scene => scene.outcome) == story.scenes.map(scene => scene.outcome)
 }
 
 test "any text can be told" (text: Text) {
