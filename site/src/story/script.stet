@@ -81,8 +81,12 @@ fn Reader.add_event(edit self, line: Int, statement: Statement) {
     }
   }
 
-  // The starting shares are one event, since the founders don't dilute each other.
-  if edit @script.entries is [first] and edit first.event is :allot(all) and event is :allot(more) {
+  // The starting shares are one event, since the founders don't dilute each other. Any event above
+  // them will be refused for want of shares, so it doesn't count.
+  founding = @script.entries.find_where(entry => entry.event is :allot(_)) else 0
+  if edit @script.entries[founding..] is [first]
+      and edit first.event is :allot(all)
+      and event is :allot(more) {
     all.extend(more)
     first.last_line = line
   } else {

@@ -47,6 +47,19 @@ test "an early investment waits through a refused round, and a refused one never
     == ["Maya 9000000", "Ana 1000000", "Fund 2000000"]
 }
 
+test "a refused event above the founders doesn't make them dilute each other" {
+  too_soon = each(
+    "Pool to 10%",
+    "Ana invests $1k at $1m cap",
+    "Priya gets 5 options",
+    "Seed at $1m pre\n  Fund invests $1k",
+  )
+  story = tell("{too_soon}\nMaya has 600 shares\nTom has 400 shares")
+  expect story.problems.map(problem => problem.line) == [0]
+  expect story.scenes.map(scene => scene.title()) == ["Founding"]
+  expect story.scenes[0].table().issued == 1000
+}
+
 test "a line shows the last scene to have begun" {
   story = tell(Example.lumen.text)
   expect [0, 5, 7, 8, 11, 14, 15, 99].map(line => story.position_at(line))
