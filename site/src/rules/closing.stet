@@ -5,6 +5,7 @@ import ./event { EarlyInvestment, FundingRound, Investment }
 import ./issuance { Cause, Issuance, Issue }
 import ./pricing { Deal, least_price }
 import ./refusal { Refusal }
+import ./stakes
 import ./units { Money, Shares, max_money, max_shares, whole }
 
 pub data Converted { investment: EarlyInvestment, conversion: Conversion }
@@ -154,6 +155,8 @@ pub fn close(round: FundingRound, table: CapTable, waiting: [EarlyInvestment]) -
   claim if promises_whole_company(round, waiting) { fails }
   claim if succeeds { result.settles(round, table, waiting) }
   claim if fails refusal { is_reason_to_refuse(refusal, round, table, waiting) }
+  claim if succeeds { stakes.new_investors_get_enough(result, round) }
+  claim if succeeds { stakes.capped_investors_get_enough(result) }
 
   deal = deal_for(round, table, waiting)
   price = deal.price()
@@ -169,7 +172,9 @@ pub fn close(round: FundingRound, table: CapTable, waiting: [EarlyInvestment]) -
   prove if issuance.after.is_out_of_reach(deal.pool_target) { deal.post_money > max_shares * price }
 
   if round.pool is some(target) { issuance.top_up(target) }
-  Closing { deal, price, converted, issuance }
+  closing = Closing { deal, price, converted, issuance }
+  proof stakes.nobody_gets_too_little(closing, round, table, waiting)
+  closing
 }
 
 // All that a round does. Its issues are one for each early investor, one for each new investor and
