@@ -157,6 +157,7 @@ pub fn close(round: FundingRound, table: CapTable, waiting: [EarlyInvestment]) -
   claim if fails refusal { is_reason_to_refuse(refusal, round, table, waiting) }
   claim if succeeds { stakes.new_investors_get_enough(result, round) }
   claim if succeeds { stakes.capped_investors_get_enough(result) }
+  claim if succeeds { stakes.nobody_gets_too_much(result, round) }
 
   deal = deal_for(round, table, waiting)
   price = deal.price()
@@ -173,7 +174,7 @@ pub fn close(round: FundingRound, table: CapTable, waiting: [EarlyInvestment]) -
 
   if round.pool is some(target) { issuance.top_up(target) }
   closing = Closing { deal, price, converted, issuance }
-  proof stakes.nobody_gets_too_little(closing, round, table, waiting)
+  proof stakes.hold_once_settled(closing, round, table, waiting)
   closing
 }
 
