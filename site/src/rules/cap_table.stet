@@ -15,6 +15,8 @@ pub fn CapTable.held_by(self, holder: Holder) -> Shares { @holdings.get(holder) 
 
 // A holder's part of the company, to the nearest hundredth of a point.
 pub fn CapTable.stake(self, holder: Holder) -> Int {
+  claim 2 * (result * @issued - @held_by(holder) * whole).abs() <= @issued
+
   if @issued == 0 { 0 } else { Int(percent_of(@held_by(holder), @issued)) }
 }
 

@@ -16,6 +16,12 @@ pub fn holdings_at(story: Story, position: Int) -> List<Holding> {
   // The rows add up to the total under them.
   claim result.sum(row => row.shares) == story.scenes[position].table().issued
 
+  // Each row has its own holder's figures.
+  claim every row in result {
+    row.shares == story.scenes[position].table().held_by(row.holder())
+      and row.stake == story.scenes[position].table().stake(row.holder())
+  }
+
   table = story.scenes[position].table()
   table.holdings.map((holder, shares) => Holding {
     name: name_of(holder),

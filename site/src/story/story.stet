@@ -91,6 +91,9 @@ spec fn accounts_for(entries: [Entry], scenes: [Scene], refused: [Problem]) -> B
 
 // The position of the scene that a cursor on `line` shows, which is the last to have begun by then.
 pub fn Story.position_at(self, line: Int) -> Int {
+  claim result == 0 or (@scenes.get(result) is some(shown) and shown.first_line <= line)
+  claim every later in result + 1..@scenes.size { @scenes[later].first_line > line }
+
   @scenes.find_last_where(scene => scene.first_line <= line) else 0
 }
 
