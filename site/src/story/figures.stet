@@ -30,7 +30,9 @@ pub fn read_number(word: Str, unit: Int) -> i128? {
   (before_point, after_point) = (try word.strip_suffix(magnitude.suffix)).cut('.')
   fraction = after_point else ""
   digits = "{try without_commas(before_point)}{fraction}"
-  if digits.size > 18 { return none }
+
+  // The largest amount has 19 digits when it's written to six places.
+  if digits.size > 19 or fraction.size > 18 { return none }
 
   scaled = i128(try digits.parse_digits(10)) * magnitude.size * unit
   divisor = 10.pow(fraction.size)

@@ -15,6 +15,13 @@ test "very long numbers don't overflow" {
   expect read_number("9".repeat(40), 1) is none
   expect read_number("0.{"0".repeat(40)}", 1) is none
   expect read_number("{"9".repeat(18)}b", dollar) is not none
+  expect read_number("9".repeat(19), 1) is none
+  expect read_number(".{"1".repeat(19)}", 1) is none
+  expect read_number("{"8".repeat(19)}b", dollar) is not none
+}
+
+test "the largest amount can be written to six places" {
+  expect read_number("1,000,000,000,000.000000", dollar) == max_money
 }
 
 test "a price reads back as it was written" (price: u32) {

@@ -1,3 +1,7 @@
+import ../rules/early { Terms }
+import ../rules/event { Valuation }
+import ../rules/units { Money, Percent }
+
 const founding = "Maya has 600 shares\nTom has 400 shares\n"
 const seed = "Seed at $8m pre\n  Fund invests $2m\n"
 
@@ -37,4 +41,51 @@ test "a name is one person however it's capitalized" {
 test "the first amount outside a comment sets the currency" {
   expect read_script("# Not $\nAna invests £5 early\nKim invests $5 early").currency == :pounds
   expect read_script("").currency == :dollars
+}
+
+data Raise { early: Terms, valuation: Valuation, amounts: [Money?; 3], pool: Percent? }
+
+fn typed_money(amount: Money) -> Text { "${amount / 1_000_000}.{(amount % 1_000_000).zero_pad(6)}" }
+
+fn typed_percent(percent: Percent) -> Text { "{percent / 100}.{(percent % 100).zero_pad(2)}%" }
+
+fn type_early(edit lines: List<Text>, terms: Terms) -> Event {
+  cap = terms.cap.map(it => "{typed_money(it)} cap or ") else ""
+  lines.push(
+    "Ana invests {typed_money(terms.amount)} at {cap}{typed_percent(terms.discount)} discount"
+  )
+  :early(EarlyInvestment { line: lines.size - 1, investor: "Ana", terms })
+}
+
+fn type_round(edit lines: List<Text>, raise: Raise) -> Event {
+  lines.push(match raise.valuation {
+    :pre_money(worth) => "Seed at {typed_money(worth)} pre-money"
+    :post_money(worth) => "Seed at {typed_money(worth)} post-money"
+  })
+
+  var round = FundingRound { name: "Seed", valuation: raise.valuation }
+  for i, amount in raise.amounts.filter_map(it => it) {
+    round.investments.push(Investment { line: lines.size, investor: "Fund {i}", amount })
+    lines.push("  Fund {i} invests {typed_money(amount)}")
+  }
+
+  if raise.pool is some(percent) {
+    round.pool = PoolTarget { line: lines.size, percent }
+    lines.push("  Pool to {typed_percent(percent)}")
+  }
+
+  :round(round)
+}
+
+// The proofs begin with the events, so nothing proves that those have the figures that were typed.
+test "typed terms are read back exactly, each with its own line" (raises: [Raise; 2]) {
+  var lines = List<Text>(), events = List<Event>()
+  for raise in raises {
+    events.push(type_early(edit lines, raise.early))
+    events.push(type_round(edit lines, raise))
+  }
+
+  script = read_script(lines.join("\n"))
+  expect script.problems.is_empty()
+  expect script.entries.map(entry => entry.event) == events
 }
