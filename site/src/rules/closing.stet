@@ -138,9 +138,7 @@ fn sell_to_all(edit issuance: Issuance, investments: [Investment], price: Money)
   }
 
   for done, Investment { line, investor, amount } in investments {
-    invariant identical(issuance.before, start.before)
     invariant issuance.issues.size == start.issues.size + done
-    invariant issuance.issues[..start.issues.size] == start.issues
     invariant all_buy(investments[..done], issuance.issues[start.issues.size..], price)
     invariant has_gained(issuance.after, start.after, [], investments[..done], price)
     invariant issuance.after.held_by(:pool) == start.after.held_by(:pool)

@@ -62,8 +62,6 @@ pub fn Company.after(self, event: Event) -> Outcome {
     :allot(allotments) => for done, it in allotments {
       invariant identical(issuance.before, @table)
         and are_allotted(allotments[..done], issuance.issues)
-      invariant issuance.after.issued + allotments[done..].sum(later => later.shares)
-        == @table.issued + allotments.sum(one => one.shares)
 
       issuance.add(Issue { line: it.line, holder: it.holder, shares: it.shares, cause: :allotment })
     }

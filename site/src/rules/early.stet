@@ -117,7 +117,5 @@ pub proof fn Terms.buys_no_more_than_its_worth(self, price: Money, round_price: 
   require @charges_at_most(price, round_price, base)
   claim (@amount / price) * round_price <= @exact_worth(base)
 
-  prove @amount * round_price <= @exact_worth(base) * price by {
-    cases @covers_discount_price(price, round_price)
-  }
+  prove @amount * round_price <= @exact_worth(base) * price
 }

@@ -82,11 +82,10 @@ pub proof fn Deal.more_is_spoken_for_at_a_higher_price(self, lower: Int, higher:
   claim @exact_spoken_for(lower) <= @exact_spoken_for(higher)
 
   (less, more) = (@exact_base(lower), @exact_base(higher))
-  prove @exact_top_up(lower) - @exact_top_up(higher) <= (higher - lower) * @issued
-  prove less <= more
-  prove every terms in @early { terms.exact_worth(less) <= terms.exact_worth(more) }
 
-  sum_le(@early, terms => terms.exact_worth(less), terms => terms.exact_worth(more))
+  // The top-up gets cheaper, but by no more than the earlier shares get dearer.
+  prove @exact_top_up(lower) - @exact_top_up(higher) <= (higher - lower) * @issued
+  prove every terms in @early { terms.exact_worth(less) <= terms.exact_worth(more) }
 }
 
 pub proof fn Deal.no_higher_price_fits(self, price: Int, higher: Int) {

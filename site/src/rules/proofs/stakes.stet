@@ -85,11 +85,11 @@ proof fn the_shares_fit_the_valuation(
     it => it.investment.terms.exact_worth(base),
     1,
   )
-  scaled_sums(round.investments, it => it.amount / price, price, it => it.amount, 1)
 
   sold = closing.converted.sum(it => it.conversion.shares)
     + round.investments.sum(it => it.amount / price)
   if after.held_by(:pool) != deal.pool {
+    // The pool was topped up, and so was short of its target before its last share.
     deal.leaves_room_for_the_pool(price, sold)
     a_least_top_up_fits(
       deal.issued - deal.pool + sold,
@@ -238,9 +238,6 @@ proof fn the_shares_fill_the_valuation(
 proof fn the_base_grows_no_faster_than_the_price(deal: Deal, price: Money) {
   require deal.fits(price)
   claim deal.exact_base(price + 1) * price <= deal.exact_base(price) * (price + 1)
-
-  prove deal.pool * price <= deal.exact_base(price)
-  prove deal.exact_base(price + 1) <= deal.exact_base(price) + deal.pool
 }
 
 proof fn a_share_more_covers_a_conversion(
@@ -261,9 +258,9 @@ proof fn a_share_more_covers_a_conversion(
   prove paid <= price
   prove not terms.charges_at_most(paid - 1, price + 1, next_base)
   prove (worth - 1) * (paid - 1) < terms.amount * (price + 1)
-  prove terms.amount + 1 <= shares * paid
+
+  // This is the claim at the price that was paid. Rounding weighs more at any lower one.
   prove worth * (paid - 1) <= shares * (price + 1) * paid
-  prove worth * (lowest - 1) <= shares * (price + 1) * lowest
 }
 
 proof fn a_share_more_covers_a_purchase(amount: Money, price: Money, lowest: Money) {
@@ -291,15 +288,12 @@ proof fn the_next_price_overflows(
   claim (deal.post_money * rest) * (lowest - 1) <= full_total * generous
 
   early = deal.exact_early_worth(price + 1)
-  prove (price + 1) * (lowest - 1) <= generous
   prove deal.exact_base(price) <= (price + 1) * deal.issued + early
   if deal.exact_top_up(price + 1) == 0 {
     scaling_keeps_order(deal.post_money * (lowest - 1), (outside_pool + deal.pool) * generous, rest)
-    scaling_keeps_order((outside_pool + deal.pool) * rest, full_total, generous)
   } else {
     worth = (price + 1) * (deal.issued - deal.pool) + early + deal.new_money
     prove deal.post_money * rest <= worth * whole
-    prove worth * (lowest - 1) <= outside_pool * generous
   }
 }
 
@@ -319,7 +313,6 @@ proof fn a_cap_gives_no_more(
 
   if conversion.basis == :cap and terms.cap is some(cap) {
     scaling_keeps_order(price * cap, conversion.price * base, conversion.shares)
-    scaling_keeps_order(conversion.shares * conversion.price, terms.amount, base)
     a_part_is_no_larger(conversion.shares, terms.amount, cap, base, total, price, lowest)
   }
 }
