@@ -28,29 +28,55 @@ tried only in Chromium.
 
 ## The rules
 
-These are **proved**, for every call that returns:
+These are **proved** of `tell`, which the page calls, and of the functions that read its story. They
+hold for every call that returns.
+
+**The story**
 
 - Shares are whole numbers, and the holdings add up to the total issued. So do the rows that the
-  ownership table is given.
-- When a round closes, each early investor is issued the whole shares that their money buys at the
-  lower of the cap's price and the discount's, never with both taken off. They then stop waiting, so
-  they can't convert twice.
-- A round is refused if its new money, its pool and its early investors are promised the whole
-  post-money valuation or more. Caps that add up to the whole company are refused without a round.
-- A round's price is the highest, to six places, at which all that's spoken for fits the valuation.
-- After a round, the pool is at its target or above. A top-up issues the fewest shares that get there.
+  ownership table is given, and each row has its own holder's shares and stake.
+- Each moment is its own event applied to the moment before. So a refused event changes nothing:
+  not the table, the waiting investments or the last price.
+- Each event that was read becomes one moment, in order, or is listed as refused. It's refused only
+  for a reason that's true of it at that moment.
+- An allotment issues just its own shares, a grant only moves options out of the pool, and an early
+  investment only waits.
+- The moment chosen for a line is the last to have begun by that line, or else the first.
 - The parts of a drop add up exactly to the drop, and each is within 0.01 points of its exact cost.
 
-Those proofs take as given the formulas in `rules/pricing.stet` for what's spoken for and for what a
-cap is measured against, and the code that hands them a round's figures. These are **only tested**:
+**A round**
 
-- Those formulas and that code. Generated rounds are compared with a model that goes round the
-  circular sum as a spreadsheet would, for the price, the shares and whether the round is refused.
-- That conversions and the pool don't dilute a round's new investors, apart from rounding.
+- It's refused if the terms that were typed promise its new money, its pool and its early investors
+  the whole post-money valuation or more. Caps that add up to the whole company are refused without
+  a round.
+- Its price is the highest, to six places, at which the earlier shares, the waiting investments, the
+  top-up and the new money fit the valuation. Nobody pays under 0.0001.
+- Each early investor is issued, once, the whole shares that their money buys at the lower of the
+  cap's price and the discount's, never with both taken off. They then stop waiting.
+- The workings are given those same shares, both prices, and the term whose price was paid.
+- Each new investor is issued the whole shares that their money buys. Nobody else gets any, apart
+  from the pool.
+- The pool ends at its target or above. A top-up, in a round or not, is the fewest shares that get
+  there.
+- In the finished table, a new investor holds their money's part of the post-money. A capped investor
+  holds at least the cap's part of the shares that it values, and just that part if the cap applied.
+  These are counted in shares, so they also check the formulas in `rules/pricing.stet`.
+
+That last rule holds apart from rounding, for which `rules/stakes.stet` has the exact bounds. A
+holding may be a share short. The total may be a share over, or short by one for each investor and
+the pool that goes with those. And rounding prices may move a stake by four millionths of itself if
+the lowest price paid is 0.50, which grows to about 2% of itself at 0.0001.
+
+The proofs begin at the events that were read from the text, and stop at the figures that the views
+are given. These are **only tested**:
+
 - Reading the notepad, including its refusal of a 100% pool or discount, or of an investment as large
-  as its cap.
-- That extreme figures are refused and don't overflow.
-- Everything that the page draws, saves and shares.
+  as its cap. Generated terms are typed out and read back.
+- That a round agrees with a model that goes round the circular sum as a spreadsheet would.
+- The percentages that a refusal quotes, and the table's column of changes.
+- That extreme figures don't overflow or panic. Arithmetic that the compiler couldn't prove safe is
+  **checked at run time**, so it would stop, and not give a wrong figure.
+- Everything that the page draws, saves and shares, including the margin and the chart.
 
 ## Where the brief was silent
 
@@ -60,17 +86,24 @@ cap is measured against, and the code that hands them a round's figures. These a
   options that haven't been granted, and a top-up never shrinks it.
 - A top-up that's indented under a round comes out of the pre-money. Any other dilutes everyone.
 - A round's price is rounded down to six places, and a cap's or a discount's is rounded up. A round
-  is refused if someone's money wouldn't buy one share.
+  is refused if someone's money wouldn't buy one share. If the cap and the discount give the same
+  price, the discount is said to apply.
 - A line that can't be read, or an event that's refused, is left out, and the story goes on without
   it. The preview lists those lines over its figures.
+- The first run of lines that give out shares is one moment, the founding. Any other event ends it,
+  even one that's then refused.
 - A drop is divided in proportion to the new shares that each line caused.
-- The limits are a trillion shares, a trillion in money, and a least price of 0.0001.
+- The limits are a trillion shares, a trillion in money, and a least price of 0.0001. A round is
+  refused if a cap or a discount would convert below that, since six places can't quote it fairly.
 - There's no interest, vesting, anti-dilution or liquidation preference.
 
 ## The code
 
 In site/src, `rules/` has the arithmetic and its claims, `story/` reads the text and derives what's
 shown, and `views/` draws it. The page's state is in the files beside `app.stet`.
+
+To read the claims, start at `tell`. It claims `Outcome.follows` of each moment, which for a round
+includes `Closing.settles`. `rules/stakes.stet` derives each investor's stake from that.
 
 The notepad, table, panes, menus, dialogs, toasts and tooltips are Stet's own parts. The chart is
 drawn by hand, since this copy of Stet has no part for charts.
