@@ -27,6 +27,16 @@ test "the lines under a mistyped round don't join the round before" {
   expect left_out(text) == [4, 5, 6]
 }
 
+test "a mistyped round keeps its lines from the round before, even if it's indented itself" {
+  text = "{founding}{seed}  Series A at $30m\n    Harbor invests $8m\n    Pool to 10%"
+  expect spans(text) == [(0, 1), (2, 3)]
+  expect left_out(text) == [4, 5, 6]
+}
+
+test "a round's pool doesn't become an event when the investor above it loses their indent" {
+  expect left_out("{founding}{seed}Kim invests $1m\n  Pool to 10%") == [4, 5]
+}
+
 test "a line in the wrong place is left out alone" {
   expect left_out("{founding}Fund invests $2m") == [2]
   expect left_out("{founding}{seed}  Pool to 5%\n  Pool to 6%\n  Kim invests $1m") == [5]
