@@ -99,3 +99,49 @@ test "typed terms are read back exactly, each with its own line" (raises: [Raise
   expect script.problems.is_empty()
   expect script.entries.map(entry => entry.event) == events
 }
+
+table Row    | text: Str {
+  round      | "Seed at $8m pre"
+  investor   | "Fund invests $2m"
+  pool       | "Pool to 10%"
+  grant      | "Kim gets 5 options"
+  unreadable | "Series A at $30m"
+}
+
+type Depth = Int where 0 <= it <= 2
+
+// The nearest line that `line` is indented under, of those that are a round or were left out. A
+// round ends whatever is above it.
+fn heading_of(rows: [(Depth, Row)], line: Int, faulty: [Int]) -> Int? {
+  for above in reverse 0..line {
+    (depth, row) = rows[above]
+    is_under = rows[above + 1..=line].all(((other, _)) => other > depth)
+    if is_under and (row == :round or faulty.has(above)) { return above }
+    if row == :round { break }
+  }
+
+  none
+}
+
+fn has_term(entry: Entry, line: Int) -> Bool {
+  entry.event is :round(round)
+    and (round.pool?.line == line or round.investments.any(it => it.line == line))
+}
+
+test "however lines are indented, each goes with the one that it's under" (
+  rows: [(Depth, Row); 12],
+) {
+  text = rows.map(((depth, row)) => "{"  ".repeat(depth)}{row.text}").join("\n")
+  (entries, faulty) = (read_script(text).entries, left_out(text))
+  for line, (_, row) in rows {
+    joined = entries.first_where(entry => has_term(entry, line))?.first_line
+    is_event = entries.any(entry => entry.first_line == line)
+    heading = heading_of(rows, line, faulty)
+    expect is_event == (row == :round or (heading is none and row is :pool | :grant))
+    expect faulty.has(line) == (not is_event and joined is none)
+    expect joined is none or joined == heading
+    if row == :investor and heading is some(above) and rows[above].1 == :round {
+      expect joined == above
+    }
+  }
+}
