@@ -89,7 +89,8 @@ are given. These are **only tested**:
   is refused if someone's money wouldn't buy one share. If the cap and the discount give the same
   price, the discount is said to apply.
 - A line that can't be read, or an event that's refused, is left out, and the story goes on without
-  it. The preview lists those lines over its figures.
+  it. So is a line that's indented under one that can't be read or is out of place. The preview lists
+  those lines over its figures.
 - The first run of lines that give out shares is one moment, the founding. Any other event ends it,
   even one that's then refused.
 - A drop is divided in proportion to the new shares that each line caused.

@@ -13,11 +13,12 @@ pub data Problem { key line: Int, fault: Fault }
 
 pub data Script { currency: Currency, entries: List<Entry> = [], problems: List<Problem> = [] }
 
-// The line that later ones may be indented under. If it couldn't be read, they're left out with it,
-// so that they never join an earlier round.
-type Heading { indent: Int, is_readable: Bool }
+// A line that later ones may be indented under, which is a round or a line that was left out. In
+// that case they're left out with it, so that they never join an earlier round.
+type Heading { indent: Int, is_round: Bool }
 
-type Reader { script: Script, heading: Heading? = none, spellings: Map<Text, Text> = Map() }
+// `headings` has those that the line being read is under, with the nearest last.
+type Reader { script: Script, headings: List<Heading> = [], spellings: Map<Text, Text> = Map() }
 
 pub fn read_script(text: Str) -> Script {
   lines = text.lines().map(line => without_comment(line))
@@ -38,8 +39,8 @@ fn first_currency(text: Str) -> Currency {
 
 fn Reader.read_line(edit self, line: Int, text: Str) {
   indent = text.size - text.trim_start().size
-  is_nested = @heading is some(heading) and indent > heading.indent
-  statement = read_statement(text, @script.currency) catch error {
+  @headings.retain(heading => heading.indent < indent)
+  @place(line, indent, read_statement(text, @script.currency)) catch error {
     @script.problems.push(Problem {
       line,
       fault: match error {
@@ -48,20 +49,22 @@ fn Reader.read_line(edit self, line: Int, text: Str) {
       },
     })
 
-    if not is_nested { @heading = Heading { indent, is_readable: false } }
-    return
+    @headings.push(Heading { indent, is_round: false })
   }
+}
 
+fn Reader.place(edit self, line: Int, indent: Int, statement: Statement) {
   if statement is :round(_, _) {
-    @heading = Heading { indent, is_readable: true }
+    @headings = [Heading { indent, is_round: true }]
     @add_event(line, statement)
-  } else if not is_nested {
-    @heading = none
-    @add_event(line, statement)
-  } else if @heading?.is_readable == true {
+  } else if @headings.last() is some(heading) {
+    if not heading.is_round {
+      fail Mistake { advice: "This is indented under a line that was left out." }
+    }
+
     @add_to_round(line, statement)
   } else {
-    @advise(line, "This is indented under a line that was left out.")
+    @add_event(line, statement)
   }
 }
 
@@ -72,12 +75,8 @@ fn Reader.add_event(edit self, line: Int, statement: Statement) {
     :pool(percent) => :top_up(PoolTarget { line, percent })
     :early(name, terms) => :early(EarlyInvestment { line, investor: @spelling(name), terms })
     :round(name, valuation) => :round(FundingRound { name, valuation })
-    :invests(_, _) => {
-      @advise(
-        line,
-        "Indent this under a round, or give it a cap or a discount so that it converts.",
-      )
-      return
+    :invests(_, _) => fail Mistake {
+      advice: "Indent this under a round, or give it a cap or a discount so that it converts.",
     }
   }
 
@@ -96,25 +95,21 @@ fn Reader.add_event(edit self, line: Int, statement: Statement) {
 
 fn Reader.add_to_round(edit self, line: Int, statement: Statement) {
   last = @script.entries.size - 1
-  :round(so_far) = @script.entries[last].event else panic("a readable heading is a round")
+  :round(so_far) =
+    @script.entries[last].event else panic("a round that's a heading is the last entry")
   var round = so_far
   match statement {
     :invests(name, amount) =>
       round.investments.push(Investment { line, investor: @spelling(name), amount })
     :pool(percent) if round.pool is none => round.pool = PoolTarget { line, percent }
-    :pool(_) => @advise(line, "This round already has a target for the pool.")
-    else => @advise(
-      line,
-      "A round has only new money and a pool. Put this before or after it, with no indent.",
-    )
+    :pool(_) => fail Mistake { advice: "This round already has a target for the pool." }
+    else => fail Mistake {
+      advice: "A round has only new money and a pool. Put this before or after it, with no indent.",
+    }
   }
 
   @script.entries[last].event = :round(round)
   @script.entries[last].last_line = line
-}
-
-fn Reader.advise(edit self, line: Int, advice: Str) {
-  @script.problems.push(Problem { line, fault: :mistake(advice) })
 }
 
 // "maya" and "Maya" are one person, who goes by the first spelling.
