@@ -28,6 +28,13 @@ test "refused terms say what they promised, and the story goes on without them" 
   ]
 }
 
+test "a round is refused whole, even if one of its lines promises everything by itself" {
+  term = each("Pool to 99%", "Pool to 100%", "Big invests $2000b")
+  story = tell("Maya has 8m shares\nSeed at $10m post\n  Fund invests $2m\n  {term}")
+  expect story.scenes.map(scene => scene.title()) == ["Founding"]
+  expect story.problems.map(problem => problem.line) == [1]
+}
+
 test "an early investment waits through a refused round, and a refused one never converts" {
   story = tell("""
     Maya has 9m shares
