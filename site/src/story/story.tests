@@ -144,6 +144,25 @@ test "erasing the lines that are left out changes no figure" (passages: List<Pas
   expect erased.scenes.map(scene => scene.outcome) == story.scenes.map(scene => scene.outcome)
 }
 
+type Billions = Int where 1 <= it <= 2_000
+type Points = Int where 0 <= it <= 200
+
+// The proofs begin at the events, which can't hold a figure that's past a limit.
+test "a round closes only if all that was typed under it leaves something over" (
+  post: Billions,
+  amount: Billions,
+  pool: Points,
+  is_reversed: Bool,
+) {
+  var terms = ["Fund invests $1b", "Big invests ${amount}b", "Pool to {pool}%"]
+  if is_reversed { terms.reverse() }
+  story = tell("Maya has 1m shares\nSeed at ${post}b post\n  {terms.join("\n  ")}")
+  is_sound = post <= 1_000 and (1 + amount) * 100 + pool * post < post * 100
+  expect story.scenes.size == if is_sound { 2 } else { 1 }
+  expect story.problems.count(it => it.line == 1 and it.fault is :refused(_))
+    == if is_sound { 0 } else { 1 }
+}
+
 test "any text can be told" (text: Text) {
   expect tell(text).problems.all(problem => problem.line < text.lines().size)
 }
