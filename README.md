@@ -71,7 +71,8 @@ The proofs begin at the events that were read from the text, and stop at the fig
 are given. These are **only tested**:
 
 - Reading the notepad, including its refusal of a 100% pool or discount, or of an investment as large
-  as its cap. Generated terms are typed out and read back.
+  as its cap, and of a whole round for such a pool or for one investor's money that's past the limit.
+  Generated terms are typed out and read back.
 - That a round agrees with a model that goes round the circular sum as a spreadsheet would.
 - The percentages that a refusal quotes, and the table's column of changes.
 - That extreme figures don't overflow or panic. Arithmetic that the compiler couldn't prove safe is

@@ -17,8 +17,14 @@ pub data Script { currency: Currency, entries: List<Entry> = [], problems: List<
 // that case they're left out with it, so that they never join an earlier round.
 type Heading { indent: Int, is_round: Bool }
 
-// `headings` has those that the line being read is under, with the nearest last.
-type Reader { script: Script, headings: List<Heading> = [], spellings: Map<Text, Text> = Map() }
+// `headings` has those that the line being read is under, with the nearest last. A round with
+// an impossible term is in `refused_rounds`, by its first line.
+type Reader {
+  script: Script,
+  headings: List<Heading> = [],
+  refused_rounds: Set<Int> = Set(),
+  spellings: Map<Text, Text> = Map(),
+}
 
 pub fn read_script(text: Str) -> Script {
   lines = text.lines().map(line => without_comment(line))
@@ -27,6 +33,7 @@ pub fn read_script(text: Str) -> Script {
     if not words.is_blank() { reader.read_line(line, words) }
   }
 
+  reader.script.entries.retain(entry => not reader.refused_rounds.has(entry.first_line))
   reader.script
 }
 
@@ -75,6 +82,7 @@ fn Reader.add_event(edit self, line: Int, statement: Statement) {
     :pool(percent) => :top_up(PoolTarget { line, percent })
     :early(name, terms) => :early(EarlyInvestment { line, investor: @spelling(name), terms })
     :round(name, valuation) => :round(FundingRound { name, valuation })
+    :impossible_term(refusal) => fail refusal
     :invests(_, _) => fail Mistake {
       advice: "Indent this under a round, or give it a cap or a discount so that it converts.",
     }
@@ -103,6 +111,7 @@ fn Reader.add_to_round(edit self, line: Int, statement: Statement) {
       round.investments.push(Investment { line, investor: @spelling(name), amount })
     :pool(percent) if round.pool is none => round.pool = PoolTarget { line, percent }
     :pool(_) => fail Mistake { advice: "This round already has a target for the pool." }
+    :impossible_term(refusal) => @refuse_round(@script.entries[last].first_line, refusal)
     else => fail Mistake {
       advice: "A round has only new money and a pool. Put this before or after it, with no indent.",
     }
@@ -110,6 +119,12 @@ fn Reader.add_to_round(edit self, line: Int, statement: Statement) {
 
   @script.entries[last].event = :round(round)
   @script.entries[last].last_line = line
+}
+
+fn Reader.refuse_round(edit self, line: Int, refusal: Refusal) {
+  if @refused_rounds.add(line) {
+    @script.problems.push(Problem { line, fault: :refused(refusal) })
+  }
 }
 
 // "maya" and "Maya" are one person, who goes by the first spelling.

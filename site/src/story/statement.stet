@@ -6,6 +6,7 @@ import ../rules/refusal { Promises, Refusal }
 import ../rules/units { Money, Percent, Shares, dollar, percent_of }
 import ./figures { Currency, read_number }
 
+// An `impossible_term` is new money or a pool's target that no round could have.
 pub type Statement =
   | shares(holder: Holder, count: Shares)
   | options(name: Text, count: Shares)
@@ -13,8 +14,9 @@ pub type Statement =
   | early(investor: Text, terms: Terms)
   | invests(investor: Text, amount: Money)
   | round(name: Text, valuation: Valuation)
+  | impossible_term(Refusal)
 
-// A line that can't be read. One that can be read but is impossible fails with a Refusal.
+// A line that can't be read. An event that can be read but is impossible fails with a Refusal.
 pub data Mistake { advice: Text }
 
 const share_verbs = ["has", "holds", "owns", "gets"]
@@ -41,7 +43,8 @@ pub fn read_statement(text: Str, currency: Currency) -> Statement {
 
   if words is [.., "to", target] and names_the_pool(words[..words.size - 2]) {
     percent = read_percent(target)
-    return :pool(Percent.of(percent) else fail Refusal.whole_company(Promises { pool: percent }))
+    if Percent.of(percent) is some(possible) { return :pool(possible) }
+    return :impossible_term(:whole_company(Promises { pool: percent }))
   }
 
   if words.find_last_where(word => word == "at") is some(at) and at > 0 {
@@ -72,8 +75,12 @@ fn read_holding(holder: Holder, words: [Text]) -> Statement {
 }
 
 fn read_investment(investor: Str, words: [Text], currency: Currency) -> Statement {
+  if words is [figure] {
+    new_money = read_money(figure, currency) catch Refusal(why) { return :impossible_term(why) }
+    return :invests(investor, new_money)
+  }
+
   amount = read_money(words.first() else "", currency)
-  if words.size == 1 { return :invests(investor, amount) }
   :early(investor, read_terms(amount, words[1..], currency))
 }
 

@@ -49,7 +49,7 @@ test "a line that's unfinished or doubtful is a mistake" {
 }
 
 test "one line can promise away the whole company" {
-  expect line("Pool to 100%") fails Refusal.whole_company(Promises { pool: 100_00, .. })
+  expect line("Pool to 100%") == :impossible_term(:whole_company(Promises { pool: 100_00 }))
   expect line("Ana invests $5m at $5m cap") fails Refusal.whole_company(Promises {
     early: 100_00,
     ..,
@@ -60,5 +60,6 @@ test "one line can promise away the whole company" {
 
 test "figures past the limits are refused" {
   expect line("Maya has 1001b shares") fails Refusal.too_many_shares
-  expect line("Ana invests $999999999999b") fails Refusal.too_much_money
+  expect line("Ana invests $999999999999b") == :impossible_term(:too_much_money)
+  expect line("Ana invests $999999999999b early") fails Refusal.too_much_money
 }
