@@ -53,6 +53,11 @@ test "the first amount outside a comment sets the currency" {
   expect read_script("").currency == :dollars
 }
 
+test "a sign in a name, or in a line that can't be read, doesn't set the currency" {
+  above = each("Ke$ha has 5 shares", "Goal: about $3m")
+  expect read_script("{above}\nAna invests £5 early").currency == :pounds
+}
+
 data Raise { early: Terms, valuation: Valuation, amounts: [Money?; 3], pool: Percent? }
 
 fn typed_money(amount: Money) -> Text { "${amount / 1_000_000}.{(amount % 1_000_000).zero_pad(6)}" }
