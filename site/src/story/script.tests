@@ -58,6 +58,19 @@ test "a sign in a name, or in a line that can't be read, doesn't set the currenc
   expect read_script("{above}\nAna invests £5 early").currency == :pounds
 }
 
+test "a line with no money to count changes nothing below it" (
+  currency: Currency,
+  stray: Currency,
+  digits: u8?,
+) {
+  word = "{each("", "Ke")}{stray.symbol}{digits.map(it => "{it}") else ""}"
+  above = each("{word} has 5 shares", "{word} gets 5 options", "Goal: {word}", "Seed at {word}")
+  story = seed.replace("$", currency.symbol)
+  script = read_script("{above}\n{story}")
+  expect script.currency == currency
+  expect script.entries.last() == read_script("\n{story}").entries.last()
+}
+
 data Raise { early: Terms, valuation: Valuation, amounts: [Money?; 3], pool: Percent? }
 
 fn typed_money(amount: Money) -> Text { "${amount / 1_000_000}.{(amount % 1_000_000).zero_pad(6)}" }
