@@ -28,7 +28,7 @@ type Reader {
 
 pub fn read_script(text: Str) -> Script {
   lines = text.lines().map(line => without_comment(line))
-  var reader = Reader { script: Script { currency: first_currency(lines.join(" ")) } }
+  var reader = Reader { script: Script { currency: first_currency(lines) } }
   for line, words in lines {
     if not words.is_blank() { reader.read_line(line, words) }
   }
@@ -40,8 +40,22 @@ pub fn read_script(text: Str) -> Script {
 // Text that's pasted from a document often has no-break spaces, so those become plain ones too.
 pub fn without_comment(line: Str) -> Text { line.cut('#').0.replace("\u{a0}", " ") }
 
-fn first_currency(text: Str) -> Currency {
-  Currency.all.min_by(currency => text.find_bytes(currency.symbol) else text.size) else :dollars
+// The first line that reads in just one currency settles it. Until there's one, the first sign
+// does, so that a half-typed line isn't told to change its own.
+fn first_currency(lines: [Text]) -> Currency {
+  for line in lines {
+    if line.is_blank() { continue }
+    if Currency.all.filter(currency => reads_in(line, currency)) is [only] { return only }
+  }
+
+  text = lines.join(" ")
+  Currency.all.min_by(currency => text.find_bytes(" {currency.symbol}") else text.size)
+    else :dollars
+}
+
+fn reads_in(line: Str, currency: Currency) -> Bool {
+  _ = read_statement(line, currency) catch error { return error is not Mistake(_) }
+  true
 }
 
 fn Reader.read_line(edit self, line: Int, text: Str) {

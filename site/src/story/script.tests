@@ -50,6 +50,7 @@ test "a name is one person however it's capitalized" {
 
 test "the first amount outside a comment sets the currency" {
   expect read_script("# Not $\nAna invests £5 early\nKim invests $5 early").currency == :pounds
+  expect read_script("Ke$ha has 5 shares\nAna invests €5 at").currency == :euros
   expect read_script("").currency == :dollars
 }
 
