@@ -48,6 +48,16 @@ test "a name is one person however it's capitalized" {
   expect script.entries[1].event == :grant("Zoë", 1)
 }
 
+test "pasted text is read as it looks" {
+  pool = each("Option\u{202f}pool", "\u{200b}Option pool")
+  expect read_script("{pool} has 5 shares") == read_script("Option pool has 5 shares")
+}
+
+test "a tab indents as far as the notepad draws it" {
+  expect spans("{founding}  Seed at $8m pre\n    Fund invests $2m\n\tPool to 10%")
+    == [(0, 1), (2, 4)]
+}
+
 test "the first amount outside a comment sets the currency" {
   expect read_script("# Not $\nAna invests £5 early\nKim invests $5 early").currency == :pounds
   expect read_script("Ke$ha has 5 shares\nAna invests €5 at").currency == :euros
