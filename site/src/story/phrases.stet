@@ -1,6 +1,6 @@
 // A sample of each kind of event, for someone to add and then change.
 import ./figures { Currency }
-import ./script { without_comment }
+import ./script { visible_text }
 
 pub table Phrase | label: Str      | sample: Str {
   shares         | "Shares"        | "Sam has 1,000,000 shares"
@@ -16,7 +16,7 @@ pub fn Phrase.text(self, currency: Currency) -> Text { @sample.replace("$", curr
 pub fn line_to_follow(lines: [Str], cursor_line: Int) -> Int {
   var last = min(cursor_line, lines.size - 1)
   for line in last + 1..lines.size {
-    text = without_comment(lines[line])
+    text = visible_text(lines[line])
     if text.is_blank() { continue }
     if not text[0].is_space() { break }
     last = line

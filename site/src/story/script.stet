@@ -6,6 +6,9 @@ import ../rules/refusal { Refusal }
 import ./figures { Currency }
 import ./statement { Mistake, Statement, read_statement }
 
+// This is how the notepad's field draws a tab.
+const tab_width = 4
+
 pub data Entry { first_line: Int, last_line: Int, event: Event }
 
 pub type Fault = mistake(advice: Text) | refused(Refusal)
@@ -27,7 +30,7 @@ type Reader {
 }
 
 pub fn read_script(text: Str) -> Script {
-  lines = text.lines().map(line => without_comment(line))
+  lines = text.lines().map(line => visible_text(line))
   var reader = Reader { script: Script { currency: first_currency(lines) } }
   for line, words in lines {
     if not words.is_blank() { reader.read_line(line, words) }
@@ -37,8 +40,29 @@ pub fn read_script(text: Str) -> Script {
   reader.script
 }
 
-// Text that's pasted from a document often has no-break spaces, so those become plain ones too.
-pub fn without_comment(line: Str) -> Text { line.cut('#').0.replace("\u{a0}", " ") }
+// A line as it looks, without its comment. Text that's pasted from a document has tabs, spaces of
+// other kinds and marks that can't be seen, none of which should make a new name or another indent.
+pub fn visible_text(line: Str) -> Text {
+  var text = ""
+  for letter in line.cut('#').0.chars {
+    if letter == '\t' {
+      text.add(" ".repeat(tab_width - text.size % tab_width))
+    } else if letter.is_space() {
+      text.push(' ')
+    } else if not is_layout_mark(letter) {
+      text.push_char(letter)
+    }
+  }
+
+  text
+}
+
+// These only say where a line may break, or which way it runs. Joiners stay, as names need them.
+fn is_layout_mark(letter: Char) -> Bool {
+  letter is '\u{ad}' | '\u{200b}' | '\u{2060}' | '\u{feff}'
+    or letter is '\u{61c}' | '\u{200e}' | '\u{200f}' | '\u{202a}'..='\u{202e}'
+      | '\u{2066}'..='\u{2069}'
+}
 
 // The first line that reads in just one currency settles it. Until there's one, the first sign
 // does, so that a half-typed line isn't told to change its own.
