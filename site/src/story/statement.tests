@@ -10,6 +10,10 @@ test "shares and options" {
   expect line("Option pool to 12.5%") == :pool(12_50)
 }
 
+test "a stock option pool is the pool" {
+  expect line("Stock option pool has 1m shares") == :shares(:pool, 1_000_000)
+}
+
 test "an early investment's terms may come in either order" {
   terms = each("at $5m cap or 20% discount", "with a 20% discount, and a 5m cap")
   expect line("Ana invests $1m {terms}")
