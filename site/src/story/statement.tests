@@ -14,6 +14,11 @@ test "a stock option pool is the pool" {
   expect line("Stock option pool has 1m shares") == :shares(:pool, 1_000_000)
 }
 
+test "whatever comes before “option pool”, its shares never go to a person" (before: Text) {
+  statement = line("{before} {each("option pool", "Options Pool")} has 5 shares") catch _ { return }
+  expect statement == :shares(:pool, 5)
+}
+
 test "an early investment's terms may come in either order" {
   terms = each("at $5m cap or 20% discount", "with a 20% discount, and a 5m cap")
   expect line("Ana invests $1m {terms}")
