@@ -21,7 +21,11 @@ pub data Mistake { advice: Text }
 
 const share_verbs = ["has", "holds", "owns", "gets"]
 const money_verbs = ["invests", "lends"]
-const pool_words = ["the", "staff", "employee", "option", "options", "pool"]
+
+const pool_words = [
+  "the", "staff", "employee", "esop", "stock", "share", "option", "options", "pool",
+]
+
 const joining_words = ["early", "at", "on", "with", "a", "an", "or", "and", "safe"]
 
 // `text` has no comment, and isn't blank.
@@ -35,7 +39,7 @@ pub fn read_statement(text: Str, currency: Currency) -> Statement {
     }
 
     name = typed[..verb].join(" ")
-    holder: Holder = if names_the_pool(words[..verb]) { :pool } else { :person(name) }
+    holder = read_holder(name, words[..verb])
     if share_verbs.has(words[verb]) { return read_holding(holder, words[verb + 1..]) }
     if holder == :pool { fail Mistake { advice: "The option pool can't invest." } }
     return read_investment(name, words[verb + 1..], currency)
@@ -64,6 +68,15 @@ fn plain(word: Str) -> Text {
 
 fn names_the_pool(words: [Text]) -> Bool {
   words.last() == "pool" and words.all(word => pool_words.has(word))
+}
+
+fn read_holder(name: Str, words: [Text]) -> Holder {
+  if names_the_pool(words) { return :pool }
+  if words is [.., "option" | "options", "pool"] {
+    fail Mistake { advice: "There’s one pool, so call it just “Option pool”." }
+  }
+
+  :person(name)
 }
 
 fn read_holding(holder: Holder, words: [Text]) -> Statement {
