@@ -57,6 +57,11 @@ test "a line that's unfinished or doubtful is a mistake" {
   expect line(text) fails Mistake { .. }
 }
 
+test "a number with its point and comma the other way round isn't guessed at" {
+  text = each("Fund invests €500.000", "Fund invests €0,500m", "Maya has 500.000 shares")
+  expect read_statement(text, :euros) fails Mistake { .. }
+}
+
 test "one line can promise away the whole company" {
   expect line("Pool to 100%") == :impossible_term(:whole_company(Promises { pool: 100_00 }))
   expect line("Ana invests $5m at $5m cap") fails Refusal.whole_company(Promises {
