@@ -62,6 +62,20 @@ test "a number with its point and comma the other way round isn't guessed at" {
   expect read_statement(text, :euros) fails Mistake { .. }
 }
 
+type Figure = Int where 1 <= it <= 999_999
+
+test "a figure that's written the continental way is read as it was meant, or not at all" (
+  meant: Figure,
+) {
+  (high, low) = (meant / 1_000, (meant % 1_000).zero_pad(3))
+  written = if high == 0 { "0,{low}k" } else { "{high}.{low}" }
+  sentence =
+    each("Maya has N shares", "Ana invests $N", "Ana invests $.0001 at N cap", "Seed at $N pre")
+  right = line(sentence.replace("N", "{meant}"))
+  expect (line(sentence.replace("N", written)) catch Mistake(_) { right }) == right
+  expect line(sentence.replace("N", "{high}.{low}k")) == right
+}
+
 test "one line can promise away the whole company" {
   expect line("Pool to 100%") == :impossible_term(:whole_company(Promises { pool: 100_00 }))
   expect line("Ana invests $5m at $5m cap") fails Refusal.whole_company(Promises {
