@@ -94,7 +94,8 @@ are given. These are **only tested**:
   those lines over its figures.
 - The first run of lines that give out shares is one moment, the founding. Any other event ends it,
   even one that's then refused.
-- A story has one currency, which is that of the first amount that can be read.
+- A story has one currency, which is that of the first amount that can be read. Commas mark
+  thousands, and a figure that seems to be the other way round, such as 500.000 or 0,250m, isn't read.
 - A drop is divided in proportion to the new shares that each line caused.
 - The limits are a trillion shares, a trillion in money, and a least price of 0.0001. A round is
   refused if a cap or a discount would convert below that, since six places can't quote it fairly.

@@ -14,10 +14,11 @@ table Magnitude | suffix: Str | size: Int {
   one           | ""          | 1
 }
 
-// Commas have to mark off thousands, so that "1,5m" is never taken for fifteen million.
+// Commas have to mark off thousands, so that "1,5m" is never taken for 15m, nor "0,250m" for 250m.
 fn without_commas(digits: Str) -> Text? {
   groups = digits.split(',').list()
-  if groups.size > 1 and not (1 <= groups[0].size <= 3) { return none }
+  if groups.size == 1 { return digits }
+  if not (1 <= groups[0].size <= 3) or groups[0].starts_with("0") { return none }
   if groups[1..].any(group => group.size != 3) { return none }
   groups.join("")
 }
@@ -37,6 +38,16 @@ pub fn read_number(word: Str, unit: Int) -> i128? {
   scaled = i128(try digits.parse_digits(10)) * magnitude.size * unit
   divisor = 10.pow(fraction.size)
   if scaled % divisor == 0 { scaled / divisor } else { none }
+}
+
+// The same for shares or money. Much of Europe writes "500.000" for 500,000, so that's none too.
+pub fn read_quantity(word: Str, unit: Int) -> i128? {
+  may_be_thousands = word.cut('.') is (before, some(after))
+    and 1 <= before.size <= 3
+    and not before.starts_with("0")
+    and after.size == 3
+    and after.parse_digits(10) is not none
+  if may_be_thousands { none } else { read_number(word, unit) }
 }
 
 // Writes `number` with a point before its last `places` digits, and drops the zeros at the end but

@@ -4,7 +4,7 @@ import ../rules/early { Terms }
 import ../rules/event { Valuation }
 import ../rules/refusal { Promises, Refusal }
 import ../rules/units { Money, Percent, Shares, dollar, percent_of }
-import ./figures { Currency, read_number }
+import ./figures { Currency, read_number, read_quantity }
 
 // An `impossible_term` is new money or a pool's target that no round could have.
 pub type Statement =
@@ -131,7 +131,7 @@ fn read_valuation(words: [Text], currency: Currency) -> Valuation {
 }
 
 fn read_shares(word: Str) -> Shares {
-  count = read_number(word, 1) else 0
+  count = read_quantity(word, 1) else 0
   if count == 0 {
     fail Mistake { advice: "Shares are whole numbers from 1 up, such as 250,000." }
   }
@@ -147,9 +147,9 @@ fn read_money(word: Str, currency: Currency) -> Money {
     }
   }
 
-  amount = read_number(word.strip_prefix(symbol) else word, dollar) else 0
+  amount = read_quantity(word.strip_prefix(symbol) else word, dollar) else 0
   if amount == 0 {
-    fail Mistake { advice: "Write an amount such as {symbol}250k or {symbol}1.5m." }
+    fail Mistake { advice: "Write an amount such as {symbol}5,000, {symbol}250k or {symbol}1.5m." }
   }
 
   Money.of(amount) else fail Refusal.too_much_money
