@@ -20,6 +20,13 @@ test "a sample goes after the round that the cursor is in, and can be undone" {
   expect tab.value("Notepad") == small_story.join("\n")
 }
 
+test "a sample goes after all the founders" {
+  tab = open_with(small_story)
+  tab.click("Show Founding")
+  tab.click("Add pool top-up")
+  expect tab.texts(css(".caption"))[..3] == ["Founding", "Pool to 15%", "Ana invests"]
+}
+
 test "a sample is in the story's currency" {
   tab = open_with(["Maya has 1m shares", "Ana invests €5k early"])
   tab.click("Add early money")
