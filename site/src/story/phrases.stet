@@ -1,6 +1,6 @@
 // A sample of each kind of event, for someone to add and then change.
 import ./figures { Currency }
-import ./script { visible_text }
+import ./script { read_script, visible_text }
 
 pub table Phrase | label: Str      | sample: Str {
   shares         | "Shares"        | "Sam has 1,000,000 shares"
@@ -12,9 +12,11 @@ pub table Phrase | label: Str      | sample: Str {
 
 pub fn Phrase.text(self, currency: Currency) -> Text { @sample.replace("$", currency.symbol) }
 
-// The line that a new event should follow. That's the cursor's, unless it would split a round.
+// The line that a new event should follow. That's the cursor's, unless it would split an event
+// or come before an indented line.
 pub fn line_to_follow(lines: [Str], cursor_line: Int) -> Int {
-  var last = min(cursor_line, lines.size - 1)
+  current = read_script(lines.join("\n")).entries.last_where(it => it.first_line <= cursor_line)
+  var last = min(max(cursor_line, current?.last_line else 0), lines.size - 1)
   for line in last + 1..lines.size {
     text = visible_text(lines[line])
     if text.is_blank() { continue }
