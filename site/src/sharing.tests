@@ -39,6 +39,13 @@ test "a damaged link says so" {
   expect open_tab("/#story=_-_").is_visible("That link is damaged, so its story can’t be opened.")
 }
 
+test "a link that has lost its end says so, and doesn't open a smaller round" {
+  set_time_limit(120s)
+  link = link_to("Maya has 8m shares\nSeed at $8m pre\n  Fund invests $200k")
+  friend = open_tab(link[..link.size - 2], browser: "friend")
+  expect friend.is_visible("That link is damaged, so its story can’t be opened.")
+}
+
 test "the download has each moment's table, and names what it leaves out" {
   tab = open_with([
     "Maya has 800 shares",
