@@ -12,13 +12,15 @@ pub action copy_link() {
   skip if running
 
   address = window.location.href
-  link = "{address.cut('#').0}#{link_prefix}{codec.base64_url(notepad.text)}"
+  link = "{address.cut('#').0}#{link_prefix}{encode(notepad.text)}"
   if await Clipboard.write(link) {
     toasts.show("Copied. Anyone with the link can read this story.", kind: :success)
   } else {
     toasts.show("This browser wouldn’t copy the link.", kind: :error)
   }
 }
+
+fn encode(text: Str) -> Text { codec.base64_url(text) }
 
 fn decode(encoded: Str) -> Text? {
   bytes = try codec.from_base64_exact(encoded, codec.base64_url_safe)

@@ -46,6 +46,13 @@ test "a link that has lost its end says so, and doesn't open a smaller round" {
   expect friend.is_visible("That link is damaged, so its story can’t be opened.")
 }
 
+test "a whole link gives its story, and no shorter part of it gives any" (story: Text) {
+  text = "{zoe}{story}".replace("\r", "")
+  encoded = encode(text)
+  expect decode(encoded) == text
+  for size in 1..encoded.size { expect decode(encoded[..size]) is none }
+}
+
 test "the download has each moment's table, and names what it leaves out" {
   tab = open_with([
     "Maya has 800 shares",
