@@ -20,11 +20,23 @@ pub action copy_link() {
   }
 }
 
-fn encode(text: Str) -> Text { codec.base64_url(text) }
+// No text has this byte. A story goes between two, so a link that was cut short has only the first.
+const fence: [u8] = [0xff]
+
+fn encode(text: Str) -> Text { codec.base64_url(concat([fence, text.bytes, fence])) }
 
 fn decode(encoded: Str) -> Text? {
   bytes = try codec.from_base64_exact(encoded, codec.base64_url_safe)
-  (try bytes.utf8()).replace("\r", "")
+  if bytes.is_empty() { return none }
+
+  // The page's first links had no fences.
+  story = if bytes.strip_prefix(fence) is some(rest) {
+    try rest.strip_suffix(fence)
+  } else {
+    bytes[..]
+  }
+
+  (try story.utf8()).replace("\r", "")
 }
 
 task open_links {

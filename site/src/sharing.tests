@@ -50,7 +50,11 @@ test "a whole link gives its story, and no shorter part of it gives any" (story:
   text = "{zoe}{story}".replace("\r", "")
   encoded = encode(text)
   expect decode(encoded) == text
-  for size in 1..encoded.size { expect decode(encoded[..size]) is none }
+  for size in 0..encoded.size { expect decode(encoded[..size]) is none }
+}
+
+test "a link from before there were fences still opens" {
+  expect open_tab("/#story=S2ltIGhhcyA3IHNoYXJlcw").value("Notepad") == "Kim has 7 shares"
 }
 
 test "the download has each moment's table, and names what it leaves out" {
