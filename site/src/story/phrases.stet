@@ -15,8 +15,11 @@ pub fn Phrase.text(self, currency: Currency) -> Text { @sample.replace("$", curr
 // The line that a new event should follow. That's the cursor's, unless it would split an event
 // or come before an indented line.
 pub fn line_to_follow(lines: [Str], cursor_line: Int) -> Int {
-  current = read_script(lines.join("\n")).entries.last_where(it => it.first_line <= cursor_line)
-  var last = min(max(cursor_line, current?.last_line else 0), lines.size - 1)
+  var last = min(cursor_line, lines.size - 1)
+  for entry in read_script(lines.join("\n")).entries {
+    if entry.first_line <= last < entry.last_line { last = entry.last_line }
+  }
+
   for line in last + 1..lines.size {
     text = visible_text(lines[line])
     if text.is_blank() { continue }
