@@ -1,12 +1,17 @@
 // The page's state is the notepad's text and its cursor. Every figure is derived from those.
 import browser
+import router
 import storage
 import extra/code_view { CodeField, Mark }
 import ./story/examples { Example }
 import ./story/phrases { line_to_follow }
 import ./story/story { tell }
 
-live saved = storage.slot<Text>("notepad", Example.lumen.text, on.outside_change: take_saved_text())
+// Only `:unsent` outlasts a crash. Until it has a story, one from an older build stands in.
+live older = storage.slot<Text>("notepad", Example.lumen.text)
+
+live saved =
+  storage.slot<Text>("story", @older.value, area: :unsent, on.outside_change: take_saved_text())
 
 pub var text = @saved.value
 pub var cursor_line = opening_line(@text)
@@ -25,6 +30,12 @@ fn opening_line(story_text: Str) -> Int {
 }
 
 fn take_saved_text() { @text = @saved.value }
+
+task keep_unsaved_text {
+  run while @saved.has_failed
+
+  await router.ask_before_leaving("Your story couldn’t be saved. Leave anyway?")
+}
 
 pub fn replace_text(new_text: Str) {
   @text = new_text

@@ -19,3 +19,13 @@ test "the browser asks before leaving only while the story couldn't be saved" {
   tab.reload()
   expect tab.browser_messages().has("Leave site?") == stays_full
 }
+
+test "a story that an older build saved is opened, and gives way to later edits" {
+  tab = open_tab("/")
+  tab.store(:local, "notepad", `"Kim has 7 shares"`)
+  tab.reload()
+  expect tab.value("Notepad") == "Kim has 7 shares"
+  tab.type("Notepad", "")
+  tab.reload()
+  expect tab.value("Notepad") == ""
+}
