@@ -12,6 +12,11 @@ pub fn open_with(lines: [Str]) -> BrowserTab {
   tab
 }
 
+pub fn choose(tab: BrowserTab, title: Str) {
+  tab.click("New story")
+  tab.click(title)
+}
+
 pub fn scene_title(tab: BrowserTab) -> Text { tab.texts(css(".scene h2")).join("") }
 
 pub fn holdings(tab: BrowserTab) -> List<Text> {

@@ -1,5 +1,5 @@
 import test_tabs { open_tab }
-import ./helpers { open_with, write }
+import ./helpers { choose, open_with, write }
 
 with test_tabs
 
@@ -28,4 +28,20 @@ test "a story that an older build saved is opened, and gives way to later edits"
   tab.type("Notepad", "")
   tab.reload()
   expect tab.value("Notepad") == ""
+}
+
+test "Undo doesn't add the last story's lines to a new one" {
+  tab = open_with(["Kim has 7 shares"])
+  for key in ["ctrl+a", "backspace"] { tab.press(key) }
+  choose(tab, Example.pool_shuffle.title)
+  tab.press_in("Notepad", "ctrl+z")
+  expect tab.value("Notepad") == Example.pool_shuffle.text
+}
+
+test "Undo brings back a deleted story after the window has narrowed" {
+  tab = open_with(["Kim has 7 shares"])
+  for key in ["ctrl+a", "backspace"] { tab.press(key) }
+  tab.resize(800, 800)
+  tab.press("ctrl+z")
+  expect tab.value("Notepad") == "Kim has 7 shares"
 }

@@ -1,12 +1,7 @@
 import test_tabs { BrowserTab, css, open_tab }
-import ./helpers { holdings, open_with, write }
+import ./helpers { choose, holdings, open_with, write }
 
 with test_tabs
-
-fn choose(tab: BrowserTab, title: Str) {
-  tab.click("New story")
-  tab.click(title)
-}
 
 fn rewrite(tab: BrowserTab, from: Str, to: Str) {
   write(tab, [tab.value("Notepad").replace(from, to)])
