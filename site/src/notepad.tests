@@ -45,3 +45,23 @@ test "Undo brings back a deleted story after the window has narrowed" {
   tab.press("ctrl+z")
   expect tab.value("Notepad") == "Kim has 7 shares"
 }
+
+type Interruption = help | layout | example | other_tab
+
+test "Undo takes back an edit for just as long as its story is in the notepad" {
+  set_time_limit(120s)
+  tab = open_tab("/")
+  for key in ["ctrl+a", "backspace"] { tab.press_in("Notepad", key) }
+  interruption = each(Interruption.all)
+  match interruption {
+    :help => for button in ["Help", "Done"] { tab.click(button) }
+    :layout => for width in [390, 1280] { tab.resize(width, 800) }
+    :example => choose(tab, Example.pool_shuffle.title)
+    :other_tab => choose(open_tab("/"), Example.pool_shuffle.title)
+  }
+
+  if interruption is :layout | :other_tab { expect tab.is_focused("Notepad") }
+  tab.press_in("Notepad", "ctrl+z")
+  story = if interruption is :example | :other_tab { Example.pool_shuffle } else { Example.lumen }
+  expect tab.value("Notepad") == story.text
+}
