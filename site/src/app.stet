@@ -19,11 +19,14 @@ const stacked = [
 const narrow_window = "(max-width: 900px)"
 
 var is_narrow = Window.matches_media(narrow_window)
+var dragged_sizes: List<Int> = []
 
 task follow_width {
   loop {
     await Window.wait_for(["resize"])
-    @is_narrow = Window.matches_media(narrow_window)
+    if Window.matches_media(narrow_window) == @is_narrow { continue }
+    @is_narrow = not @is_narrow
+    @dragged_sizes = []
   }
 }
 
@@ -32,9 +35,9 @@ view Page() {
     <header><h1>"Funding Round Notepad"</h1><Toolbar/></header>
     <main>
       <Panes
-        key={@is_narrow}
         panes={if @is_narrow { stacked } else { side_by_side }}
         is_stacked={@is_narrow}
+        sizes={edit @dragged_sizes}
       >
         view pane(index) {
           if index == 0 { <Sheet/> } else { <Preview/> }

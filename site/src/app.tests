@@ -55,6 +55,15 @@ test "the page fits a phone, and keeps its moment when the layout changes" {
   expect table.x + table.width <= 390.0 and column.x + column.width <= 390.0
 }
 
+test "a pane's dragged width doesn't become its height" {
+  tab = open_tab("/")
+  tab.press_in(css("main [role=separator]"), "right")
+  expect (tab.bounding_box(css("main [role=separator]")).x - 536.0).abs() < 6.0
+  tab.resize(390, 800)
+  top = tab.bounding_box(css("main")).y
+  expect (tab.bounding_box(css("main [role=separator]")).y - top - 260.0).abs() < 6.0
+}
+
 test "clicking and typing at random breaks nothing" {
   set_time_limit(120s)
   tab = open_tab("/")

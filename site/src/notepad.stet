@@ -16,6 +16,9 @@ live saved =
 pub var text = @saved.value
 pub var cursor_line = opening_line(@text)
 
+// Each text that wasn't typed here gets a new field, or Undo would apply old edits to it.
+var edition = 0
+
 // The field's own measures in pixels, by which the margin lines up with it.
 pub var row_height = 20.0
 pub var top_padding = 8.0
@@ -29,7 +32,14 @@ fn opening_line(story_text: Str) -> Int {
   tell(story_text).scenes.first_where(scene => scene.event is :round(_))?.first_line else 0
 }
 
-fn take_saved_text() { @text = @saved.value }
+fn load(new_text: Str) {
+  if new_text == @text { return }
+  @text = new_text
+  @edition += 1
+  if document.active_element?.id == "notepad" { Window.focus("notepad") }
+}
+
+fn take_saved_text() { load(@saved.value) }
 
 task keep_unsaved_text {
   run while @saved.has_failed
@@ -38,7 +48,7 @@ task keep_unsaved_text {
 }
 
 pub fn replace_text(new_text: Str) {
-  @text = new_text
+  load(new_text)
   @saved.set(@text)
   go_to(opening_line(new_text))
 }
@@ -105,6 +115,7 @@ pub view Field() {
 
   // The notation isn't TOML, but TOML's colors pick out its names, numbers and comments.
   <CodeField
+    key={@edition}
     id="notepad"
     aria-label="Notepad"
     placeholder="Maya has 4,000,000 shares"

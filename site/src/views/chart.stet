@@ -13,6 +13,15 @@ const least_labeled = 4_50
 
 fn css_percent(hundredths: Int) -> F64 { F64(hundredths) / 100.0 }
 
+fn scroll_to_shown_column() {
+  frame = page.rect("#chart") else return
+  plot = page.rect("#chart svg") else return
+  shown = page.rect("#chart [aria-pressed=true]") else return
+  if shown.x >= frame.x and shown.x + shown.width <= frame.x + frame.width { return }
+  left = shown.x - plot.x - (frame.width - shown.width) / 2.0
+  Window.scroll("chart", left.to_int() else 0, 0)
+}
+
 pub view Chart() {
   live bands = stack(notepad.told, following.name)
   live count = notepad.told.scenes.size
@@ -21,13 +30,11 @@ pub view Chart() {
   task follow_cursor {
     restart on notepad.position
 
-    await next_draw()
-    frame = page.rect("#chart") else return
-    plot = page.rect("#chart svg") else return
-    shown = page.rect("#chart [aria-pressed=true]") else return
-    if shown.x >= frame.x and shown.x + shown.width <= frame.x + frame.width { return }
-    left = shown.x - plot.x - (frame.width - shown.width) / 2.0
-    Window.scroll("chart", left.to_int() else 0, 0)
+    loop {
+      await next_draw()
+      scroll_to_shown_column()
+      await Window.wait_for(["resize"])
+    }
   }
 
   <section>
