@@ -47,3 +47,16 @@ test "her line, the labels and the marker stand where the stakes are" {
     expect (middle - plot.y - plot.height * (1.0 - percent / 100.0)).abs() < 1.0
   }
 }
+
+fn with_staff(count: Int, holding: Str) -> Text {
+  staff = List.filled_by(count, i => "Hire {i} gets 4,000 {holding}")
+  "Maya has 8m shares\nPool has 2m shares\nPool to 1%\n{staff.join("\n")}"
+}
+
+test "a band that's too thin to point at has no slices" {
+  tab = open_with([with_staff(20, "options")])
+  expect tab.count(css("[aria-pressed=true] .slice")) == 2
+  expect tab.count(css("path.band")) == 22
+  tab.type("Following", "Hire 3")
+  expect tab.texts(css("[aria-pressed=true] .slice.hers")) == ["0.04%"]
+}
