@@ -60,3 +60,17 @@ test "a band that's too thin to point at has no slices" {
   tab.type("Following", "Hire 3")
   expect tab.texts(css("[aria-pressed=true] .slice.hers")) == ["0.04%"]
 }
+
+test "each further hire adds no more to the page than the one before" {
+  holding = each("options", "shares")
+  tab = open_with([""])
+  var sizes = List<Int>()
+
+  // The table has two pages at each of these counts, so its footer stays the same.
+  for count in [26, 36, 46] {
+    write(tab, [with_staff(count, holding)])
+    sizes.push(tab.count(css("main *")))
+  }
+
+  expect 0 < sizes[2] - sizes[1] <= sizes[1] - sizes[0]
+}
