@@ -11,6 +11,9 @@ import ./holder { color_class }
 // A thinner band than this has no room for words.
 const least_labeled = 4_50
 
+// And one thinner than this is under a pixel, so it gets no tooltip. A long story has thousands.
+const least_pointed_at = 25
+
 fn css_percent(hundredths: Int) -> F64 { F64(hundredths) / 100.0 }
 
 fn scroll_to_shown_column() {
@@ -84,7 +87,7 @@ view Column(position: Int, scene: Scene, bands: [Band]) {
       for i, band in bands key i {
         stake = scene.table().stake(band.holder)
         floor = band.floors.get(position) else continue
-        if stake == 0 { continue }
+        if stake == 0 or (i > 0 and stake < least_pointed_at) { continue }
         <span
           class="slice"
           class.hers={i == 0}
