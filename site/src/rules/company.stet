@@ -151,3 +151,10 @@ pub spec fn Company.has_reason_to_refuse(self, event: Event, refusal: Refusal) -
     else => false
   }
 }
+
+// The chart measures a drop between two moments' tables, and `divide` between an issuance's own.
+pub proof fn Outcome.issuance_has_the_drop(self, before: Company, event: Event, name: Text) {
+  require @follows(before, event)
+  require @company.table.stake(:person(name)) < before.table.stake(:person(name))
+  claim identical(@issuance.before, before.table) and identical(@issuance.after, @company.table)
+}

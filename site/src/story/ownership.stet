@@ -16,10 +16,17 @@ pub fn holdings_at(story: Story, position: Int) -> List<Holding> {
   // The rows add up to the total under them.
   claim result.sum(row => row.shares) == story.scenes[position].table().issued
 
-  // Each row has its own holder's figures.
+  // Each holder has one row, with their own figures.
+  claim result.map(row => row.holder()) == story.scenes[position].table().holdings.keys()
   claim every row in result {
     row.shares == story.scenes[position].table().held_by(row.holder())
       and row.stake == story.scenes[position].table().stake(row.holder())
+  }
+
+  // Its change is the difference from that holder's stake at the moment before.
+  claim every row in result {
+    before = if position == 0 { 0 } else { story.scenes[position - 1].table().stake(row.holder()) }
+    row.change == row.stake - before
   }
 
   table = story.scenes[position].table()
