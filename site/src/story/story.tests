@@ -1,5 +1,8 @@
 import ../rules/dilution
+import ./bands
 import ./examples { Example }
+import ./margin
+import ./spreadsheet
 import ./wording { explain }
 
 fn complaints(story: Story) -> List<Text> {
@@ -126,6 +129,18 @@ test "a story of extreme figures is told or refused, and never overflows" (
     parts = dilution.divide(scene.outcome.issuance, :person("maya"))
     expect parts.sum(part => part.points) == -story.change_at(position, :person("maya"))
   }
+}
+
+test "a story of extreme figures can be charted, annotated and downloaded" (
+  passages: List<Passage>,
+) {
+  story =
+    tell("maya has {each("1", "1m")} shares\n{passages.map(passage => passage.text()).join("\n")}")
+  notes = margin.margin_notes(story)
+  expect story.scenes.all(scene => notes.has(scene.first_line))
+  expect bands.stack(story, "maya").last()?.ceilings == story.scenes.map(_ => 100_00)
+  expect spreadsheet.to_csv(story).lines().size
+    == 1 + story.scenes.sum(scene => scene.table().holdings.size) + story.problems.size
 }
 
 test "erasing the lines that are left out changes no figure" (passages: List<Passage>) {
