@@ -26,6 +26,22 @@ tried only in Chromium.
     stet prove --thorough
     stet test --thorough --scripts     # needs Chromium
 
+## Open questions for the owner
+
+1. **Should a round be refused when whole shares waste much of someone's money?** With 100 shares at
+   a £1m pre-money, £19k buys one share, worth £10k, and "Raised" still says £19k. The page could
+   refuse that, or show what's left over.
+2. **Should prices have more places, or a higher floor?** With 9.91b shares, $1m at a $1m pre-money
+   gets 50.23% and not 50%, as the price is rounded down to 0.0001. A cap or a discount that goes
+   below that price refuses the round.
+3. **Should a refused event between two founders end the founding?** It does, so the first shows a
+   drop to the second. The final holdings are the same. Otherwise a later hire could join the
+   founding whenever the round before them was refused.
+4. **Should a round close without a line of its own that can't be read?** It does, and lists that
+   line. The whole round could be left out, though it would then vanish while a line is being typed.
+5. **Should a second "Maya has 9m shares" add to the first?** It does, making 18m. It could set her
+   holding, or be left out. And "Acme Inc" and "Acme Inc." are two holders.
+
 ## The rules
 
 These are **proved** of `tell`, which the page calls, and of the functions that read its story. They
@@ -34,7 +50,7 @@ hold for every call that returns.
 **The story**
 
 - Shares are whole numbers, and the holdings add up to the total issued. So do the rows that the
-  ownership table is given, and each row has its own holder's shares and stake.
+  ownership table is given. Each holder has one row, with their own shares, stake and change.
 - Each moment is its own event applied to the moment before. So a refused event changes nothing:
   not the table, the waiting investments or the last price.
 - Each event that was read becomes one moment, in order, or is listed as refused. It's refused only
@@ -42,11 +58,12 @@ hold for every call that returns.
 - An allotment issues just its own shares, a grant only moves options out of the pool, and an early
   investment only waits.
 - The moment chosen for a line is the last to have begun by that line, or else the first.
-- The parts of a drop add up exactly to the drop, and each is within 0.01 points of its exact cost.
+- The parts of a drop add up exactly to the fall in that person's stake since the moment before, and
+  each is within 0.01 points of its exact cost.
 
 **A round**
 
-- It's refused if the terms that were typed promise its new money, its pool and its early investors
+- It's refused if the terms that were read promise its new money, its pool and its early investors
   the whole post-money valuation or more. Caps that add up to the whole company are refused without
   a round.
 - Its price is the highest, to six places, at which the earlier shares, the waiting investments, the
@@ -74,10 +91,12 @@ are given. These are **only tested**:
   as its cap, and of a whole round for such a pool or for one investor's money that's past the limit.
   Generated terms are typed out and read back.
 - That a round agrees with a model that goes round the circular sum as a spreadsheet would.
-- The percentages that a refusal quotes, and the table's column of changes.
+- The percentages that a refusal quotes, and the values of the limits, such as 0.0001, which the
+  claims share with the code.
 - That extreme figures don't overflow or panic. Arithmetic that the compiler couldn't prove safe is
   **checked at run time**, so it would stop, and not give a wrong figure.
-- Everything that the page draws, saves and shares, including the margin and the chart.
+- Everything that the page draws, saves and shares, including the margin and the chart. That a story
+  outlasts a killed browser was tried by hand, and a test only checks where it's kept.
 
 ## Where the brief was silent
 
@@ -96,9 +115,13 @@ are given. These are **only tested**:
   even one that's then refused.
 - A story has one currency, which is that of the first amount that can be read. Commas mark
   thousands, and a figure that seems to be the other way round, such as 500.000 or 0,250m, isn't read.
+- The pool goes by names such as "Pool" and "Stock option pool". An unfamiliar name that ends in
+  "option pool" is left out, and any other, such as "Tim Pool" or plain "ESOP", is a person's.
 - A drop is divided in proportion to the new shares that each line caused.
 - The limits are a trillion shares, a trillion in money, and a least price of 0.0001. A round is
   refused if a cap or a discount would convert below that, since six places can't quote it fairly.
+- A link that has lost the end of its story isn't opened. If the story can't be saved, the browser
+  asks before the tab is closed.
 - There's no interest, vesting, anti-dilution or liquidation preference.
 
 ## The code
