@@ -9,6 +9,10 @@ fn complaints(story: Story) -> List<Text> {
   story.problems.map(problem => "{problem.line + 1}: {explain(problem.fault, story.currency)}")
 }
 
+fn holders(scene: Scene) -> List<Text> {
+  scene.table().holdings.map((holder, shares) => "{name_of(holder)} {shares}")
+}
+
 test "the first example's prices are the ones worked out by hand" {
   story = tell(Example.lumen.text)
   expect story.problems.is_empty()
@@ -53,8 +57,7 @@ test "an early investment waits through a refused round, and a refused one never
   // Kim's line refuses the round only after Ana's and the fund's shares have been worked out.
   expect story.problems.map(problem => problem.line) == [2, 3]
   expect story.scenes.map(scene => scene.title()) == ["Founding", "Ana invests", "Second try"]
-  expect story.scenes[2].table().holdings.map((holder, shares) => "{name_of(holder)} {shares}")
-    == ["Maya 9000000", "Ana 1000000", "Fund 2000000"]
+  expect holders(story.scenes[2]) == ["Maya 9000000", "Ana 1000000", "Fund 2000000"]
 }
 
 test "a refused event above the founders doesn't make them dilute each other" {
@@ -68,6 +71,21 @@ test "a refused event above the founders doesn't make them dilute each other" {
   expect story.problems.map(problem => problem.line) == [0]
   expect story.scenes.map(scene => scene.title()) == ["Founding"]
   expect story.scenes[0].table().issued == 1000
+}
+
+test "a founding that passes the limit loses only the line that takes it there" {
+  story = tell("Maya has 8m shares\nTom has 600b shares\nAna has 600b shares\nRaj has 2m shares")
+  expect complaints(story) == ["3: A company can have up to a trillion shares."]
+  expect story.scenes.map(scene => scene.title()) == ["Founding"]
+  expect holders(story.scenes[0]) == ["Maya 8000000", "Tom 600000000000", "Raj 2000000"]
+  expect story.scenes[0].table().issued == 600_010_000_000
+}
+
+test "any other refused event between two founders ends the founding" {
+  refused = each("Priya gets 5 options", "Seed at $1m pre", "Seed at $1m pre\n  Pool to 100%")
+  story = tell("Maya has 600 shares\n{refused}\nTom has 400 shares")
+  expect story.problems.map(problem => problem.line) == [1]
+  expect story.scenes.map(scene => scene.title()) == ["Founding", "Shares for Tom"]
 }
 
 test "a line shows the last scene to have begun" {
