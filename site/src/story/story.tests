@@ -180,6 +180,26 @@ test "erasing the lines that are left out changes no figure" (passages: List<Pas
 type Billions = Int where 1 <= it <= 2_000
 type Points = Int where 0 <= it <= 200
 
+test "a founding keeps each line that fits with those kept before it" (sizes: [Billions; 8]) {
+  var lines: List<Text> = ["Maya has 1b shares"]
+  var kept: List<Int> = [0], refused = List<Int>(), total = 1
+  for size in sizes {
+    if total + size > 1_000 {
+      refused.push(lines.size)
+    } else {
+      kept.push(lines.size)
+      total += size
+    }
+
+    lines.push("Founder {lines.size} has {size}b shares")
+  }
+
+  story = tell(lines.join("\n"))
+  expect story.problems.map(problem => problem.line) == refused
+  expect story.scenes.map(scene => scene.outcome.issuance.issues.map(it => it.line)) == [kept]
+  expect story.scenes[0].table().issued == total * 1_000_000_000
+}
+
 // The proofs begin at the events, which can't hold a figure that's past a limit.
 test "a round closes only if all that was typed under it leaves something over" (
   post: Billions,
