@@ -26,22 +26,6 @@ tried only in Chromium.
     stet prove --thorough
     stet test --thorough --scripts     # needs Chromium
 
-## Open questions for the owner
-
-1. **Should a round be refused when whole shares waste much of someone's money?** With 100 shares at
-   a £1m pre-money, £19k buys one share, worth £10k, and "Raised" still says £19k. The page could
-   refuse that, or show what's left over.
-2. **Should prices have more places, or a higher floor?** With 9.91b shares, $1m at a $1m pre-money
-   gets 50.23% and not 50%, as the price is rounded down to 0.0001. A cap or a discount that goes
-   below that price refuses the round.
-3. **Should a refused event between two founders end the founding?** It does, so the first shows a
-   drop to the second. The final holdings are the same. Otherwise a later hire could join the
-   founding whenever the round before them was refused.
-4. **Should a round close without a line of its own that can't be read?** It does, and lists that
-   line. The whole round could be left out, though it would then vanish while a line is being typed.
-5. **Should a second "Maya has 9m shares" add to the first?** It does, making 18m. It could set her
-   holding, or be left out. And "Acme Inc" and "Acme Inc." are two holders.
-
 ## The rules
 
 These are **proved** of `tell`, which the page calls, and of the functions that read its story. They
@@ -55,6 +39,8 @@ hold for every call that returns.
   not the table, the waiting investments or the last price.
 - Each event that was read becomes one moment, in order, or is listed as refused. It's refused only
   for a reason that's true of it at that moment.
+- The founding is never refused whole. Each of its lines is issued, or is listed as refused for a
+  reason that's true of it after the lines above.
 - An allotment issues just its own shares, a grant only moves options out of the pool, and an early
   investment only waits.
 - The moment chosen for a line is the last to have begun by that line, or else the first.
@@ -110,16 +96,18 @@ are given. These are **only tested**:
   price, the discount is said to apply.
 - A line that can't be read, or an event that's refused, is left out, and the story goes on without
   it. So is a line that's indented under one that can't be read or is out of place. The preview lists
-  those lines over its figures.
-- The first run of lines that give out shares is one moment, the founding. Any other event ends it,
-  even one that's then refused.
+  those lines over its figures. A round still closes without a line of its own that can't be read.
+- The first run of lines that give out shares is one moment, the founding. A line that would take its
+  total past the limit is refused alone, and doesn't end it. Any other event does, even one that's
+  then refused, so that mending that line later doesn't regroup the story.
 - A story has one currency, which is that of the first amount that can be read. Commas mark
   thousands, and a figure that seems to be the other way round, such as 500.000 or 0,250m, isn't read.
 - The pool goes by names such as "Pool" and "Stock option pool". An unfamiliar name that ends in
   "option pool" is left out, and any other, such as "Tim Pool" or plain "ESOP", is a person's.
 - A drop is divided in proportion to the new shares that each line caused.
-- The limits are a trillion shares, a trillion in money, and a least price of 0.0001. A round is
-  refused if a cap or a discount would convert below that, since six places can't quote it fairly.
+- The limits are a trillion shares, a trillion in money, and a least price of 0.0001. Prices keep six
+  places even there, where rounding can turn 50% into 50.23%. A round is refused if a cap or a
+  discount would convert below that price, since six places can't quote it fairly.
 - A link that has lost the end of its story isn't opened. If the story can't be saved, the browser
   asks before the tab is closed.
 - There's no interest, vesting, anti-dilution or liquidation preference.

@@ -14,8 +14,15 @@ pub data Company {
   price: Money? = none,
 }
 
-// Only a round has a `closing`.
-pub data Outcome { company: Company, issuance: Issuance, closing: Closing? = none }
+pub data RefusedLine { line: Int, refusal: Refusal }
+
+// Only a round has a `closing`. Only the founding has `refused` lines, which it goes on without.
+pub data Outcome {
+  company: Company,
+  issuance: Issuance,
+  closing: Closing? = none,
+  refused: List<RefusedLine> = [],
+}
 
 // What a cap promises out of a company worth `max_money`. It rounds up, so that three thirds count
 // as the whole.
@@ -57,14 +64,15 @@ pub fn Company.after(self, event: Event) -> Outcome {
     }
   }
 
-  var next = self, issuance = Issuance(@table)
+  var next = self, issuance = Issuance(@table), refused = List<RefusedLine>()
   match event {
-    :allot(allotments) => for done, it in allotments {
+    :founding(allotments) => for done, it in allotments {
       invariant identical(issuance.before, @table)
-        and are_allotted(allotments[..done], issuance.issues)
+        and are_allotted(allotments[..done], @table, issuance.issues, refused)
 
-      issuance.add(Issue { line: it.line, holder: it.holder, shares: it.shares, cause: :allotment })
+      issuance.allot(it) catch refusal { refused.push(RefusedLine { line: it.line, refusal }) }
     }
+    :allot(allotment) => issuance.allot(allotment)
     :grant(name, options) => {
       next.table.grant(name, options)
       issuance = Issuance(next.table)
@@ -89,7 +97,7 @@ pub fn Company.after(self, event: Event) -> Outcome {
   }
 
   next.table = issuance.after
-  Outcome { company: next, issuance }
+  Outcome { company: next, issuance, refused }
 }
 
 // All that an event does to the company that it finds.
@@ -98,14 +106,20 @@ pub spec fn Outcome.follows(self, before: Company, event: Event) -> Bool {
   starts_from_the_table = event is :grant(_, _) or identical(@issuance.before, before.table)
   keeps_the_price = @closing is none and @company.price == before.price
   changes_only_the_table = keeps_the_price and @company.waiting == before.waiting
+  if event is not :founding(_) and not @refused.is_empty() { return false }
 
   starts_from_the_table and identical(@company.table, @issuance.after) and match event {
-    :allot(allotments) => changes_only_the_table and are_allotted(allotments, @issuance.issues)
+    :founding(allotments) => changes_only_the_table
+      and are_allotted(allotments, before.table, @issuance.issues, @refused)
+    :allot(allotment) => changes_only_the_table
+      and @issuance.issues is [issue]
+      and is_allotted(allotment, before.table, [], issue)
     :grant(name, options) => changes_only_the_table
       and @issuance.issues.is_empty()
       and is_granted(before.table, @company.table, name, options)
-    :top_up(target) =>
-      changes_only_the_table and before.table.issued > 0 and @issuance.ends_by_topping_up(0, target)
+    :top_up(target) => changes_only_the_table
+      and before.table.issued > 0
+      and @issuance.ends_by_topping_up(0, target)
     :early(investment) => keeps_the_price
       and before.table.issued > 0
       and identical(@company.table, before.table)
@@ -120,13 +134,36 @@ pub spec fn Outcome.follows(self, before: Company, event: Event) -> Bool {
   }
 }
 
-spec fn are_allotted(allotments: [Allotment], issues: [Issue]) -> Bool {
-  issues == allotments.map(it => Issue {
-    line: it.line,
-    holder: it.holder,
-    shares: it.shares,
-    cause: :allotment,
-  })
+// What stops an allotment, if anything, once its event has added the `earlier` issues to `table`.
+spec fn reason_against(allotment: Allotment, table: CapTable, earlier: [Issue]) -> Refusal? {
+  issued = table.issued + earlier.sum(issue => issue.shares)
+  if issued + allotment.shares > max_shares { :too_many_shares } else { none }
+}
+
+spec fn is_allotted(allotment: Allotment, table: CapTable, earlier: [Issue], issue: Issue) -> Bool {
+  reason_against(allotment, table, earlier) is none
+    and (issue.line, issue.holder, issue.shares)
+      == (allotment.line, allotment.holder, allotment.shares)
+    and issue.cause == :allotment
+}
+
+// In order, each line is either one issue or one refusal, whose reason was true just before it.
+spec fn are_allotted(
+  allotments: [Allotment],
+  table: CapTable,
+  issues: [Issue],
+  refused: [RefusedLine],
+) -> Bool {
+  last = allotments.last() else return issues.is_empty() and refused.is_empty()
+  earlier = allotments[..allotments.size - 1]
+  is_issued = issues.last() is some(issue)
+    and is_allotted(last, table, issues[..issues.size - 1], issue)
+    and are_allotted(earlier, table, issues[..issues.size - 1], refused)
+  is_refused = refused.last() is some(it)
+    and it.line == last.line
+    and reason_against(last, table, issues) == it.refusal
+    and are_allotted(earlier, table, issues, refused[..refused.size - 1])
+  is_issued or is_refused
 }
 
 spec fn is_granted(before: CapTable, after: CapTable, name: Text, options: Int) -> Bool {
@@ -141,8 +178,7 @@ spec fn is_granted(before: CapTable, after: CapTable, name: Text, options: Int) 
 // An event is refused only for a reason that's true of it.
 pub spec fn Company.has_reason_to_refuse(self, event: Event, refusal: Refusal) -> Bool {
   match (event, refusal) {
-    (:allot(allotments), :too_many_shares) =>
-      @table.issued + allotments.sum(it => it.shares) > max_shares
+    (:allot(allotment), _) => reason_against(allotment, @table, []) == refusal
     (:grant(_, options), :pool_too_small(left)) => left == @table.held_by(:pool) and options > left
     (:top_up(_) | :early(_), :no_shares_yet) => @table.issued == 0
     (:top_up(target), :too_many_shares) => @table.is_out_of_reach(target.percent)

@@ -5,7 +5,7 @@ const thousand = 1_000 * dollar
 
 fn founded(shares: Int, pool: Int) -> Company {
   founder = Allotment { line: 0, holder: :person("Maya"), shares }
-  Company {}.after(:allot([founder, Allotment { line: 1, holder: :pool, shares: pool }])).company
+  Company {}.after(:founding([founder, Allotment { line: 1, holder: :pool, shares: pool }])).company
 }
 
 fn early(investor: Str, terms: Terms) -> Event {

@@ -33,8 +33,10 @@ pub spec fn FundingRound.pool_target(self) -> Int {
   if @pool is some(target) { target.percent } else { 0 }
 }
 
+// The starting shares are one event, since the founders don't dilute each other.
 pub type Event =
-  | allot(List<Allotment>)
+  | founding(List<Allotment>)
+  | allot(Allotment)
   | grant(name: Text, options: Shares)
   | top_up(PoolTarget)
   | early(EarlyInvestment)

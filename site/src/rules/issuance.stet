@@ -1,5 +1,5 @@
 import ./cap_table { CapTable, Holder }
-import ./event { PoolTarget }
+import ./event { Allotment, PoolTarget }
 import ./units { Shares, whole }
 
 pub type Cause = allotment | conversion | purchase | top_up
@@ -32,6 +32,11 @@ pub fn Issuance.new(table: CapTable) -> Issuance {
 pub fn Issuance.add(edit self, issue: Issue) {
   @after.issue(issue.holder, issue.shares)
   @issues.push(issue)
+}
+
+pub fn Issuance.allot(edit self, allotment: Allotment) {
+  Allotment { line, holder, shares } = allotment
+  @add(Issue { line, holder, shares, cause: :allotment })
 }
 
 pub fn Issuance.top_up(edit self, target: PoolTarget) {

@@ -115,7 +115,8 @@ fn Reader.place(edit self, line: Int, indent: Int, statement: Statement) {
 
 fn Reader.add_event(edit self, line: Int, statement: Statement) {
   event: Event = match statement {
-    :shares(holder, shares) => :allot([Allotment { line, holder: @known_holder(holder), shares }])
+    :shares(holder, shares) =>
+      return @add_allotment(Allotment { line, holder: @known_holder(holder), shares })
     :options(name, count) => :grant(@spelling(name), count)
     :pool(percent) => :top_up(PoolTarget { line, percent })
     :early(name, terms) => :early(EarlyInvestment { line, investor: @spelling(name), terms })
@@ -126,17 +127,22 @@ fn Reader.add_event(edit self, line: Int, statement: Statement) {
     }
   }
 
-  // The starting shares are one event, since the founders don't dilute each other. Any event above
-  // them will be refused for want of shares, so it doesn't count.
-  founding = @script.entries.find_where(entry => entry.event is :allot(_)) else 0
-  if edit @script.entries[founding..] is [first]
-      and edit first.event is :allot(all)
-      and event is :allot(more) {
-    all.extend(more)
-    first.last_line = line
-  } else {
-    @script.entries.push(Entry { first_line: line, last_line: line, event })
+  @script.entries.push(Entry { first_line: line, last_line: line, event })
+}
+
+// The first run of allotments is the founding. Any event above it will be refused for want of
+// shares, so it doesn't count.
+fn Reader.add_allotment(edit self, allotment: Allotment) {
+  line = allotment.line
+  if edit @script.entries[..] is [.., last] and edit last.event is :founding(all) {
+    all.push(allotment)
+    last.last_line = line
+    return
   }
+
+  is_founded = @script.entries.any(entry => entry.event is :founding(_))
+  event: Event = if is_founded { :allot(allotment) } else { :founding([allotment]) }
+  @script.entries.push(Entry { first_line: line, last_line: line, event })
 }
 
 fn Reader.add_to_round(edit self, line: Int, statement: Statement) {

@@ -1,6 +1,6 @@
 // Plays the notepad's events in order, and keeps the company as it was after each.
 import ../rules/cap_table { CapTable, Holder }
-import ../rules/company { Company, Outcome }
+import ../rules/company { Company, Outcome, RefusedLine }
 import ../rules/event { Event }
 import ./figures { Currency, percent }
 import ./script { Entry, Problem, read_script }
@@ -11,8 +11,8 @@ pub fn Scene.table(self) -> read CapTable { @outcome.company.table }
 
 pub fn Scene.title(self) -> Text {
   match @event {
-    :allot(_) if @outcome.issuance.before.issued == 0 => "Founding"
-    :allot(allotments) => "Shares for {name_of(allotments[0].holder)}"
+    :founding(_) => "Founding"
+    :allot(allotment) => "Shares for {name_of(allotment.holder)}"
     :grant(name, _) => "Options for {name}"
     :top_up(target) => "Pool to {percent(target.percent)}"
     :early(investment) => "{investment.investor} invests"
@@ -39,7 +39,10 @@ pub fn tell(text: Str) -> Story {
   claim if read_script(text) returns script {
     any refused: List<Problem> {
       accounts_for(script.entries, result.scenes, refused)
-        and is_permutation(result.problems, script.problems + refused)
+        and is_permutation(
+          result.problems,
+          script.problems + refused + result.scenes.flat_map(it => it.outcome.refused).map(listed),
+        )
     }
   }
 
@@ -59,8 +62,13 @@ pub fn tell(text: Str) -> Story {
     scenes.push(Scene { first_line, last_line, event, outcome })
   }
 
-  problems = (script.problems + refused).sorted_by(problem => problem.line)
+  founders = scenes.flat_map(it => it.outcome.refused).map(listed)
+  problems = (script.problems + refused + founders).sorted_by(problem => problem.line)
   Story { currency: script.currency, scenes, problems }
+}
+
+fn listed(refused: RefusedLine) -> Problem {
+  Problem { line: refused.line, fault: :refused(refused.refusal) }
 }
 
 spec fn company_after(scenes: [Scene]) -> Company {

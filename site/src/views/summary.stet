@@ -12,7 +12,7 @@ pub view Summary(scene: Scene) {
   shares = figures.shares(added)
 
   match scene.event {
-    :allot(_) if issuance.before.issued == 0 => <p>"The company starts with {shares}."</p>
+    :founding(_) => <p>"The company starts with {shares}."</p>
     :allot(_) => <p>"The company issues {shares}, which dilutes everyone else."</p>
     :grant(_, _) => <p>"These options come out of the pool, so nobody is diluted."</p>
     :top_up(_) if added == 0 => <p>"The pool is large enough already, so nothing changes."</p>
