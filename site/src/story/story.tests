@@ -88,6 +88,40 @@ test "any other refused event between two founders ends the founding" {
   expect story.scenes.map(scene => scene.title()) == ["Founding", "Shares for Tom"]
 }
 
+test "saying again what a founder or the pool has is left out, and the founding goes on" {
+  story = tell("""
+    Maya has 9m shares
+    Option pool has 1m shares
+    maya owns 9m shares
+    Option pool has 2m shares
+    Tom has 2m shares
+    Tom gets 3m shares
+    """)
+  expect story.scenes.map(scene => scene.title()) == ["Founding"]
+  expect holders(story.scenes[0]) == ["Maya 9000000", "Option pool 1000000", "Tom 5000000"]
+  expect story.scenes[0].table().issued == 15_000_000
+  expect complaints(story) == [
+    "3: Maya already holds shares or options. Write “gets” to issue more.",
+    "4: The pool already holds options. Write “gets” to issue more.",
+  ]
+}
+
+test "shares that were bought are held, but money that's waiting isn't" {
+  story = tell("""
+    Maya has 8m shares
+    Ana invests $100k at 20% discount
+    Ana has 2m shares
+    Seed at $10,125,000 pre-money
+      North invests $2m
+    North has 2m shares
+    """)
+  expect story.problems.map(problem => problem.line) == [5]
+  expect story.scenes.map(scene => scene.title())
+    == ["Founding", "Ana invests", "Shares for Ana", "Seed"]
+  expect story.scenes[3].outcome.company.price == 1_000_000
+  expect holders(story.scenes[3]) == ["Maya 8000000", "Ana 2125000", "North 2000000"]
+}
+
 test "a line shows the last scene to have begun" {
   story = tell(Example.lumen.text)
   expect [0, 5, 7, 8, 11, 14, 15, 99].map(line => story.position_at(line))
