@@ -150,6 +150,7 @@ type Name = maya | ana | fund
 
 type Passage =
   | shares(Name, Figure)
+  | more_shares(Name, Figure)
   | options(Name, Figure)
   | pool(Portion)
   | capped(Name, Figure, Figure, Portion)
@@ -159,6 +160,7 @@ type Passage =
 fn Passage.text(self) -> Text {
   match self {
     :shares(who, count) => "{who.name} has {count.text} shares"
+    :more_shares(who, count) => "{who.name} gets {count.text} shares"
     :options(who, count) => "{who.name} gets {count.text} options"
     :pool(target) => "Pool to {target.text}"
     :capped(who, amount, cap, off) =>
@@ -209,6 +211,23 @@ test "erasing the lines that are left out changes no figure" (passages: List<Pas
   erased = tell(lines.join("\n"))
   expect erased.problems.is_empty()
   expect erased.scenes.map(scene => scene.outcome) == story.scenes.map(scene => scene.outcome)
+}
+
+type Passages = List<Passage> where it.size <= 8
+
+fn last_table(story: Story) -> CapTable { story.scenes.last()?.table() else CapTable() }
+
+test "whatever came before, only “gets” adds to a holding" (passages: Passages) {
+  (name, holder) = each(("maya", Holder.person("maya")), ("ana", :person("ana")), ("Pool", :pool))
+  verb = each("has", "holds", "owns", "gets")
+  lines = "maya has 1m shares\n{passages.map(passage => passage.text()).join("\n")}".lines()
+  before = last_table(tell(lines.join("\n")))
+  story = tell("{lines.join("\n")}\n{name} {verb} 7 shares")
+
+  held = before.held_by(holder)
+  counts = (verb == "gets" or held == 0) and before.issued + 7 <= 1_000_000_000_000
+  expect last_table(story).held_by(holder) == if counts { held + 7 } else { held }
+  expect story.problems.any(problem => problem.line == lines.size) == not counts
 }
 
 type Billions = Int where 1 <= it <= 2_000
