@@ -41,6 +41,8 @@ hold for every call that returns.
   for a reason that's true of it at that moment.
 - The founding is never refused whole. Each of its lines is issued, or is listed as refused for a
   reason that's true of it after the lines above.
+- Saying how many shares someone has never adds to what they already hold. That line is refused if
+  they, or the pool that it names, hold anything just before it. "Gets" adds.
 - An allotment issues just its own shares, a grant only moves options out of the pool, and an early
   investment only waits.
 - The moment chosen for a line is the last to have begun by that line, or else the first.
@@ -97,9 +99,11 @@ are given. These are **only tested**:
 - A line that can't be read, or an event that's refused, is left out, and the story goes on without
   it. So is a line that's indented under one that can't be read or is out of place. The preview lists
   those lines over its figures. A round still closes without a line of its own that can't be read.
-- The first run of lines that give out shares is one moment, the founding. A line that would take its
-  total past the limit is refused alone, and doesn't end it. Any other event does, even one that's
-  then refused, so that mending that line later doesn't regroup the story.
+- The first run of lines that give out shares is one moment, the founding. A line that would count a
+  holding twice, or take the total past the limit, is left out alone, and doesn't end it. Any other
+  event does, even one that's then refused, so that mending it later doesn't regroup the story.
+- "Has", "holds" and "owns" mean the same. Granted options are a holding, but money that's waiting
+  isn't. A line that gives a person options is a grant whatever its verb, and always adds.
 - A story has one currency, which is that of the first amount that can be read. Commas mark
   thousands, and a figure that seems to be the other way round, such as 500.000 or 0,250m, isn't read.
 - The pool goes by names such as "Pool" and "Stock option pool". An unfamiliar name that ends in

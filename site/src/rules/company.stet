@@ -64,11 +64,21 @@ pub fn Company.after(self, event: Event) -> Outcome {
     }
   }
 
+  // Saying how many shares someone has never adds to what they already hold.
+  claim if succeeds {
+    match event {
+      :founding(allotments) => counts_nobody_twice(allotments, @table, result.company.table)
+      :allot(allotment) => counts_nobody_twice([allotment], @table, result.company.table)
+      else => true
+    }
+  }
+
   var next = self, issuance = Issuance(@table), refused = List<RefusedLine>()
   match event {
     :founding(allotments) => for done, it in allotments {
       invariant identical(issuance.before, @table)
         and are_allotted(allotments[..done], @table, issuance.issues, refused)
+      invariant counts_nobody_twice(allotments[..done], @table, issuance.after)
 
       issuance.allot(it) catch refusal { refused.push(RefusedLine { line: it.line, refusal }) }
     }
@@ -109,17 +119,16 @@ pub spec fn Outcome.follows(self, before: Company, event: Event) -> Bool {
   if event is not :founding(_) and not @refused.is_empty() { return false }
 
   starts_from_the_table and identical(@company.table, @issuance.after) and match event {
-    :founding(allotments) => changes_only_the_table
-      and are_allotted(allotments, before.table, @issuance.issues, @refused)
+    :founding(allotments) =>
+      changes_only_the_table and are_allotted(allotments, before.table, @issuance.issues, @refused)
     :allot(allotment) => changes_only_the_table
       and @issuance.issues is [issue]
       and is_allotted(allotment, before.table, [], issue)
     :grant(name, options) => changes_only_the_table
       and @issuance.issues.is_empty()
       and is_granted(before.table, @company.table, name, options)
-    :top_up(target) => changes_only_the_table
-      and before.table.issued > 0
-      and @issuance.ends_by_topping_up(0, target)
+    :top_up(target) =>
+      changes_only_the_table and before.table.issued > 0 and @issuance.ends_by_topping_up(0, target)
     :early(investment) => keeps_the_price
       and before.table.issued > 0
       and identical(@company.table, before.table)
@@ -136,6 +145,9 @@ pub spec fn Outcome.follows(self, before: Company, event: Event) -> Bool {
 
 // What stops an allotment, if anything, once its event has added the `earlier` issues to `table`.
 spec fn reason_against(allotment: Allotment, table: CapTable, earlier: [Issue]) -> Refusal? {
+  held = table.held_by(allotment.holder) + earlier.sum(issue => issue.shares_for(allotment.holder))
+  if allotment.verb == :has and held > 0 { return :already_holds(allotment.holder) }
+
   issued = table.issued + earlier.sum(issue => issue.shares)
   if issued + allotment.shares > max_shares { :too_many_shares } else { none }
 }
@@ -164,6 +176,17 @@ spec fn are_allotted(
     and reason_against(last, table, issues) == it.refusal
     and are_allotted(earlier, table, issues, refused[..refused.size - 1])
   is_issued or is_refused
+}
+
+// Unless a line says that they get more, a holder keeps what they held. If that was nothing, they
+// may end with the figure on one of their lines, but never with a sum of several.
+spec fn counts_nobody_twice(allotments: [Allotment], before: CapTable, after: CapTable) -> Bool {
+  every holder: Holder {
+    (held, holds) = (before.held_by(holder), after.held_by(holder))
+    holds == held or any it in allotments {
+      it.holder == holder and (it.verb == :gets or (held == 0 and holds == it.shares))
+    }
+  }
 }
 
 spec fn is_granted(before: CapTable, after: CapTable, name: Text, options: Int) -> Bool {

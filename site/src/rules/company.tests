@@ -4,8 +4,9 @@ import ./units { dollar, whole }
 const thousand = 1_000 * dollar
 
 fn founded(shares: Int, pool: Int) -> Company {
-  founder = Allotment { line: 0, holder: :person("Maya"), shares }
-  Company {}.after(:founding([founder, Allotment { line: 1, holder: :pool, shares: pool }])).company
+  founder = Allotment { line: 0, holder: :person("Maya"), verb: :has, shares }
+  options = Allotment { line: 1, holder: :pool, verb: :has, shares: pool }
+  Company {}.after(:founding([founder, options])).company
 }
 
 fn early(investor: Str, terms: Terms) -> Event {

@@ -4,7 +4,10 @@ import ./cap_table { Holder }
 import ./early { Terms }
 import ./units { Money, Percent, Shares }
 
-pub data Allotment { line: Int, holder: Holder, shares: Shares }
+// `has` says what someone's holding is, and `gets` adds to it.
+pub type Verb = has | gets
+
+pub data Allotment { line: Int, holder: Holder, verb: Verb, shares: Shares }
 pub data PoolTarget { line: Int, percent: Percent }
 pub data EarlyInvestment { line: Int, investor: Text, terms: Terms }
 pub data Investment { line: Int, investor: Text, amount: Money }

@@ -1,5 +1,6 @@
 import ./cap_table { CapTable, Holder }
 import ./event { Allotment, PoolTarget }
+import ./refusal { Refusal }
 import ./units { Shares, whole }
 
 pub type Cause = allotment | conversion | purchase | top_up
@@ -35,7 +36,8 @@ pub fn Issuance.add(edit self, issue: Issue) {
 }
 
 pub fn Issuance.allot(edit self, allotment: Allotment) {
-  Allotment { line, holder, shares } = allotment
+  Allotment { line, holder, verb, shares } = allotment
+  if verb == :has and @after.held_by(holder) > 0 { fail Refusal.already_holds(holder) }
   @add(Issue { line, holder, shares, cause: :allotment })
 }
 

@@ -1,3 +1,4 @@
+import ./cap_table { Holder }
 import ./units { Shares }
 
 // The parts of the company that some terms promise, in hundredths of a point.
@@ -8,6 +9,7 @@ pub type Refusal =
   | whole_company(Promises)
   | free_shares
   | no_shares_yet
+  | already_holds(Holder)
   | no_investors
   | buys_no_share(investor: Text)
   | price_too_low

@@ -29,7 +29,10 @@ pub fn margin_notes(story: Story) -> Map<Int, Text> {
   }
 
   for problem in story.problems {
-    notes[problem.line] = if problem.fault is :refused(_) { "refused" } else { "left out" }
+    notes[problem.line] = match problem.fault {
+      :mistake(_) | :refused(:already_holds(_)) => "left out"
+      :refused(_) => "refused"
+    }
   }
 
   notes

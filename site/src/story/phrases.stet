@@ -3,7 +3,7 @@ import ./figures { Currency }
 import ./script { read_script, visible_text }
 
 pub table Phrase | label: Str      | sample: Str {
-  shares         | "Shares"        | "Sam has 1,000,000 shares"
+  shares         | "Shares"        | "Sam gets 1,000,000 shares"
   early          | "Early money"   | "Kim invests $100k at $8m cap or 20% discount"
   round          | "Round"         | "Next round at $200m pre-money\n  Orchard invests $25m\n  Pool to 10%"
   pool           | "Pool top-up"   | "Pool to 15%"

@@ -115,8 +115,8 @@ fn Reader.place(edit self, line: Int, indent: Int, statement: Statement) {
 
 fn Reader.add_event(edit self, line: Int, statement: Statement) {
   event: Event = match statement {
-    :shares(holder, shares) =>
-      return @add_allotment(Allotment { line, holder: @known_holder(holder), shares })
+    :shares(holder, verb, shares) =>
+      return @add_allotment(Allotment { line, holder: @known_holder(holder), verb, shares })
     :options(name, count) => :grant(@spelling(name), count)
     :pool(percent) => :top_up(PoolTarget { line, percent })
     :early(name, terms) => :early(EarlyInvestment { line, investor: @spelling(name), terms })

@@ -1,14 +1,14 @@
 // Reads one line of the notepad.
 import ../rules/cap_table { Holder }
 import ../rules/early { Terms }
-import ../rules/event { Valuation }
+import ../rules/event { Valuation, Verb }
 import ../rules/refusal { Promises, Refusal }
 import ../rules/units { Money, Percent, Shares, dollar, percent_of }
 import ./figures { Currency, read_number, read_quantity }
 
 // An `impossible_term` is new money or a pool's target that no round could have.
 pub type Statement =
-  | shares(holder: Holder, count: Shares)
+  | shares(holder: Holder, verb: Verb, count: Shares)
   | options(name: Text, count: Shares)
   | pool(target: Percent)
   | early(investor: Text, terms: Terms)
@@ -40,7 +40,8 @@ pub fn read_statement(text: Str, currency: Currency) -> Statement {
 
     name = typed[..verb].join(" ")
     holder = read_holder(name, words[..verb])
-    if share_verbs.has(words[verb]) { return read_holding(holder, words[verb + 1..]) }
+    if words[verb] == "gets" { return read_holding(holder, :gets, words[verb + 1..]) }
+    if share_verbs.has(words[verb]) { return read_holding(holder, :has, words[verb + 1..]) }
     if holder == :pool { fail Mistake { advice: "The option pool can't invest." } }
     return read_investment(name, words[verb + 1..], currency)
   }
@@ -79,10 +80,10 @@ fn read_holder(name: Str, words: [Text]) -> Holder {
   :person(name)
 }
 
-fn read_holding(holder: Holder, words: [Text]) -> Statement {
+fn read_holding(holder: Holder, verb: Verb, words: [Text]) -> Statement {
   match (holder, words) {
     (:person(name), [count, "options" | "option"]) => :options(name, read_shares(count))
-    (_, [count, "shares" | "share" | "options"]) => :shares(holder, read_shares(count))
+    (_, [count, "shares" | "share" | "options"]) => :shares(holder, verb, read_shares(count))
     else => fail Mistake { advice: "End with a number of shares or options, as in “4m shares”." }
   }
 }

@@ -3,20 +3,21 @@ const million = 1_000_000 * dollar
 fn line(text: Str) -> Statement { read_statement(text, :dollars) }
 
 test "shares and options" {
-  expect line("Maya Chen has 4,000,000 shares") == :shares(:person("Maya Chen"), 4_000_000)
-  expect line("The option pool HOLDS 1M shares.") == :shares(:pool, 1_000_000)
-  expect line("Tim Pool has 1 share") == :shares(:person("Tim Pool"), 1)
+  expect line("Maya Chen has 4,000,000 shares") == :shares(:person("Maya Chen"), :has, 4_000_000)
+  expect line("The option pool HOLDS 1M shares.") == :shares(:pool, :has, 1_000_000)
+  expect line("Tim Pool has 1 share") == :shares(:person("Tim Pool"), :has, 1)
+  expect line("Tom GETS 5 shares") == :shares(:person("Tom"), :gets, 5)
   expect line("Priya gets 50k options") == :options("Priya", 50_000)
   expect line("Option pool to 12.5%") == :pool(12_50)
 }
 
 test "a stock option pool is the pool" {
-  expect line("Stock option pool has 1m shares") == :shares(:pool, 1_000_000)
+  expect line("Stock option pool has 1m shares") == :shares(:pool, :has, 1_000_000)
 }
 
 test "whatever comes before “option pool”, its shares never go to a person" (before: Text) {
   statement = line("{before} {each("option pool", "Options Pool")} has 5 shares") catch _ { return }
-  expect statement == :shares(:pool, 5)
+  expect statement == :shares(:pool, :has, 5)
 }
 
 test "an early investment's terms may come in either order" {

@@ -122,6 +122,18 @@ test "shares that were bought are held, but money that's waiting isn't" {
   expect holders(story.scenes[3]) == ["Maya 8000000", "Ana 2125000", "North 2000000"]
 }
 
+test "options are a holding, an emptied pool holds nothing, and “has” still grants options" {
+  story = tell("""
+    Pool has 10 options
+    Priya has 4 options
+    Priya has 6 options
+    Priya has 10 shares
+    Pool has 3 options
+    """)
+  expect story.problems.map(problem => problem.line) == [3]
+  expect story.scenes.last().map(holders) == ["Option pool 3", "Priya 10"]
+}
+
 test "a line shows the last scene to have begun" {
   story = tell(Example.lumen.text)
   expect [0, 5, 7, 8, 11, 14, 15, 99].map(line => story.position_at(line))

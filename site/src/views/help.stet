@@ -9,6 +9,11 @@ pub view Help(on.close) {
       "its pool under it. Numbers may end in k, m or b, money may be in $, £ or €, and # begins a "
       "comment. Tab indents, so press Escape first to tab out of the notepad."
     </p>
+    <h3>"Shares"</h3>
+    <p>
+      "“Has”, “holds” and “owns” give shares to someone who has none yet, and the line is left out "
+      "if they already hold shares or options. Write “gets” to issue more. That goes for the pool too."
+    </p>
     <h3>"Rounds"</h3>
     <p>
       "A pre-money valuation leaves out the round’s new money, and a post-money one includes it. "

@@ -1,5 +1,5 @@
 import test_tabs { css, open_tab }
-import ../helpers { open_with, scene_title, small_story }
+import ../helpers { holdings, open_with, scene_title, small_story }
 
 with test_tabs
 
@@ -31,4 +31,12 @@ test "a sample is in the story's currency" {
   tab = open_with(["Maya has 1m shares", "Ana invests €5k early"])
   tab.click("Add early money")
   expect tab.has_text(css(".waiting"), "€100k from Kim")
+}
+
+test "the shares sample can be added twice" {
+  tab = open_with([""])
+  tab.click("Add shares")
+  tab.click("Add shares")
+  expect holdings(tab) == ["Sam 2,000,000 100.00% +100.00 —"]
+  expect tab.count(css(".problems li")) == 0
 }

@@ -62,3 +62,11 @@ test "the margin says which term each early investor got" {
   ])
   expect tab.texts(css(".margin li"))[1..3] == ["Line 2: by discount", "Line 3: full price"]
 }
+
+test "a holding that's stated twice is counted once, and the second line says what to write" {
+  tab = open_with(["Maya has 9m shares", "Maya has 9m shares", "  Tom has 1m shares"])
+  expect holdings(tab) == ["Maya 9,000,000 90.00% +90.00 —", "Tom 1,000,000 10.00% +10.00 —"]
+  expect tab.texts(css(".margin li")) == ["Line 1: 90.00%", "Line 2: left out", "Line 3: 10.00%"]
+  expect tab.texts(css(".problems li span"))
+    == ["Maya already holds shares or options. Write “gets” to issue more."]
+}
