@@ -76,3 +76,16 @@ test "a long list of holders goes on to a second page" {
   tab.click("Next page")
   expect holdings(tab) == ["Founder 1 1 0.28% +0.28 —"]
 }
+
+test "an investor has one row, with or without the punctuation in their name" {
+  tab = open_with([
+    "Maya has 8m shares",
+    "Seed at $8m pre-money",
+    "  Acme, Inc. invests $2m",
+    "Series A at $20m pre-money",
+    "  Acme Inc invests $5m",
+  ])
+  expect scene_title(tab) == "Series A"
+  expect holdings(tab)
+    == ["Maya 8,000,000 64.00% −16.00 $16m", "Acme, Inc. 4,500,000 36.00% +16.00 $9m"]
+}
