@@ -48,6 +48,42 @@ test "a name is one person however it's capitalized" {
   expect script.entries[1].event == :grant("Zoë", 1)
 }
 
+table Ending | text: Str {
+  bare       | ""
+  comma      | ","
+  stop       | "."
+  both       | ".,"
+  ellipsis   | "..."
+  apart      | " ,"
+}
+
+fn punctuated(words: [Str], endings: [Ending; 2]) -> Text {
+  "{words[0]}{endings[0].text} {words[1]}{endings[1].text}"
+}
+
+test "a later spelling reads as the first, however their words end" (
+  first: [Ending; 2],
+  later: [Ending; 2],
+) {
+  words = each(["Acme", "Inc"], ["Option", "pool"])
+  sentence = each(
+    "N has 5 shares",
+    "N gets 5 options",
+    "N invests $5 early",
+    "Seed at $8m pre\n  N invests $2m",
+    "N to 10%",
+  )
+  name = punctuated(words, first)
+  expect read_script("{name} has 9 shares\n{sentence.replace("N", punctuated(words, later))}")
+    == read_script("{name} has 9 shares\n{sentence.replace("N", name)}")
+}
+
+test "any other difference makes another holder" {
+  name = each("JP Morgan", "J. P. Morgan", "J.P.Morgan", ".J.P. Morgan", "J.P. Morgan!")
+  script = read_script("J.P. Morgan has 5 shares\n{name} gets 1 option")
+  expect script.entries[1].event == :grant(name, 1)
+}
+
 test "pasted text is read as it looks" {
   pool = each("Option\u{202f}pool", "\u{200b}Option pool")
   expect read_script("{pool} has 5 shares") == read_script("Option pool has 5 shares")
