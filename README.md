@@ -78,6 +78,7 @@ are given. These are **only tested**:
 - Reading the notepad, including its refusal of a 100% pool or discount, or of an investment as large
   as its cap, and of a whole round for such a pool or for one investor's money that's past the limit.
   Generated terms are typed out and read back.
+- Which spellings of a name are one holder, and which verbs mean "has".
 - That a round agrees with a model that goes round the circular sum as a spreadsheet would.
 - The percentages that a refusal quotes, and the values of the limits, such as 0.0001, which the
   claims share with the code.
@@ -106,6 +107,8 @@ are given. These are **only tested**:
   isn't. A line that gives a person options is a grant whatever its verb, and always adds.
 - A story has one currency, which is that of the first amount that can be read. Commas mark
   thousands, and a figure that seems to be the other way round, such as 500.000 or 0,250m, isn't read.
+- Names that differ only in capitals, or in commas or full stops at the ends of words, are one holder,
+  who goes by the first spelling. So "Acme Inc" is "Acme, Inc.", but "JP" isn't "J.P."
 - The pool goes by names such as "Pool" and "Stock option pool". An unfamiliar name that ends in
   "option pool" is left out, and any other, such as "Tim Pool" or plain "ESOP", is a person's.
 - A drop is divided in proportion to the new shares that each line caused.

@@ -1,10 +1,9 @@
 // Gathers the notepad's lines into events. A round's lines are those indented under it.
-import unicode
 import ../rules/cap_table { Holder }
 import ../rules/event { Allotment, EarlyInvestment, Event, FundingRound, Investment, PoolTarget }
 import ../rules/refusal { Refusal }
 import ./figures { Currency }
-import ./statement { Mistake, Statement, read_statement }
+import ./statement { Mistake, Statement, name_words, read_statement }
 
 // This is how the notepad's field draws a tab.
 const tab_width = 4
@@ -26,7 +25,7 @@ type Reader {
   script: Script,
   headings: List<Heading> = [],
   refused_rounds: Set<Int> = Set(),
-  spellings: Map<Text, Text> = Map(),
+  spellings: Map<List<Text>, Text> = Map(),
 }
 
 pub fn read_script(text: Str) -> Script {
@@ -171,9 +170,9 @@ fn Reader.refuse_round(edit self, line: Int, refusal: Refusal) {
   }
 }
 
-// "maya" and "Maya" are one person, who goes by the first spelling.
+// "maya," and "Maya" are one person, who goes by the first spelling.
 fn Reader.spelling(edit self, name: Str) -> Text {
-  @spellings.get_or_insert(unicode.name_key(name), name)
+  @spellings.get_or_insert(name_words(name), name)
 }
 
 fn Reader.known_holder(edit self, holder: Holder) -> Holder {

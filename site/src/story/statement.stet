@@ -1,4 +1,5 @@
 // Reads one line of the notepad.
+import unicode
 import ../rules/cap_table { Holder }
 import ../rules/early { Terms }
 import ../rules/event { Valuation, Verb }
@@ -27,6 +28,7 @@ const pool_words = [
 ]
 
 const joining_words = ["early", "at", "on", "with", "a", "an", "or", "and", "safe"]
+const stops = ascii_set(",.")
 
 // `text` has no comment, and isn't blank.
 pub fn read_statement(text: Str, currency: Currency) -> Statement {
@@ -39,14 +41,14 @@ pub fn read_statement(text: Str, currency: Currency) -> Statement {
     }
 
     name = typed[..verb].join(" ")
-    holder = read_holder(name, words[..verb])
+    holder = read_holder(name)
     if words[verb] == "gets" { return read_holding(holder, :gets, words[verb + 1..]) }
     if share_verbs.has(words[verb]) { return read_holding(holder, :has, words[verb + 1..]) }
     if holder == :pool { fail Mistake { advice: "The option pool can't invest." } }
     return read_investment(name, words[verb + 1..], currency)
   }
 
-  if words is [.., "to", target] and names_the_pool(words[..words.size - 2]) {
+  if words is [.., "to", target] and names_the_pool(typed[..words.size - 2].join(" ")) {
     percent = read_percent(target)
     if Percent.of(percent) is some(possible) { return :pool(possible) }
     return :impossible_term(:whole_company(Promises { pool: percent }))
@@ -67,13 +69,21 @@ fn plain(word: Str) -> Text {
   (word.strip_suffix(",") else word.strip_suffix(".") else word).lower_ascii()
 }
 
-fn names_the_pool(words: [Text]) -> Bool {
+// Names with the same words are one holder, whatever their capitals, and whatever commas or full
+// stops their words end in.
+pub fn name_words(name: Str) -> List<Text> {
+  words = name.words().list().map(word => unicode.name_key(word.trim_end_chars(stops)))
+  words.filter(word => not word.is_empty())
+}
+
+fn names_the_pool(name: Str) -> Bool {
+  words = name_words(name)
   words.last() == "pool" and words.all(word => pool_words.has(word))
 }
 
-fn read_holder(name: Str, words: [Text]) -> Holder {
-  if names_the_pool(words) { return :pool }
-  if words is [.., "option" | "options", "pool"] {
+fn read_holder(name: Str) -> Holder {
+  if names_the_pool(name) { return :pool }
+  if name_words(name) is [.., "option" | "options", "pool"] {
     fail Mistake { advice: "There’s one pool, so call it just “Option pool”." }
   }
 

@@ -13,6 +13,7 @@ pub view Help(on.close) {
     <p>
       "“Has”, “holds” and “owns” give shares to someone who has none yet, and the line is left out "
       "if they already hold shares or options. Write “gets” to issue more. That goes for the pool too."
+      " Names that differ only in capitals, or in commas and full stops after words, are one holder."
     </p>
     <h3>"Rounds"</h3>
     <p>
