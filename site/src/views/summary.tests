@@ -1,5 +1,5 @@
-import test_tabs { css }
-import ../helpers { open_with }
+import test_tabs { BrowserTab, css }
+import ../helpers { holdings, open_with, write }
 
 with test_tabs
 
@@ -21,4 +21,45 @@ test "each kind of event says what it did" {
     tab.click("Show {title}")
     expect tab.texts(css(".scene header p")) == [summary]
   }
+}
+
+fn leftovers(tab: BrowserTab) -> List<Text> { tab.texts(css(".leftovers li")) }
+
+const small_seed = """
+  Ana invests £25k at £2m cap
+  Seed at £1m pre-money
+    Raj invests £150k
+    Kim invests £15k
+    Pool to 10%
+  """
+
+test "a round says what whole shares leave over, until there are enough shares" {
+  tab = open_with(["Maya has 60 shares", "Tom has 40 shares", small_seed])
+  expect tab.texts(css(".headline dd")) == ["£8,585.00", "£1m", "£165k", "£1.17m"]
+  expect tab.texts(css(".ownership tbody tr:has(.swatch) td:nth-child(2)"))
+    == ["60", "40", "17", "14", "2", "1"]
+  expect leftovers(tab) == [
+    "Ana: £7,830 left over from £25,000",
+    "Raj: £4,055 left over from £150,000",
+    "Kim: £6,415 left over from £15,000",
+  ]
+  expect tab.has_text(css(".leftovers"), "Try starting with more shares")
+
+  tab.click("Show Ana invests")
+  expect tab.count(css(".leftovers")) == 0
+
+  write(tab, ["Maya has 6m shares", "Tom has 4m shares", small_seed])
+  expect holdings(tab).size == 6 and tab.count(css(".leftovers")) == 0
+}
+
+test "a leftover of exactly 1% is shown, and a smaller one isn't" {
+  tab = open_with([
+    "Maya has 100 shares",
+    "Seed at £990k pre-money",
+    "  Ana invests £10,000",
+    "  Raj invests £9,999",
+    "  Kim invests £99k",
+  ])
+  expect tab.texts(css(".headline dd"))[0] == "£9,900.00"
+  expect leftovers(tab) == ["Ana: £100 left over from £10,000"]
 }
