@@ -63,3 +63,41 @@ test "a leftover of exactly 1% is shown, and a smaller one isn't" {
   expect tab.texts(css(".headline dd"))[0] == "£9,900.00"
   expect leftovers(tab) == ["Ana: £100 left over from £10,000"]
 }
+
+type Cents = Int where 1 <= it <= 9_999
+type Count = Int where 1 <= it <= 150
+
+// Money for some whole shares, and a few cents more.
+data Payment { shares: Count, extra: Cents }
+
+fn Payment.cents(self, price: Int) -> Int { @shares * price + @extra % price }
+
+fn dollars(cents: Int) -> Text {
+  fraction = if cents % 100 == 0 { "" } else { ".{(cents % 100).zero_pad(2)}" }
+  "${(cents / 100).with_commas()}{fraction}"
+}
+
+test "each line's leftover is shown exactly if it's 1% or more, at the price that it paid" (
+  half_price: Cents,
+  early: Payment,
+  new: [Payment; 4],
+) {
+  set_time_limit(120s)
+  price = 2 * half_price
+  tab = open_with([
+    "Maya has 100 shares",
+    "Ana invests {dollars(early.cents(half_price))} at 50% discount",
+    "Seed at {dollars(100 * price + 2 * early.cents(half_price))} pre",
+    new.map(it => "  Ana invests {dollars(it.cents(price))}").join("\n"),
+  ])
+
+  var expected = List<Text>()
+  for (payment, paid) in [(early, half_price)] + new.map(it => (it, price)) {
+    (left, money) = (payment.extra % paid, payment.cents(paid))
+    if left * 100 >= money {
+      expected.push("Ana: {dollars(left)} left over from {dollars(money)}")
+    }
+  }
+
+  expect leftovers(tab) == expected
+}
