@@ -61,6 +61,8 @@ hold for every call that returns.
 - The workings are given those same shares, both prices, and the term whose price was paid.
 - Each new investor is issued the whole shares that their money buys. Nobody else gets any, apart
   from the pool.
+- Each investment's shares at the price paid, plus what's left over, come to exactly its money. The
+  leftovers that the page is given are all those of 1% or more, and no others.
 - The pool ends at its target or above. A top-up, in a round or not, is the fewest shares that get
   there.
 - In the finished table, a new investor holds their money's part of the post-money. A capped investor
@@ -97,6 +99,8 @@ are given. These are **only tested**:
 - A round's price is rounded down to six places, and a cap's or a discount's is rounded up. A round
   is refused if someone's money wouldn't buy one share. If the cap and the discount give the same
   price, the discount is said to apply.
+- Money that buys no whole share changes no figure, and still counts as raised. Where it's 1% or more
+  of a line's money, new or converting, the round shows the exact amount under its table.
 - A line that can't be read, or an event that's refused, is left out, and the story goes on without
   it. So is a line that's indented under one that can't be read or is out of place. The preview lists
   those lines over its figures. A round still closes without a line of its own that can't be read.
@@ -125,7 +129,8 @@ In site/src, `rules/` has the arithmetic and its claims, `story/` reads the text
 shown, and `views/` draws it. The page's state is in the files beside `app.stet`.
 
 To read the claims, start at `tell`. It claims `Outcome.follows` of each moment, which for a round
-includes `Closing.settles`. `rules/stakes.stet` derives each investor's stake from that.
+includes `Closing.settles`. `rules/stakes.stet` derives each investor's stake from that, and
+`rules/leftover.stet` what's left of their money.
 
 The notepad, table, panes, menus, dialogs, toasts and tooltips are Stet's own parts. The chart is
 drawn by hand, since this copy of Stet has no part for charts.

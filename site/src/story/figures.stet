@@ -98,6 +98,11 @@ pub fn Currency.amount(self, amount: i128) -> Text {
   "{@symbol}{decimal(cents, 2, if cents % 100 == 0 { 0 } else { 2 })}"
 }
 
+// An amount with nothing rounded off, such as "$7,830" or "$0.40".
+pub fn Currency.exactly(self, amount: Int) -> Text {
+  "{@symbol}{decimal(amount, 6, if amount % dollar == 0 { 0 } else { 2 })}"
+}
+
 // An amount to the nearest dollar, such as "$1,250,000".
 pub fn Currency.in_full(self, amount: i128) -> Text {
   "{@symbol}{Int((amount + dollar / 2) / dollar).with_commas()}"

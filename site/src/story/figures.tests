@@ -1,3 +1,5 @@
+import ../rules/units { Money }
+
 test "numbers are read with commas, decimals and suffixes" {
   expect read_number("5,000,000", 1) == 5_000_000
   expect read_number("2.5m", 1) == 2_500_000
@@ -26,6 +28,10 @@ test "the largest amount can be written to six places" {
 
 test "a price reads back as it was written" (price: u32) {
   expect read_number(Currency.dollars.price(price)[1..], dollar) == i128(price)
+}
+
+test "an exact amount reads back as it was written" (amount: Money) {
+  expect read_number(Currency.dollars.exactly(amount)[1..], dollar) == i128(amount)
 }
 
 test "figures are written briefly" {

@@ -1,4 +1,5 @@
 import ../rules/dilution
+import ../rules/leftover { leftovers_to_show }
 import ./bands
 import ./examples { Example }
 import ./margin
@@ -207,6 +208,14 @@ test "a story of extreme figures can be charted, annotated and downloaded" (
   expect bands.stack(story, "maya").last()?.ceilings == story.scenes.map(_ => 100_00)
   expect spreadsheet.to_csv(story).lines().size
     == 1 + story.scenes.sum(scene => scene.table().holdings.size) + story.problems.size
+}
+
+test "a leftover can be nearly half of the largest amounts" {
+  story = tell("Maya has 1 share\nSeed at $340b pre\n  Fund invests $660b")
+  scene = story.scenes[1]
+  :round(round) = scene.event else panic("the second moment is the round")
+  expect scene.outcome.closing.map(closing => leftovers_to_show(closing, round).map(it => it.left))
+    == [320_000_000_000_000_000]
 }
 
 test "erasing the lines that are left out changes no figure" (passages: List<Passage>) {

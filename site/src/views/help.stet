@@ -29,8 +29,9 @@ pub view Help(on.close) {
     </p>
     <h3>"Rounding"</h3>
     <p>
-      "Prices have six decimal places, and money buys only whole shares. Each stake is rounded by "
-      "itself, so they may not add up to exactly 100%, though the shares always do."
+      "Prices have six decimal places, and money buys only whole shares. If that leaves 1% or more "
+      "of an investment over, its round says how much. Each stake is rounded by itself, so they may "
+      "not add up to exactly 100%, though the shares always do."
     </p>
     <h3>"What’s left out"</h3>
     <p>

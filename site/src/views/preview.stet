@@ -4,7 +4,7 @@ import ./chart { Chart }
 import ./drop { Drop }
 import ./ownership_table { OwnershipTable }
 import ./problems { Problems }
-import ./summary { Summary, Waiting }
+import ./summary { Leftovers, Summary, Waiting }
 import ./workings { Workings }
 
 pub view Preview() {
@@ -17,6 +17,9 @@ pub view Preview() {
       <section class="scene">
         <header><h2>{scene.title()}</h2><Summary scene={scene}/></header>
         <OwnershipTable scene={scene}/>
+        if scene.event is :round(round) and scene.outcome.closing is some(closing) {
+          <Leftovers closing={closing} round={round}/>
+        }
         <Waiting investments={scene.outcome.company.waiting}/>
       </section>
       if scene.outcome.closing is some(closing) { <Workings closing={closing}/> }

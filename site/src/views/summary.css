@@ -21,3 +21,10 @@ dd {
   font-size: 1.1rem;
   font-weight: 600;
 }
+
+.leftovers { display: block }
+
+.leftovers ul {
+  margin: 0.25rem 0 0;
+  overflow-wrap: anywhere;
+}

@@ -1,7 +1,8 @@
 // What happened in a scene, in a sentence or a few figures.
 import ../notepad
 import ../rules/closing { Closing }
-import ../rules/event { EarlyInvestment }
+import ../rules/event { EarlyInvestment, FundingRound }
+import ../rules/leftover { leftovers_to_show }
 import ../rules/units { percent_of }
 import ../story/figures { percent }
 import ../story/story { Scene }
@@ -57,4 +58,22 @@ pub view Waiting(investments: [EarlyInvestment]) {
     investments.map(it => "{notepad.told.currency.amount(it.terms.amount)} from {it.investor}")
 
   <p class="alert warning waiting">"Not counted until the next round: {each_one.join(", ")}."</p>
+}
+
+// The headline counts all that was raised, so this warns of money that bought no share.
+pub view Leftovers(closing: Closing, round: FundingRound) {
+  (currency, shown) = (notepad.told.currency, leftovers_to_show(closing, round))
+
+  if shown.is_empty() { return }
+
+  <div class="alert warning leftovers">
+    <p>"Some money is left over, as it buys only whole shares. Try starting with more shares."</p>
+    <ul>
+      for it in shown {
+        <li>
+          "{it.investor}: {currency.exactly(it.left)} left over from {currency.exactly(it.money)}"
+        </li>
+      }
+    </ul>
+  </div>
 }

@@ -64,36 +64,31 @@ test "a leftover of exactly 1% is shown, and a smaller one isn't" {
   expect leftovers(tab) == ["Ana: £100 left over from £10,000"]
 }
 
-type Cents = Int where 1 <= it <= 9_999
-type Count = Int where 1 <= it <= 150
-
-// Money for some whole shares, and a few cents more.
-data Payment { shares: Count, extra: Cents }
-
-fn Payment.cents(self, price: Int) -> Int { @shares * price + @extra % price }
-
 fn dollars(cents: Int) -> Text {
   fraction = if cents % 100 == 0 { "" } else { ".{(cents % 100).zero_pad(2)}" }
   "${(cents / 100).with_commas()}{fraction}"
 }
 
-test "each line's leftover is shown exactly if it's 1% or more, at the price that it paid" (
-  half_price: Cents,
-  early: Payment,
-  new: [Payment; 4],
-) {
-  set_time_limit(120s)
-  price = 2 * half_price
+// Amounts in cents that leave nothing, a cent, half a share and nearly a share, either side of 1%.
+fn payments(price: Int) -> List<Int> {
+  [1, 49, 50, 98, 99].flat_map(
+    shares => [0, 1, price / 2, price - 1].map(it => shares * price + it)
+  )
+}
+
+test "each line's leftover is shown exactly if it's 1% or more, at the price that it paid" {
+  half_price = each(1, 50, 9_999)
+  (early, new) = (payments(half_price), payments(2 * half_price))
   tab = open_with([
     "Maya has 100 shares",
-    "Ana invests {dollars(early.cents(half_price))} at 50% discount",
-    "Seed at {dollars(100 * price + 2 * early.cents(half_price))} pre",
-    new.map(it => "  Ana invests {dollars(it.cents(price))}").join("\n"),
+    early.map(cents => "Ana invests {dollars(cents)} at 50% discount").join("\n"),
+    "Seed at {dollars(2 * (100 * half_price + early.sum()))} pre",
+    new.map(cents => "  Ana invests {dollars(cents)}").join("\n"),
   ])
 
   var expected = List<Text>()
-  for (payment, paid) in [(early, half_price)] + new.map(it => (it, price)) {
-    (left, money) = (payment.extra % paid, payment.cents(paid))
+  for (money, paid) in early.map(it => (it, half_price)) + new.map(it => (it, 2 * half_price)) {
+    left = money - (money / paid) * paid
     if left * 100 >= money {
       expected.push("Ana: {dollars(left)} left over from {dollars(money)}")
     }
