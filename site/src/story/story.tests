@@ -61,6 +61,31 @@ test "an early investment waits through a refused round, and a refused one never
   expect holders(story.scenes[2]) == ["Maya 9000000", "Ana 1000000", "Fund 2000000"]
 }
 
+const cheap_conversion = """
+  Maya has 1,000,000,000 shares
+  Raj invests $100k at 20% discount
+  Ana invests $5k at $50k cap
+  Seed at $10m pre-money
+    North invests $2m
+  """
+
+test "a conversion under the least price names its investor, and everyone still waits" {
+  story = tell(cheap_conversion)
+  expect complaints(story) == ["4: Ana’s terms would make a share cost less than $0.0001."]
+  expect story.scenes.map(scene => scene.title()) == ["Founding", "Raj invests", "Ana invests"]
+  expect story.scenes[2].outcome.company.waiting.map(it => it.investor) == ["Raj", "Ana"]
+}
+
+test "of several conversions under the least price, the first is named and not the cheapest" {
+  story = tell(cheap_conversion.replace("Seed", "Abe invests $1k at $10k cap\nSeed"))
+  expect complaints(story) == ["5: Ana’s terms would make a share cost less than $0.0001."]
+}
+
+test "nobody is named if the round's own price is too low" {
+  story = tell(cheap_conversion.replace("$10m", "$200k"))
+  expect complaints(story) == ["4: A share would cost less than $0.0001."]
+}
+
 test "a refused event above the founders doesn't make them dilute each other" {
   too_soon = each(
     "Pool to 10%",
