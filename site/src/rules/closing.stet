@@ -153,6 +153,14 @@ pub fn close(round: FundingRound, table: CapTable, waiting: [EarlyInvestment]) -
   claim if promises_whole_company(round, waiting) { fails }
   claim if succeeds { result.settles(round, table, waiting) }
   claim if fails refusal { is_reason_to_refuse(refusal, round, table, waiting) }
+
+  // The round's own price is blamed only if it's too low, and never for someone's terms.
+  claim if fails Refusal.price_too_low {
+    any deal: Deal {
+      is_deal_for(deal, round, table, waiting) and not deal.fits(least_price)
+    }
+  }
+
   claim if succeeds { stakes.new_investors_get_enough(result, round) }
   claim if succeeds { stakes.capped_investors_get_enough(result) }
   claim if succeeds { stakes.nobody_gets_too_much(result, round) }
