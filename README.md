@@ -55,7 +55,8 @@ hold for every call that returns.
   the whole post-money valuation or more. Caps that add up to the whole company are refused without
   a round.
 - Its price is the highest, to six places, at which the earlier shares, the waiting investments, the
-  top-up and the new money fit the valuation. Nobody pays under 0.0001.
+  top-up and the new money fit the valuation. Nobody pays under 0.0001. If the round is refused for
+  that, either its own price is too low, or it names the first investor whose conversion is.
 - Each early investor is issued, once, the whole shares that their money buys at the lower of the
   cap's price and the discount's, never with both taken off. They then stop waiting.
 - The workings are given those same shares, both prices, and the term whose price was paid.

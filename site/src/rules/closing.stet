@@ -70,8 +70,6 @@ fn sale(line: Int, investor: Str, amount: Money, price: Money, cause: Cause) -> 
 
   claim if succeeds { result.shares > 0 }
 
-  // A cap or a discount can take a price far below the round's, to where six places can't quote it.
-  if price < least_price { fail Refusal.price_too_low }
   if amount < price { fail Refusal.buys_no_share(investor) }
   shares = Shares.of(amount / price) else fail Refusal.too_many_shares
   Issue { line, holder: :person(investor), shares, cause }
@@ -111,6 +109,9 @@ fn convert_all(
 
     EarlyInvestment { line, investor, terms } = investment
     conversion = terms.convert(price, base)
+
+    // A cap or a discount can go far below the round's price, to where six places can't quote it.
+    if conversion.price < least_price { fail Refusal.conversion_too_cheap(investor) }
     issuance.add(sale(line, investor, terms.amount, conversion.price, :conversion))
     converted.push(Converted { investment, conversion })
   }
@@ -289,8 +290,13 @@ spec fn cannot_convert(
   price: Int,
   base: Int,
 ) -> Bool {
-  any it in waiting {
-    (refusal == :price_too_low and it.terms.charges_at_most(least_price - 1, price, base))
+  any i, it in waiting {
+    is_first_too_cheap = it.terms.charges_at_most(least_price - 1, price, base)
+      and every earlier in waiting[..i] {
+        not earlier.terms.charges_at_most(least_price - 1, price, base)
+      }
+
+    (refusal == :conversion_too_cheap(it.investor) and is_first_too_cheap)
       or (refusal == :buys_no_share(it.investor)
         and not it.terms.charges_at_most(it.terms.amount, price, base))
   }

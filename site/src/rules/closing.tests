@@ -57,11 +57,11 @@ fn ana(terms: Terms) -> EarlyInvestment { EarlyInvestment { line: 1, investor: "
 test "a cap's price that's too small to quote is refused" {
   // It would be 0.0000005. Rounding that up would give Ana half the shares that she was promised.
   terms = Terms { amount: 500 * dollar, cap: 5_000 * dollar }
-  expect close(seed, founded(9_000_000_000), [ana(terms)]) fails Refusal.price_too_low
+  expect close(seed, founded(9_000_000_000), [ana(terms)]) fails Refusal.conversion_too_cheap("Ana")
 }
 
 test "a discount can reach the least price, but not pass it" {
   early = ana(Terms { amount: 100 * dollar, discount: 99_99 })
   expect close(seed, founded(6_000_000), [early]).converted[0].conversion.price == least_price
-  expect close(seed, founded(6_100_000), [early]) fails Refusal.price_too_low
+  expect close(seed, founded(6_100_000), [early]) fails Refusal.conversion_too_cheap("Ana")
 }

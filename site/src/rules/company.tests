@@ -85,9 +85,9 @@ test "a round agrees with a spreadsheet that goes round the circular sum" (plan:
   notes = plan.notes.filter_map(note => note)
   expected = spreadsheet(plan, notes)
   company = run(plan, notes) catch refusal {
-    expect refusal is :whole_company(_) | :price_too_low
+    expect refusal is :whole_company(_) | :price_too_low | :conversion_too_cheap(_)
     is_too_cheap = expected is some(it) and prices_paid(notes, it).any(paid => paid < 0.000_1)
-    expect expected is none or (is_too_cheap and refusal is :price_too_low)
+    expect expected is none or (is_too_cheap and refusal is :conversion_too_cheap(_))
     return
   }
 

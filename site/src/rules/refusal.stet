@@ -13,6 +13,7 @@ pub type Refusal =
   | no_investors
   | buys_no_share(investor: Text)
   | price_too_low
+  | conversion_too_cheap(investor: Text)
   | too_much_money
   | too_many_shares
   | pool_too_small(left: Shares)

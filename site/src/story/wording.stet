@@ -25,6 +25,8 @@ fn explain_refusal(refusal: Refusal, currency: Currency) -> Text {
     :buys_no_share(investor) =>
       "{investor}’s money wouldn’t buy one whole share. Invest more, or start with more shares."
     :price_too_low => "A share would cost less than {currency.price(least_price)}."
+    :conversion_too_cheap(investor) =>
+      "{investor}’s terms would make a share cost less than {currency.price(least_price)}."
     :too_much_money => "Amounts and valuations go up to {currency.symbol}1,000b."
     :too_many_shares => "A company can have up to a trillion shares."
     :pool_too_small(left) => "The pool has {left.with_commas()} left. Top it up first."
