@@ -86,6 +86,18 @@ test "nobody is named if the round's own price is too low" {
   expect complaints(story) == ["4: A share would cost less than $0.0001."]
 }
 
+test "a round closes without an amount that can't be read, and says how to write one" {
+  story = tell("""
+    Maya has 8m shares
+    Seed at $8m pre-money
+      North invests $1m
+      Harbor invests $1 million
+    """)
+  expect complaints(story) == ["4: Write an amount such as $5,000, $250k or $1.5m."]
+  expect story.scenes.map(scene => scene.title()) == ["Founding", "Seed"]
+  expect holders(story.scenes[1]) == ["Maya 8000000", "North 1000000"]
+}
+
 test "a refused event above the founders doesn't make them dilute each other" {
   too_soon = each(
     "Pool to 10%",
