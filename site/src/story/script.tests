@@ -142,6 +142,45 @@ test "a line with no money to count changes nothing below it" (
   expect script.entries.last() == read_script("\n{story}").entries.last()
 }
 
+fn advice(text: Str) -> List<Text> {
+  read_script(text).problems
+    .filter_map(it => if it.fault is :mistake(words) { words } else { none })
+}
+
+const amount_advice = "Write an amount such as $5,000, $250k or $1.5m."
+const terms_advice = "Give the terms as in “at $5m cap or 20% discount”."
+
+table Filler | text: Str {
+  million    | "million"
+  figure     | "$5m"
+  portion    | "20%"
+  at         | "at"
+  safe       | "SAFE"
+  capital    | "capital"
+  escape     | "escape"
+}
+
+test "a round's investor isn't told to give terms that they didn't mention" (
+  first: Filler,
+  rest: [Filler?; 3],
+) {
+  words = ([first] + rest.filter_map(it => it)).map(it => it.text).join(" ")
+  line = "{each("Harbor", "Discount Cap")} {each("invests", "lends")} $1 {words}"
+  expect advice("{seed}  {line}") == [amount_advice]
+  expect advice("{seed}{line}") == [terms_advice]
+}
+
+test "an unreadable investment under a round keeps any advice that fits it" {
+  line = each(
+    "Harbor invests $1 million at $5m cap",
+    "Harbor invests $1m at a 20 percent Discount.",
+    "Harbor invests $1m (capped)",
+    "Harbor invests £1m",
+    "Pool invests $1m",
+  )
+  expect advice("{seed}  {line}") == advice("{seed}{line}")
+}
+
 data Raise { early: Terms, valuation: Valuation, amounts: [Money?; 3], pool: Percent? }
 
 fn typed_money(amount: Money) -> Text { "${amount / 1_000_000}.{(amount % 1_000_000).zero_pad(6)}" }
