@@ -105,6 +105,8 @@ are given. These are **only tested**:
 - A line that can't be read, or an event that's refused, is left out, and the story goes on without
   it. So is a line that's indented under one that can't be read or is out of place. The preview lists
   those lines over its figures. A round still closes without a line of its own that can't be read.
+- An unreadable investment under a round is told how to write an amount, unless it mentions a cap or
+  a discount. One in the wrong currency, or with no investor's name, is still told just that.
 - The first run of lines that give out shares is one moment, the founding. A line that would count a
   holding twice, or take the total past the limit, is left out alone, and doesn't end it. Any other
   event does, even one that's then refused, so that mending it later doesn't regroup the story.

@@ -84,7 +84,8 @@ fn reads_in(line: Str, currency: Currency) -> Bool {
 fn Reader.read_line(edit self, line: Int, text: Str) {
   indent = text.size - text.trim_start().size
   @headings.retain(heading => heading.indent < indent)
-  @place(line, indent, read_statement(text, @script.currency)) catch error {
+  is_under_round = @headings.any(heading => heading.is_round)
+  @place(line, indent, read_statement(text, @script.currency, is_under_round)) catch error {
     @script.problems.push(Problem {
       line,
       fault: match error {

@@ -28,10 +28,13 @@ const pool_words = [
 ]
 
 const joining_words = ["early", "at", "on", "with", "a", "an", "or", "and", "safe"]
+const term_words = ["cap", "caps", "capped", "discount", "discounts", "discounted"]
+
 const stops = ascii_set(",.")
+const not_letters = ascii_set_where(letter => letter is not 'a'..='z')
 
 // `text` has no comment, and isn't blank.
-pub fn read_statement(text: Str, currency: Currency) -> Statement {
+pub fn read_statement(text: Str, currency: Currency, is_under_round: Bool = false) -> Statement {
   typed = text.words().list()
   words = typed.map(word => plain(word))
 
@@ -45,7 +48,7 @@ pub fn read_statement(text: Str, currency: Currency) -> Statement {
     if words[verb] == "gets" { return read_holding(holder, :gets, words[verb + 1..]) }
     if share_verbs.has(words[verb]) { return read_holding(holder, :has, words[verb + 1..]) }
     if holder == :pool { fail Mistake { advice: "The option pool can't invest." } }
-    return read_investment(name, words[verb + 1..], currency)
+    return read_investment(name, words[verb + 1..], currency, is_under_round)
   }
 
   if words is [.., "to", target] and names_the_pool(typed[..words.size - 2].join(" ")) {
@@ -98,14 +101,29 @@ fn read_holding(holder: Holder, verb: Verb, words: [Text]) -> Statement {
   }
 }
 
-fn read_investment(investor: Str, words: [Text], currency: Currency) -> Statement {
+fn read_investment(
+  investor: Str,
+  words: [Text],
+  currency: Currency,
+  is_under_round: Bool,
+) -> Statement {
   if words is [figure] {
     new_money = read_money(figure, currency) catch Refusal(why) { return :impossible_term(why) }
     return :invests(investor, new_money)
   }
 
   amount = read_money(words.first() else "", currency)
-  :early(investor, read_terms(amount, words[1..], currency))
+  terms = read_terms(amount, words[1..], currency) catch Mistake(mistake) {
+    // A round takes no terms, so the rest is likely part of the amount, as in "$1 million".
+    if is_under_round and not mentions_a_term(words) { fail unreadable_amount(currency) }
+    fail mistake
+  }
+
+  :early(investor, terms)
+}
+
+fn mentions_a_term(words: [Text]) -> Bool {
+  words.join(" ").split_in(not_letters).any(word => term_words.has(word))
 }
 
 fn read_terms(amount: Money, words: [Text], currency: Currency) -> Terms {
@@ -159,11 +177,13 @@ fn read_money(word: Str, currency: Currency) -> Money {
   }
 
   amount = read_quantity(word.strip_prefix(symbol) else word, dollar) else 0
-  if amount == 0 {
-    fail Mistake { advice: "Write an amount such as {symbol}5,000, {symbol}250k or {symbol}1.5m." }
-  }
-
+  if amount == 0 { fail unreadable_amount(currency) }
   Money.of(amount) else fail Refusal.too_much_money
+}
+
+fn unreadable_amount(currency: Currency) -> Mistake {
+  symbol = currency.symbol
+  Mistake { advice: "Write an amount such as {symbol}5,000, {symbol}250k or {symbol}1.5m." }
 }
 
 fn read_percent(word: Str) -> i128 {
