@@ -109,7 +109,8 @@ are given. These are **only tested**:
   a discount. One in the wrong currency, or with no investor's name, is still told just that.
 - The first run of lines that give out shares is one moment, the founding. A line that would count a
   holding twice, or take the total past the limit, is left out alone, and doesn't end it. Any other
-  event does, even one that's then refused, so that mending it later doesn't regroup the story.
+  event does, even one that's then refused, so that mending it later doesn't regroup the story. A line
+  that can't be read, or that no company could accept, such as "Pool to 100%", isn't an event.
 - "Has", "holds" and "owns" mean the same. Granted options are a holding, but money that's waiting
   isn't. A line that gives a person options is a grant whatever its verb, and always adds.
 - A story has one currency, which is that of the first amount that can be read. Commas mark

@@ -1,6 +1,6 @@
 // Plays the notepad's events in order, and keeps the company as it was after each.
 import ../rules/cap_table { CapTable, Holder }
-import ../rules/company { Company, Outcome, RefusedLine }
+import ../rules/company { Company, Outcome }
 import ../rules/event { Event }
 import ./figures { Currency, percent }
 import ./script { Entry, Problem, read_script }
@@ -41,7 +41,7 @@ pub fn tell(text: Str) -> Story {
       accounts_for(script.entries, result.scenes, refused)
         and is_permutation(
           result.problems,
-          script.problems + refused + result.scenes.flat_map(it => it.outcome.refused).map(listed),
+          script.problems + refused + refused_founders(result.scenes),
         )
     }
   }
@@ -62,13 +62,17 @@ pub fn tell(text: Str) -> Story {
     scenes.push(Scene { first_line, last_line, event, outcome })
   }
 
-  founders = scenes.flat_map(it => it.outcome.refused).map(listed)
+  founders = scenes
+    .flat_map(scene => scene.outcome.refused)
+    .map(it => Problem { line: it.line, fault: :refused(it.refusal) })
   problems = (script.problems + refused + founders).sorted_by(problem => problem.line)
   Story { currency: script.currency, scenes, problems }
 }
 
-fn listed(refused: RefusedLine) -> Problem {
-  Problem { line: refused.line, fault: :refused(refused.refusal) }
+spec fn refused_founders(scenes: [Scene]) -> [Problem] {
+  scenes
+    .flat_map(scene => scene.outcome.refused)
+    .map(it => Problem { line: it.line, fault: :refused(it.refusal) })
 }
 
 spec fn company_after(scenes: [Scene]) -> Company {

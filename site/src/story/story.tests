@@ -126,6 +126,13 @@ test "any other refused event between two founders ends the founding" {
   expect story.scenes.map(scene => scene.title()) == ["Founding", "Shares for Tom"]
 }
 
+test "a line that's impossible by itself isn't an event, so the founding goes on" {
+  impossible = each("Pool to 100%", "Ana invests $5m at $5m cap", "Ana has 2000b shares")
+  story = tell("Maya has 600 shares\n{impossible}\nTom has 400 shares")
+  expect story.problems.map(problem => problem.line) == [1]
+  expect story.scenes.map(scene => scene.title()) == ["Founding"]
+}
+
 test "saying again what a founder or the pool has is left out, and the founding goes on" {
   story = tell("""
     Maya has 9m shares
