@@ -26,6 +26,48 @@ tried only in Chromium.
     stet prove --thorough
     stet test --thorough --scripts     # needs Chromium
 
+## Selling the company
+
+"Sell for $40m" is a moment of its own. It only asks what would happen, so the story goes on as
+before. Its price is in whole cents or pence. It's refused if nobody but the pool holds anything, or
+if its shares would pass the trillion limit.
+
+A round may have one indented line such as "1.5x preference" or "2x senior participating preference".
+The multiple is 0 to 10, with up to two decimals, and the default is plain 1x. The terms cover all
+the money that enters or converts in that round.
+
+- Each investment line counts by itself. Its preference is its money times the multiple. It takes
+  that or what its shares would get, whichever is more, and the preference on a tie. A participating
+  one takes both.
+- Preferences are paid first. They rank equally, except that a senior round and everything after it
+  rank ahead of earlier rounds. A rank that can't be paid in full is paid in proportion.
+- The rest goes equally to every share that takes part, including granted options. The pool gets
+  nothing, and its options don't count.
+- Money that's still waiting has a plain 1x preference, ranking with the latest round. A discount
+  raises that to money ÷ (1 − discount), but the extra ranks last. A cap gives it shares to take
+  instead: money ÷ cap of all the shares, counting every cap's but not the pool's, rounded down.
+- Each holder's exact total is rounded down to a cent. The spare cents go to the largest fractions
+  dropped, and on a tie to the holder who entered the story first.
+- Exercise prices, debts, fees and tax are left out.
+
+These must always hold:
+
+- The payouts add up to exactly the sale's price, and none is negative.
+- Nothing is paid on shares until every preference that's taken is paid in full, and no investment
+  would do better by its other choice.
+- A sale changes no holding, waiting investment or later figure.
+
+Where the ticket was silent:
+
+- "What its shares would get" is what an investment would be paid if it alone gave up its preference.
+  That frees money, so it can be more than its shares times what one share gets.
+- A sale is an event, so it ends the founding. A founder below it has the same shares, but gets them
+  in a moment of their own.
+- The trillion limit counts every cap's shares, taken or not, and leaves out the pool's.
+- Someone enters the story at their first line that counts, even if that's money that waits.
+- The multiple comes first, and can't be left off. A preference line that's left out takes no other
+  line with it, even one that's indented under it.
+
 ## The rules
 
 These are **proved** of `tell`, which the page calls, and of the functions that read its story. They
@@ -125,7 +167,7 @@ are given. These are **only tested**:
   discount would convert below that price, since six places can't quote it fairly.
 - A link that has lost the end of its story isn't opened. If the story can't be saved, the browser
   asks before the tab is closed.
-- There's no interest, vesting, anti-dilution or liquidation preference.
+- There's no interest, vesting or anti-dilution.
 
 ## The code
 
