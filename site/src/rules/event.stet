@@ -2,6 +2,7 @@
 // from 0, so that what it caused can be traced back to it.
 import ./cap_table { Holder }
 import ./early { Terms }
+import ./preference { Preference, plain_preference }
 import ./units { Money, Percent, Shares }
 
 // `has` says what someone's holding is, and `gets` adds to it.
@@ -19,7 +20,10 @@ pub data FundingRound {
   valuation: Valuation,
   investments: List<Investment> = [],
   pool: PoolTarget? = none,
+  preference: Preference? = none,
 }
+
+pub fn FundingRound.terms(self) -> Preference { @preference else plain_preference }
 
 pub spec fn FundingRound.new_money(self) -> Int {
   @investments.sum(investment => investment.amount)

@@ -70,6 +70,8 @@ pub fn stake(hundredths: Int) -> Text { "{points(hundredths)}%" }
 pub fn points(hundredths: Int) -> Text { decimal(hundredths.abs(), 2, 2) }
 pub fn percent(hundredths: Int) -> Text { "{decimal(hundredths, 2, 0)}%" }
 
+pub fn multiple(hundredths: Int) -> Text { "{decimal(hundredths, 2, 0)}x" }
+
 pub fn change(hundredths: Int) -> Text {
   sign = if hundredths < 0 { "−" } else if hundredths > 0 { "+" } else { "" }
   "{sign}{points(hundredths)}"

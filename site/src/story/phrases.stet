@@ -6,6 +6,7 @@ pub table Phrase | label: Str      | sample: Str {
   shares         | "Shares"        | "Sam gets 1,000,000 shares"
   early          | "Early money"   | "Kim invests $100k at $8m cap or 20% discount"
   round          | "Round"         | "Next round at $200m pre-money\n  Orchard invests $25m\n  Pool to 10%"
+  preference     | "Preference"    | "  1.5x preference"
   pool           | "Pool top-up"   | "Pool to 15%"
   grant          | "Staff options" | "Lee gets 50,000 options"
 }

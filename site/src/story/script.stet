@@ -3,7 +3,7 @@ import ../rules/cap_table { Holder }
 import ../rules/event { Allotment, EarlyInvestment, Event, FundingRound, Investment, PoolTarget }
 import ../rules/refusal { Refusal }
 import ./figures { Currency }
-import ./statement { Mistake, Statement, name_words, read_statement }
+import ./statement { Mistake, Statement, is_preference_line, name_words, read_statement }
 
 // This is how the notepad's field draws a tab.
 const tab_width = 4
@@ -83,6 +83,7 @@ fn reads_in(line: Str, currency: Currency) -> Bool {
 
 fn Reader.read_line(edit self, line: Int, text: Str) {
   indent = text.size - text.trim_start().size
+  above = @headings
   @headings.retain(heading => heading.indent < indent)
   is_under_round = @headings.any(heading => heading.is_round)
   @place(line, indent, read_statement(text, @script.currency, is_under_round)) catch error {
@@ -94,7 +95,12 @@ fn Reader.read_line(edit self, line: Int, text: Str) {
       },
     })
 
-    @headings.push(Heading { indent, is_round: false })
+    // A preference is left out alone. It can't be a mistyped round, so the lines below are safe.
+    if is_preference_line(text) {
+      @headings = above
+    } else {
+      @headings.push(Heading { indent, is_round: false })
+    }
   }
 }
 
@@ -124,6 +130,9 @@ fn Reader.add_event(edit self, line: Int, statement: Statement) {
     :impossible_term(refusal) => fail refusal
     :invests(_, _) => fail Mistake {
       advice: "Indent this under a round, or give it a cap or a discount so that it converts.",
+    }
+    :preference(_) => fail Mistake {
+      advice: "A preference belongs to a round. Put it just under one, with an indent.",
     }
   }
 
@@ -155,9 +164,12 @@ fn Reader.add_to_round(edit self, line: Int, statement: Statement) {
       round.investments.push(Investment { line, investor: @spelling(name), amount })
     :pool(percent) if round.pool is none => round.pool = PoolTarget { line, percent }
     :pool(_) => fail Mistake { advice: "This round already has a target for the pool." }
+    :preference(terms) if round.preference is none => round.preference = terms
+    :preference(_) => fail Mistake { advice: "This round already has a preference." }
     :impossible_term(refusal) => @refuse_round(@script.entries[last].first_line, refusal)
     else => fail Mistake {
-      advice: "A round has only new money and a pool. Put this before or after it, with no indent.",
+      advice: "A round has only new money, a pool and a preference. "
+        + "Put this before or after it, with no indent.",
     }
   }
 

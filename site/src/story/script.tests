@@ -1,5 +1,6 @@
 import ../rules/early { Terms }
 import ../rules/event { Valuation }
+import ../rules/preference { Preference }
 import ../rules/units { Money, Percent }
 
 const founding = "Maya has 600 shares\nTom has 400 shares\n"
@@ -181,7 +182,62 @@ test "an unreadable investment under a round keeps any advice that fits it" {
   expect advice("{seed}  {line}") == advice("{seed}{line}")
 }
 
-data Raise { early: Terms, valuation: Valuation, amounts: [Money?; 3], pool: Percent? }
+const preference_advice = "Give a round’s preference its own line, as in “1.5x preference” or "
+  + "“2x senior participating preference”."
+
+test "a preference that can't be read is told how to write one, or its multiple" {
+  for line in [
+    "preference",
+    "senior preference",
+    "2 preference",
+    "2x",
+    "2x senior",
+    "2x pref",
+    "senior 2x preference",
+    "2x preference senior",
+    "2x senior senior preference",
+    "1x non-participating preference",
+    "2x preference capped at 3x",
+    "Liquidation preference",
+    "Harbor gets 2x preference",
+    "Harbor invests $1m with a 2x preference",
+  ] {
+    expect advice("{seed}  {line}") == [preference_advice]
+  }
+
+  for multiple in ["10.01", "11", "-1", "1.125", "1.000", "1,5", "0.01k", ""] {
+    expect advice("{seed}  {multiple}x preference")
+      == ["Write a multiple from 0x to 10x, with up to two decimals."]
+  }
+}
+
+test "a second or misplaced preference is told which it is" {
+  expect advice("{seed}  1x preference\n  2x preference")
+    == ["This round already has a preference."]
+  expect advice(each("{seed}2x preference", "{founding}  2x preference"))
+    == ["A preference belongs to a round. Put it just under one, with an indent."]
+}
+
+test "a preference that's left out takes no other line with it" {
+  faulty = each("2x preference", "11x preference", "  2x preference", "  2x senior")
+  text = "{seed}  1.5x preference\nFAULTY\n    Kim invests $1m"
+  expect left_out(text.replace("FAULTY", faulty)) == [3]
+  expect read_script(text.replace("FAULTY", faulty)).entries
+    == read_script(text.replace("FAULTY", "")).entries
+}
+
+test "a mistyped round that sounds like a preference keeps its lines from the round before" {
+  round = each("Series A, 2x preference", "Senior round $8m", "2nd round at $8m pre, 2x preference")
+  expect left_out("{seed}{round}\n  Harbor invests $8m") == [2, 3]
+}
+
+data Raise {
+  early: Terms,
+  valuation: Valuation,
+  amounts: [Money?; 3],
+  pool: Percent?,
+  preference: Preference?,
+}
 
 fn typed_money(amount: Money) -> Text { "${amount / 1_000_000}.{(amount % 1_000_000).zero_pad(6)}" }
 
@@ -210,6 +266,14 @@ fn type_round(edit lines: List<Text>, raise: Raise) -> Event {
   if raise.pool is some(percent) {
     round.pool = PoolTarget { line: lines.size, percent }
     lines.push("  Pool to {typed_percent(percent)}")
+  }
+
+  if raise.preference is some(terms) {
+    round.preference = terms
+    senior = if terms.is_senior { " senior" } else { "" }
+    participating = if terms.is_participating { " participating" } else { "" }
+    multiple = "{terms.multiple / 100}.{(terms.multiple % 100).zero_pad(2)}"
+    lines.push("  {multiple}x{participating}{senior} preference")
   }
 
   :round(round)

@@ -3,6 +3,7 @@ import unicode
 import ../rules/cap_table { Holder }
 import ../rules/early { Terms }
 import ../rules/event { Valuation, Verb }
+import ../rules/preference { Multiple, Preference }
 import ../rules/refusal { Promises, Refusal }
 import ../rules/units { Money, Percent, Shares, dollar, percent_of }
 import ./figures { Currency, read_number, read_quantity }
@@ -15,6 +16,7 @@ pub type Statement =
   | early(investor: Text, terms: Terms)
   | invests(investor: Text, amount: Money)
   | round(name: Text, valuation: Valuation)
+  | preference(Preference)
   | impossible_term(Refusal)
 
 // A line that can't be read. An event that can be read but is impossible fails with a Refusal.
@@ -29,6 +31,7 @@ const pool_words = [
 
 const joining_words = ["early", "at", "on", "with", "a", "an", "or", "and", "safe"]
 const term_words = ["cap", "caps", "capped", "discount", "discounts", "discounted"]
+const preference_words = ["senior", "participating", "preference"]
 
 const stops = ascii_set(",.")
 const not_letters = ascii_set_where(letter => letter is not 'a'..='z')
@@ -38,13 +41,19 @@ pub fn read_statement(text: Str, currency: Currency, is_under_round: Bool = fals
   typed = text.words().list()
   words = typed.map(word => plain(word))
 
-  if words.find_where(word => share_verbs.has(word) or money_verbs.has(word)) is some(verb) {
+  if is_meant_as_preference(words) { return :preference(read_preference(words)) }
+
+  if words.find_where(is_verb) is some(verb) {
     if verb == 0 {
       fail Mistake { advice: "Begin with a name, as in “Maya has 4m shares”." }
     }
 
     name = typed[..verb].join(" ")
     holder = read_holder(name)
+    if words[verb + 1..].any(is_multiple) and mentions_a_preference(words[verb + 1..]) {
+      fail unreadable_preference()
+    }
+
     if words[verb] == "gets" { return read_holding(holder, :gets, words[verb + 1..]) }
     if share_verbs.has(words[verb]) { return read_holding(holder, :has, words[verb + 1..]) }
     if holder == :pool { fail Mistake { advice: "The option pool can't invest." } }
@@ -61,11 +70,15 @@ pub fn read_statement(text: Str, currency: Currency, is_under_round: Bool = fals
     return :round(typed[..at].join(" "), read_valuation(words[at + 1..], currency))
   }
 
+  if mentions_a_preference(words) { fail unreadable_preference() }
+
   fail Mistake {
     advice: "Try “Maya has 4m shares”, “Ana invests {currency.symbol}100k at 20% discount”, "
       + "“Seed at {currency.symbol}8m pre-money” or “Pool to 10%”.",
   }
 }
+
+fn is_verb(word: Text) -> Bool { share_verbs.has(word) or money_verbs.has(word) }
 
 // A word in lower case, without the punctuation that a sentence would put after it.
 fn plain(word: Str) -> Text {
@@ -156,6 +169,59 @@ fn read_valuation(words: [Text], currency: Currency) -> Valuation {
     else => fail Mistake {
       advice: "End with a valuation, as in “{currency.symbol}8m pre-money” or “post-money”.",
     }
+  }
+}
+
+// Whether a line is a round's preference, even if it can't be read.
+pub fn is_preference_line(text: Str) -> Bool {
+  is_meant_as_preference(text.words().list().map(word => plain(word)))
+}
+
+// Only the start and the words together tell it from "10x Fund invests $1m" or "Senior round $8m".
+fn is_meant_as_preference(words: [Text]) -> Bool {
+  first = words.first() else return false
+  if words.any(word => is_verb(word) or word is "pre" | "pre-money" | "post" | "post-money") {
+    return false
+  }
+
+  begins_like_one =
+    first.ends_with("x") or begins_with_a_digit(first) or preference_words.has(first)
+  (begins_like_one and mentions_a_preference(words))
+    or words.all(word => is_multiple(word) or preference_words.has(word))
+}
+
+fn mentions_a_preference(words: [Text]) -> Bool { words.any(word => word.starts_with("pref")) }
+
+fn is_multiple(word: Text) -> Bool { begins_with_a_digit(word) and word.ends_with("x") }
+
+fn begins_with_a_digit(word: Str) -> Bool { word.bytes.first() is some('0'..='9') }
+
+fn read_preference(words: [Text]) -> Preference {
+  [figure, .., "preference"] = words else fail unreadable_preference()
+  digits = figure.strip_suffix("x") else fail unreadable_preference()
+  (is_senior, is_participating) = match words[1..words.size - 1] {
+    [] => (false, false)
+    ["senior"] => (true, false)
+    ["participating"] => (false, true)
+    ["senior", "participating"] | ["participating", "senior"] => (true, true)
+    else => fail unreadable_preference()
+  }
+
+  multiple = read_multiple(digits)
+    else fail Mistake { advice: "Write a multiple from 0x to 10x, with up to two decimals." }
+  Preference { multiple, is_senior, is_participating }
+}
+
+fn read_multiple(digits: Str) -> Multiple? {
+  decimals = digits.cut('.').1 else ""
+  if decimals.size > 2 or not digits.bytes.all(it => it.is_digit() or it == '.') { return none }
+  Multiple.of(try read_number(digits, 100))
+}
+
+fn unreadable_preference() -> Mistake {
+  Mistake {
+    advice: "Give a round’s preference its own line, as in “1.5x preference” or "
+      + "“2x senior participating preference”.",
   }
 }
 

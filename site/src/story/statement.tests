@@ -38,6 +38,7 @@ test "rounds" {
 
 test "a line that's unfinished or doubtful is a mistake" {
   text = each(
+    ".",
     "Maya",
     "has 5 shares",
     "Maya has 1.5 shares",
@@ -91,4 +92,20 @@ test "figures past the limits are refused" {
   expect line("Maya has 1001b shares") fails Refusal.too_many_shares
   expect line("Ana invests $999999999999b") == :impossible_term(:too_much_money)
   expect line("Ana invests $999999999999b early") fails Refusal.too_much_money
+}
+
+test "a preference's words may come in either order" {
+  expect line("0x preference") == :preference(Preference { multiple: 0 })
+  expect line("10X Senior preference.")
+    == :preference(Preference { multiple: 10_00, is_senior: true })
+  expect line("1.25x participating preference")
+    == :preference(Preference { multiple: 1_25, is_participating: true })
+  expect line("2x {each("senior participating", "participating, senior")} preference")
+    == :preference(Preference { multiple: 2_00, is_senior: true, is_participating: true })
+}
+
+test "a name that sounds like a preference is still a name" {
+  name = each("10x Fund", "Senior", "Preference Capital", "2x preference")
+  expect line("{name} invests $1m") == :invests(name, million)
+  expect line("{name} at $1m pre") == :round(name, :pre_money(million))
 }

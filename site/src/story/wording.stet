@@ -1,9 +1,16 @@
-// Says what's wrong with a line, and what to do about it.
+// Puts a round's terms into words, and says what's wrong with a line and what to do about it.
+import ../rules/preference { Preference }
 import ../rules/pricing { least_price }
 import ../rules/refusal { Promises, Refusal }
 import ../rules/units { whole }
 import ./figures { Currency, percent }
 import ./script { Fault }
+
+pub fn describe_terms(terms: Preference) -> Text {
+  senior = if terms.is_senior { " senior" } else { "" }
+  participating = if terms.is_participating { " participating" } else { "" }
+  "{figures.multiple(terms.multiple)}{senior}{participating}"
+}
 
 pub fn explain(fault: Fault, currency: Currency) -> Text {
   match fault {

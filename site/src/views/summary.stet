@@ -3,9 +3,11 @@ import ../notepad
 import ../rules/closing { Closing }
 import ../rules/event { EarlyInvestment, FundingRound }
 import ../rules/leftover { leftovers_to_show }
+import ../rules/preference { Preference, plain_preference }
 import ../rules/units { percent_of }
 import ../story/figures { percent }
 import ../story/story { Scene }
+import ../story/wording { describe_terms }
 
 pub view Summary(scene: Scene) {
   issuance = scene.outcome.issuance
@@ -19,7 +21,9 @@ pub view Summary(scene: Scene) {
     :top_up(_) if added == 0 => <p>"The pool is large enough already, so nothing changes."</p>
     :top_up(_) => <p>"The pool gains {shares}. Outside a round, that dilutes everyone."</p>
     :early(investment) => <Promise investment={investment}/>
-    :round(_) => if scene.outcome.closing is some(closing) { <Headline closing={closing}/> }
+    :round(round) => if scene.outcome.closing is some(closing) {
+      <Headline closing={closing} terms={round.terms()}/>
+    }
   }
 }
 
@@ -39,7 +43,7 @@ view Promise(investment: EarlyInvestment) {
   </p>
 }
 
-view Headline(closing: Closing) {
+view Headline(closing: Closing, terms: Preference) {
   (currency, deal) = (notepad.told.currency, closing.deal)
 
   <dl class="headline">
@@ -47,6 +51,9 @@ view Headline(closing: Closing) {
     <div><dt>"Pre-money"</dt><dd>{currency.amount(deal.post_money - deal.new_money)}</dd></div>
     <div><dt>"Raised"</dt><dd>{currency.amount(deal.new_money)}</dd></div>
     <div><dt>"Post-money"</dt><dd>{currency.amount(deal.post_money)}</dd></div>
+    if terms != plain_preference {
+      <div><dt>"Preference"</dt><dd>{describe_terms(terms)}</dd></div>
+    }
   </dl>
 }
 

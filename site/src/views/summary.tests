@@ -96,3 +96,15 @@ test "each line's leftover is shown exactly if it's 1% or more, at the price tha
 
   expect leftovers(tab) == expected
 }
+
+test "a round shows its terms unless they're the default" {
+  tab = open_with([""])
+  for (line, shown) in [
+    ("1.50x preference", "Preference 1.5x"),
+    ("1x participating senior preference", "Preference 1x senior participating"),
+    ("1x preference", "Post-money $10m"),
+  ] {
+    write(tab, ["Maya has 8m shares", "Seed at $8m pre", "  North invests $2m", "  {line}"])
+    expect tab.texts(css(".headline div")).last() == shown
+  }
+}
