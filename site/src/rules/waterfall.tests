@@ -1,0 +1,44 @@
+fn lot(shares: Shares, preference: Int, rank: Size = 0, extra: Int = 0) -> Lot {
+  (ranked, more) = (Integer.from_int(preference), Integer.from_int(extra))
+  Lot { holder: "Fund", shares, rank, ranked, extra: more, takes: :shares }
+}
+
+const founder = Lot { holder: "Maya", shares: 8, takes: :both }
+
+fn paid(price: Int, lots: List<Lot>) -> List<Text> {
+  waterfall = pour(Integer.from_int(price), lots)
+  waterfall.lots.map(it => {
+    part = waterfall.level.pays(it).div_rem_floor(waterfall.level.weight) else panic("no weight")
+    "{it.takes.name} {part.quotient}{if part.remainder.is_zero() { "" } else { "+" }}"
+  })
+}
+
+test "a lot takes its shares only if they get more than its preference" {
+  lots: List<Lot> = [founder, lot(2, 20)]
+  expect paid(15, lots) == ["both 0", "preference 15"]
+  expect paid(100, lots) == ["both 80", "preference 20"]
+  expect paid(101, lots) == ["both 80+", "shares 20+"]
+}
+
+test "one lot's preference can turn another to its own, whichever comes first" {
+  (cheap, dear) = (lot(1, 10), lot(1, 50))
+  expect paid(131, [founder, cheap, dear]) == ["both 71", "preference 10", "preference 50"]
+  expect paid(131, [founder, dear, cheap]) == ["both 71", "preference 50", "preference 10"]
+}
+
+test "the ranks are paid from the top, each in proportion, and the extras last" {
+  lots: List<Lot> = [founder, lot(1, 10), lot(1, 30, rank: 2), lot(0, 10, rank: 2, extra: 5)]
+  expect paid(20, lots) == ["both 0", "preference 0", "preference 15", "preference 5"]
+  expect paid(44, lots) == ["both 0", "preference 4", "preference 30", "preference 10"]
+  expect paid(53, lots) == ["both 0", "preference 10", "preference 30", "preference 13"]
+  expect paid(56, lots) == ["both 1", "preference 10", "preference 30", "preference 15"]
+}
+
+test "a participating lot takes both" {
+  expect paid(70, [founder, Lot { ..lot(2, 20), takes: :both }]) == ["both 40", "both 30"]
+}
+
+test "if only investors hold shares, one of them takes the rest" {
+  expect paid(30, [lot(1, 10), lot(1, 20)]) == ["preference 10", "preference 20"]
+  expect paid(31, [lot(1, 10), lot(1, 20)]) == ["shares 11", "preference 20"]
+}
