@@ -3,15 +3,19 @@ import ./cap_table { CapTable, Holder }
 import ./closing { Closing, close, is_reason_to_refuse }
 import ./early { Terms }
 import ./event { Allotment, EarlyInvestment, Event }
+import ./invested { Invested, invested_in }
 import ./issuance { Issuance, Issue }
 import ./refusal { Promises, Refusal }
 import ./units { Money, divide_up, max_money, max_shares, percent_of }
 
 // `waiting` has the early investments that haven't converted, and `price` is the last round's.
+// `entrants` names someone each time that they get shares or options or invest, in order.
 pub data Company {
   table: CapTable = CapTable(),
   waiting: List<EarlyInvestment> = [],
   price: Money? = none,
+  invested: List<Invested> = [],
+  entrants: List<Text> = [],
 }
 
 pub data RefusedLine { line: Int, refusal: Refusal }
@@ -85,6 +89,7 @@ pub fn Company.after(self, event: Event) -> Outcome {
     :allot(allotment) => issuance.allot(allotment)
     :grant(name, options) => {
       next.table.grant(name, options)
+      next.entrants.push(name)
       issuance = Issuance(next.table)
     }
     :top_up(target) => {
@@ -94,6 +99,7 @@ pub fn Company.after(self, event: Event) -> Outcome {
     :early(investment) => {
       if @table.issued == 0 { fail Refusal.no_shares_yet }
       next.waiting.push(investment)
+      next.entrants.push(investment.investor)
       promised = promised_by_caps(next.waiting)
       if promised >= max_money {
         fail Refusal.whole_company(Promises { early: percent_of(promised, max_money) })
@@ -101,12 +107,19 @@ pub fn Company.after(self, event: Event) -> Outcome {
     }
     :round(round) => {
       closing = close(round, @table, @waiting)
-      company = Company { table: closing.issuance.after, price: closing.price }
+      company = Company {
+        table: closing.issuance.after,
+        price: closing.price,
+        invested: @invested + invested_in(round, closing, @invested),
+        entrants: @entrants + closing.issuance.recipients(),
+      }
+
       return Outcome { company, issuance: closing.issuance, closing }
     }
   }
 
   next.table = issuance.after
+  next.entrants += issuance.recipients()
   Outcome { company: next, issuance, refused }
 }
 

@@ -1,4 +1,5 @@
 import ./event { Allotment, FundingRound, Investment, PoolTarget }
+import ./preference { Preference }
 import ./units { dollar, whole }
 
 const thousand = 1_000 * dollar
@@ -22,6 +23,32 @@ test "three caps that each promise a third are refused at the third" {
 test "nothing can be promised before there are shares" {
   expect Company {}.after(early("Ana", Terms { amount: thousand })) fails Refusal.no_shares_yet
   expect Company {}.after(:top_up(PoolTarget { line: 0, percent: 1 })) fails Refusal.no_shares_yet
+}
+
+fn raise(investor: Str, preference: Preference?) -> Event {
+  :round(FundingRound {
+    name: "Round",
+    valuation: :post_money(10 * thousand),
+    investments: [Investment { line: 0, investor, amount: thousand }],
+    preference,
+  })
+}
+
+test "a round's terms cover what converts in it, and later rounds keep a senior one's rank" {
+  var company = founded(8_000, 1_000)
+  for event in [
+    raise("North", none),
+    early("Ana", Terms { amount: 2 * thousand }),
+    :grant("Priya", 5),
+    raise("Harbor", Preference { multiple: 2_00, is_senior: true }),
+    raise("North", none),
+  ] {
+    company = company.after(event).company
+  }
+
+  expect company.invested.map(it => "{it.investor} {it.shares} {it.terms.multiple} {it.rank}")
+    == ["North 1000 100 0", "Ana 2857 200 1", "Harbor 1428 200 1", "North 1587 100 1"]
+  expect company.entrants == ["Maya", "North", "Ana", "Priya", "Ana", "Harbor", "North"]
 }
 
 // A plan has money in thousands and whole percentages, in ranges where many rounds can close.

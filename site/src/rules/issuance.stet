@@ -48,6 +48,11 @@ pub fn Issuance.top_up(edit self, target: PoolTarget) {
   }
 }
 
+// The person that each issue went to, leaving out the pool's.
+pub fn Issuance.recipients(self) -> List<Text> {
+  @issues.filter_map(issue => if issue.holder is :person(name) { name } else { none })
+}
+
 // Only a top-up follows the first `count` issues. It's the fewest shares that bring the pool to its
 // target once everything else is counted, and there's none if the pool has enough or no target.
 pub spec fn Issuance.ends_by_topping_up(self, count: Int, pool_target: PoolTarget?) -> Bool {
