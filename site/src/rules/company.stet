@@ -6,6 +6,7 @@ import ./event { Allotment, EarlyInvestment, Event }
 import ./invested { Invested, invested_in }
 import ./issuance { Issuance, Issue }
 import ./refusal { Promises, Refusal }
+import ./sale { Proceeds, sell }
 import ./units { Money, divide_up, max_money, max_shares, percent_of }
 
 // `waiting` has the early investments that haven't converted, and `price` is the last round's.
@@ -20,11 +21,12 @@ pub data Company {
 
 pub data RefusedLine { line: Int, refusal: Refusal }
 
-// Only a round has a `closing`. Only the founding has `refused` lines, which it goes on without.
+// Only a round has a `closing`, and only a sale has `proceeds`. Only the founding has `refused` lines, which it goes on without.
 pub data Outcome {
   company: Company,
   issuance: Issuance,
   closing: Closing? = none,
+  proceeds: Proceeds? = none,
   refused: List<RefusedLine> = [],
 }
 
@@ -116,6 +118,7 @@ pub fn Company.after(self, event: Event) -> Outcome {
 
       return Outcome { company, issuance: closing.issuance, closing }
     }
+    :sale(_, price) => return Outcome { company: self, issuance, proceeds: sell(self, price) }
   }
 
   next.table = issuance.after
@@ -153,6 +156,7 @@ pub spec fn Outcome.follows(self, before: Company, event: Event) -> Bool {
       and identical(@issuance, closing.issuance)
       and @company.price == closing.price
       and @company.waiting.is_empty()
+    :sale(_, _) => identical(@company, before) and @closing is none and @issuance.issues.is_empty()
   }
 }
 

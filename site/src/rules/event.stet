@@ -3,7 +3,7 @@
 import ./cap_table { Holder }
 import ./early { Terms }
 import ./preference { Preference, plain_preference }
-import ./units { Money, Percent, Shares }
+import ./units { Cents, Money, Percent, Shares }
 
 // `has` says what someone's holding is, and `gets` adds to it.
 pub type Verb = has | gets
@@ -48,3 +48,4 @@ pub type Event =
   | top_up(PoolTarget)
   | early(EarlyInvestment)
   | round(FundingRound)
+  | sale(name: Text, price: Cents)

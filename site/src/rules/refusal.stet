@@ -9,6 +9,7 @@ pub type Refusal =
   | whole_company(Promises)
   | free_shares
   | no_shares_yet
+  | only_the_pool
   | already_holds(Holder)
   | no_investors
   | buys_no_share(investor: Text)

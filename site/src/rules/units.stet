@@ -2,6 +2,7 @@
 
 // Money is counted in millionths, since a share's price is quoted to six decimal places.
 pub const dollar = 1_000_000
+pub const cent = dollar / 100
 
 // Percentages are counted in hundredths of a point, so this is 100%.
 pub const whole = 10_000
@@ -11,6 +12,7 @@ pub const max_money = 1_000_000_000_000 * dollar
 pub const max_shares = 1_000_000_000_000
 
 pub type Money = Int where 1 <= it <= max_money
+pub type Cents = Int where 1 <= it <= max_money / cent
 pub type Shares = Int where 0 <= it <= max_shares
 
 // A discount or a pool's target. At 100%, either would give away the whole company.

@@ -2,6 +2,7 @@
 import ../rules/cap_table { Holder }
 import ../rules/event { Allotment, EarlyInvestment, Event, FundingRound, Investment, PoolTarget }
 import ../rules/refusal { Refusal }
+import ../rules/units { cent }
 import ./figures { Currency }
 import ./statement { Mistake, Statement, is_preference_line, name_words, read_statement }
 
@@ -127,6 +128,7 @@ fn Reader.add_event(edit self, line: Int, statement: Statement) {
     :pool(percent) => :top_up(PoolTarget { line, percent })
     :early(name, terms) => :early(EarlyInvestment { line, investor: @spelling(name), terms })
     :round(name, valuation) => :round(FundingRound { name, valuation })
+    :sale(price) => :sale("Sale for {@script.currency.amount(price * cent)}", price)
     :impossible_term(refusal) => fail refusal
     :invests(_, _) => fail Mistake {
       advice: "Indent this under a round, or give it a cap or a discount so that it converts.",

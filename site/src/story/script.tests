@@ -231,6 +231,17 @@ test "a mistyped round that sounds like a preference keeps its lines from the ro
   expect left_out("{seed}{round}\n  Harbor invests $8m") == [2, 3]
 }
 
+test "a sale that can't be read, or is under a round, is told what to change" {
+  expect advice(each("Sell", "Sell at $40m", "Sell for $40 million", "Sell the company for $40m"))
+    == ["Write a sale as in “Sell for $40m”."]
+  expect advice("Sell for £0.001") == ["A sale’s price is in whole pence."]
+  expect advice("{seed}Sell for £40m")
+    == ["This story is in dollars, so write every amount with $."]
+  expect advice("{seed}  Sell for $40m") == [
+    "A round has only new money, a pool and a preference. Put this before or after it, with no indent.",
+  ]
+}
+
 data Raise {
   early: Terms,
   valuation: Valuation,

@@ -5,7 +5,7 @@ import ../rules/early { Terms }
 import ../rules/event { Valuation, Verb }
 import ../rules/preference { Multiple, Preference }
 import ../rules/refusal { Promises, Refusal }
-import ../rules/units { Money, Percent, Shares, dollar, percent_of }
+import ../rules/units { Cents, Money, Percent, Shares, cent, dollar, percent_of }
 import ./figures { Currency, read_number, read_quantity }
 
 // An `impossible_term` is new money or a pool's target that no round could have.
@@ -17,6 +17,7 @@ pub type Statement =
   | invests(investor: Text, amount: Money)
   | round(name: Text, valuation: Valuation)
   | preference(Preference)
+  | sale(price: Cents)
   | impossible_term(Refusal)
 
 // A line that can't be read. An event that can be read but is impossible fails with a Refusal.
@@ -66,6 +67,10 @@ pub fn read_statement(text: Str, currency: Currency, is_under_round: Bool = fals
     return :impossible_term(:whole_company(Promises { pool: percent }))
   }
 
+  if words is ["sell", ..] and not words.any(is_valuation_kind) {
+    return :sale(read_sale(words, currency))
+  }
+
   if words.find_last_where(word => word == "at") is some(at) and at > 0 {
     return :round(typed[..at].join(" "), read_valuation(words[at + 1..], currency))
   }
@@ -79,6 +84,8 @@ pub fn read_statement(text: Str, currency: Currency, is_under_round: Bool = fals
 }
 
 fn is_verb(word: Text) -> Bool { share_verbs.has(word) or money_verbs.has(word) }
+
+fn is_valuation_kind(word: Text) -> Bool { word is "pre" | "pre-money" | "post" | "post-money" }
 
 // A word in lower case, without the punctuation that a sentence would put after it.
 fn plain(word: Str) -> Text {
@@ -172,6 +179,19 @@ fn read_valuation(words: [Text], currency: Currency) -> Valuation {
   }
 }
 
+fn read_sale(words: [Text], currency: Currency) -> Cents {
+  ["sell", "for", figure] = words
+    else fail Mistake { advice: "Write a sale as in “Sell for {currency.symbol}40m”." }
+  price = read_money(figure, currency)
+  if price % cent != 0 {
+    fail Mistake {
+      advice: "A sale’s price is in whole {if currency == :pounds { "pence" } else { "cents" }}.",
+    }
+  }
+
+  price / cent
+}
+
 // Whether a line is a round's preference, even if it can't be read.
 pub fn is_preference_line(text: Str) -> Bool {
   is_meant_as_preference(text.words().list().map(word => plain(word)))
@@ -180,9 +200,7 @@ pub fn is_preference_line(text: Str) -> Bool {
 // Only the start and the words together tell it from "10x Fund invests $1m" or "Senior round $8m".
 fn is_meant_as_preference(words: [Text]) -> Bool {
   first = words.first() else return false
-  if words.any(word => is_verb(word) or word is "pre" | "pre-money" | "post" | "post-money") {
-    return false
-  }
+  if words.any(word => is_verb(word) or is_valuation_kind(word)) { return false }
 
   begins_like_one =
     first.ends_with("x") or begins_with_a_digit(first) or preference_words.has(first)

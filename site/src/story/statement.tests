@@ -109,3 +109,15 @@ test "a name that sounds like a preference is still a name" {
   expect line("{name} invests $1m") == :invests(name, million)
   expect line("{name} at $1m pre") == :round(name, :pre_money(million))
 }
+
+test "a sale's price is counted in cents" {
+  expect line("Sell for $40m") == :sale(40_000_000_00)
+  expect line("SELL for 0.01.") == :sale(1)
+  expect line("Sell for $1000b") == :sale(1_000_000_000_000_00)
+  expect line("Sell for $1001b") fails Refusal.too_much_money
+}
+
+test "a name that begins with “sell” is still a name" {
+  expect line("Sell for Good invests $1m") == :invests("Sell for Good", million)
+  expect line("Sell down at $1m pre") == :round("Sell down", :pre_money(million))
+}

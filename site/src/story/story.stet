@@ -17,6 +17,7 @@ pub fn Scene.title(self) -> Text {
     :top_up(target) => "Pool to {percent(target.percent)}"
     :early(investment) => "{investment.investor} invests"
     :round(round) => round.name
+    :sale(name, _) => name
   }
 }
 

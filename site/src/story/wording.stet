@@ -24,6 +24,7 @@ fn explain_refusal(refusal: Refusal, currency: Currency) -> Text {
     :whole_company(promises) => explain_promises(promises)
     :free_shares => "A discount of 100% or more makes shares free, which gives the company away."
     :no_shares_yet => "Nobody has shares yet. Begin with a line such as “Maya has 4m shares”."
+    :only_the_pool => "Only the pool holds anything, and it gets nothing from a sale."
     :already_holds(:pool) => "The pool already holds options. Write “gets” to issue more."
     :already_holds(:person(name)) =>
       "{name} already holds shares or options. Write “gets” to issue more."

@@ -24,6 +24,7 @@ pub view Summary(scene: Scene) {
     :round(round) => if scene.outcome.closing is some(closing) {
       <Headline closing={closing} terms={round.terms()}/>
     }
+    :sale(_, _) => {}
   }
 }
 

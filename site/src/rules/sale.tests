@@ -1,0 +1,171 @@
+import ../story/examples { Example }
+import ../story/story { Story, tell }
+import ../story/wording { explain }
+
+// What each sale in a story pays, in cents, to those who get anything.
+fn paid(text: Str) -> List<Text> {
+  tell(text).scenes.filter_map(scene => scene.outcome.proceeds).map(proceeds => {
+    paying = proceeds.payouts.filter(it => it.cents != 0)
+    paying.map(it => "{it.holder} {figure(it.cents)}").join(", ")
+  })
+}
+
+fn figure(cents: Int) -> Text {
+  if cents % 100 == 0 { "{cents / 100}" } else { "{cents / 100}.{(cents % 100).zero_pad(2)}" }
+}
+
+fn sold(text: Str, prices: [Str]) -> Text {
+  "{text}\n{prices.map(price => "Sell for {price}").join("\n")}"
+}
+
+fn complaints(story: Story) -> List<Text> {
+  story.problems.map(problem => "{problem.line + 1}: {explain(problem.fault, story.currency)}")
+}
+
+const seed = "Maya has 8m shares\nSeed at $8m pre-money\n  North invests $2m"
+
+test "an investor takes the better of its preference and its shares" {
+  expect paid(sold(seed, ["$1.5m", "$6m", "$10m", "$50m"])) == [
+    "North 1500000",
+    "Maya 4000000, North 2000000",
+    "Maya 8000000, North 2000000",
+    "Maya 40000000, North 10000000",
+  ]
+}
+
+test "each line chooses by itself, granted options count, and the pool doesn't" {
+  text = """
+    Maya has 7m shares
+    Option pool has 1m shares
+    Seed at $8m pre-money
+      North invests $2m
+    Priya gets 500k options
+    Series A at $40m pre-money
+      Harbor invests $8m
+      North invests $2m
+    """
+  expect paid(sold(text, ["$6m", "$29m"])) == [
+    "North 2000000, Harbor 4000000",
+    "Maya 14000000, North 6000000, Priya 1000000, Harbor 8000000",
+  ]
+}
+
+test "a senior round is paid first, along with money that waits after it" {
+  text = "{seed}\nSeries A at $40m pre-money\n  Harbor invests $10m\n"
+    + "  2x senior participating preference"
+  expect paid(sold(text, ["$11m", "$21m", "$45m"])) == [
+    "Harbor 11000000",
+    "North 1000000, Harbor 20000000",
+    "Maya 16000000, North 4000000, Harbor 25000000",
+  ]
+  expect paid(sold(text.replace(" senior", ""), ["$11m"])) == ["North 1000000, Harbor 10000000"]
+  expect paid(sold("{text}\nKim invests $5m early", ["$10m"])) == ["Harbor 8000000, Kim 2000000"]
+}
+
+test "waiting money gets its discount's extra or its cap's shares, and still converts later" {
+  text = sold(
+    "Maya has 9m shares\nOption pool has 1m shares\n"
+      + "Ana invests $500k at $5m cap or 20% discount\nRaj invests $200k at 20% discount",
+    ["$350k", "$770k", "$3m", "$20.25m"],
+  )
+  expect paid(text) == [
+    "Ana 250000, Raj 100000",
+    "Ana 550000, Raj 220000",
+    "Maya 2125000, Ana 625000, Raj 250000",
+    "Maya 18000000, Ana 2000000, Raj 250000",
+  ]
+
+  company = tell("{text}\nSeed at $10m pre-money\n  North invests $2m").scenes[7].outcome.company
+  expect company.price == 875_000
+  expect company.table.held_by(:person("Ana")) == 1_142_857
+  expect company.table.held_by(:person("Raj")) == 285_714
+}
+
+test "a round's multiple covers the money that converts in it" {
+  text = "Maya has 9m shares\nAna invests $500k at $5m cap\n"
+    + "Seed at $10m pre-money\n  North invests $2.5m\n  2x preference"
+  expect paid(sold(text, ["$10.5m", "$20m"]))
+    == ["Maya 4500000, Ana 1000000, North 5000000", "Maya 13500000, Ana 1500000, North 5000000"]
+  expect paid(sold(text.replace("2x", "0x"), ["$10.5m"]))
+    == ["Maya 7560000, Ana 840000, North 2100000"]
+}
+
+test "spare cents go to the largest fractions, and then to whoever came first" {
+  expect paid("""
+    Tom has 1 share
+    Maya has 1 share
+    Ana has 1 share
+    Sell for £100
+    Ana gets 3 shares
+    Sell for £100
+    """)
+    == ["Tom 33.34, Maya 33.33, Ana 33.33", "Tom 16.67, Maya 16.67, Ana 66.66"]
+}
+
+test "an early investor entered the story when she invested, and not when she got shares" {
+  expect paid("""
+    Maya has 2 shares
+    Ana invests $1 early
+    Tom has 1 share
+    Seed at $4 pre
+      Fund invests $2
+      0x preference
+    Sell for $0.03
+    """)
+    == ["Maya 0.01, Ana 0.01, Fund 0.01"]
+}
+
+test "faulty sales and preferences are each listed, and the rest goes on" {
+  text = """
+    Sell for $1m
+    Maya has 8m shares
+    2x preference
+    Seed at $8m pre-money
+      North invests $2m
+      11x preference
+      1.5x preference
+      3x preference
+    Sell for $0
+    Sell for $1.2345
+    Sell for $6m
+    """
+  expect complaints(tell(text)) == [
+    "1: Nobody has shares yet. Begin with a line such as “Maya has 4m shares”.",
+    "3: A preference belongs to a round. Put it just under one, with an indent.",
+    "6: Write a multiple from 0x to 10x, with up to two decimals.",
+    "8: This round already has a preference.",
+    "9: Write an amount such as $5,000, $250k or $1.5m.",
+    "10: A sale’s price is in whole cents.",
+  ]
+  expect tell(text).scenes[1].outcome.company.price == 1_000_000
+  expect paid(text) == ["Maya 3000000, North 3000000"]
+}
+
+test "the opening story pays Maya nothing at $30m, and $4.08m at $40m" {
+  sales = paid(sold(Example.lumen.text, ["$30m", "$40m"]))
+  expect sales[0].starts_with("Ana ")
+  expect sales[1]
+    == "Maya 4082035.27, Tom 2857424.69, Ana 841834.87, Raj 228860.94, Northwind 4100000, "
+      + "Priya 489844.23, Harbor 6400000, Summit 21000000"
+}
+
+test "a sale is refused if only the pool holds anything, even with money waiting" {
+  expect complaints(tell("Pool has 5 shares\n{each("", "Ana invests $1 at $2 cap")}\nSell for $9"))
+    == ["3: Only the pool holds anything, and it gets nothing from a sale."]
+}
+
+test "a sale's shares may reach a trillion, without the pool's" {
+  text = "Maya has 500b shares\nPool has 400b shares\nAna invests $1m at $2m cap"
+  expect paid(sold(text, ["$1000b"])) == ["Maya 500000000000, Ana 500000000000"]
+  expect complaints(tell(sold("{text}\nTom has 1 share", ["$1"])))
+    == ["5: A company can have up to a trillion shares."]
+}
+
+test "a sale ends the founding, unless its line is impossible by itself" {
+  titles = ["$5", "$2000b", "$0.001"].map(price => {
+    story = tell("Maya has 600 shares\nSell for {price}\nTom has 400 shares")
+    story.scenes.map(scene => scene.title()).join(", ")
+  })
+
+  expect titles == ["Founding, Sale for $5, Shares for Tom", "Founding", "Founding"]
+}
