@@ -7,12 +7,12 @@ import ./refusal { Refusal }
 import ./rounding { round_to_cents }
 import ./unconverted { cap_shares, discount_extra, parts_for_discounts }
 import ./units { Cents, Shares, cent }
-import ./waterfall { Lot, Origin, Waterfall, pour, zero }
+import ./waterfall { Lot, Origin, Surplus, Waterfall, pour, zero }
 
 pub data Payout { holder: Text, cents: Int }
 
-// The waterfall counts in a unit that makes every preference whole, and `cent` of them are a cent.
-pub data Proceeds { price: Cents, payouts: List<Payout>, cent: Integer, waterfall: Waterfall }
+// The waterfall counts in a unit that makes every preference whole, and `cent_size` of them are a cent.
+pub data Proceeds { price: Cents, payouts: List<Payout>, cent_size: Integer, waterfall: Waterfall }
 
 pub fn sell(company: Company, price: Cents) -> Proceeds {
   table = company.table
@@ -24,10 +24,10 @@ pub fn sell(company: Company, price: Cents) -> Proceeds {
   lots = other_shares(company)
     + company.invested.map(it => invested_lot(it, parts))
     + waiting_lots(company, parts)
-  units_in_a_cent = parts.mul_int(100 * cent)
-  waterfall = pour(units_in_a_cent.mul_int(price), lots)
-  payouts = pay_out(waterfall, company.entrants, units_in_a_cent, price)
-  Proceeds { price, payouts, cent: units_in_a_cent, waterfall }
+  cent_size = parts.mul_int(100 * cent)
+  waterfall = pour(cent_size.mul_int(price), lots)
+  payouts = pay_out(waterfall, company.entrants, cent_size, price)
+  Proceeds { price, payouts, cent_size, waterfall }
 }
 
 // Shares that no investment bought, and granted options, have no preference to give up.
@@ -92,4 +92,29 @@ fn pay_out(
   holders = totals.keys()
   cents = round_to_cents(totals.values(), cent_size.mul(waterfall.level.weight), price)
   List.filled_by(holders.size, i => Payout { holder: holders[i], cents: cents[i] })
+}
+
+// The figures below are only for showing, so they're rounded down, as a payout is.
+
+pub fn Proceeds.preferences_in_cents(self) -> i128 {
+  var total = zero
+  for lot in @waterfall.lots { total = total.add(lot.preference()) }
+
+  rounded_down(total, @cent_size)
+}
+
+// What one share gets in millionths, which is what ten thousand of them get in cents.
+pub fn Proceeds.per_share(self) -> i128 {
+  part_of(@waterfall.surplus, cent, @cent_size)
+}
+
+// What so many shares get of a surplus, in cents.
+fn part_of(surplus: Surplus, shares: Shares, cent_size: Integer) -> i128 {
+  if surplus.money.negative or surplus.shares == 0 { return 0 }
+  rounded_down(surplus.money.mul_int(shares), cent_size.mul_int(surplus.shares))
+}
+
+fn rounded_down(amount: Integer, divisor: Integer) -> i128 {
+  division = amount.div_rem_floor(divisor) else panic("the divisor isn't 0")
+  division.quotient.to_i128() else panic("the limits keep any figure within an i128")
 }

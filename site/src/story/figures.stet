@@ -109,3 +109,9 @@ pub fn Currency.exactly(self, amount: Int) -> Text {
 pub fn Currency.in_full(self, amount: i128) -> Text {
   "{@symbol}{Int((amount + dollar / 2) / dollar).with_commas()}"
 }
+
+// An amount with both of its decimal places, such as "$4,100,000.00".
+pub fn Currency.to_the_cent(self, cents: i128) -> Text {
+  // Preferences can add up to more cents than an Int holds, though not to more dollars.
+  "{@symbol}{Int(cents / 100).with_commas()}.{Int(cents % 100).zero_pad(2)}"
+}

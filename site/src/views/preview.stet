@@ -3,6 +3,7 @@ import ../notepad
 import ./chart { Chart }
 import ./drop { Drop }
 import ./ownership_table { OwnershipTable }
+import ./payout_table { PayoutTable }
 import ./problems { Problems }
 import ./summary { Leftovers, Summary, Waiting }
 import ./workings { Workings }
@@ -16,11 +17,15 @@ pub view Preview() {
       }
       <section class="scene">
         <header><h2>{scene.title()}</h2><Summary scene={scene}/></header>
-        <OwnershipTable scene={scene}/>
-        if scene.event is :round(round) and scene.outcome.closing is some(closing) {
-          <Leftovers closing={closing} round={round}/>
+        if scene.outcome.proceeds is some(proceeds) {
+          <PayoutTable proceeds={proceeds} holdings={scene.table()}/>
+        } else {
+          <OwnershipTable scene={scene}/>
+          if scene.event is :round(round) and scene.outcome.closing is some(closing) {
+            <Leftovers closing={closing} round={round}/>
+          }
+          <Waiting investments={scene.outcome.company.waiting}/>
         }
-        <Waiting investments={scene.outcome.company.waiting}/>
       </section>
       if scene.outcome.closing is some(closing) { <Workings closing={closing}/> }
     } else {

@@ -3,6 +3,8 @@ p {
   margin: 0;
 }
 
+.whole-line { flex-basis: 100% }
+
 .headline {
   display: flex;
   flex-wrap: wrap;

@@ -4,6 +4,7 @@ import ../rules/closing { Closing }
 import ../rules/event { EarlyInvestment, FundingRound }
 import ../rules/leftover { leftovers_to_show }
 import ../rules/preference { Preference, plain_preference }
+import ../rules/sale { Proceeds }
 import ../rules/units { percent_of }
 import ../story/figures { percent }
 import ../story/story { Scene }
@@ -24,7 +25,7 @@ pub view Summary(scene: Scene) {
     :round(round) => if scene.outcome.closing is some(closing) {
       <Headline closing={closing} terms={round.terms()}/>
     }
-    :sale(_, _) => {}
+    :sale(_, _) => if scene.outcome.proceeds is some(proceeds) { <SaleHeadline proceeds={proceeds}/> }
   }
 }
 
@@ -56,6 +57,19 @@ view Headline(closing: Closing, terms: Preference) {
       <div><dt>"Preference"</dt><dd>{describe_terms(terms)}</dd></div>
     }
   </dl>
+}
+
+view SaleHeadline(proceeds: Proceeds) {
+  currency = notepad.told.currency
+
+  <dl class="headline">
+    <div><dt>"Sale price"</dt><dd>{currency.to_the_cent(proceeds.price)}</dd></div>
+    <div><dt>"One share gets"</dt><dd>{currency.price(proceeds.per_share())}</dd></div>
+    <div><dt>"Preferences"</dt><dd>{currency.to_the_cent(proceeds.preferences_in_cents())}</dd></div>
+  </dl>
+  <p class="muted whole-line">
+    "The preferences are paid first, so shares get nothing until the price passes their total."
+  </p>
 }
 
 // The table can't show what hasn't converted, so this warns that more dilution is on its way.

@@ -1,0 +1,32 @@
+// The rows of a sale's table.
+import fields
+import ../rules/cap_table { CapTable, Holder }
+import ../rules/sale { Proceeds }
+import ../rules/units { percent_of }
+import ./story { name_of }
+
+// `part` is of the sale's price, in hundredths of a point.
+pub data PayoutRow { name: Text, is_pool: Bool, shares: Int, stake: Int, cents: Int, part: Int }
+pub PayoutRow is fields.Fields
+
+pub fn PayoutRow.holder(self) -> Holder {
+  if @is_pool { :pool } else { :person(@name) }
+}
+
+// The pool gets nothing, but has a row so that the stakes add up.
+pub fn payout_rows(proceeds: Proceeds, table: CapTable) -> List<PayoutRow> {
+  var rows = proceeds.payouts.map(it => row_for(:person(it.holder), it.cents, proceeds, table))
+  if table.holdings.has(:pool) { rows.push(row_for(:pool, 0, proceeds, table)) }
+  rows
+}
+
+fn row_for(holder: Holder, cents: Int, proceeds: Proceeds, table: CapTable) -> PayoutRow {
+  PayoutRow {
+    name: name_of(holder),
+    is_pool: holder == :pool,
+    shares: table.held_by(holder),
+    stake: table.stake(holder),
+    cents,
+    part: Int(percent_of(cents, proceeds.price)),
+  }
+}
