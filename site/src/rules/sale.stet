@@ -6,8 +6,8 @@ import ./invested { Invested, latest_rank }
 import ./refusal { Refusal }
 import ./rounding { round_to_cents }
 import ./unconverted { cap_shares, discount_extra, parts_for_discounts }
-import ./units { Cents, Shares, cent }
-import ./waterfall { Lot, Origin, Surplus, Waterfall, pour, zero }
+import ./units { Cents, Money, Shares, cent }
+import ./waterfall { Choice, Lot, Origin, Surplus, Waterfall, pour, zero }
 
 pub data Payout { holder: Text, cents: Int }
 
@@ -94,6 +94,10 @@ fn pay_out(
   List.filled_by(holders.size, i => Payout { holder: holders[i], cents: cents[i] })
 }
 
+pub fn Proceeds.paid_to(self, name: Str) -> Int {
+  @payouts.first_where(it => it.holder == name)?.cents else 0
+}
+
 // The figures below are only for showing, so they're rounded down, as a payout is.
 
 pub fn Proceeds.preferences_in_cents(self) -> i128 {
@@ -106,6 +110,29 @@ pub fn Proceeds.preferences_in_cents(self) -> i128 {
 // What one share gets in millionths, which is what ten thousand of them get in cents.
 pub fn Proceeds.per_share(self) -> i128 {
   part_of(@waterfall.surplus, cent, @cent_size)
+}
+
+// What one investment line could take, in cents, and what it does.
+pub data Decision {
+  key line: Int,
+  investor: Text,
+  money: Money,
+  shares: Shares,
+  preference: i128,
+  by_shares: i128,
+  takes: Choice,
+}
+
+pub fn Proceeds.decisions(self) -> List<Decision> {
+  @waterfall.lots.filter_map(lot => lot.origin.map(origin => Decision {
+    line: origin.line,
+    investor: lot.holder,
+    money: origin.money,
+    shares: lot.shares,
+    preference: rounded_down(lot.preference(), @cent_size),
+    by_shares: part_of(@waterfall.surplus.with_shares_of(lot), lot.shares, @cent_size),
+    takes: lot.takes,
+  }))
 }
 
 // What so many shares get of a surplus, in cents.

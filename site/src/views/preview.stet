@@ -6,7 +6,7 @@ import ./ownership_table { OwnershipTable }
 import ./payout_table { PayoutTable }
 import ./problems { Problems }
 import ./summary { Leftovers, Summary, Waiting }
-import ./workings { Workings }
+import ./workings { Decisions, Workings }
 
 pub view Preview() {
   <div class="preview">
@@ -28,6 +28,7 @@ pub view Preview() {
         }
       </section>
       if scene.outcome.closing is some(closing) { <Workings closing={closing}/> }
+      if scene.outcome.proceeds is some(proceeds) { <Decisions proceeds={proceeds}/> }
     } else {
       <div class="empty">
         <h2>"Every company starts with shares"</h2>

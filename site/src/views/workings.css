@@ -40,6 +40,13 @@ dd { font-variant-numeric: tabular-nums }
   font-weight: 600;
 }
 
+.decisions {
+  display: grid;
+  grid-template-columns: repeat(auto-fill, minmax(min(20rem, 100%), 1fr));
+  gap: 0 2.5rem;
+  margin-top: 0.75rem;
+}
+
 .choice {
   margin-bottom: 0.9rem;
   overflow-wrap: anywhere;

@@ -1,6 +1,8 @@
-// Shows how a round's price and its conversions were worked out, so that they can be checked.
+// Shows how a round's price and conversions, or a sale's choices, were worked out, so that they can
+// be checked.
 import ../notepad
 import ../rules/closing { Closing, Converted }
+import ../rules/sale { Decision, Proceeds }
 import ../story/figures { percent }
 import ./holder { HolderName }
 
@@ -85,4 +87,51 @@ view Offer(term: Str, price: i128, is_taken: Bool) {
     </dt>
     <dd>{notepad.told.currency.price(price)}</dd>
   </div>
+}
+
+pub view Decisions(proceeds: Proceeds) {
+  decisions = proceeds.decisions()
+
+  if decisions.is_empty() { return }
+
+  <div>
+    <h3>"Preference or shares"</h3>
+    <p class="muted">
+      "Each investment takes whichever gets more, or both if it’s participating. What its shares "
+      "would get counts the money that giving up its preference would free."
+    </p>
+    <div class="decisions">
+      for decision in decisions { <Decided decision={decision}/> }
+    </div>
+  </div>
+}
+
+view Decided(decision: Decision) {
+  currency = notepad.told.currency
+
+  <article class="choice">
+    <p>
+      <strong><HolderName holder={:person(decision.investor)}/></strong>
+      " takes "
+      match decision.takes {
+        :preference => "the preference"
+        :shares => "the shares"
+        :both => "both"
+      }
+      " for {currency.amount(decision.money)} "
+      <button class="link" on.click={notepad.edit_line(decision.line)}>
+        "line {decision.line + 1}"
+      </button>
+    </p>
+    <dl>
+      <div class.taken={decision.takes != :shares}>
+        <dt>"Preference"</dt>
+        <dd>{currency.to_the_cent(decision.preference)}</dd>
+      </div>
+      <div class.taken={decision.takes != :preference}>
+        <dt>{figures.shares(decision.shares)}</dt>
+        <dd>{currency.to_the_cent(decision.by_shares)}</dd>
+      </div>
+    </dl>
+  </article>
 }

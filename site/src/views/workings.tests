@@ -1,5 +1,5 @@
-import test_tabs { css, open_tab }
-import ../helpers { open_with }
+import test_tabs { BrowserTab, css, open_tab }
+import ../helpers { open_with, write }
 
 with test_tabs
 
@@ -36,4 +36,48 @@ test "money that hasn't converted is named under the table until it does" {
     == ["Not counted until the next round: $500k from Ana, $200k from Raj."]
   tab.click("Show Seed")
   expect tab.count(css(".waiting")) == 0
+}
+
+fn decisions(tab: BrowserTab) -> List<Text> { tab.texts(css(".decisions article")) }
+
+test "a sale shows what an investment could take, and gives a tie to its preference" {
+  tab = open_with([""])
+  for (price, took, preference, by_shares) in [
+    ("$1.5m", "the preference", "$2,000,000.00", "$300,000.00"),
+    ("$6m", "the preference", "$2,000,000.00", "$1,200,000.00"),
+    ("$10m", "the preference", "$2,000,000.00", "$2,000,000.00"),
+    ("$50m", "the shares", "$2,000,000.00", "$10,000,000.00"),
+  ] {
+    write(tab, ["Maya has 8m shares", "Seed at $8m pre", "  North invests $2m", "Sell for {price}"])
+    expect decisions(tab)
+      == ["North takes {took} for $2m line 3 Preference {preference} 2,000,000 shares {by_shares}"]
+    expect tab.texts(css(".decisions .taken dt"))
+      == [if took == "the shares" { "2,000,000 shares" } else { "Preference" }]
+  }
+}
+
+test "each line of a sale has its own choice, and a participating one takes both" {
+  tab = open_with([
+    "Maya has 8m shares",
+    "Seed at $8m pre-money",
+    "  North invests $2m",
+    "Series A at $40m pre-money",
+    "  North invests $10m",
+    "  2x senior participating preference",
+    "Raj invests $200k at 30% discount",
+    "Sell for $45,285,714.29",
+  ])
+  expect decisions(tab) == [
+    "North takes the shares for $2m line 3 Preference $2,000,000.00 2,000,000 shares $4,000,000.00",
+    "North takes both for $10m line 5 Preference $20,000,000.00 2,500,000 shares $5,000,000.00",
+    "Raj takes the preference for $200k line 7 Preference $285,714.28 0 shares $0.00",
+  ]
+  expect tab.count(css(".decisions .taken")) == 4
+}
+
+test "a sale with no investments has no choices to show" {
+  tab = open_with(["Maya has 1 share", "Sell for £100"])
+  expect tab.is_visible("Sale price") and not tab.is_visible("Preference or shares")
+  write(tab, ["Maya has 1 share", "Ana invests £5 early", "Sell for £100"])
+  expect tab.is_visible("Preference or shares")
 }
