@@ -1,10 +1,10 @@
 // The short answers that stand beside the notepad's lines.
 import ../rules/closing { Converted }
-import ../rules/units { percent_of }
+import ../rules/units { cent, percent_of }
 import ./figures
 import ./story { Scene, Story }
 
-pub fn margin_notes(story: Story) -> Map<Int, Text> {
+pub fn margin_notes(story: Story, followed: Str) -> Map<Int, Text> {
   var notes = Map<Int, Text>()
   for scene in story.scenes {
     match scene.event {
@@ -21,6 +21,10 @@ pub fn margin_notes(story: Story) -> Map<Int, Text> {
       } else {
         stake_of(issue.shares, scene)
       }
+    }
+
+    if scene.outcome.proceeds is some(proceeds) {
+      notes[scene.first_line] = story.currency.amount(proceeds.paid_to(followed) * cent)
     }
 
     closing = scene.outcome.closing else continue

@@ -247,7 +247,7 @@ test "a story of extreme figures can be charted, annotated and downloaded" (
 ) {
   story =
     tell("maya has {each("1", "1m")} shares\n{passages.map(passage => passage.text()).join("\n")}")
-  notes = margin.margin_notes(story)
+  notes = margin.margin_notes(story, "maya")
   expect story.scenes.all(scene => notes.has(scene.first_line))
   expect bands.stack(story, "maya").last()?.ceilings == story.scenes.map(_ => 100_00)
   expect spreadsheet.to_csv(story).lines().size

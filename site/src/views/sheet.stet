@@ -1,10 +1,11 @@
 // The notepad, with the shown moment shaded and an answer in the margin of each line.
+import ../following
 import ../notepad
 import ../story/margin { margin_notes }
 import ./phrasebook { Phrasebook }
 
 pub view Sheet() {
-  live notes = margin_notes(notepad.told).map((line, note) => (line, note)).sorted()
+  live notes = margin_notes(notepad.told, following.name).map((line, note) => (line, note)).sorted()
 
   <div class="desk">
     <div class="sheet" style.--row="{notepad.row_height}px" style.--top="{notepad.top_padding}px">

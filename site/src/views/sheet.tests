@@ -70,3 +70,22 @@ test "a holding that's stated twice is counted once, and the second line says wh
   expect tab.texts(css(".problems li span"))
     == ["Maya already holds shares or options. Write “gets” to issue more."]
 }
+
+test "the margin beside a sale has the followed holder's payout" {
+  tab = open_with([
+    "Maya has 8m shares",
+    "Seed at $8m pre-money",
+    "  North invests $2m",
+    "Sell for $1.5m\nSell for $6m\nSell for $10m\nSell for $50m",
+    "Tom gets 1m shares",
+  ])
+  for (name, payouts) in [
+    ("Maya", ["$0", "$4m", "$8m", "$40m"]),
+    ("North", ["$1.5m", "$2m", "$2m", "$10m"]),
+    ("Tom", ["$0", "$0", "$0", "$0"]),
+  ] {
+    tab.type("Following", name)
+    expect tab.texts(css(".margin li"))[3..7]
+      == List.filled_by(4, i => "Line {i + 4}: {payouts[i]}")
+  }
+}
