@@ -1,6 +1,7 @@
 import csv
 import test_tabs { open_tab }
 import ./helpers { open_with, write }
+import ./story/examples { Example }
 
 with test_tabs
 
@@ -73,4 +74,30 @@ test "the download has each moment's table, and names what it leaves out" {
     "2,Seed,'=Fund,200,20.00%,$10.00",
     "4,Left out. The pool has 0 left. Top it up first.,,,,",
   ]
+}
+
+test "the download has each sale's payouts, in two more columns" {
+  tab = open_with([
+    Example.lumen.text,
+    "Sell for $40m",
+    "Kim invests $1m early",
+    "Sell for $1m",
+    "?",
+  ])
+  tab.click("Share")
+  tab.click("Download the tables (CSV)")
+  rows = csv.rows(tab.downloads()[0].text(), ',')
+  expect rows.all(row => row.size == 8)
+  expect rows[0][6..] == ["Payout", "Of price"]
+  expect rows[1].join("|") == "4|Founding|Maya|5000000|55.56%|||"
+
+  sale = rows.filter(row => row[1] == "Sale for $40m")
+  expect sale[0].join("|") == "26|Sale for $40m|Maya|5000000|22.51%|$6.303559|$4,082,035.27|10.21%"
+  expect sale.map(row => "{row[2]} {row[6]}") == [
+    "Maya $4,082,035.27", "Tom $2,857,424.69", "Ana $841,834.87", "Raj $228,860.94",
+    "Northwind $4,100,000.00", "Priya $489,844.23", "Harbor $6,400,000.00",
+    "Summit $21,000,000.00", "Option pool $0.00",
+  ]
+  expect rows.filter(row => row[2] == "Kim").map(row => row.join("|"))
+    == ["28|Sale for $1m|Kim|0|0.00%|$6.303559|$30,120.48|3.01%"]
 }
