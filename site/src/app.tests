@@ -40,6 +40,7 @@ test "the help opens and closes" {
   tab = open_tab("/")
   tab.click("Help")
   expect tab.is_visible("Rounding")
+  expect tab.has_text(css("dialog"), "a sale leaves out exercise prices, debts, fees and tax")
   tab.click("Done")
   expect not tab.is_visible("Rounding")
 }

@@ -48,6 +48,16 @@ test "the example of a pool does what its comment says" {
   expect holdings(tab).has("Northwind 1,500,000 16.00% −4.00 $2m")
 }
 
+test "the example of a sale does what its comment says" {
+  tab = open_tab("/")
+  choose(tab, Example.sale.title)
+  tab.click("Show Sale for $40m")
+  expect tab.texts(css(".payouts tbody tr")).has("Maya $16,000,000.00 40.00% 64.00%")
+  rewrite(tab, "x participating", "x")
+  tab.click("Show Sale for $40m")
+  expect tab.texts(css(".payouts tbody tr")).has("Maya $20,000,000.00 50.00% 64.00%")
+}
+
 test "an indent made by Tab, and a sample that's added, are saved as typing is" {
   tab = open_with(["Kim has 7 shares"])
   tab.press("home")

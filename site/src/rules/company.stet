@@ -21,7 +21,8 @@ pub data Company {
 
 pub data RefusedLine { line: Int, refusal: Refusal }
 
-// Only a round has a `closing`, and only a sale has `proceeds`. Only the founding has `refused` lines, which it goes on without.
+// Only a round has a `closing`, and only a sale has `proceeds`. Only the founding has `refused`
+// lines, which it goes on without.
 pub data Outcome {
   company: Company,
   issuance: Issuance,

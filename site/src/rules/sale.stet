@@ -11,7 +11,8 @@ import ./waterfall { Choice, Lot, Origin, Surplus, Waterfall, pour, zero }
 
 pub data Payout { holder: Text, cents: Int }
 
-// The waterfall counts in a unit that makes every preference whole, and `cent_size` of them are a cent.
+// The waterfall counts in a unit that makes every preference whole, and `cent_size` of them are a
+// cent.
 pub data Proceeds { price: Cents, payouts: List<Payout>, cent_size: Integer, waterfall: Waterfall }
 
 pub fn sell(company: Company, price: Cents) -> Proceeds {
@@ -108,9 +109,7 @@ pub fn Proceeds.preferences_in_cents(self) -> i128 {
 }
 
 // What one share gets in millionths, which is what ten thousand of them get in cents.
-pub fn Proceeds.per_share(self) -> i128 {
-  part_of(@waterfall.surplus, cent, @cent_size)
-}
+pub fn Proceeds.per_share(self) -> i128 { part_of(@waterfall.surplus, cent, @cent_size) }
 
 // What one investment line could take, in cents, and what it does.
 pub data Decision {

@@ -3,6 +3,7 @@ pub table Example | title: Str                      | text: Str {
   cap_or_discount | "The cap or the discount?"      | cap_or_discount_text
   pool_shuffle    | "Who pays for the option pool?" | pool_shuffle_text
   overpromised    | "Promising away the company"    | overpromised_text
+  sale            | "Who gets what in a sale?"      | sale_text
 }
 
 const lumen_text = """
@@ -73,5 +74,25 @@ const overpromised_text = """
   Seed at $3m pre-money
     Northwind invests $2m
     Pool to 15%
+
+  """
+
+const sale_text = """
+  # Maya owns 64%, but investors are repaid
+  # first. Click a sale to see what she gets,
+  # then take away the word “participating”.
+
+  Maya has 8,000,000 shares
+
+  Seed at $8m pre-money
+    Northwind invests $2m
+
+  Series A at $40m pre-money
+    Harbor invests $10m
+    1.5x participating preference
+
+  Sell for $15m
+  Sell for $40m
+  Sell for $200m
 
   """

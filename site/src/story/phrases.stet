@@ -9,6 +9,7 @@ pub table Phrase | label: Str      | sample: Str {
   preference     | "Preference"    | "  1.5x preference"
   pool           | "Pool top-up"   | "Pool to 15%"
   grant          | "Staff options" | "Lee gets 50,000 options"
+  sale           | "Sale"          | "Sell for $40m"
 }
 
 pub fn Phrase.text(self, currency: Currency) -> Text { @sample.replace("$", currency.symbol) }

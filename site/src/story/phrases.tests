@@ -9,7 +9,7 @@ fn passages(lines: [Str], added: Int?) -> List<Text> {
 
 test "wherever the cursor is, a new event leaves each of the others whole" {
   before = each(Example.all).text.lines()
-  sample = each(Phrase.early, Phrase.round, Phrase.pool, Phrase.grant).sample.lines()
+  sample = each(Phrase.early, Phrase.round, Phrase.pool, Phrase.grant, Phrase.sale).sample.lines()
   added = line_to_follow(before, each(0..before.size)) + 1
   expect passages(before[..added] + sample + before[added..], added) == passages(before, none)
 }

@@ -5,11 +5,14 @@ import ./payouts { payout_rows }
 import ./story { Story }
 import ./wording { explain }
 
-// Every scene's ownership table or payouts as CSV, followed by any lines that the figures leave out.
+// Every scene's ownership table or payouts as CSV, followed by any lines that the figures leave
+// out.
 pub fn to_csv(story: Story) -> Text {
   // The last two columns are only there if the story has a sale.
   has_sale = story.scenes.any(scene => scene.outcome.proceeds is not none)
-  header: List<Text> = ["Line", "Event", "Holder", "Shares", "Stake", "Last share price", "Payout", "Of price"]
+  header: List<Text> = [
+    "Line", "Event", "Holder", "Shares", "Stake", "Last share price", "Payout", "Of price",
+  ]
   width = if has_sale { 8 } else { 6 }
 
   var out = csv.Writer.for_people(',')

@@ -7,7 +7,7 @@ test "the samples build a story from a blank page, with nothing left out" {
   tab = open_with([""])
   for phrase in Phrase.all { tab.click("Add {phrase.label.lower_ascii()}") }
   expect tab.value("Notepad") == Phrase.all.map(phrase => phrase.sample).join("\n")
-  expect tab.count(css(".column")) == 5 and tab.count(css(".problems li")) == 0
+  expect tab.count(css(".column")) == 6 and tab.count(css(".problems li")) == 0
 }
 
 test "a sample goes after the round that the cursor is in, and can be undone" {
@@ -39,4 +39,11 @@ test "the shares sample can be added twice" {
   tab.click("Add shares")
   expect holdings(tab) == ["Sam 2,000,000 100.00% +100.00 —"]
   expect tab.count(css(".problems li")) == 0
+}
+
+test "the preference sample joins the round that the cursor is in" {
+  tab = open_with(small_story)
+  tab.click("Show Seed")
+  tab.click("Add preference")
+  expect tab.texts(css(".headline dd")).last() == "1.5x"
 }

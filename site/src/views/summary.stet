@@ -25,7 +25,9 @@ pub view Summary(scene: Scene) {
     :round(round) => if scene.outcome.closing is some(closing) {
       <Headline closing={closing} terms={round.terms()}/>
     }
-    :sale(_, _) => if scene.outcome.proceeds is some(proceeds) { <SaleHeadline proceeds={proceeds}/> }
+    :sale(_, _) => if scene.outcome.proceeds is some(proceeds) {
+      <SaleHeadline proceeds={proceeds}/>
+    }
   }
 }
 
@@ -65,7 +67,9 @@ view SaleHeadline(proceeds: Proceeds) {
   <dl class="headline">
     <div><dt>"Sale price"</dt><dd>{currency.to_the_cent(proceeds.price)}</dd></div>
     <div><dt>"One share gets"</dt><dd>{currency.price(proceeds.per_share())}</dd></div>
-    <div><dt>"Preferences"</dt><dd>{currency.to_the_cent(proceeds.preferences_in_cents())}</dd></div>
+    <div>
+      <dt>"Preferences"</dt><dd>{currency.to_the_cent(proceeds.preferences_in_cents())}</dd>
+    </div>
   </dl>
   <p class="muted whole-line">
     "The preferences are paid first, so shares get nothing until the price passes their total."
