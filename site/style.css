@@ -29,6 +29,9 @@ h2 {
 .holder-11 { --holder: #d9a0e3 }
 .holder-pool { --holder: #cfcac0 }
 
+/* Someone whose money never converts has no band in the chart, so their swatch is empty. */
+.holder-waiting { box-shadow: inset 0 0 0 1px var(--muted-foreground) }
+
 .swatch {
   display: inline-block;
   flex: none;

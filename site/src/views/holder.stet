@@ -5,10 +5,11 @@ import ../story/story { name_of }
 // style.css has this many colors for people.
 const color_count = 12
 
-// The class that sets a holder's color. `people` is everyone in the story.
+// The class that sets a holder's color. `people` is everyone who ever holds shares.
 pub fn color_class(people: [Text], holder: Holder) -> HtmlName {
   :person(name) = holder else return "holder-pool"
-  "holder-{(people.find(name) else 0) % color_count}"
+  position = people.find(name) else return "holder-waiting"
+  "holder-{position % color_count}"
 }
 
 pub view Swatch(holder: Holder) {

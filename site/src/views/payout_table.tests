@@ -16,7 +16,7 @@ test "a sale shows its figures, and each payout beside its stake" {
   ])
   expect scene_title(tab) == "Sale for $6m"
   expect tab.texts(css(".headline div"))
-    == ["Sale price $6,000,000.00", "One share gets $0.50", "Preferences $2,000,000.00"]
+    == ["Sale price $6,000,000.00", "One share gets $0.50", "Total preferences $2,000,000.00"]
   expect rows(tab) == ["Maya $4,000,000.00 66.67% 80.00%", "North $2,000,000.00 33.33% 20.00%"]
 
   tab.click("Show Sale for $1.5m")
@@ -39,6 +39,7 @@ test "waiting investors and the pool have rows, and the preferences count a disc
     "Raj $250,000.00 1.23% waiting",
     "Option pool $0.00 0.00% 10.00%",
   ]
+  expect tab.count(css(".payouts .holder-waiting")) == 2
   expect tab.count(css(".waiting")) == 0
   tab.click("Show Raj invests")
   expect tab.count(css(".waiting")) == 1

@@ -68,7 +68,7 @@ view SaleHeadline(proceeds: Proceeds) {
     <div><dt>"Sale price"</dt><dd>{currency.to_the_cent(proceeds.price)}</dd></div>
     <div><dt>"One share gets"</dt><dd>{currency.price(proceeds.per_share())}</dd></div>
     <div>
-      <dt>"Preferences"</dt><dd>{currency.to_the_cent(proceeds.preferences_in_cents())}</dd>
+      <dt>"Total preferences"</dt><dd>{currency.to_the_cent(proceeds.preferences_in_cents())}</dd>
     </div>
   </dl>
   <p class="muted whole-line">

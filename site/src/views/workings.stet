@@ -112,13 +112,13 @@ view Decided(decision: Decision) {
   <article class="choice">
     <p>
       <strong><HolderName holder={:person(decision.investor)}/></strong>
-      " takes "
+      "’s {currency.amount(decision.money)} takes "
       match decision.takes {
-        :preference => "the preference"
-        :shares => "the shares"
+        :preference => "its preference"
+        :shares => "its shares"
         :both => "both"
       }
-      " for {currency.amount(decision.money)} "
+      " "
       <button class="link" on.click={notepad.edit_line(decision.line)}>
         "line {decision.line + 1}"
       </button>

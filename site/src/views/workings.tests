@@ -43,16 +43,16 @@ fn decisions(tab: BrowserTab) -> List<Text> { tab.texts(css(".decisions article"
 test "a sale shows what an investment could take, and gives a tie to its preference" {
   tab = open_with([""])
   for (price, took, preference, by_shares) in [
-    ("$1.5m", "the preference", "$2,000,000.00", "$300,000.00"),
-    ("$6m", "the preference", "$2,000,000.00", "$1,200,000.00"),
-    ("$10m", "the preference", "$2,000,000.00", "$2,000,000.00"),
-    ("$50m", "the shares", "$2,000,000.00", "$10,000,000.00"),
+    ("$1.5m", "its preference", "$2,000,000.00", "$300,000.00"),
+    ("$6m", "its preference", "$2,000,000.00", "$1,200,000.00"),
+    ("$10m", "its preference", "$2,000,000.00", "$2,000,000.00"),
+    ("$50m", "its shares", "$2,000,000.00", "$10,000,000.00"),
   ] {
     write(tab, ["Maya has 8m shares", "Seed at $8m pre", "  North invests $2m", "Sell for {price}"])
     expect decisions(tab)
-      == ["North takes {took} for $2m line 3 Preference {preference} 2,000,000 shares {by_shares}"]
+      == ["North’s $2m takes {took} line 3 Preference {preference} 2,000,000 shares {by_shares}"]
     expect tab.texts(css(".decisions .taken dt"))
-      == [if took == "the shares" { "2,000,000 shares" } else { "Preference" }]
+      == [if took == "its shares" { "2,000,000 shares" } else { "Preference" }]
   }
 }
 
@@ -68,9 +68,9 @@ test "each line of a sale has its own choice, and a participating one takes both
     "Sell for $45,285,714.29",
   ])
   expect decisions(tab) == [
-    "North takes the shares for $2m line 3 Preference $2,000,000.00 2,000,000 shares $4,000,000.00",
-    "North takes both for $10m line 5 Preference $20,000,000.00 2,500,000 shares $5,000,000.00",
-    "Raj takes the preference for $200k line 7 Preference $285,714.28 0 shares $0.00",
+    "North’s $2m takes its shares line 3 Preference $2,000,000.00 2,000,000 shares $4,000,000.00",
+    "North’s $10m takes both line 5 Preference $20,000,000.00 2,500,000 shares $5,000,000.00",
+    "Raj’s $200k takes its preference line 7 Preference $285,714.28 0 shares $0.00",
   ]
   expect tab.count(css(".decisions .taken")) == 4
 }
