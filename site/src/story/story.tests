@@ -280,6 +280,31 @@ test "erasing the lines that are left out changes no figure" (passages: List<Pas
 
 type Passages = List<Passage> where it.size <= 8
 
+test "a sale between any events pays out its price, and changes no other moment" (
+  passages: Passages,
+  price: Figure,
+) {
+  terms = each("0x preference", "10x senior participating preference", "9.99x senior preference")
+  texts = passages.map(it => if it is :round(..) { "{it.text()}\n  {terms}" } else { it.text() })
+  text = "maya has 1m shares\nPool to 5%\nSALE\n{texts.join("\nSALE\n")}\nSALE"
+  story = tell(text.replace("SALE", "Sell for {price.text}"))
+  others = story.scenes.filter(scene => scene.event is not :sale(_, _))
+  expect others == tell(text.replace("SALE", "")).scenes
+
+  for position, scene in story.scenes {
+    proceeds = scene.outcome.proceeds else continue
+    expect scene.outcome.company == story.scenes[position - 1].outcome.company
+    expect proceeds.payouts.sum(it => it.cents) == proceeds.price
+    expect proceeds.payouts.all(it => it.cents >= 0)
+    expect proceeds.decisions().all(it => it.by_shares <= proceeds.price)
+    expect proceeds.per_share() == 0 or proceeds.price > proceeds.preferences_in_cents()
+  }
+
+  notes = margin.margin_notes(story, "maya")
+  expect story.scenes.all(scene => notes.has(scene.first_line))
+  expect spreadsheet.to_csv(story).contains("Payout") == (price != :speck)
+}
+
 fn last_table(story: Story) -> CapTable { story.scenes.last()?.table() else CapTable() }
 
 test "whatever came before, only “gets” adds to a holding" (passages: Passages) {
