@@ -3,10 +3,10 @@ import ./cap_table { CapTable, Holder }
 import ./closing { Closing, close, is_reason_to_refuse }
 import ./early { Terms }
 import ./event { Allotment, EarlyInvestment, Event }
-import ./invested { Invested, invested_in }
+import ./invested { Invested, are_invested_in, invested_in }
 import ./issuance { Issuance, Issue }
 import ./refusal { Promises, Refusal }
-import ./sale { Proceeds, sell }
+import ./sale { Proceeds, is_reason_not_to_sell, sell }
 import ./units { Money, divide_up, max_money, max_shares, percent_of }
 
 // `waiting` has the early investments that haven't converted, and `price` is the last round's.
@@ -134,6 +134,8 @@ pub spec fn Outcome.follows(self, before: Company, event: Event) -> Bool {
   keeps_the_price = @closing is none and @company.price == before.price
   changes_only_the_table = keeps_the_price and @company.waiting == before.waiting
   if event is not :founding(_) and not @refused.is_empty() { return false }
+  if event is not :round(_) and @company.invested != before.invested { return false }
+  if event is not :sale(_, _) and @proceeds is not none { return false }
 
   starts_from_the_table and identical(@company.table, @issuance.after) and match event {
     :founding(allotments) =>
@@ -157,7 +159,19 @@ pub spec fn Outcome.follows(self, before: Company, event: Event) -> Bool {
       and identical(@issuance, closing.issuance)
       and @company.price == closing.price
       and @company.waiting.is_empty()
-    :sale(_, _) => identical(@company, before) and @closing is none and @issuance.issues.is_empty()
+      and @company.invested.size >= before.invested.size
+      and @company.invested[..before.invested.size] == before.invested
+      and are_invested_in(
+        @company.invested[before.invested.size..],
+        round,
+        closing,
+        before.invested,
+      )
+    :sale(_, price) => identical(@company, before)
+      and @closing is none
+      and @issuance.issues.is_empty()
+      and @proceeds is some(proceeds)
+      and proceeds.settles(before, price)
   }
 }
 
@@ -225,6 +239,7 @@ pub spec fn Company.has_reason_to_refuse(self, event: Event, refusal: Refusal) -
     (:top_up(target), :too_many_shares) => @table.is_out_of_reach(target.percent)
     (:early(investment), :whole_company(_)) => caps_promise_everything(@waiting + [investment])
     (:round(round), _) => is_reason_to_refuse(refusal, round, @table, @waiting)
+    (:sale(_, _), _) => is_reason_not_to_sell(refusal, self)
     else => false
   }
 }

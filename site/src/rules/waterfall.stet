@@ -5,6 +5,8 @@
 import big { Integer }
 import ./units { Money, Shares }
 
+part proofs/waterfall
+
 // A higher rank is paid sooner. The rounds have those from 0 up, and these two come after them.
 const extra_rank = -1
 const shares_rank = -2
@@ -27,7 +29,11 @@ pub data Lot {
   takes: Choice,
 } where not ranked.negative and not extra.negative
 
-pub fn Lot.preference(self) -> Integer { @ranked.add(@extra) }
+pub fn Lot.preference(self) -> Integer {
+  claim result.value() == @due()
+
+  @ranked.add(@extra)
+}
 
 pub fn Lot.shares_taken(self) -> Shares {
   if @takes == :preference { 0 } else { @shares }
@@ -35,12 +41,16 @@ pub fn Lot.shares_taken(self) -> Shares {
 
 // What it's owed at one rank, by which that rank's money is divided.
 fn Lot.weight_at(self, rank: Int) -> Integer {
+  claim result.value() == @exact_weight_at(rank)
+
   if rank == shares_rank { return Integer.from_int(@shares_taken()) }
   if @takes == :shares { return zero }
   if rank == @rank { @ranked } else if rank == extra_rank { @extra } else { zero }
 }
 
 fn Lot.owed_above(self, rank: Int) -> Integer {
+  claim result.value() == @exact_owed_above(rank)
+
   if @takes == :shares { return zero }
   if rank < extra_rank { @preference() } else if rank < @rank { @ranked } else { zero }
 }
@@ -55,6 +65,8 @@ pub data Waterfall { lots: List<Lot>, surplus: Surplus, level: Level }
 
 // What a lot is paid, times `weight`.
 pub fn Level.pays(self, lot: Lot) -> Integer {
+  claim result.value() == @exact_pay(lot)
+
   lot.owed_above(@rank).mul(@weight).add(lot.weight_at(@rank).mul(@left))
 }
 
@@ -62,26 +74,47 @@ pub fn Level.pays(self, lot: Lot) -> Integer {
 pub fn pour(price: Integer, take lots: List<Lot>) -> Waterfall {
   require price.sign() > 0
   require lots.any(lot => lot.shares > 0), lots.all(lot => lot.takes != :preference)
+  claim are_decided(result.lots, old lots) and result.divides(price.value())
 
   surplus = choose(edit lots, price)
+  proof somebody_takes_any_surplus(lots, surplus)
   level = level_reached(lots, price)
   Waterfall { lots, surplus, level }
 }
 
 // A lot that turns to its preference only lowers what a share gets, so none ever has to turn back.
 fn choose(edit lots: List<Lot>, price: Integer) -> Surplus {
+  proved require every lot in lots { lot.takes != :preference }
+  claim are_decided(lots, old lots) and result.is_left_by(lots, price.value())
+  claim every lot in lots { result.justifies(lot) }
+
   var money = price, shares = lots.sum(lot => Int(lot.shares))
-  for lot in lots {
+  for done, lot in lots {
+    invariant money.value() == price.value() - lots[..done].sum(it => it.due_taken())
+
     if lot.takes == :both { money = money.sub(lot.preference()) }
   }
 
   var is_settled = false
   while not is_settled {
+    invariant are_decided(lots, old lots)
+      and is_under_way(lots, price.value(), money.value(), shares)
+    invariant if is_settled {
+      every lot in lots { keeps_its_shares(lot, money.value(), shares) }
+    }
+
     is_settled = true
     for i in 0..lots.size {
+      invariant are_decided(lots, old lots)
+        and is_under_way(lots, price.value(), money.value(), shares)
+      invariant if is_settled {
+        every lot in lots[..i] { keeps_its_shares(lot, money.value(), shares) }
+      }
+
       if lots[i].takes != :shares { continue }
       (preference, held) = (lots[i].preference(), lots[i].shares)
       if money.mul_int(held).compare(preference.mul_int(shares)) > 0 { continue }
+      proof none_turns_back(lots, i, price.value(), money.value(), shares)
       lots[i].takes = :preference
       money = money.sub(preference)
       shares -= held
@@ -93,19 +126,32 @@ fn choose(edit lots: List<Lot>, price: Integer) -> Surplus {
 }
 
 fn level_reached(lots: [Lot], price: Integer) -> Level {
+  proved require price.value() > 0
+  proved require lots.sum(lot => lot.shares_taken()) > 0
+    or price.value() <= lots.sum(lot => lot.due_taken())
+  claim result.is_reached(lots, price.value())
+
   var rank = lots.map(lot => Int(lot.rank)).max() else 0
   var left = price
   loop {
+    invariant rank >= shares_rank and left.value() > 0
+    invariant left.value() == price.value() - lots.sum(lot => lot.exact_owed_above(rank))
+
     weight = total_weight_at(lots, rank)
     if rank == shares_rank or left.compare(weight) <= 0 { return Level { rank, left, weight } }
+    proof each_rank_adds_its_weight(lots, rank)
     left = left.sub(weight)
     rank -= 1
   }
 }
 
 fn total_weight_at(lots: [Lot], rank: Int) -> Integer {
+  claim result.value() == lots.sum(lot => lot.exact_weight_at(rank))
+
   var total = zero
-  for lot in lots {
+  for done, lot in lots {
+    invariant total.value() == lots[..done].sum(it => it.exact_weight_at(rank))
+
     if rank < 0 or lot.rank == rank { total = total.add(lot.weight_at(rank)) }
   }
 
@@ -116,4 +162,139 @@ fn total_weight_at(lots: [Lot], rank: Int) -> Integer {
 pub fn Surplus.with_shares_of(self, lot: Lot) -> Surplus {
   if lot.takes != :preference { return self }
   Surplus { money: @money.add(lot.preference()), shares: @shares + lot.shares }
+}
+
+// These are the same figures for claims, which count in plain numbers.
+pub spec fn Lot.due(self) -> Int {
+  claim result >= 0
+
+  @ranked.value() + @extra.value()
+}
+
+pub spec fn Lot.due_taken(self) -> Int {
+  if @takes == :shares { 0 } else { @due() }
+}
+
+spec fn Lot.exact_weight_at(self, rank: Int) -> Int {
+  claim result >= 0
+
+  if rank == shares_rank {
+    return if @takes == :preference { 0 } else { @shares }
+  }
+
+  if @takes == :shares { return 0 }
+  if rank == extra_rank { @extra.value() } else if rank == @rank { @ranked.value() } else { 0 }
+}
+
+spec fn Lot.exact_owed_above(self, rank: Int) -> Int {
+  claim result >= 0
+
+  if @takes == :shares { return 0 }
+  (if @rank > rank { @ranked.value() } else { 0 })
+    + if extra_rank > rank { @extra.value() } else { 0 }
+}
+
+// The ranks above the level are paid in full, the level in proportion, and those below nothing.
+pub spec fn Level.exact_pay(self, lot: Lot) -> Int {
+  lot.exact_owed_above(@rank) * @weight.value() + lot.exact_weight_at(@rank) * @left.value()
+}
+
+// The money gets as far as this level, and only the shares' can be paid more than its weight.
+pub spec fn Level.is_reached(self, lots: [Lot], price: Int) -> Bool {
+  @rank >= shares_rank
+    and @weight.value() == lots.sum(lot => lot.exact_weight_at(@rank))
+    and @left.value() == price - lots.sum(lot => lot.exact_owed_above(@rank))
+    and @weight.value() > 0
+    and @left.value() > 0
+    and (@rank == shares_rank or @left.value() <= @weight.value())
+}
+
+spec fn Surplus.is_left_by(self, lots: [Lot], price: Int) -> Bool {
+  @money.value() == price - lots.sum(lot => lot.due_taken())
+    and @shares == lots.sum(lot => lot.shares_taken())
+}
+
+// A lot takes its shares only if they get more than its preference.
+spec fn Surplus.justifies(self, lot: Lot) -> Bool {
+  lot.takes == :both
+    or (lot.takes == :shares) == (@money.value() * lot.shares > lot.due() * @shares)
+}
+
+// Nothing changes but what each lot takes, and just the participating ones take both.
+pub spec fn are_decided(lots: [Lot], offered: [Lot]) -> Bool {
+  lots.size == offered.size and every i, lot in lots {
+    lot == Lot { ..offered[i], takes: lot.takes }
+      and (lot.takes == :both) == (offered[i].takes == :both)
+  }
+}
+
+pub spec fn Waterfall.divides(self, price: Int) -> Bool {
+  @surplus.is_left_by(@lots, price)
+    and (every lot in @lots { @surplus.justifies(lot) })
+    and @level.is_reached(@lots, price)
+}
+
+// The rest is what must never go wrong, in any waterfall that `pour` could give.
+
+pub proof fn Level.pays_out_the_price(self, lots: [Lot], price: Int) {
+  require @is_reached(lots, price)
+  claim lots.sum(lot => @exact_pay(lot)) == price * @weight.value()
+  claim every lot in lots { @exact_pay(lot) >= 0 }
+
+  pay_adds_up(self, lots)
+}
+
+// Either nobody gets more than the preference that they took, or everybody gets theirs in full, and
+// the same for each share that takes part.
+pub proof fn Waterfall.pays_preferences_first(self, price: Int) {
+  require @divides(price)
+
+  spec weight = @level.weight.value()
+  claim if price <= @lots.sum(lot => lot.due()) {
+    every lot in @lots { @level.exact_pay(lot) <= lot.due_taken() * weight }
+  } else {
+    weight == @surplus.shares and @surplus.money.value() > 0 and every lot in @lots {
+      @level.exact_pay(lot)
+        == lot.due_taken() * weight + lot.shares_taken() * @surplus.money.value()
+    }
+  }
+
+  shares_are_reached_if_there_is_a_surplus(@level, @lots, price)
+  there_is_a_surplus_past_the_total(self, price)
+  prove every lot in @lots { is_paid_as_its_level_says(@level, lot) } by {
+    pay_by_level(@level, lot)
+  }
+}
+
+// If one lot alone made its other choice, it would get no more from the `other` level that the
+// money then reached. And one that takes its shares gets more than its whole preference.
+pub proof fn Waterfall.leaves_no_regret(self, price: Int, at: Int, other: Level) {
+  require @divides(price), 0 <= at < @lots.size, @lots[at].takes != :both
+
+  spec lot = @lots[at]
+  spec switched = Lot { ..lot, takes: if lot.takes == :shares { :preference } else { :shares } }
+  claim if other.is_reached(@lots.with_item_at(at, switched), price) {
+    other.exact_pay(switched) * @level.weight.value()
+      <= @level.exact_pay(lot) * other.weight.value()
+  }
+
+  claim if lot.takes == :shares { @level.exact_pay(lot) > lot.due() * @level.weight.value() }
+
+  shares_are_reached_if_there_is_a_surplus(@level, @lots, price)
+  pay_by_level(@level, lot)
+  if other.is_reached(@lots.with_item_at(at, switched), price) {
+    shares_are_reached_if_there_is_a_surplus(other, @lots.with_item_at(at, switched), price)
+    pay_by_level(other, switched)
+    if lot.takes == :shares {
+      is_no_more(
+        other.exact_pay(switched),
+        other.weight.value(),
+        lot.due(),
+        @level.exact_pay(lot),
+        @level.weight.value(),
+      )
+    } else {
+      shares_would_get_no_more(self, price, at, other)
+    }
+  }
 }
