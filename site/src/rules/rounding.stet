@@ -52,14 +52,4 @@ proof fn the_spare_cents_go_to_those_before(dropped: [Dropped], queue: [Dropped]
   require is_permutation(queue, dropped), queue.sorted((a, b) => a.comes_before(b))
   require 0 <= spare < queue.size, every i, it in dropped { it.position == i }
   claim dropped.count(it => it.comes_before(queue[spare])) == spare
-
-  prove every j in 0..queue.size {
-    every i in 0..j { queue[i].position != queue[j].position }
-  }
-
-  prove every it in queue[..spare] { it.comes_before(queue[spare]) }
-  prove every it in queue[spare..] { not it.comes_before(queue[spare]) }
-  prove queue[..spare].count(it => it.comes_before(queue[spare])) == spare
-  prove queue[spare..].count(it => it.comes_before(queue[spare])) == 0
-  prove queue.count(it => it.comes_before(queue[spare])) == spare
 }

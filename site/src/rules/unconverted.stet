@@ -13,11 +13,8 @@ fn common_multiple(divisors: [Int]) -> Integer {
   for done, divisor in divisors {
     invariant multiple.value() > 0 and every it in divisors[..done] { multiple.value() % it == 0 }
 
-    prove every it in divisors[..done] { (multiple.value() * divisor) % it == 0 } by {
-      a_multiple_is_divisible(multiple.value(), divisor, it)
-    }
+    prove every it in divisors[..done] { (multiple.value() * divisor) % it == 0 }
 
-    proof a_multiple_is_divisible(divisor, multiple.value(), divisor)
     if not divided(multiple, divisor).remainder.is_zero() { multiple = multiple.mul_int(divisor) }
   }
 
@@ -154,11 +151,4 @@ pub spec fn caps_pass_the_limit(waiting: [Terms], held: Int) -> Bool {
       and (left <= 0
         or held + waiting.sum(it => exact_shares(it, held, everything.value(), left)) > max_shares)
   }
-}
-
-proof fn a_multiple_is_divisible(number: Int, factor: Int, divisor: Int) {
-  require number > 0, factor > 0, divisor > 0, number % divisor == 0
-  claim (number * factor) % divisor == 0
-
-  prove number * factor == (number / divisor * factor) * divisor
 }

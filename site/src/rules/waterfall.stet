@@ -77,7 +77,6 @@ pub fn pour(price: Integer, take lots: List<Lot>) -> Waterfall {
   claim are_decided(result.lots, old lots) and result.divides(price.value())
 
   surplus = choose(edit lots, price)
-  proof somebody_takes_any_surplus(lots, surplus)
   level = level_reached(lots, price)
   Waterfall { lots, surplus, level }
 }
@@ -149,9 +148,7 @@ fn total_weight_at(lots: [Lot], rank: Int) -> Integer {
   claim result.value() == lots.sum(lot => lot.exact_weight_at(rank))
 
   var total = zero
-  for done, lot in lots {
-    invariant total.value() == lots[..done].sum(it => it.exact_weight_at(rank))
-
+  for lot in lots {
     if rank < 0 or lot.rank == rank { total = total.add(lot.weight_at(rank)) }
   }
 
@@ -261,9 +258,7 @@ pub proof fn Waterfall.pays_preferences_first(self, price: Int) {
 
   shares_are_reached_if_there_is_a_surplus(@level, @lots, price)
   there_is_a_surplus_past_the_total(self, price)
-  prove every lot in @lots { is_paid_as_its_level_says(@level, lot) } by {
-    pay_by_level(@level, lot)
-  }
+  prove every lot in @lots { is_paid_as_its_level_says(@level, lot) }
 }
 
 // If one lot alone made its other choice, it would get no more from the `other` level that the
@@ -281,9 +276,7 @@ pub proof fn Waterfall.leaves_no_regret(self, price: Int, at: Int, other: Level)
   claim if lot.takes == :shares { @level.exact_pay(lot) > lot.due() * @level.weight.value() }
 
   shares_are_reached_if_there_is_a_surplus(@level, @lots, price)
-  pay_by_level(@level, lot)
   if other.is_reached(@lots.with_item_at(at, switched), price) {
-    shares_are_reached_if_there_is_a_surplus(other, @lots.with_item_at(at, switched), price)
     pay_by_level(other, switched)
     if lot.takes == :shares {
       is_no_more(

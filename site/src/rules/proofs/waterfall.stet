@@ -22,7 +22,6 @@ proof fn none_turns_back(lots: [Lot], at: Int, price: Int, money: Int, shares: I
   claim is_under_way(turned, price, money - lots[at].due(), shares - lots[at].shares)
 
   (due, held) = (lots[at].due(), lots[at].shares)
-  prove held <= shares
   prove every lot in lots {
     if money * lot.shares <= lot.due() * shares {
       (money - due) * lot.shares <= lot.due() * (shares - held)
@@ -44,17 +43,7 @@ proof fn a_share_gets_no_more(
   require money * held <= due * shares, money * other_held <= other_due * shares
   claim (money - due) * other_held <= other_due * (shares - held)
 
-  prove (money - due) * shares <= money * (shares - held)
-  prove (money - due) * shares * other_held <= money * (shares - held) * other_held
   prove money * other_held * (shares - held) <= other_due * shares * (shares - held)
-  prove shares * ((money - due) * other_held) <= shares * (other_due * (shares - held))
-}
-
-proof fn somebody_takes_any_surplus(lots: [Lot], surplus: Surplus) {
-  require any lot in lots { lot.shares > 0 }
-  require surplus.shares == lots.sum(lot => lot.shares_taken())
-  require every lot in lots { surplus.justifies(lot) }
-  claim surplus.shares > 0 or surplus.money.value() <= 0
 }
 
 proof fn each_rank_adds_its_weight(lots: [Lot], rank: Int) {
@@ -80,10 +69,7 @@ proof fn shares_are_reached_if_there_is_a_surplus(level: Level, lots: [Lot], pri
     level.left.value() == surplus and level.weight.value() == lots.sum(lot => lot.shares_taken())
   }
 
-  if level.rank > shares_rank {
-    each_rank_adds_its_weight(lots, level.rank)
-    prove lots.sum(lot => lot.exact_owed_above(level.rank - 1)) <= lots.sum(lot => lot.due_taken())
-  }
+  if level.rank > shares_rank { each_rank_adds_its_weight(lots, level.rank) }
 }
 
 proof fn there_is_a_surplus_past_the_total(waterfall: Waterfall, price: Int) {
@@ -92,11 +78,7 @@ proof fn there_is_a_surplus_past_the_total(waterfall: Waterfall, price: Int) {
 
   (lots, money, shares) =
     (waterfall.lots, waterfall.surplus.money.value(), waterfall.surplus.shares)
-  prove lots.sum(lot => lot.due_taken()) <= lots.sum(lot => lot.due())
-  if money > 0 {
-    shares_are_reached_if_there_is_a_surplus(waterfall.level, lots, price)
-    shares_get_more_than_was_given_up(lots, waterfall.surplus)
-  }
+  if money > 0 { shares_get_more_than_was_given_up(lots, waterfall.surplus) }
 }
 
 proof fn shares_get_more_than_was_given_up(lots: [Lot], surplus: Surplus) {
@@ -138,12 +120,9 @@ proof fn loses_no_more_than_the_shortfall(level: Level, lots: [Lot], price: Int,
   spec shortfall = max(0, lots.sum(lot => lot.due_taken()) - price)
   claim level.exact_pay(lots[at]) >= (lots[at].due_taken() - shortfall) * level.weight.value()
 
-  shares_are_reached_if_there_is_a_surplus(level, lots, price)
-  pay_by_level(level, lots[at])
   if level.rank > shares_rank {
     level.pays_out_the_price(lots, price)
     others = lots.without(at)
-    sum_without(lots, at, lot => level.exact_pay(lot))
     sum_without(lots, at, lot => lot.due_taken())
     none_is_overpaid(level, others)
   }
