@@ -48,6 +48,12 @@ test "each line chooses by itself, granted options count, and the pool doesn't" 
     "North 2000000, Harbor 4000000",
     "Maya 14000000, North 6000000, Priya 1000000, Harbor 8000000",
   ]
+
+  proceeds = tell(sold(text, ["$29m"])).scenes[4].outcome.proceeds else panic("it's the sale")
+  expect proceeds.preferences_in_cents() == 12_000_000_00 and proceeds.per_share() == 2_000_000
+  expect proceeds.decisions().map(it => "{it.investor} {it.takes.name}")
+    == ["North shares", "Harbor preference", "North preference"]
+  expect proceeds.decisions()[0].by_shares == 4_000_000_00
 }
 
 test "a senior round is paid first, along with money that waits after it" {
@@ -138,12 +144,13 @@ test "faulty sales and preferences are each listed, and the rest goes on" {
     "10: A sale’s price is in whole cents.",
   ]
   expect tell(text).scenes[1].outcome.company.price == 1_000_000
+  expect tell(text).scenes[1].event is :round(round) and round.terms().multiple == 1_50
   expect paid(text) == ["Maya 3000000, North 3000000"]
 }
 
 test "the opening story pays Maya nothing at $30m, and $4.08m at $40m" {
   sales = paid(sold(Example.lumen.text, ["$30m", "$40m"]))
-  expect sales[0].starts_with("Ana ")
+  expect sales[0].contains("Summit") and not sales[0].contains("Maya")
   expect sales[1]
     == "Maya 4082035.27, Tom 2857424.69, Ana 841834.87, Raj 228860.94, Northwind 4100000, "
       + "Priya 489844.23, Harbor 6400000, Summit 21000000"

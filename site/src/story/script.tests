@@ -182,8 +182,8 @@ test "an unreadable investment under a round keeps any advice that fits it" {
   expect advice("{seed}  {line}") == advice("{seed}{line}")
 }
 
-const preference_advice = "Give a round’s preference its own line, as in “1.5x preference” or "
-  + "“2x senior participating preference”."
+const preference_advice = "Write a round’s preference as in “1.5x preference” or "
+  + "“2x senior participating preference”, with nothing else on its line."
 
 test "a preference that can't be read is told how to write one, or its multiple" {
   for line in [

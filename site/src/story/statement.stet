@@ -238,8 +238,8 @@ fn read_multiple(digits: Str) -> Multiple? {
 
 fn unreadable_preference() -> Mistake {
   Mistake {
-    advice: "Give a round’s preference its own line, as in “1.5x preference” or "
-      + "“2x senior participating preference”.",
+    advice: "Write a round’s preference as in “1.5x preference” or "
+      + "“2x senior participating preference”, with nothing else on its line.",
   }
 }
 

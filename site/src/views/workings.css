@@ -47,6 +47,8 @@ dd { font-variant-numeric: tabular-nums }
   margin-top: 0.75rem;
 }
 
+.decisions dd { white-space: nowrap }
+
 .choice {
   margin-bottom: 0.9rem;
   overflow-wrap: anywhere;
