@@ -13,6 +13,8 @@ Seed at $10m pre-money
   Pool to 10%
 
 Priya gets 600,000 options
+
+Sell for $40m
 ```
 
 The preview draws everyone's stake over time. The cursor chooses the moment whose table, price and
@@ -50,23 +52,24 @@ the money that enters or converts in that round.
   dropped, and on a tie to the holder who entered the story first.
 - Exercise prices, debts, fees and tax are left out.
 
-These must always hold:
-
-- The payouts add up to exactly the sale's price, and none is negative.
-- Nothing is paid on shares until every preference that's taken is paid in full, and no investment
-  would do better by its other choice.
-- A sale changes no holding, waiting investment or later figure.
+The sale's moment shows its price, what one share gets and the total of the preferences, up to which
+shares get nothing. Under those are each payout, beside its stake, and each investment's choice.
 
 Where the ticket was silent:
 
 - "What its shares would get" is what an investment would be paid if it alone gave up its preference.
-  That frees money, so it can be more than its shares times what one share gets.
+  That frees money, so it can be more than its shares times what one share gets. With $6m and a $2m
+  preference, a fifth of the shares would get $1.2m, though a share gets $0.50 of the other $4m.
 - A sale is an event, so it ends the founding. A founder below it has the same shares, but gets them
-  in a moment of their own.
+  in a moment of their own, which the chart draws as a drop for the others.
 - The trillion limit counts every cap's shares, taken or not, and leaves out the pool's.
 - Someone enters the story at their first line that counts, even if that's money that waits.
 - The multiple comes first, and can't be left off. A preference line that's left out takes no other
   line with it, even one that's indented under it.
+- The pool has a row, with nothing in it. A stake is the usual one, so it counts the pool and not a
+  cap's shares. Figures other than payouts are rounded down, so one may be a spare cent short.
+- The margin has a payout in short, such as $4.08m. The download has two more columns if there's a
+  sale.
 
 ## The rules
 
@@ -117,6 +120,22 @@ holding may be a share short. The total may be a share over, or short by one for
 the pool that goes with those. And rounding prices may move a stake by four millionths of itself if
 the lowest price paid is 0.50, which grows to about 2% of itself at 0.0001.
 
+**A sale**
+
+- The payouts add up to exactly the sale's price, and none is negative. The table and the download
+  are given those same payouts, in one row for each holder, and nothing for the pool.
+- Nothing is paid on shares unless the price passes the total of the preferences. Then every
+  preference that's taken is paid in full, and each share that takes part gets the same.
+- No investment would do better if it alone made its other choice, and one takes its shares only for
+  more than its preference. These two rules are about exact amounts, before they're rounded to cents.
+- A sale leaves the company just as it was, so it changes no holding, waiting investment or later
+  event's result.
+- Each investment has the preference, rank and shares that its terms give it, whether it has
+  converted or is still waiting. The ranks are paid in order, and the last that's reached in
+  proportion.
+- Each payout is its holder's exact total, rounded down, and at most one spare cent. Nobody gets one
+  ahead of a larger fraction, or of an equal one that's earlier in the list of holders.
+
 The proofs begin at the events that were read from the text, and stop at the figures that the views
 are given. These are **only tested**:
 
@@ -125,6 +144,11 @@ are given. These are **only tested**:
   Generated terms are typed out and read back.
 - Which spellings of a name are one holder, and which verbs mean "has".
 - That a round agrees with a model that goes round the circular sum as a spreadsheet would.
+- That a sale's holders are listed in the order that they entered the story, which settles a tie for
+  a cent.
+- The figures that explain a sale: what one share gets, the total of the preferences, and the two
+  amounts beside each choice. These and the payouts agree with a model that tries every set of
+  choices.
 - The percentages that a refusal quotes, and the values of the limits, such as 0.0001, which the
   claims share with the code.
 - That extreme figures don't overflow or panic. Arithmetic that the compiler couldn't prove safe is
@@ -145,10 +169,12 @@ are given. These are **only tested**:
 - Money that buys no whole share changes no figure, and still counts as raised. Where it's 1% or more
   of a line's money, new or converting, the round shows the exact amount under its table.
 - A line that can't be read, or an event that's refused, is left out, and the story goes on without
-  it. So is a line that's indented under one that can't be read or is out of place. The preview lists
-  those lines over its figures. A round still closes without a line of its own that can't be read.
+  it. So is a line that's indented under one that can't be read or is out of place, unless that's a
+  preference. The preview lists those lines over its figures. A round still closes without a line of
+  its own that can't be read.
 - An unreadable investment under a round is told how to write an amount, unless it mentions a cap or
-  a discount. One in the wrong currency, or with no investor's name, is still told just that.
+  a discount, or a preference's multiple. One in the wrong currency, or with no investor's name, is
+  still told just that.
 - The first run of lines that give out shares is one moment, the founding. A line that would count a
   holding twice, or take the total past the limit, is left out alone, and doesn't end it. Any other
   event does, even one that's then refused, so that mending it later doesn't regroup the story. A line
@@ -176,7 +202,9 @@ shown, and `views/` draws it. The page's state is in the files beside `app.stet`
 
 To read the claims, start at `tell`. It claims `Outcome.follows` of each moment, which for a round
 includes `Closing.settles`. `rules/stakes.stet` derives each investor's stake from that, and
-`rules/leftover.stet` what's left of their money.
+`rules/leftover.stet` what's left of their money. For a sale it includes `Proceeds.settles`, and the
+lemmas in `rules/sale.stet` and `rules/waterfall.stet` derive what must never go wrong. A sale
+counts in big integers, since caps and discounts can have any common denominator.
 
-The notepad, table, panes, menus, dialogs, toasts and tooltips are Stet's own parts. The chart is
+The notepad, tables, panes, menus, dialogs, toasts and tooltips are Stet's own parts. The chart is
 drawn by hand, since this copy of Stet has no part for charts.

@@ -5,9 +5,9 @@ pub view Help(on.close) {
     <h2 tabindex="-1" autofocus>"How it works"</h2>
     <h3>"Writing"</h3>
     <p>
-      "Put one event on each line, in the order that they happen. Indent a round’s investors, "
-      "pool and preference under it. Numbers may end in k, m or b, money may be in $, £ or €, and # begins a "
-      "comment. Tab indents, so press Escape first to tab out of the notepad."
+      "Put one event on each line, in the order that they happen. Indent a round’s investors, pool "
+      "and preference under it. Numbers may end in k, m or b, money may be in $, £ or €, and # "
+      "begins a comment. Tab indents, so press Escape first to tab out of the notepad."
     </p>
     <h3>"Shares"</h3>
     <p>
@@ -29,29 +29,30 @@ pub view Help(on.close) {
     </p>
     <h3>"Selling"</h3>
     <p>
-      "“Sell for $40m”, with no indent, shows what everyone would get. It only asks what would happen, "
-      "so the story goes on as before, and you can try several prices. Preferences are paid first, and "
-      "the rest goes equally to every share that takes part, including granted options. The pool gets "
-      "nothing, and its options don’t count."
+      "“Sell for $40m”, with no indent, shows what everyone would get. It only asks what would "
+      "happen, so the story goes on as before, and you can try several prices. Preferences are "
+      "paid first, and the rest goes equally to every share that takes part, including granted "
+      "options. The pool gets nothing, and its options don’t count."
     </p>
     <h3>"Preferences"</h3>
     <p>
-      "An investment’s preference is its money times its round’s multiple, which is 1x unless you indent "
-      "a line such as “1.5x preference” under the round. That can be 0x to 10x, and covers money that "
-      "converts there too. Each investment takes its preference or what its shares would get, whichever "
-      "is more, and the preference on a tie. With “2x participating preference” it takes both."
+      "An investment’s preference is its money times its round’s multiple, which is 1x unless you "
+      "indent a line such as “1.5x preference” under the round. That can be 0x to 10x, and covers "
+      "money that converts there too. Each investment takes its preference or what its shares "
+      "would get, whichever is more, and the preference on a tie. With “2x participating "
+      "preference” it takes both."
     </p>
     <p>
-      "Preferences rank equally, except that a round with a “1x senior preference”, and everything after "
-      "it, ranks ahead of earlier rounds. A round can be both senior and participating. A rank that "
-      "can’t be paid in full is paid in proportion to its preferences."
+      "Preferences rank equally, except that a round with a “1x senior preference”, and everything "
+      "after it, ranks ahead of earlier rounds. A round can be both senior and participating. A "
+      "rank that can’t be paid in full is paid in proportion to its preferences."
     </p>
     <h3>"Early money in a sale"</h3>
     <p>
-      "Money that’s still waiting has a plain 1x preference, and ranks with the latest round. A discount "
-      "raises that to money ÷ (1 − discount), but the extra is paid after every other preference. A cap "
-      "gives it shares to take instead, for that sale alone: money ÷ cap of all the shares, counting "
-      "every cap’s but not the pool’s."
+      "Money that’s still waiting has a plain 1x preference, and ranks with the latest round. A "
+      "discount raises that to money ÷ (1 − discount), but the extra is paid after every other "
+      "preference. A cap gives it shares to take instead, for that sale alone: money ÷ cap of all "
+      "the shares, counting every cap’s but not the pool’s."
     </p>
     <h3>"Rounding"</h3>
     <p>
@@ -63,9 +64,9 @@ pub view Help(on.close) {
     </p>
     <h3>"What’s left out"</h3>
     <p>
-      "There’s no interest, vesting or anti-dilution, and a sale leaves out exercise prices, debts, fees "
-      "and tax. “Worth” is just shares times the last round’s price. Your story is kept in this "
-      "browser, and is sent nowhere."
+      "There’s no interest, vesting or anti-dilution, and a sale leaves out exercise prices, "
+      "debts, fees and tax. “Worth” is just shares times the last round’s price. Your story is "
+      "kept in this browser, and is sent nowhere."
     </p>
     <footer><button class="primary" on.click={on.close()}>"Done"</button></footer>
   </Dialog>
