@@ -42,6 +42,7 @@ pub view Help(on.close) {
       "would get, whichever is more, and the preference on a tie. With “2x participating "
       "preference” it takes both."
     </p>
+    <h3>"Who’s paid first"</h3>
     <p>
       "Preferences rank equally, except that a round with a “1x senior preference”, and everything "
       "after it, ranks ahead of earlier rounds. A round can be both senior and participating. A "
