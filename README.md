@@ -50,7 +50,7 @@ the money that enters or converts in that round.
   instead: money ÷ cap of all the shares, counting every cap's but not the pool's, rounded down.
 - Each holder's exact total is rounded down to a cent. The spare cents go to the largest fractions
   dropped, and on a tie to the holder who entered the story first.
-- Exercise prices, debts, fees and tax are left out.
+- Debts, fees and tax are left out.
 
 The sale's moment shows its price, what one share gets and the total of the preferences, up to which
 shares get nothing. Under those are each payout, beside its stake, and each investment's choice.
@@ -70,6 +70,36 @@ Where the ticket was silent:
   cap's shares. Figures other than payouts are rounded down, so one may be a spare cent short.
 - The margin has a payout in short, such as $4.08m. The download has two more columns if there's a
   sale.
+
+## Exercise prices
+
+A grant to a person may end with the price of each option, as in "Priya gets 600,000 options at
+$0.25". Each grant keeps its own price, and one without a price is free. A price on shares or on the
+pool, or one that can't be read, leaves its line out. A price changes no holding, stake, drop or
+round's price, and nor does it change the pool, "Worth" or a cap's shares.
+
+A grant's cost is its options times its price, and its moment shows both figures in full. In a sale:
+
+- The cost is added to the money that goes to the shares, and investors choose with it counted.
+- The grant gets what its options get as shares, less its cost. A holder's payout is their total
+  after costs, and its percentage is still of the sale's price.
+- **A grant is exercised only if a share then gets more than its price.** Otherwise it pays nothing
+  and gets nothing, and its options take no part.
+- The sale's moment lists each priced grant, with its options, its cost and what it gets after that.
+
+**For the owner:** the ticket has every grant pay its cost, and the third rule departs from that.
+Where a share gets less than the price, the ticket's sum would pay a grant less than nothing, and
+could pay shares before the preferences were met. Neither may ever happen. Each grant counts by
+itself, as each investment does, so nobody's other shares or grants pay for one that would lose.
+
+Where the ticket was silent:
+
+- "What its shares would get" counts the grants that would be exercised if that investment gave up
+  its preference, even those that aren't as things stand.
+- A cap's shares and the trillion limit count every granted option, exercised or not.
+- A price is read as any amount is. So it can set the story's currency, and has up to six decimals.
+  "$0" isn't read, and nor is "$1.125", which might mean thousands. "$1.1250" is.
+- A cost is shown exactly. What a grant gets is rounded down, so it may be a spare cent short.
 
 ## The rules
 
