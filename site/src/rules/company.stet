@@ -90,9 +90,9 @@ pub fn Company.after(self, event: Event) -> Outcome {
       issuance.allot(it) catch refusal { refused.push(RefusedLine { line: it.line, refusal }) }
     }
     :allot(allotment) => issuance.allot(allotment)
-    :grant(name, options) => {
-      next.table.grant(name, options)
-      next.entrants.push(name)
+    :grant(grant) => {
+      next.table.grant(grant.name, grant.options)
+      next.entrants.push(grant.name)
       issuance = Issuance(next.table)
     }
     :top_up(target) => {
@@ -130,7 +130,7 @@ pub fn Company.after(self, event: Event) -> Outcome {
 // All that an event does to the company that it finds.
 pub spec fn Outcome.follows(self, before: Company, event: Event) -> Bool {
   // A grant moves shares and issues none, so its issuance starts once they've moved.
-  starts_from_the_table = event is :grant(_, _) or identical(@issuance.before, before.table)
+  starts_from_the_table = event is :grant(_) or identical(@issuance.before, before.table)
   keeps_the_price = @closing is none and @company.price == before.price
   changes_only_the_table = keeps_the_price and @company.waiting == before.waiting
   if event is not :founding(_) and not @refused.is_empty() { return false }
@@ -143,9 +143,9 @@ pub spec fn Outcome.follows(self, before: Company, event: Event) -> Bool {
     :allot(allotment) => changes_only_the_table
       and @issuance.issues is [issue]
       and is_allotted(allotment, before.table, [], issue)
-    :grant(name, options) => changes_only_the_table
+    :grant(grant) => changes_only_the_table
       and @issuance.issues.is_empty()
-      and is_granted(before.table, @company.table, name, options)
+      and is_granted(before.table, @company.table, grant.name, grant.options)
     :top_up(target) =>
       changes_only_the_table and before.table.issued > 0 and @issuance.ends_by_topping_up(0, target)
     :early(investment) => keeps_the_price
@@ -234,7 +234,7 @@ spec fn is_granted(before: CapTable, after: CapTable, name: Text, options: Int) 
 pub spec fn Company.has_reason_to_refuse(self, event: Event, refusal: Refusal) -> Bool {
   match (event, refusal) {
     (:allot(allotment), _) => reason_against(allotment, @table, []) == refusal
-    (:grant(_, options), :pool_too_small(left)) => left == @table.held_by(:pool) and options > left
+    (:grant(grant), :pool_too_small(left)) => left == @table.held_by(:pool) and grant.options > left
     (:top_up(_) | :early(_), :no_shares_yet) => @table.issued == 0
     (:top_up(target), :too_many_shares) => @table.is_out_of_reach(target.percent)
     (:early(investment), :whole_company(_)) => caps_promise_everything(@waiting + [investment])

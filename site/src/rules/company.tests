@@ -1,4 +1,4 @@
-import ./event { Allotment, FundingRound, Investment, PoolTarget }
+import ./event { Allotment, FundingRound, Grant, Investment, PoolTarget }
 import ./preference { Preference }
 import ./units { dollar, whole }
 
@@ -39,7 +39,7 @@ test "a round's terms cover what converts in it, and later rounds keep a senior 
   for event in [
     raise("North", none),
     early("Ana", Terms { amount: 2 * thousand }),
-    :grant("Priya", 5),
+    :grant(Grant { line: 0, name: "Priya", options: 5 }),
     raise("Harbor", Preference { multiple: 2_00, is_senior: true }),
     raise("North", none),
   ] {

@@ -13,6 +13,11 @@ pub data PoolTarget { line: Int, percent: Percent }
 pub data EarlyInvestment { line: Int, investor: Text, terms: Terms }
 pub data Investment { line: Int, investor: Text, amount: Money }
 
+// `price` is what each option costs to exercise, and there's none if they're free.
+pub data Grant { line: Int, name: Text, options: Shares, price: Money? = none }
+
+pub fn Grant.cost(self) -> i128 { i128(@options) * (@price else 0) }
+
 pub type Valuation = pre_money(Money) | post_money(Money)
 
 pub data FundingRound {
@@ -44,7 +49,7 @@ pub spec fn FundingRound.pool_target(self) -> Int {
 pub type Event =
   | founding(List<Allotment>)
   | allot(Allotment)
-  | grant(name: Text, options: Shares)
+  | grant(Grant)
   | top_up(PoolTarget)
   | early(EarlyInvestment)
   | round(FundingRound)

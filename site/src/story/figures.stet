@@ -40,25 +40,35 @@ pub fn read_number(word: Str, unit: Int) -> i128? {
   if scaled % divisor == 0 { scaled / divisor } else { none }
 }
 
-// The same for shares or money. Much of Europe writes "500.000" for 500,000, so that's none too.
+// The same for shares or money, except that it's also none if the point may mark thousands.
 pub fn read_quantity(word: Str, unit: Int) -> i128? {
-  may_be_thousands = word.cut('.') is (before, some(after))
+  if may_be_thousands(word) { none } else { read_number(word, unit) }
+}
+
+// Much of Europe writes "500.000" for 500,000.
+pub fn may_be_thousands(word: Str) -> Bool {
+  word.cut('.') is (before, some(after))
     and 1 <= before.size <= 3
     and not before.starts_with("0")
     and after.size == 3
     and after.parse_digits(10) is not none
-  if may_be_thousands { none } else { read_number(word, unit) }
 }
 
 // Writes `number` with a point before its last `places` digits, and drops the zeros at the end but
 // for the first `kept` places.
-fn decimal(number: Int, places: Int, kept: Int) -> Text {
+fn decimal(number: i128, places: Int, kept: Int) -> Text {
   require number >= 0
 
-  var fraction = (number % 10.pow(places)).zero_pad(places)
+  var fraction = Int(number % 10.pow(places)).zero_pad(places)
   while fraction.size > kept and fraction.ends_with("0") { fraction.truncate(fraction.size - 1) }
-  units = (number / 10.pow(places)).with_commas()
+  units = with_commas(number / 10.pow(places))
   if fraction.is_empty() { units } else { "{units}.{fraction}" }
+}
+
+// A grant's cost can be more dollars than an Int holds.
+fn with_commas(number: i128) -> Text {
+  if Int.of(number) is some(small) { return small.with_commas() }
+  "{with_commas(number / 1_000)},{Int(number % 1_000).zero_pad(3)}"
 }
 
 pub fn shares(count: Int) -> Text {
@@ -101,7 +111,7 @@ pub fn Currency.amount(self, amount: i128) -> Text {
 }
 
 // An amount with nothing rounded off, such as "$7,830" or "$0.40".
-pub fn Currency.exactly(self, amount: Int) -> Text {
+pub fn Currency.exactly(self, amount: i128) -> Text {
   "{@symbol}{decimal(amount, 6, if amount % dollar == 0 { 0 } else { 2 })}"
 }
 

@@ -34,6 +34,11 @@ test "an exact amount reads back as it was written" (amount: Money) {
   expect read_number(Currency.dollars.exactly(amount)[1..], dollar) == i128(amount)
 }
 
+test "the largest cost is written in full" {
+  expect Currency.dollars.exactly(i128(max_money) * 1_000_000_000_000 - 1)
+    == "$999,999,999,999,999,999,999,999.999999"
+}
+
 test "figures are written briefly" {
   expect [stake(10_00), percent(10_00), percent(12_50)] == ["10.00%", "10%", "12.5%"]
   expect [change(-5), change(0), change(1_50)] == ["−0.05", "0.00", "+1.50"]

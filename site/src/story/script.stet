@@ -1,6 +1,8 @@
 // Gathers the notepad's lines into events. A round's lines are those indented under it.
 import ../rules/cap_table { Holder }
-import ../rules/event { Allotment, EarlyInvestment, Event, FundingRound, Investment, PoolTarget }
+import ../rules/event {
+  Allotment, EarlyInvestment, Event, FundingRound, Grant, Investment, PoolTarget,
+}
 import ../rules/refusal { Refusal }
 import ../rules/units { cent }
 import ./figures { Currency }
@@ -124,7 +126,7 @@ fn Reader.add_event(edit self, line: Int, statement: Statement) {
   event: Event = match statement {
     :shares(holder, verb, shares) =>
       return @add_allotment(Allotment { line, holder: @known_holder(holder), verb, shares })
-    :options(name, count) => :grant(@spelling(name), count)
+    :options(name, options, price) => :grant(Grant { line, name: @spelling(name), options, price })
     :pool(percent) => :top_up(PoolTarget { line, percent })
     :early(name, terms) => :early(EarlyInvestment { line, investor: @spelling(name), terms })
     :round(name, valuation) => :round(FundingRound { name, valuation })

@@ -1,7 +1,7 @@
 import ../rules/early { Terms }
 import ../rules/event { Valuation }
 import ../rules/preference { Preference }
-import ../rules/units { Money, Percent }
+import ../rules/units { Money, Percent, Shares }
 
 const founding = "Maya has 600 shares\nTom has 400 shares\n"
 const seed = "Seed at $8m pre\n  Fund invests $2m\n"
@@ -46,7 +46,7 @@ test "a line in the wrong place is left out alone" {
 
 test "a name is one person however it's capitalized" {
   script = read_script("Zoë has 5 shares\nZOË\u{a0}gets 1 option")
-  expect script.entries[1].event == :grant("Zoë", 1)
+  expect script.entries[1].event == :grant(Grant { line: 1, name: "Zoë", options: 1 })
 }
 
 table Ending | text: Str {
@@ -82,7 +82,7 @@ test "a later spelling reads as the first, however their words end" (
 test "any other difference makes another holder" {
   name = each("JP Morgan", "J. P. Morgan", "J.P.Morgan", ".J.P. Morgan", "J.P. Morgan!")
   script = read_script("J.P. Morgan has 5 shares\n{name} gets 1 option")
-  expect script.entries[1].event == :grant(name, 1)
+  expect script.entries[1].event == :grant(Grant { line: 1, name, options: 1 })
 }
 
 test "pasted text is read as it looks" {
@@ -240,6 +240,59 @@ test "a sale that can't be read, or is under a round, is told what to change" {
   expect advice("{seed}  Sell for $40m") == [
     "A round has only new money, a pool and a preference. Put this before or after it, with no indent.",
   ]
+}
+
+const price_advice =
+  "Write an exercise price as in “options at $0.25”, or leave it off if they’re free."
+
+test "an exercise price that can't be read is told how to write one" {
+  ending = each(
+    "at",
+    "at cost",
+    "at $0",
+    "at -$1",
+    "at $0,25",
+    "at $0.0000001",
+    "at 25 cents",
+    "at 20% discount",
+    "at $0.25 each",
+    "at $1 at $2",
+    "for $0.25",
+    "$0.25",
+  )
+  expect advice("Lee gets 5 options {ending}") == [price_advice]
+}
+
+test "an exercise price that might be in thousands is told how to write it either way" {
+  expect advice("Lee gets 5 options at €1.125")
+    == ["That might mean thousands, so write €1.1250 or €1,125."]
+}
+
+test "a price on shares or on the pool is told to go, even if it can't be read" {
+  price = each("$0.10", "£1", "cost")
+  expect advice("{seed}Tom {each("has", "gets")} 1m shares at {price}")
+    == ["Only options have an exercise price, so end this line at “shares”."]
+  expect advice("{seed}Option pool gets 1m {each("options", "shares")} at {price}")
+    == ["The pool has no exercise price. Put one on each grant to a person."]
+}
+
+test "other words after a holding aren't taken for a price" {
+  expect advice("Lee gets 5 {each("options", "shares")} over 4 years")
+    == ["End with a number of shares or options, as in “4m shares”."]
+}
+
+test "an exercise price sets the currency, unless its line can't be read" {
+  expect read_script("Lee gets 5 options at £1\n{seed}").currency == :pounds
+  expect read_script("{each("Lee", "Pool")} gets 5 shares at £1\n{seed}").currency == :dollars
+  expect advice("{seed}Lee gets 5 options at £0.25")
+    == ["This story is in dollars, so write every amount with $."]
+}
+
+test "a typed grant is read back exactly" (options: Shares, price: Money?) {
+  if options == 0 { return }
+  ending = price.map(it => " at {typed_money(it)}") else ""
+  expect read_script("\nLee gets {options} options{ending}").entries.map(entry => entry.event)
+    == [:grant(Grant { line: 1, name: "Lee", options, price })]
 }
 
 data Raise {

@@ -6,12 +6,12 @@ import ../rules/event { Valuation, Verb }
 import ../rules/preference { Multiple, Preference }
 import ../rules/refusal { Promises, Refusal }
 import ../rules/units { Cents, Money, Percent, Shares, cent, dollar, percent_of }
-import ./figures { Currency, read_number, read_quantity }
+import ./figures { Currency, may_be_thousands, read_number, read_quantity }
 
 // An `impossible_term` is new money or a pool's target that no round could have.
 pub type Statement =
   | shares(holder: Holder, verb: Verb, count: Shares)
-  | options(name: Text, count: Shares)
+  | options(name: Text, count: Shares, price: Money?)
   | pool(target: Percent)
   | early(investor: Text, terms: Terms)
   | invests(investor: Text, amount: Money)
@@ -55,8 +55,14 @@ pub fn read_statement(text: Str, currency: Currency, is_under_round: Bool = fals
       fail unreadable_preference()
     }
 
-    if words[verb] == "gets" { return read_holding(holder, :gets, words[verb + 1..]) }
-    if share_verbs.has(words[verb]) { return read_holding(holder, :has, words[verb + 1..]) }
+    if words[verb] == "gets" {
+      return read_holding(holder, :gets, words[verb + 1..], currency)
+    }
+
+    if share_verbs.has(words[verb]) {
+      return read_holding(holder, :has, words[verb + 1..], currency)
+    }
+
     if holder == :pool { fail Mistake { advice: "The option pool can't invest." } }
     return read_investment(name, words[verb + 1..], currency, is_under_round)
   }
@@ -113,12 +119,47 @@ fn read_holder(name: Str) -> Holder {
   :person(name)
 }
 
-fn read_holding(holder: Holder, verb: Verb, words: [Text]) -> Statement {
+fn read_holding(holder: Holder, verb: Verb, words: [Text], currency: Currency) -> Statement {
+  is_priced = words.size > 2 and is_meant_as_price(words[2..])
   match (holder, words) {
-    (:person(name), [count, "options" | "option"]) => :options(name, read_shares(count))
+    (:person(name), [count, "options" | "option"]) => :options(name, read_shares(count), none)
     (_, [count, "shares" | "share" | "options"]) => :shares(holder, verb, read_shares(count))
+    (:person(name), [count, "options" | "option", ..]) if is_priced => {
+      price = read_exercise_price(words[2..], currency)
+      :options(name, read_shares(count), price)
+    }
+    (:person(_), [_, "shares" | "share", ..]) if is_priced => fail Mistake {
+      advice: "Only options have an exercise price, so end this line at “shares”.",
+    }
+    (:pool, _) if is_priced => fail Mistake {
+      advice: "The pool has no exercise price. Put one on each grant to a person.",
+    }
     else => fail Mistake { advice: "End with a number of shares or options, as in “4m shares”." }
   }
+}
+
+fn is_meant_as_price(words: [Text]) -> Bool {
+  words.first() == "at" or words.any(word => Currency.all.any(it => word.starts_with(it.symbol)))
+}
+
+fn read_exercise_price(words: [Text], currency: Currency) -> Money {
+  symbol = currency.symbol
+  unreadable = Mistake {
+    advice: "Write an exercise price as in “options at {symbol}0.25”, or leave it off if they’re free.",
+  }
+
+  ["at", figure] = words else fail unreadable
+
+  // Unlike other amounts, a price may well have three decimals.
+  digits = figure.strip_prefix(symbol) else figure
+  if may_be_thousands(digits) and read_number(digits, dollar) is not none {
+    fail Mistake {
+      advice: "That might mean thousands, so write {symbol}{digits}0 or "
+        + "{symbol}{digits.replace(".", ",")}.",
+    }
+  }
+
+  read_money(figure, currency, unreadable: unreadable)
 }
 
 fn read_investment(
@@ -252,7 +293,7 @@ fn read_shares(word: Str) -> Shares {
   Shares.of(count) else fail Refusal.too_many_shares
 }
 
-fn read_money(word: Str, currency: Currency) -> Money {
+fn read_money(word: Str, currency: Currency, unreadable: Mistake? = none) -> Money {
   symbol = currency.symbol
   if Currency.all.any(other => other != currency and word.starts_with(other.symbol)) {
     fail Mistake {
@@ -261,7 +302,7 @@ fn read_money(word: Str, currency: Currency) -> Money {
   }
 
   amount = read_quantity(word.strip_prefix(symbol) else word, dollar) else 0
-  if amount == 0 { fail unreadable_amount(currency) }
+  if amount == 0 { fail unreadable else unreadable_amount(currency) }
   Money.of(amount) else fail Refusal.too_much_money
 }
 

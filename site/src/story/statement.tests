@@ -7,8 +7,15 @@ test "shares and options" {
   expect line("The option pool HOLDS 1M shares.") == :shares(:pool, :has, 1_000_000)
   expect line("Tim Pool has 1 share") == :shares(:person("Tim Pool"), :has, 1)
   expect line("Tom GETS 5 shares") == :shares(:person("Tom"), :gets, 5)
-  expect line("Priya gets 50k options") == :options("Priya", 50_000)
+  expect line("Priya gets 50k options") == :options("Priya", 50_000, none)
   expect line("Option pool to 12.5%") == :pool(12_50)
+}
+
+test "a grant may end with an exercise price" {
+  expect line("Priya gets 600,000 options at $0.25") == :options("Priya", 600_000, 250_000)
+  expect line("Sam at Harbor has 1 Option, AT 1.5k.")
+    == :options("Sam at Harbor", 1, 1_500 * dollar)
+  expect line("Priya gets 1 option at $1001b") fails Refusal.too_much_money
 }
 
 test "a stock option pool is the pool" {

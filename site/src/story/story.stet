@@ -13,7 +13,7 @@ pub fn Scene.title(self) -> Text {
   match @event {
     :founding(_) => "Founding"
     :allot(allotment) => "Shares for {name_of(allotment.holder)}"
-    :grant(name, _) => "Options for {name}"
+    :grant(grant) => "Options for {grant.name}"
     :top_up(target) => "Pool to {percent(target.percent)}"
     :early(investment) => "{investment.investor} invests"
     :round(round) => round.name

@@ -236,7 +236,7 @@ test "a story of extreme figures is told or refused, and never overflows" (
   expect complaints(story).all(complaint => complaint.ends_with("."))
   for position in 1..story.scenes.size {
     scene = story.scenes[position]
-    if scene.event is :grant(_, _) { continue }
+    if scene.event is :grant(_) { continue }
     parts = dilution.divide(scene.outcome.issuance, :person("maya"))
     expect parts.sum(part => part.points) == -story.change_at(position, :person("maya"))
   }

@@ -1,7 +1,7 @@
 // What happened in a scene, in a sentence or a few figures.
 import ../notepad
 import ../rules/closing { Closing }
-import ../rules/event { EarlyInvestment, FundingRound }
+import ../rules/event { EarlyInvestment, FundingRound, Grant }
 import ../rules/leftover { leftovers_to_show }
 import ../rules/preference { Preference, plain_preference }
 import ../rules/sale { Proceeds }
@@ -18,7 +18,7 @@ pub view Summary(scene: Scene) {
   match scene.event {
     :founding(_) => <p>"The company starts with {shares}."</p>
     :allot(_) => <p>"The company issues {shares}, which dilutes everyone else."</p>
-    :grant(_, _) => <p>"These options come out of the pool, so nobody is diluted."</p>
+    :grant(grant) => <Granted grant={grant}/>
     :top_up(_) if added == 0 => <p>"The pool is large enough already, so nothing changes."</p>
     :top_up(_) => <p>"The pool gains {shares}. Outside a round, that dilutes everyone."</p>
     :early(investment) => <Promise investment={investment}/>
@@ -29,6 +29,20 @@ pub view Summary(scene: Scene) {
       <SaleHeadline proceeds={proceeds}/>
     }
   }
+}
+
+view Granted(grant: Grant) {
+  currency = notepad.told.currency
+
+  if grant.price is some(price) {
+    <dl class="headline">
+      <div><dt>"Exercise price"</dt><dd>{currency.price(price)}</dd></div>
+      <div><dt>"Cost to exercise"</dt><dd>{currency.exactly(grant.cost())}</dd></div>
+    </dl>
+  }
+  <p class.whole-line={grant.price is not none}>
+    "These options come out of the pool, so nobody is diluted."
+  </p>
 }
 
 view Promise(investment: EarlyInvestment) {

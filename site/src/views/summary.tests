@@ -23,6 +23,22 @@ test "each kind of event says what it did" {
   }
 }
 
+test "a grant shows its exercise price and its cost in full, unless it's free" {
+  tab = open_with([""])
+  for (grant, price, cost) in [
+    ("2m options at $0.50", "$0.50", "$1,000,000"),
+    ("1 option at £0.0125", "£0.0125", "£0.0125"),
+    ("1,001 options at €12.000001", "€12.000001", "€12,012.001001"),
+    ("900b options at $1000b", "$1,000,000,000,000.00", "$900,000,000,000,000,000,000,000"),
+  ] {
+    write(tab, ["Maya has 8m shares", "Option pool has 900b shares", "Priya gets {grant}"])
+    expect tab.texts(css(".headline div")) == ["Exercise price {price}", "Cost to exercise {cost}"]
+  }
+
+  write(tab, ["Maya has 8m shares", "Option pool has 2m shares", "Priya gets 2m options"])
+  expect tab.count(css(".headline")) == 0
+}
+
 fn leftovers(tab: BrowserTab) -> List<Text> { tab.texts(css(".leftovers li")) }
 
 const small_seed = """
