@@ -43,7 +43,7 @@ pub fn invested_lot(invested: Invested, parts: Integer) -> Lot {
   Invested { line, investor, money, shares, terms, rank } = invested
   Lot {
     holder: investor,
-    origin: Origin { line, money },
+    origin: :investment(line, money),
     shares,
     rank,
     ranked: parts.mul_int(money).mul_int(terms.multiple),
@@ -83,7 +83,7 @@ fn waiting_lot(investment: EarlyInvestment, shares: Shares, rank: Size, parts: I
   EarlyInvestment { line, investor, terms } = investment
   Lot {
     holder: investor,
-    origin: Origin { line, money: terms.amount },
+    origin: :investment(line, terms.amount),
     shares,
     rank,
     ranked: parts.mul_int(terms.amount).mul_int(100),
@@ -108,7 +108,7 @@ spec fn bought_by(name: Text, invested: [Invested]) -> Int {
 // Its preference is its money times the multiple.
 pub spec fn is_invested_lot(lot: Lot, it: Invested, cent_size: Int) -> Bool {
   (lot.holder, lot.shares, lot.rank) == (it.investor, it.shares, it.rank)
-    and lot.origin == Origin { line: it.line, money: it.money }
+    and lot.origin == Origin.investment(it.line, it.money)
     and lot.ranked.value() * cent * 100 == it.money * it.terms.multiple * cent_size
     and lot.extra.value() == 0
     and (lot.takes == :both) == it.terms.is_participating
@@ -127,7 +127,7 @@ pub spec fn are_waiting_lots(lots: [Lot], company: Company, cent_size: Int) -> B
 // Its ranked preference is its money, and the extra raises that to money ÷ (1 − discount).
 spec fn is_waiting_lot(lot: Lot, it: EarlyInvestment, cent_size: Int) -> Bool {
   lot.holder == it.investor
-    and lot.origin == Origin { line: it.line, money: it.terms.amount }
+    and lot.origin == Origin.investment(it.line, it.terms.amount)
     and lot.ranked.value() * cent == it.terms.amount * cent_size
     and lot.due() * (whole - it.terms.discount) == lot.ranked.value() * whole
     and lot.takes != :both

@@ -52,7 +52,7 @@ fn pay_out(
 
   for done, lot in waterfall.lots {
     invariant totals.values().sum(it => it.value())
-      == waterfall.lots[..done].sum(it => waterfall.level.exact_pay(it))
+      == waterfall.lots[..done].sum(it => waterfall.level.exact_net(it))
     invariant every name: Text {
       (totals.get(name) else zero).value()
         == exact_total(name, waterfall.lots[..done], waterfall.level)
@@ -90,7 +90,7 @@ pub spec fn Proceeds.settles(self, company: Company, price: Cents) -> Bool {
 }
 
 spec fn exact_total(name: Text, lots: [Lot], level: Level) -> Int {
-  lots.sum(lot => if lot.holder == name { level.exact_pay(lot) } else { 0 })
+  lots.sum(lot => if lot.holder == name { level.exact_net(lot) } else { 0 })
 }
 
 // Each holder has one payout, which is the exact total of their lots in whole cents.
@@ -156,15 +156,18 @@ pub data Decision {
 }
 
 pub fn Proceeds.decisions(self) -> List<Decision> {
-  @waterfall.lots.filter_map(lot => lot.origin.map(origin => Decision {
-    line: origin.line,
-    investor: lot.holder,
-    money: origin.money,
-    shares: lot.shares,
-    preference: rounded_down(lot.preference(), @cent_size),
-    by_shares: part_of(@waterfall.surplus.with_shares_of(lot), lot.shares, @cent_size),
-    takes: lot.takes,
-  }))
+  @waterfall.lots.filter_map(lot => {
+    some(:investment(line, money)) = lot.origin else return none
+    Decision {
+      line,
+      investor: lot.holder,
+      money,
+      shares: lot.shares,
+      preference: rounded_down(lot.preference(), @cent_size),
+      by_shares: part_of(@waterfall.surplus.with_shares_of(lot), lot.shares, @cent_size),
+      takes: lot.takes,
+    }
+  })
 }
 
 // What so many shares get of a surplus, in cents.

@@ -3,6 +3,7 @@
 // Nothing is rounded here. Every amount is in a unit that the caller chooses, which may have to be
 // so small that a count of them outgrows an i128.
 import big { Integer }
+import ./event { Grant }
 import ./units { Money, Shares }
 
 part proofs/waterfall
@@ -15,10 +16,13 @@ pub const zero = Integer.from_int(0)
 
 pub type Choice = preference | shares | both
 
-pub data Origin { line: Int, money: Money }
+pub type Origin = investment(line: Int, money: Money) | grant(Grant)
 
-// One investment line, or the shares that someone has apart from those, which have no `origin`.
-// Its preference is `ranked`, which is paid at its `rank`, and a discount's `extra`.
+// One investment line or priced grant, or the shares that someone has apart from those, which have
+// no `origin`. Its preference is `ranked`, which is paid at its `rank`, and a discount's `extra`.
+//
+// To take its shares it pays its `cost`, which joins the money that goes to the shares. Only a
+// grant has one. If that isn't exercised, it takes its preference, which is nothing.
 pub data Lot {
   holder: Text,
   origin: Origin? = none,
@@ -26,13 +30,21 @@ pub data Lot {
   rank: Size = 0,
   ranked: Integer = zero,
   extra: Integer = zero,
+  cost: Integer = zero,
   takes: Choice,
-} where not ranked.negative and not extra.negative
+} where not ranked.negative and not extra.negative and not cost.negative
 
 pub fn Lot.preference(self) -> Integer {
   claim result.value() == @due()
 
   @ranked.add(@extra)
+}
+
+// What its shares have to beat. It's also what the surplus loses if the lot gives them up.
+fn Lot.hurdle(self) -> Integer {
+  claim result.value() == @exact_hurdle()
+
+  @preference().add(@cost)
 }
 
 pub fn Lot.shares_taken(self) -> Shares {
@@ -55,7 +67,8 @@ fn Lot.owed_above(self, rank: Int) -> Integer {
   if rank < extra_rank { @preference() } else if rank < @rank { @ranked } else { zero }
 }
 
-// What's left after the preferences that are taken, which may be negative, and who shares it.
+// What's left after the preferences that are taken, with the costs that are paid, and who shares
+// it. The money may be negative.
 pub data Surplus { money: Integer, shares: Shares }
 
 // The money runs out at `rank`, where what's `left` is divided among lots of this total `weight`.
@@ -63,11 +76,13 @@ pub data Level { rank: Int, left: Integer, weight: Integer }
 
 pub data Waterfall { lots: List<Lot>, surplus: Surplus, level: Level }
 
-// What a lot is paid, times `weight`.
+// What a lot gets after its cost, times `weight`.
 pub fn Level.pays(self, lot: Lot) -> Integer {
-  claim result.value() == @exact_pay(lot)
+  claim result.value() == @exact_net(lot)
 
-  lot.owed_above(@rank).mul(@weight).add(lot.weight_at(@rank).mul(@left))
+  var fixed = lot.owed_above(@rank)
+  if lot.takes == :shares { fixed = fixed.sub(lot.cost) }
+  fixed.mul(@weight).add(lot.weight_at(@rank).mul(@left))
 }
 
 // Each lot arrives taking its shares, or both if it's participating.
@@ -77,8 +92,21 @@ pub fn pour(price: Integer, take lots: List<Lot>) -> Waterfall {
   claim are_decided(result.lots, old lots) and result.divides(price.value())
 
   surplus = choose(edit lots, price)
-  level = level_reached(lots, price)
+  level = level_reached(lots, with_costs(price, lots))
   Waterfall { lots, surplus, level }
+}
+
+fn with_costs(price: Integer, lots: [Lot]) -> Integer {
+  claim result.value() == price.value() + costs_paid(lots)
+
+  var money = price
+  for done, lot in lots {
+    invariant money.value() == price.value() + costs_paid(lots[..done])
+
+    if lot.takes == :shares { money = money.add(lot.cost) }
+  }
+
+  money
 }
 
 // A lot that turns to its preference only lowers what a share gets, so none ever has to turn back.
@@ -87,9 +115,10 @@ fn choose(edit lots: List<Lot>, price: Integer) -> Surplus {
   claim are_decided(lots, old lots) and result.is_left_by(lots, price.value())
   claim every lot in lots { result.justifies(lot) }
 
-  var money = price, shares = lots.sum(lot => Int(lot.shares))
+  var money = with_costs(price, lots), shares = lots.sum(lot => Int(lot.shares))
   for done, lot in lots {
-    invariant money.value() == price.value() - lots[..done].sum(it => it.due_taken())
+    invariant money.value()
+      == price.value() + costs_paid(lots) - lots[..done].sum(it => it.due_taken())
 
     if lot.takes == :both { money = money.sub(lot.preference()) }
   }
@@ -111,11 +140,11 @@ fn choose(edit lots: List<Lot>, price: Integer) -> Surplus {
       }
 
       if lots[i].takes != :shares { continue }
-      (preference, held) = (lots[i].preference(), lots[i].shares)
-      if money.mul_int(held).compare(preference.mul_int(shares)) > 0 { continue }
+      (hurdle, held) = (lots[i].hurdle(), lots[i].shares)
+      if money.mul_int(held).compare(hurdle.mul_int(shares)) > 0 { continue }
       proof none_turns_back(lots, i, price.value(), money.value(), shares)
       lots[i].takes = :preference
-      money = money.sub(preference)
+      money = money.sub(hurdle)
       shares -= held
       is_settled = false
     }
@@ -172,6 +201,20 @@ pub spec fn Lot.due_taken(self) -> Int {
   if @takes == :shares { 0 } else { @due() }
 }
 
+spec fn Lot.exact_hurdle(self) -> Int {
+  claim result >= 0
+
+  @due() + @cost.value()
+}
+
+pub spec fn Lot.cost_paid(self) -> Int {
+  claim result >= 0
+
+  if @takes == :shares { @cost.value() } else { 0 }
+}
+
+pub spec fn costs_paid(lots: [Lot]) -> Int { lots.sum(lot => lot.cost_paid()) }
+
 spec fn Lot.exact_weight_at(self, rank: Int) -> Int {
   claim result >= 0
 
@@ -196,6 +239,10 @@ pub spec fn Level.exact_pay(self, lot: Lot) -> Int {
   lot.exact_owed_above(@rank) * @weight.value() + lot.exact_weight_at(@rank) * @left.value()
 }
 
+pub spec fn Level.exact_net(self, lot: Lot) -> Int {
+  @exact_pay(lot) - lot.cost_paid() * @weight.value()
+}
+
 // The money gets as far as this level, and only the shares' can be paid more than its weight.
 pub spec fn Level.is_reached(self, lots: [Lot], price: Int) -> Bool {
   @rank >= shares_rank
@@ -207,14 +254,14 @@ pub spec fn Level.is_reached(self, lots: [Lot], price: Int) -> Bool {
 }
 
 spec fn Surplus.is_left_by(self, lots: [Lot], price: Int) -> Bool {
-  @money.value() == price - lots.sum(lot => lot.due_taken())
+  @money.value() == price + costs_paid(lots) - lots.sum(lot => lot.due_taken())
     and @shares == lots.sum(lot => lot.shares_taken())
 }
 
-// A lot takes its shares only if they get more than its preference.
+// A lot takes its shares only if they get more than its preference and its cost.
 spec fn Surplus.justifies(self, lot: Lot) -> Bool {
   lot.takes == :both
-    or (lot.takes == :shares) == (@money.value() * lot.shares > lot.due() * @shares)
+    or (lot.takes == :shares) == (@money.value() * lot.shares > lot.exact_hurdle() * @shares)
 }
 
 // Nothing changes but what each lot takes, and just the participating ones take both.
@@ -228,7 +275,7 @@ pub spec fn are_decided(lots: [Lot], offered: [Lot]) -> Bool {
 pub spec fn Waterfall.divides(self, price: Int) -> Bool {
   @surplus.is_left_by(@lots, price)
     and (every lot in @lots { @surplus.justifies(lot) })
-    and @level.is_reached(@lots, price)
+    and @level.is_reached(@lots, price + costs_paid(@lots))
 }
 
 // The rest is what must never go wrong, in any waterfall that `pour` could give.

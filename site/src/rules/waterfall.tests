@@ -42,3 +42,30 @@ test "if only investors hold shares, one of them takes the rest" {
   expect paid(30, [lot(1, 10), lot(1, 20)]) == ["preference 10", "preference 20"]
   expect paid(31, [lot(1, 10), lot(1, 20)]) == ["shares 11", "preference 20"]
 }
+
+fn grant(options: Shares, cost: Int) -> Lot {
+  Lot { holder: "Priya", shares: options, cost: Integer.from_int(cost), takes: :shares }
+}
+
+test "a grant's cost goes to the shares, unless its options would get no more than that" {
+  lots: List<Lot> = [founder, grant(2, 10)]
+  expect paid(90, lots) == ["both 80", "shares 10"]
+  expect paid(41, lots) == ["both 40+", "shares 0+"]
+  expect paid(40, lots) == ["both 40", "preference 0"]
+  expect paid(8, lots) == ["both 8", "preference 0"]
+}
+
+test "a grant's cost never pays a preference, or lifts the shares past one" {
+  lots: List<Lot> = [founder, lot(2, 20), grant(1, 1_000)]
+  expect paid(15, lots) == ["both 0", "preference 15", "preference 0"]
+  expect paid(20, lots) == ["both 0", "preference 20", "preference 0"]
+}
+
+test "a dear grant that isn't exercised can take a cheaper one with it" {
+  expect paid(32, [founder, grant(1, 5), grant(1, 50)])
+    == ["both 32", "preference 0", "preference 0"]
+}
+
+test "a grant that's the only lot gets the whole price, whatever it costs" {
+  expect paid(1, [grant(3, 1_000)]) == ["shares 1"]
+}
