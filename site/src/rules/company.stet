@@ -2,7 +2,7 @@
 import ./cap_table { CapTable, Holder }
 import ./closing { Closing, close, is_reason_to_refuse }
 import ./early { Terms }
-import ./event { Allotment, EarlyInvestment, Event }
+import ./event { Allotment, EarlyInvestment, Event, Grant }
 import ./invested { Invested, are_invested_in, invested_in }
 import ./issuance { Issuance, Issue }
 import ./refusal { Promises, Refusal }
@@ -16,6 +16,7 @@ pub data Company {
   waiting: List<EarlyInvestment> = [],
   price: Money? = none,
   invested: List<Invested> = [],
+  priced_grants: List<Grant> = [],
   entrants: List<Text> = [],
 }
 
@@ -93,6 +94,7 @@ pub fn Company.after(self, event: Event) -> Outcome {
     :grant(grant) => {
       next.table.grant(grant.name, grant.options)
       next.entrants.push(grant.name)
+      if grant.price is not none { next.priced_grants.push(grant) }
       issuance = Issuance(next.table)
     }
     :top_up(target) => {
@@ -114,6 +116,7 @@ pub fn Company.after(self, event: Event) -> Outcome {
         table: closing.issuance.after,
         price: closing.price,
         invested: @invested + invested_in(round, closing, @invested),
+        priced_grants: @priced_grants,
         entrants: @entrants + closing.issuance.recipients(),
       }
 
@@ -135,6 +138,7 @@ pub spec fn Outcome.follows(self, before: Company, event: Event) -> Bool {
   changes_only_the_table = keeps_the_price and @company.waiting == before.waiting
   if event is not :founding(_) and not @refused.is_empty() { return false }
   if event is not :round(_) and @company.invested != before.invested { return false }
+  if event is not :grant(_) and @company.priced_grants != before.priced_grants { return false }
   if event is not :sale(_, _) and @proceeds is not none { return false }
 
   starts_from_the_table and identical(@company.table, @issuance.after) and match event {
@@ -146,6 +150,11 @@ pub spec fn Outcome.follows(self, before: Company, event: Event) -> Bool {
     :grant(grant) => changes_only_the_table
       and @issuance.issues.is_empty()
       and is_granted(before.table, @company.table, grant.name, grant.options)
+      and if grant.price is none {
+        @company.priced_grants == before.priced_grants
+      } else {
+        @company.priced_grants == before.priced_grants + [grant]
+      }
     :top_up(target) =>
       changes_only_the_table and before.table.issued > 0 and @issuance.ends_by_topping_up(0, target)
     :early(investment) => keeps_the_price

@@ -4,13 +4,13 @@
 // into a hundred units, so that the multiples are. A cent is `cent_size` units.
 import big { Integer }
 import ./company { Company }
-import ./event { EarlyInvestment }
+import ./event { EarlyInvestment, Grant }
 import ./invested { Invested, latest_rank }
 import ./unconverted { are_cap_shares, cap_shares, caps_pass_the_limit, discount_extra }
 import ./units { Shares, cent, whole }
 import ./waterfall { Lot, Origin }
 
-// Shares that no investment bought, and granted options, have no preference to give up.
+// Shares that no investment bought, and free options, have no preference to give up or cost to pay.
 pub fn other_shares(company: Company) -> List<Lot> {
   claim are_other_shares(result, company)
 
@@ -33,7 +33,30 @@ pub fn other_shares(company: Company) -> List<Lot> {
     others[it.investor] = (others.get(it.investor) else 0) - it.shares
   }
 
+  for done, it in company.priced_grants {
+    invariant every name: Text {
+      (others.get(name) else 0)
+        == company.table.held_by(:person(name))
+          - bought_by(name, company.invested)
+          - granted_to(name, company.priced_grants[..done])
+    }
+
+    others[it.name] = (others.get(it.name) else 0) - it.options
+  }
+
   others.map((holder, shares) => Lot { holder, shares, takes: :both })
+}
+
+pub fn grant_lot(grant: Grant, parts: Integer) -> Lot {
+  claim is_grant_lot(result, grant, 100 * cent * parts.value()) and result.takes == :shares
+
+  Lot {
+    holder: grant.name,
+    origin: :grant(grant),
+    shares: grant.options,
+    cost: parts.mul(Integer.from_i128(grant.cost())).mul_int(100),
+    takes: :shares,
+  }
 }
 
 pub fn invested_lot(invested: Invested, parts: Integer) -> Lot {
@@ -92,17 +115,30 @@ fn waiting_lot(investment: EarlyInvestment, shares: Shares, rank: Size, parts: I
   }
 }
 
-// Each person has a lot of the shares that they didn't buy, and the pool has none.
+// Each person has a lot of the shares that they didn't buy and needn't pay for. The pool has none.
 pub spec fn are_other_shares(lots: [Lot], company: Company) -> Bool {
-  (every lot in lots { lot.origin is none and lot.due() == 0 and lot.takes == :both })
+  (every lot in lots { lot.origin is none and lot.due() == 0 and lot.cost.value() == 0 and lot.takes == :both })
     and every name: Text {
       lots.sum(lot => if lot.holder == name { lot.shares } else { 0 })
-        == company.table.held_by(:person(name)) - bought_by(name, company.invested)
+        == company.table.held_by(:person(name)) - bought_by(name, company.invested) - granted_to(name, company.priced_grants)
     }
 }
 
 spec fn bought_by(name: Text, invested: [Invested]) -> Int {
   invested.sum(it => if it.investor == name { it.shares } else { 0 })
+}
+
+spec fn granted_to(name: Text, grants: [Grant]) -> Int {
+  grants.sum(it => if it.name == name { it.options } else { 0 })
+}
+
+// Its cost is its options times its price, and it has no preference.
+pub spec fn is_grant_lot(lot: Lot, it: Grant, cent_size: Int) -> Bool {
+  (lot.holder, lot.shares) == (it.name, it.options)
+    and lot.origin == Origin.grant(it)
+    and lot.cost.value() * cent == it.options * (it.price else 0) * cent_size
+    and lot.due() == 0
+    and lot.takes != :both
 }
 
 // Its preference is its money times the multiple.
@@ -111,6 +147,7 @@ pub spec fn is_invested_lot(lot: Lot, it: Invested, cent_size: Int) -> Bool {
     and lot.origin == Origin.investment(it.line, it.money)
     and lot.ranked.value() * cent * 100 == it.money * it.terms.multiple * cent_size
     and lot.extra.value() == 0
+    and lot.cost.value() == 0
     and (lot.takes == :both) == it.terms.is_participating
 }
 
@@ -130,5 +167,6 @@ spec fn is_waiting_lot(lot: Lot, it: EarlyInvestment, cent_size: Int) -> Bool {
     and lot.origin == Origin.investment(it.line, it.terms.amount)
     and lot.ranked.value() * cent == it.terms.amount * cent_size
     and lot.due() * (whole - it.terms.discount) == lot.ranked.value() * whole
+    and lot.cost.value() == 0
     and lot.takes != :both
 }

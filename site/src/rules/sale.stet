@@ -2,7 +2,8 @@
 import big { Integer }
 import ./company { Company }
 import ./lots {
-  are_other_shares, are_waiting_lots, invested_lot, is_invested_lot, other_shares, waiting_lots,
+  are_other_shares, are_waiting_lots, grant_lot, invested_lot, is_grant_lot, is_invested_lot,
+  other_shares, waiting_lots,
 }
 import ./refusal { Refusal }
 import ./rounding { are_rounded, round_to_cents }
@@ -25,6 +26,7 @@ pub fn sell(company: Company, price: Cents) -> Proceeds {
 
   parts = parts_for_discounts(company.waiting.map(it => it.terms))
   offered = other_shares(company)
+    + company.priced_grants.map(it => grant_lot(it, parts))
     + company.invested.map(it => invested_lot(it, parts))
     + waiting_lots(company, parts)
   cent_size = parts.mul_int(100 * cent)
@@ -76,11 +78,15 @@ pub spec fn Proceeds.settles(self, company: Company, price: Cents) -> Bool {
   (lots, cent_size) = (@waterfall.lots, @cent_size.value())
   first_waiting = lots.size - company.waiting.size
   first_invested = first_waiting - company.invested.size
+  first_grant = first_invested - company.priced_grants.size
   @price == price
     and cent_size > 0
     and company.table.issued > company.table.held_by(:pool)
-    and first_invested >= 0
-    and are_other_shares(lots[..first_invested], company)
+    and first_grant >= 0
+    and are_other_shares(lots[..first_grant], company)
+    and (every i, it in company.priced_grants {
+      is_grant_lot(lots[first_grant + i], it, cent_size)
+    })
     and (every i, it in company.invested {
       is_invested_lot(lots[first_invested + i], it, cent_size)
     })
@@ -93,7 +99,7 @@ spec fn exact_total(name: Text, lots: [Lot], level: Level) -> Int {
   lots.sum(lot => if lot.holder == name { level.exact_net(lot) } else { 0 })
 }
 
-// Each holder has one payout, which is the exact total of their lots in whole cents.
+// Each holder has one payout, which is the exact total of their lots, after costs, in whole cents.
 spec fn are_payouts(payouts: [Payout], waterfall: Waterfall, cent_size: Int, price: Int) -> Bool {
   Waterfall { lots, level, .. } = waterfall
   (every j, later in payouts {

@@ -176,3 +176,108 @@ test "a sale ends the founding, unless its line is impossible by itself" {
 
   expect titles == ["Founding, Sale for $5, Shares for Tom", "Founding", "Founding"]
 }
+
+fn per_share(text: Str) -> List<i128> {
+  tell(text).scenes.filter_map(scene => scene.outcome.proceeds?.per_share())
+}
+
+const priced = "Maya has 8m shares\nOption pool has 2m shares\nPriya gets 2m options at $0.50"
+
+test "a grant's cost is shared out, and then taken from what it gets" {
+  text = sold(priced, ["$9m"])
+  expect paid(text) == ["Maya 8000000, Priya 1000000"] and per_share(text) == [1_000_000]
+  expect paid(text.replace(" at $0.50", "")) == ["Maya 7200000, Priya 1800000"]
+}
+
+const three_grants = """
+  Maya has 8m shares
+  Option pool has 3m shares
+  Priya gets 1m options at $0.10
+  Priya gets 500k options at $1
+  Lee gets 500k options
+  """
+
+test "each grant keeps its own price, and one without a price is free" {
+  text = sold(three_grants, ["$19.4m"])
+  expect paid(text) == ["Maya 16000000, Priya 2400000, Lee 1000000"]
+  expect per_share(text) == [2_000_000]
+}
+
+const seed_and_grant = """
+  Maya has 7m shares
+  Option pool has 1m shares
+  Seed at $8m pre-money
+    North invests $2m
+  Priya gets 1m options at $0.25
+  """
+
+test "investors choose with the costs counted" {
+  expect paid(sold(seed_and_grant, ["$5.75m", "$9.9m"]))
+    == ["Maya 3500000, North 2000000, Priya 250000", "Maya 7105000, North 2030000, Priya 765000"]
+  expect paid(sold(seed_and_grant.replace(" at $0.25", ""), ["$9.9m"]))
+    == ["Maya 6912500, North 2000000, Priya 987500"]
+}
+
+test "a cap's shares count priced options, even if they aren't exercised" {
+  text = "Maya has 8m shares\nOption pool has 1m shares\nPriya gets 1m options at $0.50\n"
+    + "Ana invests $500k at $5m cap"
+  expect paid(sold(text, ["$19.5m"])) == ["Maya 16000000, Priya 1500000, Ana 2000000"]
+  expect paid(sold(text.replace("$0.50", "$5"), ["$18m"])) == ["Maya 16000000, Ana 2000000"]
+}
+
+test "a cost may have a fraction of a cent, and totals are rounded after it" {
+  text = "Maya has 2 shares\nOption pool has 1 share\nPriya gets 1 option at £0.0125\nSell for £100"
+  expect paid(text) == ["Maya 66.68, Priya 33.32"] and per_share(text) == [33_337_500]
+}
+
+test "faulty exercise prices are each listed, and the rest goes on" {
+  text = """
+    Maya has 9m shares
+    Option pool has 2m shares
+    Priya gets 1m options at $0.50
+    Tom gets 1m shares at $0.10
+    Option pool gets 100k options at $1
+    Lee gets 100k options at £0.25
+    Lee gets 100k options at cost
+    Lee gets 2m options at $0.25
+    """
+  expect complaints(tell(text)) == [
+    "4: Only options have an exercise price, so end this line at “shares”.",
+    "5: The pool has no exercise price. Put one on each grant to a person.",
+    "6: This story is in dollars, so write every amount with $.",
+    "7: Write an exercise price as in “options at $0.25”, or leave it off if they’re free.",
+    "8: The pool has 1,000,000 left. Top it up first.",
+  ]
+  expect paid(sold(text, ["$9.5m"])) == ["Maya 9000000, Priya 500000"]
+}
+
+test "Priya's price outlasts the opening story's later rounds, and changes none of its tables" {
+  text = Example.lumen.text.replace("600,000 options", "600,000 options at $0.25")
+  expect tell(text).scenes.map(it => it.table())
+    == tell(Example.lumen.text).scenes.map(it => it.table())
+  expect paid(sold(text, ["$40m"])) == [
+    "Maya 4154071.19, Tom 2907849.83, Ana 856690.78, Raj 232899.66, Northwind 4100000, "
+      + "Priya 348488.54, Harbor 6400000, Summit 21000000",
+  ]
+}
+
+test "a grant isn't exercised unless a share gets more than its price" {
+  text = sold(priced, ["$2m", "$4m", "$4.01m"])
+  expect paid(text) == ["Maya 2000000", "Maya 4000000", "Maya 4008000, Priya 2000"]
+  expect per_share(text) == [250_000, 500_000, 501_000]
+}
+
+test "a holder's other grants don't pay for one that would lose" {
+  expect paid(sold(three_grants, ["$7.5m"])) == ["Maya 6400000, Priya 700000, Lee 400000"]
+}
+
+test "costs pay nothing to shares or to preferences until the price has met the preferences" {
+  expect paid(sold(seed_and_grant, ["$1.9m", "$2m", "$2.7m"]))
+    == ["North 1900000", "North 2000000", "Maya 700000, North 2000000"]
+}
+
+test "the largest cost is paid back to the only holder, or not paid at all" {
+  text = "Pool has 999b shares\nPriya gets 999b options at $1000b"
+  expect paid(sold(text, ["$0.01", "$1000b"])) == ["Priya 0.01", "Priya 1000000000000"]
+  expect paid(sold("{text}\nMaya has 1 share", ["$1000b"])) == ["Maya 1000000000000"]
+}

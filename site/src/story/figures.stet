@@ -89,7 +89,7 @@ pub fn change(hundredths: Int) -> Text {
 
 // A share's price in full, so that anyone can check a count of shares with a calculator.
 pub fn Currency.price(self, price: i128) -> Text {
-  // Only a cap that's far above the round, and so goes unused, can give such a price.
+  // Only a cap that's far above the round, or an exercise price near the limit, can give this.
   if price > max_money { return "over {@amount(max_money)}" }
   "{@symbol}{decimal(Int(price), 6, 2)}"
 }

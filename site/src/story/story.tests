@@ -209,6 +209,7 @@ type Passage =
   | shares(Name, Figure)
   | more_shares(Name, Figure)
   | options(Name, Figure)
+  | priced_options(Name, Figure, Figure)
   | pool(Portion)
   | capped(Name, Figure, Figure, Portion)
   | discounted(Name, Figure, Portion)
@@ -219,6 +220,7 @@ fn Passage.text(self) -> Text {
     :shares(who, count) => "{who.name} has {count.text} shares"
     :more_shares(who, count) => "{who.name} gets {count.text} shares"
     :options(who, count) => "{who.name} gets {count.text} options"
+    :priced_options(who, count, price) => "{who.name} gets {count.text} options at {price.text}"
     :pool(target) => "Pool to {target.text}"
     :capped(who, amount, cap, off) =>
       "{who.name} invests {amount.text} at {cap.text} cap or {off.text} discount"
@@ -303,6 +305,24 @@ test "a sale between any events pays out its price, and changes no other moment"
   notes = margin.margin_notes(story, "maya")
   expect story.scenes.all(scene => notes.has(scene.first_line))
   expect spreadsheet.to_csv(story).contains("Payout") == (price != :speck)
+}
+
+test "an exercise price changes no holding, drop or round's price" (
+  passages: Passages,
+  price: Figure,
+) {
+  texts = passages.map(it => "ana gets 70 optionsPRICE\n{it.text()}")
+  text = "maya has 1m shares\nPool to 5%\n{texts.join("\n")}"
+  (priced, free) =
+    (tell(text.replace("PRICE", " at {price.text}")), tell(text.replace("PRICE", "")))
+  expect priced.problems == free.problems
+  expect priced.scenes.map(apart_from_grants) == free.scenes.map(apart_from_grants)
+  expect margin.margin_notes(priced, "maya") == margin.margin_notes(free, "maya")
+  expect spreadsheet.to_csv(priced) == spreadsheet.to_csv(free)
+}
+
+fn apart_from_grants(scene: Scene) -> Outcome {
+  Outcome { ..scene.outcome, company: Company { ..scene.outcome.company, priced_grants: [] } }
 }
 
 fn last_table(story: Story) -> CapTable { story.scenes.last()?.table() else CapTable() }
