@@ -8,6 +8,7 @@ import ./lots {
 import ./refusal { Refusal }
 import ./rounding { are_rounded, round_to_cents }
 import ./unconverted { caps_pass_the_limit, parts_for_discounts }
+import ./unexercised { Unexercised }
 import ./units { Cents, Money, Shares, cent }
 import ./waterfall { Choice, Level, Lot, Surplus, Waterfall, pour, zero }
 
@@ -162,15 +163,17 @@ pub data Decision {
 }
 
 pub fn Proceeds.decisions(self) -> List<Decision> {
+  unexercised = Unexercised(@waterfall.lots)
   @waterfall.lots.filter_map(lot => {
     some(:investment(line, money)) = lot.origin else return none
+    surplus = unexercised.join(@waterfall.surplus.with_shares_of(lot))
     Decision {
       line,
       investor: lot.holder,
       money,
       shares: lot.shares,
       preference: rounded_down(lot.preference(), @cent_size),
-      by_shares: part_of(@waterfall.surplus.with_shares_of(lot), lot.shares, @cent_size),
+      by_shares: part_of(surplus, lot.shares, @cent_size),
       takes: lot.takes,
     }
   })

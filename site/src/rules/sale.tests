@@ -276,6 +276,13 @@ test "costs pay nothing to shares or to preferences until the price has met the 
     == ["North 1900000", "North 2000000", "Maya 700000, North 2000000"]
 }
 
+test "what an investment's shares would get counts the grants that would then be exercised" {
+  // With North's preference given up, a share would get $0.275 of $2.5m, or under $0.25 of $1.8m.
+  sales =
+    tell(sold(seed_and_grant, ["$2.5m", "$1.8m"])).scenes.filter_map(it => it.outcome.proceeds)
+  expect sales.map(it => it.decisions()[0].by_shares) == [550_000_00, 400_000_00]
+}
+
 test "the largest cost is paid back to the only holder, or not paid at all" {
   text = "Pool has 999b shares\nPriya gets 999b options at $1000b"
   expect paid(sold(text, ["$0.01", "$1000b"])) == ["Priya 0.01", "Priya 1000000000000"]

@@ -1,5 +1,5 @@
-// A slow model of a sale, written from the ticket. It counts in fractions of a dollar, and tries
-// every set of choices to find the one that no investment would change.
+// A slow model of a sale, written from the tickets. It counts in fractions of a dollar, and tries
+// every set of choices to find the one that no investment or grant would change.
 import big { Integer }
 import ../story/story { Story, tell }
 
@@ -50,6 +50,7 @@ data Terms { quarters: Quarters, is_senior: Bool, is_participating: Bool }
 type Step =
   | shares(Name, Small)
   | options(Name)
+  | priced_options(Name, Small)
   | early(Name, Small, Small?, Tenths)
   | round(Name, Small, Small, Terms?)
 
@@ -65,11 +66,14 @@ data Line {
 
 data Early { line: Int, name: Text, money: Int, cap: Int?, off: Int }
 
+data Priced { line: Int, name: Text, options: Int, price: Fraction }
+
 data Model {
   text: Text = "maya has 60 shares\nPool has 9 shares",
   plain_shares: Map<Text, Int> = Map.of(["maya"], name => (Text(name), 60)),
   lines: List<Line> = [],
   waiting: List<Early> = [],
+  grants: List<Priced> = [],
   rank: Int = 0,
 }
 
@@ -77,6 +81,8 @@ fn Step.text(self) -> Text {
   match self {
     :shares(who, count) => "{who.name} gets {10 * count} shares"
     :options(who) => "{who.name} gets 3 options"
+    :priced_options(who, price) =>
+      "{who.name} gets 3 options at ${price * price / 4}.{25 * (price * price % 4)}"
     :early(who, money, cap, off) => "{who.name} invests ${10 * money} at {cap.map(it => "${70 * it} cap or ") else ""}{10 * off}% discount"
     :round(who, money, pre, terms) => "Round at ${200 * pre} pre\n  {who.name} invests ${20 * money}\n  {terms.map(it => it.text()) else ""}"
   }
@@ -97,6 +103,15 @@ fn Model.take_step(edit self, step: Step) {
   match step {
     :shares(who, count) => @plain_shares.get_or_insert(who.name, 0) += 10 * count
     :options(who) => @plain_shares.get_or_insert(who.name, 0) += 3
+    :priced_options(who, price) => {
+      _ = @plain_shares.get_or_insert(who.name, 0)
+      @grants.push(Priced {
+        line,
+        name: who.name,
+        options: 3,
+        price: ratio(price * price, bottom: 4),
+      })
+    }
     :early(who, money, cap, off) => {
       _ = @plain_shares.get_or_insert(who.name, 0)
       @waiting.push(Early {
@@ -138,7 +153,7 @@ fn Early.promised(self) -> Fraction {
 }
 
 fn Model.investments(self) -> List<Line> {
-  held = @plain_shares.values().sum() + @lines.sum(it => it.shares)
+  held = @plain_shares.values().sum() + @lines.sum(it => it.shares) + @grants.sum(it => it.options)
   all = ratio(held).over(ratio(1).minus(total(@waiting.map(it => it.promised()))))
   @lines + @waiting.map(it => Line {
     line: it.line,
@@ -150,7 +165,7 @@ fn Model.investments(self) -> List<Line> {
   })
 }
 
-data Division { paid: List<Fraction>, per_share: Fraction }
+data Division { paid: List<Fraction>, granted: List<Fraction>, per_share: Fraction }
 
 // Bit `i` of `converting` says that line `i` gives up its preference.
 fn Model.divide(self, lines: [Line], converting: Int, price: Fraction) -> Division {
@@ -180,10 +195,26 @@ fn Model.divide(self, lines: [Line], converting: Int, price: Fraction) -> Divisi
     0
   })
 
-  per_share = left.over(ratio(shares.sum() + @plain_shares.values().sum()))
+  (per_share, granted) = @exercise(left, shares.sum() + @plain_shares.values().sum())
   for i in 0..lines.size { paid[i] = paid[i].plus(per_share.times(ratio(shares[i]))) }
 
-  Division { paid, per_share }
+  Division { paid, granted, per_share }
+}
+
+// What a share and each grant get of the money that's `left`, if just the grants that gain by it
+// are exercised. Bit `i` of `exercising` says that grant `i` is.
+fn Model.exercise(self, left: Fraction, shares: Int) -> (Fraction, List<Fraction>) {
+  for exercising in 0..(1 << @grants.size) {
+    options = List.filled_by(@grants.size, i => ((exercising >> i) & 1) * @grants[i].options)
+    costs = List.filled_by(@grants.size, i => @grants[i].price.times(ratio(options[i])))
+    per_share = left.plus(total(costs)).over(ratio(shares + options.sum()))
+    if @grants.map(it => per_share.exceeds(it.price)) == options.map(it => it > 0) {
+      granted = List.filled_by(costs.size, i => per_share.times(ratio(options[i])).minus(costs[i]))
+      return (per_share, granted)
+    }
+  }
+
+  panic("some set of grants should be stable")
 }
 
 fn Model.in_cents(self, lines: [Line], division: Division, price: Int) -> List<Text> {
@@ -194,7 +225,13 @@ fn Model.in_cents(self, lines: [Line], division: Division, price: Int) -> List<T
       ratio(0)
     })
 
-    total(own).plus(division.per_share.times(ratio(shares))).times(ratio(100))
+    granted = List.filled_by(@grants.size, i => if @grants[i].name == name {
+      division.granted[i]
+    } else {
+      ratio(0)
+    })
+
+    total(own + granted).plus(division.per_share.times(ratio(shares))).times(ratio(100))
   })
 
   var cents = exact.map(it => it.floor())
@@ -218,10 +255,30 @@ test "a sale agrees with a model that tries every set of choices" (
   is_in_cents: Bool,
 ) {
   set_time_limit(120s)
+  compare(steps, if is_in_cents { 7 * dollars } else { 100 * dollars })
+}
+
+test "so does a sale in which several grants and investments all have a choice" (
+  prices: [Small; 3],
+  round: (Small, Small, Terms?),
+  early: (Small, Small?, Tenths),
+  dollars: Dollars,
+) {
+  set_time_limit(120s)
+  steps: List<Step> = [
+    :priced_options(:ana, prices[0]),
+    :priced_options(:maya, prices[1]),
+    :round(:fund, round.0, round.1, round.2),
+    :priced_options(:ana, prices[2]),
+    :early(:raj, early.0, early.1, early.2),
+  ]
+  compare(steps, 40 * dollars)
+}
+
+fn compare(steps: [Step], price: Int) {
   var model = Model {}
   for step in steps { model.take_step(step) }
 
-  price = if is_in_cents { 7 * dollars } else { 100 * dollars }
   lines = model.investments()
   divisions =
     List.filled_by(1 << lines.size, it => model.divide(lines, it, ratio(price, bottom: 100)))

@@ -184,10 +184,14 @@ fn total_weight_at(lots: [Lot], rank: Int) -> Integer {
   total
 }
 
+pub fn Surplus.plus(self, other: Surplus) -> Surplus {
+  Surplus { money: @money.add(other.money), shares: @shares + other.shares }
+}
+
 // The surplus that a lot's shares would have their part of, if it alone turned to them.
 pub fn Surplus.with_shares_of(self, lot: Lot) -> Surplus {
   if lot.takes != :preference { return self }
-  Surplus { money: @money.add(lot.preference()), shares: @shares + lot.shares }
+  @plus(Surplus { money: lot.hurdle(), shares: lot.shares })
 }
 
 // These are the same figures for claims, which count in plain numbers.

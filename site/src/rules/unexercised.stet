@@ -1,0 +1,36 @@
+// The grants that a sale leaves unexercised, which might not be if a share got more.
+import big { Integer }
+import ./units { Money, Shares }
+import ./waterfall { Lot, Surplus, zero }
+
+// One such grant, and what it and all those before it would add to a surplus.
+data Step { cost: Integer, options: Shares, added: Surplus }
+
+// The cheapest grant comes first.
+pub type Unexercised { steps: List<Step> }
+
+pub fn Unexercised.new(lots: [Lot]) -> Unexercised {
+  grants = lots.filter(lot => lot.takes == :preference and exercise_price(lot) is not none)
+  var steps = List<Step>(), added = Surplus { money: zero, shares: 0 }
+  for lot in grants.sorted_by(lot => exercise_price(lot) else 0) {
+    added = added.plus(Surplus { money: lot.cost, shares: lot.shares })
+    steps.push(Step { cost: lot.cost, options: lot.shares, added })
+  }
+
+  Unexercised { steps }
+}
+
+fn exercise_price(lot: Lot) -> Money? {
+  if lot.origin is some(:grant(grant)) { grant.price } else { none }
+}
+
+// A larger surplus, once it's joined by each grant that would gain by it. Each one lowers what a
+// share gets, so after the first that wouldn't gain, none would.
+pub fn Unexercised.join(self, surplus: Surplus) -> Surplus {
+  count = @steps.partition_point(step => {
+    Surplus { money, shares } = surplus.plus(step.added)
+    money.mul_int(step.options).compare(step.cost.mul_int(shares)) > 0
+  })
+
+  if count == 0 { surplus } else { surplus.plus(@steps[count - 1].added) }
+}
