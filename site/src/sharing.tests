@@ -101,3 +101,16 @@ test "the download has each sale's payouts, in two more columns" {
   expect rows.filter(row => row[2] == "Kim").map(row => row.join("|"))
     == ["28|Sale for $1m|Kim|0|0.00%|$6.303559|$30,120.48|3.01%"]
 }
+
+test "the download's payouts are after exercise costs" {
+  text = Example.lumen.text.replace("600,000 options", "600,000 options at $0.25")
+  tab = open_with([text, "Sell for $40m"])
+  tab.click("Share")
+  tab.click("Download the tables (CSV)")
+  sale = csv.rows(tab.downloads()[0].text(), ',').filter(row => row[1] == "Sale for $40m")
+  expect sale.map(row => "{row[2]} {row[6]}") == [
+    "Maya $4,154,071.19", "Tom $2,907,849.83", "Ana $856,690.78", "Raj $232,899.66",
+    "Northwind $4,100,000.00", "Priya $348,488.54", "Harbor $6,400,000.00",
+    "Summit $21,000,000.00", "Option pool $0.00",
+  ]
+}

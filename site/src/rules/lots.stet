@@ -117,10 +117,14 @@ fn waiting_lot(investment: EarlyInvestment, shares: Shares, rank: Size, parts: I
 
 // Each person has a lot of the shares that they didn't buy and needn't pay for. The pool has none.
 pub spec fn are_other_shares(lots: [Lot], company: Company) -> Bool {
-  (every lot in lots { lot.origin is none and lot.due() == 0 and lot.cost.value() == 0 and lot.takes == :both })
+  (every lot in lots {
+    lot.origin is none and lot.due() == 0 and lot.cost.value() == 0 and lot.takes == :both
+  })
     and every name: Text {
       lots.sum(lot => if lot.holder == name { lot.shares } else { 0 })
-        == company.table.held_by(:person(name)) - bought_by(name, company.invested) - granted_to(name, company.priced_grants)
+        == company.table.held_by(:person(name))
+          - bought_by(name, company.invested)
+          - granted_to(name, company.priced_grants)
     }
 }
 

@@ -1,5 +1,6 @@
 // What everyone would get if the company were sold.
 import big { Integer }
+import fields
 import ./company { Company }
 import ./lots {
   are_other_shares, are_waiting_lots, grant_lot, invested_lot, is_grant_lot, is_invested_lot,
@@ -175,6 +176,35 @@ pub fn Proceeds.decisions(self) -> List<Decision> {
       preference: rounded_down(lot.preference(), @cent_size),
       by_shares: part_of(surplus, lot.shares, @cent_size),
       takes: lot.takes,
+    }
+  })
+}
+
+// One priced grant, and the cents that it gets after its cost. It pays that only if it's exercised.
+pub data Exercise {
+  line: Int,
+  name: Text,
+  options: Shares,
+  price: Money,
+  cost: i128,
+  is_exercised: Bool,
+  cents: Int,
+}
+
+pub Exercise is fields.Fields
+
+pub fn Proceeds.exercises(self) -> List<Exercise> {
+  level = @waterfall.level
+  @waterfall.lots.filter_map(lot => {
+    some(:grant(grant)) = lot.origin else return none
+    Exercise {
+      line: grant.line,
+      name: grant.name,
+      options: grant.options,
+      price: try grant.price,
+      cost: grant.cost(),
+      is_exercised: lot.takes == :shares,
+      cents: Int(rounded_down(level.pays(lot), @cent_size.mul(level.weight))),
     }
   })
 }

@@ -305,6 +305,14 @@ fn compare(steps: [Step], price: Int) {
   expect proceeds.preferences_in_cents()
     == total(lines.map(it => it.preference.plus(it.extra))).cents()
 
+  exercises = proceeds.exercises()
+  expect exercises.map(it => it.line) == model.grants.map(it => it.line)
+  for i, it in model.grants {
+    expect exercises[i].cost == it.price.times(ratio(it.options * 1_000_000)).floor()
+    expect exercises[i].cents == divisions[chosen].granted[i].cents()
+    expect exercises[i].is_exercised == divisions[chosen].per_share.exceeds(it.price)
+  }
+
   decisions = proceeds.decisions()
   expect decisions.map(it => it.line) == lines.map(it => it.line)
   for i, it in lines {

@@ -298,6 +298,7 @@ test "a sale between any events pays out its price, and changes no other moment"
     expect scene.outcome.company == story.scenes[position - 1].outcome.company
     expect proceeds.payouts.sum(it => it.cents) == proceeds.price
     expect proceeds.payouts.all(it => it.cents >= 0)
+    expect proceeds.exercises().all(it => 0 <= it.cents <= proceeds.paid_to(it.name))
     expect proceeds.decisions().all(it => it.by_shares <= proceeds.price)
     expect proceeds.per_share() == 0 or proceeds.price > proceeds.preferences_in_cents()
   }

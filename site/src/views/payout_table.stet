@@ -34,6 +34,6 @@ pub view PayoutTable(proceeds: Proceeds, holdings: CapTable) {
       }
     </data_table.Table>
     if @rows.size > rows_on_a_page { <data_table.Footer table={@table}/> }
-    <p class="muted">"Exercise prices, debts, fees and tax are left out."</p>
+    <p class="muted">"Payouts are after any exercise costs. Debts, fees and tax are left out."</p>
   </div>
 }

@@ -2,6 +2,7 @@ import ../following
 import ../notepad
 import ./chart { Chart }
 import ./drop { Drop }
+import ./grant_table { GrantTable }
 import ./ownership_table { OwnershipTable }
 import ./payout_table { PayoutTable }
 import ./problems { Problems }
@@ -28,7 +29,10 @@ pub view Preview() {
         }
       </section>
       if scene.outcome.closing is some(closing) { <Workings closing={closing}/> }
-      if scene.outcome.proceeds is some(proceeds) { <Decisions proceeds={proceeds}/> }
+      if scene.outcome.proceeds is some(proceeds) {
+        <GrantTable proceeds={proceeds}/>
+        <Decisions proceeds={proceeds}/>
+      }
     } else {
       <div class="empty">
         <h2>"Every company starts with shares"</h2>
