@@ -40,7 +40,8 @@ test "the help opens and closes" {
   tab = open_tab("/")
   tab.click("Help")
   expect tab.is_visible("Rounding")
-  expect tab.has_text(css("dialog"), "a sale leaves out exercise prices, debts, fees and tax")
+  expect tab.has_text(css("dialog"), "a sale leaves out debts, fees and tax")
+  expect tab.is_visible("Exercise prices")
   tab.click("Done")
   expect not tab.is_visible("Rounding")
 }

@@ -55,6 +55,15 @@ pub view Help(on.close) {
       "preference. A cap gives it shares to take instead, for that sale alone: money ÷ cap of all "
       "the shares, counting every cap’s but not the pool’s."
     </p>
+    <h3>"Exercise prices"</h3>
+    <p>
+      "A grant to a person may end with the price of each option, as in “Priya gets 600,000 "
+      "options at $0.25”. One without a price is free. Its cost is its options times its price, "
+      "and matters only in a sale. There the cost is added to the money that goes to the shares, "
+      "and investors choose with it counted. The grant gets what its options get as shares, less "
+      "its cost. If a share would get no more than its price, it isn’t exercised, so it pays "
+      "nothing and gets nothing."
+    </p>
     <h3>"Rounding"</h3>
     <p>
       "Prices have six decimal places, and money buys only whole shares. If that leaves 1% or more "
@@ -65,9 +74,9 @@ pub view Help(on.close) {
     </p>
     <h3>"What’s left out"</h3>
     <p>
-      "There’s no interest, vesting or anti-dilution, and a sale leaves out exercise prices, "
-      "debts, fees and tax. “Worth” is just shares times the last round’s price. Your story is "
-      "kept in this browser, and is sent nowhere."
+      "There’s no interest, vesting or anti-dilution, and a sale leaves out debts, fees and tax. "
+      "“Worth” is just shares times the last round’s price. Your story is kept in this browser, "
+      "and is sent nowhere."
     </p>
     <footer><button class="primary" on.click={on.close()}>"Done"</button></footer>
   </Dialog>
