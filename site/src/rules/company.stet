@@ -72,6 +72,12 @@ pub fn Company.after(self, event: Event) -> Outcome {
     }
   }
 
+  // A round is worked out from the holdings and the waiting money alone, so no exercise price
+  // changes it.
+  claim if succeeds and event is :round(round) {
+    close(round, @table, @waiting) returns closing and identical(result.closing, some(closing))
+  }
+
   // Saying how many shares someone has never adds to what they already hold.
   claim if succeeds {
     match event {

@@ -11,7 +11,7 @@ import ./rounding { are_rounded, round_to_cents }
 import ./unconverted { caps_pass_the_limit, parts_for_discounts }
 import ./unexercised { Unexercised }
 import ./units { Cents, Money, Shares, cent }
-import ./waterfall { Choice, Level, Lot, Surplus, Waterfall, pour, zero }
+import ./waterfall { Choice, Level, Lot, Origin, Surplus, Waterfall, pour, zero }
 
 pub data Payout { holder: Text, cents: Int }
 
@@ -67,7 +67,7 @@ fn pay_out(
     totals[lot.holder] = (totals.get(lot.holder) else zero).add(waterfall.level.pays(lot))
   }
 
-  proof waterfall.level.pays_out_the_price(waterfall.lots, price * cent_size.value())
+  proof waterfall.pays_out_the_price(price * cent_size.value())
   holders = totals.keys()
   cents = round_to_cents(totals.values(), cent_size.mul(waterfall.level.weight), price)
   payouts = List.filled_by(holders.size, i => Payout { holder: holders[i], cents: cents[i] })
@@ -130,10 +130,40 @@ pub proof fn Proceeds.pays_out_the_price(self, company: Company, price: Cents) {
   require @settles(company, price)
   claim @payouts.sum(it => it.cents) == price and every it in @payouts { it.cents >= 0 }
 
-  @waterfall.level.pays_out_the_price(@waterfall.lots, price * @cent_size.value())
+  @waterfall.pays_out_the_price(price * @cent_size.value())
   prove every it in @payouts {
     exact_total(it.holder, @waterfall.lots, @waterfall.level) >= 0
   }
+}
+
+// A grant gets its options times whatever a share gets above its price, and otherwise nothing. In
+// that case it pays nothing either, so it leaves the other shares as they'd be without it.
+pub proof fn Proceeds.pays_a_grant_its_gain(self, company: Company, price: Cents, at: Int) {
+  require @settles(company, price), 0 <= at < company.priced_grants.size
+
+  spec grant = company.priced_grants[at]
+  spec (surplus, level) = (@waterfall.surplus, @waterfall.level)
+  spec gain =
+    surplus.money.value() * cent - (grant.price else 0) * @cent_size.value() * surplus.shares
+  claim any lot in @waterfall.lots {
+    lot.holder == grant.name
+      and lot.origin == Origin.grant(grant)
+      and if grant.options * gain > 0 {
+        level.weight.value() == surplus.shares
+          and level.exact_net(lot) * cent == grant.options * gain
+      } else {
+        level.exact_net(lot) == 0 and lot.cost_paid() == 0 and lot.shares_taken() == 0
+      }
+  }
+
+  later = company.waiting.size + company.invested.size + company.priced_grants.size - at
+  lot = @waterfall.lots[@waterfall.lots.size - later]
+  prove is_grant_lot(lot, grant, @cent_size.value())
+  @waterfall.pays_preferences_first(price * @cent_size.value())
+  @waterfall.pays_out_the_price(price * @cent_size.value())
+  prove grant.options * gain
+    == (surplus.money.value() * lot.shares - lot.cost.value() * surplus.shares) * cent
+  prove (lot.takes == :shares) == (grant.options * gain > 0)
 }
 
 pub fn Proceeds.paid_to(self, name: Str) -> Int {

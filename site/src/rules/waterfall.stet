@@ -284,61 +284,74 @@ pub spec fn Waterfall.divides(self, price: Int) -> Bool {
 
 // The rest is what must never go wrong, in any waterfall that `pour` could give.
 
-pub proof fn Level.pays_out_the_price(self, lots: [Lot], price: Int) {
-  require @is_reached(lots, price)
-  claim lots.sum(lot => @exact_pay(lot)) == price * @weight.value()
-  claim every lot in lots { @exact_pay(lot) >= 0 }
+// The costs cancel out, and they leave no lot with less than nothing.
+pub proof fn Waterfall.pays_out_the_price(self, price: Int) {
+  require @divides(price)
+  claim @lots.sum(lot => @level.exact_net(lot)) == price * @level.weight.value()
+  claim every lot in @lots { @level.exact_net(lot) >= 0 }
 
-  pay_adds_up(self, lots)
+  net_adds_up(@level, @lots, price)
+  shares_are_reached_if_there_is_a_surplus(@level, @lots, price + costs_paid(@lots))
+  prove every lot in @lots { @level.exact_net(lot) >= 0 } by { loses_nothing(self, price, lot) }
 }
 
-// Either nobody gets more than the preference that they took, or everybody gets theirs in full, and
-// the same for each share that takes part.
+// Either nobody gets more than the preference that they took, and no cost is paid. Or everybody
+// gets theirs in full, and the same for each share that takes part, less their own cost.
 pub proof fn Waterfall.pays_preferences_first(self, price: Int) {
   require @divides(price)
 
   spec weight = @level.weight.value()
   claim if price <= @lots.sum(lot => lot.due()) {
-    every lot in @lots { @level.exact_pay(lot) <= lot.due_taken() * weight }
+    every lot in @lots {
+      @level.exact_net(lot) <= lot.due_taken() * weight and lot.cost_paid() == 0
+    }
   } else {
     weight == @surplus.shares and @surplus.money.value() > 0 and every lot in @lots {
-      @level.exact_pay(lot)
-        == lot.due_taken() * weight + lot.shares_taken() * @surplus.money.value()
+      @level.exact_net(lot)
+        == (lot.due_taken() - lot.cost_paid()) * weight
+          + lot.shares_taken() * @surplus.money.value()
     }
   }
 
-  shares_are_reached_if_there_is_a_surplus(@level, @lots, price)
+  shares_are_reached_if_there_is_a_surplus(@level, @lots, price + costs_paid(@lots))
   there_is_a_surplus_past_the_total(self, price)
   prove every lot in @lots { is_paid_as_its_level_says(@level, lot) }
 }
 
-// If one lot alone made its other choice, it would get no more from the `other` level that the
-// money then reached. And one that takes its shares gets more than its whole preference.
-pub proof fn Waterfall.leaves_no_regret(self, price: Int, at: Int, other: Level) {
+// If one lot made its other choice, it would get no more from the `other` level that the money
+// then reached. That's so whether the rest kept their choices or changed them for the better, as a
+// grant might. And one that takes its shares gets more than its whole preference, after its cost.
+pub proof fn Waterfall.leaves_no_regret(self, price: Int, at: Int, others: [Lot], other: Level) {
   require @divides(price), 0 <= at < @lots.size, @lots[at].takes != :both
 
   spec lot = @lots[at]
   spec switched = Lot { ..lot, takes: if lot.takes == :shares { :preference } else { :shares } }
-  claim if other.is_reached(@lots.with_item_at(at, switched), price) {
-    other.exact_pay(switched) * @level.weight.value()
-      <= @level.exact_pay(lot) * other.weight.value()
+  spec is_possible = other.is_reached(others, price + costs_paid(others))
+    and other.pays_no_less(others, @lots.with_item_at(at, switched))
+  claim if is_possible {
+    other.exact_net(switched) * @level.weight.value()
+      <= @level.exact_net(lot) * other.weight.value()
   }
 
-  claim if lot.takes == :shares { @level.exact_pay(lot) > lot.due() * @level.weight.value() }
+  claim if lot.takes == :shares { @level.exact_net(lot) > lot.due() * @level.weight.value() }
 
-  shares_are_reached_if_there_is_a_surplus(@level, @lots, price)
-  if other.is_reached(@lots.with_item_at(at, switched), price) {
+  loses_nothing(self, price, lot)
+  if is_possible {
     pay_by_level(other, switched)
     if lot.takes == :shares {
       is_no_more(
-        other.exact_pay(switched),
+        other.exact_net(switched),
         other.weight.value(),
         lot.due(),
-        @level.exact_pay(lot),
+        @level.exact_net(lot),
         @level.weight.value(),
       )
     } else {
-      shares_would_get_no_more(self, price, at, other)
+      shares_would_get_no_more(self, price, at, others, other)
     }
   }
+}
+
+pub spec fn Level.pays_no_less(self, lots: [Lot], before: [Lot]) -> Bool {
+  lots.size == before.size and every i, lot in lots { @exact_net(lot) >= @exact_net(before[i]) }
 }

@@ -3,31 +3,31 @@ part of waterfall
 
 // Partway through the choices, each lot that has turned to its preference is content with it.
 spec fn is_under_way(lots: [Lot], price: Int, money: Int, shares: Int) -> Bool {
-  money == price - lots.sum(lot => lot.due_taken())
+  money == price + costs_paid(lots) - lots.sum(lot => lot.due_taken())
     and shares == lots.sum(lot => lot.shares_taken())
     and every lot in lots {
-      lot.takes != :preference or money * lot.shares <= lot.due() * shares
+      lot.takes != :preference or money * lot.shares <= lot.exact_hurdle() * shares
     }
 }
 
 spec fn keeps_its_shares(lot: Lot, money: Int, shares: Int) -> Bool {
-  lot.takes != :shares or money * lot.shares > lot.due() * shares
+  lot.takes != :shares or money * lot.shares > lot.exact_hurdle() * shares
 }
 
 proof fn none_turns_back(lots: [Lot], at: Int, price: Int, money: Int, shares: Int) {
   require 0 <= at < lots.size, lots[at].takes == :shares, is_under_way(lots, price, money, shares)
-  require money * lots[at].shares <= lots[at].due() * shares
+  require money * lots[at].shares <= lots[at].exact_hurdle() * shares
 
   spec turned = lots.with_item_at(at, Lot { ..lots[at], takes: :preference })
-  claim is_under_way(turned, price, money - lots[at].due(), shares - lots[at].shares)
+  claim is_under_way(turned, price, money - lots[at].exact_hurdle(), shares - lots[at].shares)
 
-  (due, held) = (lots[at].due(), lots[at].shares)
+  (due, held) = (lots[at].exact_hurdle(), lots[at].shares)
   prove every lot in lots {
-    if money * lot.shares <= lot.due() * shares {
-      (money - due) * lot.shares <= lot.due() * (shares - held)
+    if money * lot.shares <= lot.exact_hurdle() * shares {
+      (money - due) * lot.shares <= lot.exact_hurdle() * (shares - held)
     }
   } by {
-    a_share_gets_no_more(money, shares, due, held, lot.due(), lot.shares)
+    a_share_gets_no_more(money, shares, due, held, lot.exact_hurdle(), lot.shares)
   }
 }
 
@@ -60,6 +60,36 @@ proof fn pay_adds_up(level: Level, lots: [Lot]) {
   if lots.size > 0 { pay_adds_up(level, lots[..lots.size - 1]) }
 }
 
+proof fn net_adds_up(level: Level, lots: [Lot], price: Int) {
+  require level.is_reached(lots, price + costs_paid(lots))
+  claim lots.sum(lot => level.exact_net(lot)) == price * level.weight.value()
+
+  pay_adds_up(level, lots)
+  costs_come_off(level, lots)
+}
+
+proof fn costs_come_off(level: Level, lots: [Lot]) {
+  claim lots.sum(lot => level.exact_net(lot))
+    == lots.sum(lot => level.exact_pay(lot)) - costs_paid(lots) * level.weight.value()
+
+  if lots.size > 0 { costs_come_off(level, lots[..lots.size - 1]) }
+}
+
+proof fn loses_nothing(waterfall: Waterfall, price: Int, lot: Lot) {
+  require waterfall.divides(price), waterfall.surplus.justifies(lot)
+
+  spec level = waterfall.level
+  claim level.exact_net(lot) >= 0
+  claim if lot.takes == :shares { level.exact_net(lot) > lot.due() * level.weight.value() }
+
+  shares_are_reached_if_there_is_a_surplus(
+    level,
+    waterfall.lots,
+    price + costs_paid(waterfall.lots),
+  )
+  pay_by_level(level, lot)
+}
+
 proof fn shares_are_reached_if_there_is_a_surplus(level: Level, lots: [Lot], price: Int) {
   require level.is_reached(lots, price)
 
@@ -84,7 +114,7 @@ proof fn there_is_a_surplus_past_the_total(waterfall: Waterfall, price: Int) {
 proof fn shares_get_more_than_was_given_up(lots: [Lot], surplus: Surplus) {
   require surplus.money.value() > 0, every lot in lots { surplus.justifies(lot) }
 
-  spec given_up = lots.sum(lot => lot.due()) - lots.sum(lot => lot.due_taken())
+  spec given_up = lots.sum(lot => lot.due()) - lots.sum(lot => lot.due_taken()) + costs_paid(lots)
   claim given_up * surplus.shares <= surplus.money.value() * lots.sum(lot => lot.shares_taken())
   claim given_up == 0
     or given_up * surplus.shares < surplus.money.value() * lots.sum(lot => lot.shares_taken())
@@ -121,7 +151,7 @@ proof fn loses_no_more_than_the_shortfall(level: Level, lots: [Lot], price: Int,
   claim level.exact_pay(lots[at]) >= (lots[at].due_taken() - shortfall) * level.weight.value()
 
   if level.rank > shares_rank {
-    level.pays_out_the_price(lots, price)
+    pay_adds_up(level, lots)
     others = lots.without(at)
     sum_without(lots, at, lot => lot.due_taken())
     none_is_overpaid(level, others)
@@ -139,7 +169,57 @@ proof fn none_is_overpaid(level: Level, lots: [Lot]) {
   }
 }
 
-proof fn shares_would_get_no_more(waterfall: Waterfall, price: Int, at: Int, other: Level) {
+proof fn total_is_no_less(level: Level, lots: [Lot], before: [Lot]) {
+  require level.pays_no_less(lots, before)
+  claim lots.sum(lot => level.exact_net(lot)) >= before.sum(lot => level.exact_net(lot))
+
+  if lots.size > 0 {
+    total_is_no_less(level, lots[..lots.size - 1], before[..lots.size - 1])
+  }
+}
+
+// Lots that change their choices for the better can only lower what a share gets.
+proof fn changes_only_lower_a_share(level: Level, lots: [Lot], before: [Lot], price: Int) {
+  require level.is_reached(lots, price + costs_paid(lots)), level.pays_no_less(lots, before)
+  require level.rank == shares_rank
+
+  spec money = price + costs_paid(before) - before.sum(lot => lot.due_taken())
+  claim before.sum(lot => lot.shares_taken()) * level.left.value() <= money * level.weight.value()
+
+  net_adds_up(level, lots, price)
+  total_is_no_less(level, lots, before)
+  pay_adds_up(level, before)
+  costs_come_off(level, before)
+  prove before.sum(lot => lot.exact_owed_above(level.rank)) == before.sum(lot => lot.due_taken())
+  prove before.sum(lot => lot.exact_weight_at(level.rank)) == before.sum(lot => lot.shares_taken())
+}
+
+// A share gets `left` ÷ `weight`, once these `held` ones have joined the rest.
+proof fn shares_miss_the_hurdle(
+  money: Int,
+  shares: Int,
+  hurdle: Int,
+  held: Int,
+  left: Int,
+  weight: Int,
+) {
+  require shares >= 0, hurdle >= 0, held >= 0, left > 0, weight > 0
+  require money * held <= hurdle * shares, (shares + held) * left <= (money + hurdle) * weight
+  claim held * left <= (hurdle + min(0, money)) * weight
+
+  if money > 0 and held > 0 {
+    prove held * (shares + held) * left <= held * (money + hurdle) * weight
+    prove held * (money + hurdle) * weight <= hurdle * (shares + held) * weight
+  }
+}
+
+proof fn shares_would_get_no_more(
+  waterfall: Waterfall,
+  price: Int,
+  at: Int,
+  others: [Lot],
+  other: Level,
+) {
   require waterfall.divides(price),
     0 <= at < waterfall.lots.size,
     waterfall.lots[at].takes == :preference
@@ -147,35 +227,42 @@ proof fn shares_would_get_no_more(waterfall: Waterfall, price: Int, at: Int, oth
   spec lot = waterfall.lots[at]
   spec switched = Lot { ..lot, takes: :shares }
 
-  require other.is_reached(waterfall.lots.with_item_at(at, switched), price)
+  require other.is_reached(others, price + costs_paid(others))
+  require other.pays_no_less(others, waterfall.lots.with_item_at(at, switched))
 
-  claim other.exact_pay(switched) * waterfall.level.weight.value()
-    <= waterfall.level.exact_pay(lot) * other.weight.value()
+  claim other.exact_net(switched) * waterfall.level.weight.value()
+    <= waterfall.level.exact_net(lot) * other.weight.value()
 
   (level, money, shares) =
     (waterfall.level, waterfall.surplus.money.value(), waterfall.surplus.shares)
-  shares_are_reached_if_there_is_a_surplus(other, waterfall.lots.with_item_at(at, switched), price)
   pay_by_level(other, switched)
   pay_by_level(level, lot)
-  loses_no_more_than_the_shortfall(level, waterfall.lots, price, at)
+  loses_no_more_than_the_shortfall(level, waterfall.lots, price + costs_paid(waterfall.lots), at)
   prove waterfall.surplus.justifies(lot)
   if other.rank == shares_rank {
-    prove other.left.value() == money + lot.due() and other.weight.value() == shares + lot.shares
-    sure_of = lot.due() + min(0, money)
-    prove lot.shares * (money + lot.due()) <= sure_of * (shares + lot.shares)
+    before = waterfall.lots.with_item_at(at, switched)
+    changes_only_lower_a_share(other, others, before, price)
+    prove before.sum(it => it.shares_taken()) == shares + lot.shares
+    prove costs_paid(before) == costs_paid(waterfall.lots) + lot.cost.value()
+    prove before.sum(it => it.due_taken()) == waterfall.lots.sum(it => it.due_taken()) - lot.due()
+    prove price + costs_paid(before) - before.sum(it => it.due_taken())
+      == money + lot.exact_hurdle()
+    (left, weight) = (other.left.value(), other.weight.value())
+    prove (shares + lot.shares) * left <= (money + lot.exact_hurdle()) * weight
+    shares_miss_the_hurdle(money, shares, lot.exact_hurdle(), lot.shares, left, weight)
     is_no_more(
-      other.exact_pay(switched),
-      other.weight.value(),
-      sure_of,
-      level.exact_pay(lot),
+      other.exact_net(switched),
+      weight,
+      lot.due() + min(0, money),
+      level.exact_net(lot),
       level.weight.value(),
     )
   } else {
     is_no_more(
-      other.exact_pay(switched),
+      other.exact_net(switched),
       other.weight.value(),
       0,
-      level.exact_pay(lot),
+      level.exact_net(lot),
       level.weight.value(),
     )
   }
