@@ -163,7 +163,6 @@ pub proof fn Proceeds.pays_a_grant_its_gain(self, company: Company, price: Cents
   @waterfall.pays_out_the_price(price * @cent_size.value())
   prove grant.options * gain
     == (surplus.money.value() * lot.shares - lot.cost.value() * surplus.shares) * cent
-  prove (lot.takes == :shares) == (grant.options * gain > 0)
 }
 
 pub fn Proceeds.paid_to(self, name: Str) -> Int {

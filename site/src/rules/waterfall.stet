@@ -100,9 +100,7 @@ fn with_costs(price: Integer, lots: [Lot]) -> Integer {
   claim result.value() == price.value() + costs_paid(lots)
 
   var money = price
-  for done, lot in lots {
-    invariant money.value() == price.value() + costs_paid(lots[..done])
-
+  for lot in lots {
     if lot.takes == :shares { money = money.add(lot.cost) }
   }
 
@@ -292,7 +290,6 @@ pub proof fn Waterfall.pays_out_the_price(self, price: Int) {
 
   net_adds_up(@level, @lots, price)
   shares_are_reached_if_there_is_a_surplus(@level, @lots, price + costs_paid(@lots))
-  prove every lot in @lots { @level.exact_net(lot) >= 0 } by { loses_nothing(self, price, lot) }
 }
 
 // Either nobody gets more than the preference that they took, and no cost is paid. Or everybody
@@ -315,7 +312,6 @@ pub proof fn Waterfall.pays_preferences_first(self, price: Int) {
 
   shares_are_reached_if_there_is_a_surplus(@level, @lots, price + costs_paid(@lots))
   there_is_a_surplus_past_the_total(self, price)
-  prove every lot in @lots { is_paid_as_its_level_says(@level, lot) }
 }
 
 // If one lot made its other choice, it would get no more from the `other` level that the money

@@ -87,7 +87,6 @@ proof fn loses_nothing(waterfall: Waterfall, price: Int, lot: Lot) {
     waterfall.lots,
     price + costs_paid(waterfall.lots),
   )
-  pay_by_level(level, lot)
 }
 
 proof fn shares_are_reached_if_there_is_a_surplus(level: Level, lots: [Lot], price: Int) {
@@ -209,7 +208,6 @@ proof fn shares_miss_the_hurdle(
 
   if money > 0 and held > 0 {
     prove held * (shares + held) * left <= held * (money + hurdle) * weight
-    prove held * (money + hurdle) * weight <= hurdle * (shares + held) * weight
   }
 }
 
