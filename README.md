@@ -12,7 +12,7 @@ Seed at $10m pre-money
   Northwind invests $2.5m
   Pool to 10%
 
-Priya gets 600,000 options
+Priya gets 600,000 options at $0.25
 
 Sell for $40m
 ```
@@ -27,6 +27,15 @@ tried only in Chromium.
     stet run --watch                   # serves the page
     stet prove --thorough
     stet test --thorough --scripts     # needs Chromium
+
+## An open question
+
+**Should a grant that would lose money go unexercised?** Here it does, though the ticket for exercise
+prices has every grant pay its cost. Where a share gets less than the price, the ticket's sum would
+pay a grant less than nothing, and could pay shares when the price hasn't met the preferences.
+Neither may ever happen. Each grant counts by itself, as each investment does, so a holder's other
+shares or grants never pay for one that would lose. Wherever no grant would lose, the figures are
+the ticket's.
 
 ## Selling the company
 
@@ -83,14 +92,9 @@ A grant's cost is its options times its price, and its moment shows both figures
 - The cost is added to the money that goes to the shares, and investors choose with it counted.
 - The grant gets what its options get as shares, less its cost. A holder's payout is their total
   after costs, and its percentage is still of the sale's price.
-- **A grant is exercised only if a share then gets more than its price.** Otherwise it pays nothing
-  and gets nothing, and its options take no part.
+- A grant is exercised only if a share then gets more than its price. Otherwise it pays nothing and
+  gets nothing, and its options take no part.
 - The sale's moment lists each priced grant, with its options, its cost and what it gets after that.
-
-**For the owner:** the ticket has every grant pay its cost, and the third rule departs from that.
-Where a share gets less than the price, the ticket's sum would pay a grant less than nothing, and
-could pay shares before the preferences were met. Neither may ever happen. Each grant counts by
-itself, as each investment does, so nobody's other shares or grants pay for one that would lose.
 
 Where the ticket was silent:
 
@@ -120,6 +124,8 @@ hold for every call that returns.
   they, or the pool that it names, hold anything just before it. "Gets" adds.
 - An allotment issues just its own shares, a grant only moves options out of the pool, and an early
   investment only waits.
+- A grant moves the same options whatever its exercise price, and a round is worked out from the
+  holdings and the waiting money alone. Each priced grant is remembered through every later event.
 - The moment chosen for a line is the last to have begun by that line, or else the first.
 - The parts of a drop add up exactly to the fall in that person's stake since the moment before, and
   each is within 0.01 points of its exact cost.
@@ -154,17 +160,21 @@ the lowest price paid is 0.50, which grows to about 2% of itself at 0.0001.
 
 - The payouts add up to exactly the sale's price, and none is negative. The table and the download
   are given those same payouts, in one row for each holder, and nothing for the pool.
-- Nothing is paid on shares unless the price passes the total of the preferences. Then every
-  preference that's taken is paid in full, and each share that takes part gets the same.
-- No investment would do better if it alone made its other choice, and one takes its shares only for
-  more than its preference. These two rules are about exact amounts, before they're rounded to cents.
+- Nothing is paid on shares, and no grant pays its cost, unless the price passes the total of the
+  preferences. Then every preference that's taken is paid in full, and each share that takes part
+  gets the same, before costs.
+- No investment would do better if it alone made its other choice, even if grants then changed
+  theirs to suit. One takes its shares only for more than its preference.
+- A priced grant gets its options times whatever a share gets above its price. If a share gets no
+  more than that, the grant pays nothing, gets nothing and takes no part. These three rules are
+  about exact amounts, before they're rounded to cents.
 - A sale leaves the company just as it was, so it changes no holding, waiting investment or later
   event's result.
 - Each investment has the preference, rank and shares that its terms give it, whether it has
   converted or is still waiting. The ranks are paid in order, and the last that's reached in
   proportion.
-- Each payout is its holder's exact total, rounded down, and at most one spare cent. Nobody gets one
-  ahead of a larger fraction, or of an equal one that's earlier in the list of holders.
+- Each payout is its holder's exact total after costs, rounded down, and at most one spare cent.
+  Nobody gets one ahead of a larger fraction, or of an equal one that's earlier in the list of holders.
 
 The proofs begin at the events that were read from the text, and stop at the figures that the views
 are given. These are **only tested**:
@@ -176,9 +186,10 @@ are given. These are **only tested**:
 - That a round agrees with a model that goes round the circular sum as a spreadsheet would.
 - That a sale's holders are listed in the order that they entered the story, which settles a tie for
   a cent.
-- The figures that explain a sale: what one share gets, the total of the preferences, and the two
-  amounts beside each choice. These and the payouts agree with a model that tries every set of
-  choices.
+- The figures that explain a sale: what one share gets, the total of the preferences, the two
+  amounts beside each choice, and each priced grant's row. These and the payouts agree with a model
+  that tries every set of choices.
+- That a whole story has the same holdings, drops and rounds with its exercise prices as without.
 - The percentages that a refusal quotes, and the values of the limits, such as 0.0001, which the
   claims share with the code.
 - That extreme figures don't overflow or panic. Arithmetic that the compiler couldn't prove safe is
@@ -234,7 +245,8 @@ To read the claims, start at `tell`. It claims `Outcome.follows` of each moment,
 includes `Closing.settles`. `rules/stakes.stet` derives each investor's stake from that, and
 `rules/leftover.stet` what's left of their money. For a sale it includes `Proceeds.settles`, and the
 lemmas in `rules/sale.stet` and `rules/waterfall.stet` derive what must never go wrong. A sale
-counts in big integers, since caps and discounts can have any common denominator.
+counts in big integers, since caps and discounts can have any common denominator. It treats a priced
+grant as it does an investment, but with a cost for its shares to beat in place of a preference.
 
 The notepad, tables, panes, menus, dialogs, toasts and tooltips are Stet's own parts. The chart is
 drawn by hand, since this copy of Stet has no part for charts.
