@@ -107,81 +107,87 @@ Where the ticket was silent:
 
 ## The rules
 
-These are **proved** of `tell`, which the page calls, and of the functions that read its story. They
-hold for every call that returns.
+These are **proved** of the calculations, whenever they give an answer. The proofs begin with the
+events that were read from the notepad, and end with the figures that the page is given to draw.
+Reading and drawing are only tested, as the last list says.
 
 **The story**
 
-- Shares are whole numbers, and the holdings add up to the total issued. So do the rows that the
-  ownership table is given. Each holder has one row, with their own shares, stake and change.
+- Shares are whole numbers, and the holdings add up to the total issued. The ownership table is
+  given one row for each holder, with their own shares, stake and change.
 - Each moment is its own event applied to the moment before. So a refused event changes nothing:
   not the table, the waiting investments or the last price.
 - Each event that was read becomes one moment, in order, or is listed as refused. It's refused only
   for a reason that's true of it at that moment.
-- The founding is never refused whole. Each of its lines is issued, or is listed as refused for a
-  reason that's true of it after the lines above.
-- Saying how many shares someone has never adds to what they already hold. That line is refused if
-  they, or the pool that it names, hold anything just before it. "Gets" adds.
-- An allotment issues just its own shares, a grant only moves options out of the pool, and an early
-  investment only waits.
+- The founding is never refused whole. Each of its lines gives its shares, or is listed as refused
+  for a reason that's true of it after the lines above.
+- "Maya has 4m shares" never adds to a holding. It's refused if she already holds anything, and the
+  same goes for the pool. "Gets" adds. So does "Priya has 1m options", which is read as a grant.
+- A line that gives shares issues just those, a grant only moves options out of the pool, and an
+  early investment only waits.
 - A grant moves the same options whatever its exercise price, and a round is worked out from the
   holdings and the waiting money alone. Each priced grant is remembered through every later event.
-- The moment chosen for a line is the last to have begun by that line, or else the first.
+- The cursor's line chooses the last moment that begins on or above it, or else the first moment.
 - The parts of a drop add up exactly to the fall in that person's stake since the moment before, and
   each is within 0.01 points of its exact cost.
 
 **A round**
 
-- It's refused if the terms that were read promise its new money, its pool and its early investors
-  the whole post-money valuation or more. Caps that add up to the whole company are refused without
-  a round.
+- It's refused if its new investors, its pool and its early investors are promised the whole
+  post-money valuation or more between them. Caps that add up to the whole company are refused
+  without a round.
 - Its price is the highest, to six places, at which the earlier shares, the waiting investments, the
-  top-up and the new money fit the valuation. Nobody pays under 0.0001. If the round is refused for
-  that, either its own price is too low, or it names the first investor whose conversion is.
+  top-up and the new money fit the valuation.
+- Nobody pays under 0.0001 a share. A round that's refused for that blames its own price if that's
+  too low, and otherwise the first early investor whose price would be.
 - Each early investor is issued, once, the whole shares that their money buys at the lower of the
   cap's price and the discount's, never with both taken off. They then stop waiting.
-- The workings are given those same shares, both prices, and the term whose price was paid.
+- "Cap or discount" is given those same shares, both prices, and the term whose price was paid.
 - Each new investor is issued the whole shares that their money buys. Nobody else gets any, apart
   from the pool.
 - Each investment's shares at the price paid, plus what's left over, come to exactly its money. The
   leftovers that the page is given are all those of 1% or more, and no others.
 - The pool ends at its target or above. A top-up, in a round or not, is the fewest shares that get
   there.
-- In the finished table, a new investor holds their money's part of the post-money. A capped investor
-  holds at least the cap's part of the shares that it values, and just that part if the cap applied.
-  These are counted in shares, so they also check the formulas in `rules/pricing.stet`.
+- New money buys its part of the post-money, so $2m of $10m buys 20% of the finished table.
+- Capped money gets at least its part of the cap, and just that if the cap applied. So $500k at a
+  $5m cap gets at least 10% of the shares, before the new money and the top-up.
 
-That last rule holds apart from rounding, for which `rules/stakes.stet` has the exact bounds. A
-holding may be a share short. The total may be a share over, or short by one for each investor and
-the pool that goes with those. And rounding prices may move a stake by four millionths of itself if
-the lowest price paid is 0.50, which grows to about 2% of itself at 0.0001.
+Those last two rules hold apart from rounding. An investment may be a share short, and the total
+may be off by about a share for each investment, or more with a large pool. Rounding prices may also
+move a stake by four millionths of itself if the lowest price paid is 0.50, and by about 2% of
+itself at 0.0001. `rules/stakes.stet` has the exact bounds.
 
 **A sale**
 
+- It leaves the company just as it was, so the next event finds the same holdings and waiting money.
 - The payouts add up to exactly the sale's price, and none is negative. The table and the download
   are given those same payouts, in one row for each holder, and nothing for the pool.
+- Each payout is its holder's exact total after costs, rounded down to a cent, and at most one spare
+  cent. Spare cents go to the largest fractions, and on a tie to the earlier in the list of holders.
+
+Before that rounding:
+
+- Each investment has the preference, rank and shares that its terms give it, whether it has
+  converted or is still waiting. The ranks are paid in order, and the one at which the money runs
+  out is paid in proportion.
 - Nothing is paid on shares, and no grant pays its cost, unless the price passes the total of the
   preferences. Then every preference that's taken is paid in full, and each share that takes part
   gets the same, before costs.
-- No investment would do better if it alone made its other choice, even if grants then changed
-  theirs to suit. One takes its shares only for more than its preference.
+- An investment gives up its preference only if its shares get more. None would do better if it
+  alone made its other choice, even if that changed which grants were exercised.
 - A priced grant gets its options times whatever a share gets above its price. If a share gets no
-  more than that, the grant pays nothing, gets nothing and takes no part. These three rules are
-  about exact amounts, before they're rounded to cents.
-- A sale leaves the company just as it was, so it changes no holding, waiting investment or later
-  event's result.
-- Each investment has the preference, rank and shares that its terms give it, whether it has
-  converted or is still waiting. The ranks are paid in order, and the last that's reached in
-  proportion.
-- Each payout is its holder's exact total after costs, rounded down, and at most one spare cent.
-  Nobody gets one ahead of a larger fraction, or of an equal one that's earlier in the list of holders.
+  more than that, the grant pays nothing, gets nothing and takes no part.
 
-The proofs begin at the events that were read from the text, and stop at the figures that the views
-are given. These are **only tested**:
+These are **only tested**:
 
-- Reading the notepad, including its refusal of a 100% pool or discount, or of an investment as large
-  as its cap, and of a whole round for such a pool or for one investor's money that's past the limit.
-  Generated terms are typed out and read back.
+- Reading the notepad. Generated terms are typed out and read back.
+- Which lines make up a round or the founding, which are left out as unreadable, and the story's
+  currency. So a line can still change how others are read, even if it's a sale, is refused or only
+  adds an exercise price.
+- The refusals that are made while reading: a 100% pool or discount, an investment as large as its
+  cap, and a figure that's past the limit. A round is refused whole if its pool is 100%, or if one
+  investor's money is past the limit.
 - Which spellings of a name are one holder, and which verbs mean "has".
 - That a round agrees with a model that goes round the circular sum as a spreadsheet would.
 - That a sale's holders are listed in the order that they entered the story, which settles a tie for
@@ -194,8 +200,11 @@ are given. These are **only tested**:
   claims share with the code.
 - That extreme figures don't overflow or panic. Arithmetic that the compiler couldn't prove safe is
   **checked at run time**, so it would stop, and not give a wrong figure.
-- Everything that the page draws, saves and shares, including the margin and the chart. That a story
-  outlasts a killed browser was tried by hand, and a test only checks where it's kept.
+- Everything that the page draws, saves and shares, including the margin, the chart and whether a
+  table shows every row that it's given. That a story outlasts a killed browser was tried by hand,
+  and a test only checks where it's kept.
+
+REVIEWS.md lists the bugs that have been found in these parts.
 
 ## Where the brief was silent
 
@@ -242,8 +251,9 @@ In site/src, `rules/` has the arithmetic and its claims, `story/` reads the text
 shown, and `views/` draws it. The page's state is in the files beside `app.stet`.
 
 To read the claims, start at `tell`. It claims `Outcome.follows` of each moment, which for a round
-includes `Closing.settles`. `rules/stakes.stet` derives each investor's stake from that, and
-`rules/leftover.stet` what's left of their money. For a sale it includes `Proceeds.settles`, and the
+includes `Closing.settles`. `rules/stakes.stet` derives each investor's stake from that, counting in
+shares so that it also checks the formulas in `rules/pricing.stet`. `rules/leftover.stet` derives
+what's left of their money. For a sale, `Outcome.follows` includes `Proceeds.settles`, and the
 lemmas in `rules/sale.stet` and `rules/waterfall.stet` derive what must never go wrong. A sale
 counts in big integers, since caps and discounts can have any common denominator. It treats a priced
 grant as it does an investment, but with a cost for its shares to beat in place of a preference.
