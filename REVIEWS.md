@@ -77,3 +77,64 @@ Each of these follows README.md, and could still hurt someone.
   invests $1,009,000" gives North 50.22% for half the post-money, and so a majority.
 - **A long list of grants is slow to edit.** In single runs, a keystroke took 0.4 s with 300 grants,
   1.5 s with 1,000 and 6 s with 2,000.
+
+## 2027-01-08, of cb1df23
+
+The code is the same as in the review above, so I looked elsewhere, in the built page in Chromium.
+
+- After each of about 1,650 random edits, the chart, margin and preview matched a second page that
+  was given the whole story at once. About 1,040 drops agreed with my own sums, and each part named
+  the right line.
+- I tried about 40 odd stories, sorting by every column, the Tab key, an input method, zoom, dark and
+  high-contrast colors, a phone on its side, and printing.
+- No story was lost to Back, a frozen tab, two links in a row, or closing the tab just after a key.
+  With storage blocked, the page says that it can't save.
+- A keystroke took under half a second with 5,000 investors in a round, with 1,000 waiting, and with
+  200 different caps and 20 sales.
+
+I found two more bugs, and no wrong sum or panic. The numbers go on from those above.
+
+### Bugs, worst first
+
+**5. One mistyped investor cuts off the rest of the round, and changes who pays for its pool.**
+
+- Input: "Maya has 8m shares / Seed at $8m pre-money / → North invests $2m / → Harbor invest $1m at
+  $8m pre-money / → Pool to 20%". Line 4 has "invest" for "invests".
+- Right: line 4 is left out alone, so a share costs $0.75, Maya has 60% and North 20%. README.md says
+  that a round closes without a line of its own that can't be read, and that a top-up that's indented
+  under a round comes out of the pre-money. That's what happens if line 4 has "invests", which can't
+  be read either.
+- Seen: line 4 is refused as a round with no investors, and no other line is listed. But the pool is
+  topped up "outside a round", so a share costs $1.00, Maya has 64% and North 16%. It's the same with
+  "puts in".
+- The round's other lines are dropped. In place of line 5, put "→ Lee invests $1m / → 2x preference /
+  Sell for $5m". Lee and the preference are told to go under a round, where they already are, and
+  Maya is paid $3m in place of nothing.
+
+**6. A printout blanks out the lines of the moment that it shows.** Nothing promises printing, so this
+is a small one.
+
+- Input: with the opening story at its Seed, print to a PDF on Letter paper, with backgrounds off, as
+  they are by default.
+- Right: lines 12 to 14 are on the paper, since they're the terms behind its table.
+- Seen: those lines are blank, as are the chart's bands after the Seed. With backgrounds on they
+  print. Either way there's just one page, which cuts off long lines, "Worth" and the price's sum.
+
+### For the owner to decide
+
+None of these breaks a rule in README.md, and each could still hurt someone.
+
+- **Commenting out a round moves its investors into the round before.** With "Maya has 8m shares /
+  Seed at $8m pre-money / → North invests $2m / # Series A at $40m pre-money / → Harbor invests $10m",
+  Harbor buys at the Seed's price. Maya has 40%, against 64% with the round and 80% without it, and no
+  line is listed. It's a likely way to ask "what if we skip this round?"
+- **Any word before the verb makes a new holder.** After "Maya has 8m shares", the line "Maya now has
+  8m shares" issues 8m more to "Maya now", with no warning. "Then Maya gets…" and "// Tom has…" do
+  the same. "Option pool: has…" and "Option pool (unallocated) has…" are people, and are paid in a
+  sale.
+- **The download leaves out the warning about waiting money.** With "Maya has 8m shares / Ana invests
+  $2m at $4m cap", the page says that Ana is promised 50% and isn't counted yet. The spreadsheet has
+  Maya at 100.00% beside "Ana invests", and neither the amount nor the cap.
+- **With very few shares, a round can miss its terms without the warning about whole shares.** With
+  "Maya has 1 share / Tom has 1 share / Seed at $1m pre-money / → North invests $450k / → Pool to 7%",
+  the pool gets 25%, and North gets 25% for 31% of the post-money.
