@@ -28,14 +28,16 @@ tried only in Chromium.
     stet prove --thorough
     stet test --thorough --scripts     # needs Chromium
 
-## An open question
+## Which lines make up a round
 
-**Should a grant that would lose money go unexercised?** Here it does, though the ticket for exercise
-prices has every grant pay its cost. Where a share gets less than the price, the ticket's sum would
-pay a grant less than nothing, and could pay shares when the price hasn't met the preferences.
-Neither may ever happen. Each grant counts by itself, as each investment does, so a holder's other
-shares or grants never pay for one that would lose. Wherever no grant would lose, the figures are
-the ticket's.
+A round's lines are those indented under it. A line that can't be read, or an event that's refused,
+is left out, and the story goes on without it. The preview lists those lines over its figures.
+
+- A readable round starts a round whatever it's indented under, even a line that was left out, and
+  ends whatever was above it.
+- A line that can't be read or is out of place takes the lines indented under it with it, unless
+  it's a preference.
+- A round still closes without a line of its own that can't be read.
 
 ## Selling the company
 
@@ -93,11 +95,9 @@ A grant's cost is its options times its price, and its moment shows both figures
 - The grant gets what its options get as shares, less its cost. A holder's payout is their total
   after costs, and its percentage is still of the sale's price.
 - A grant is exercised only if a share then gets more than its price. Otherwise it pays nothing and
-  gets nothing, and its options take no part.
+  gets nothing, and its options take no part. Each grant counts by itself, so a holder's other shares
+  or grants never pay for one that would lose.
 - The sale's moment lists each priced grant, with its options, its cost and what it gets after that.
-
-Where the ticket was silent:
-
 - "What its shares would get" counts the grants that would be exercised if that investment gave up
   its preference, even those that aren't as things stand.
 - A cap's shares and the trillion limit count every granted option, exercised or not.
@@ -218,10 +218,6 @@ REVIEWS.md lists the bugs that have been found in these parts.
   price, the discount is said to apply.
 - Money that buys no whole share changes no figure, and still counts as raised. Where it's 1% or more
   of a line's money, new or converting, the round shows the exact amount under its table.
-- A line that can't be read, or an event that's refused, is left out, and the story goes on without
-  it. So is a line that's indented under one that can't be read or is out of place, unless that's a
-  preference. The preview lists those lines over its figures. A round still closes without a line of
-  its own that can't be read.
 - An unreadable investment under a round is told how to write an amount, unless it mentions a cap or
   a discount, or a preference's multiple. One in the wrong currency, or with no investor's name, is
   still told just that.
