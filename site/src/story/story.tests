@@ -98,6 +98,39 @@ test "a round closes without an amount that can't be read, and says how to write
   expect holders(story.scenes[1]) == ["Maya 8000000", "North 1000000"]
 }
 
+const start = "Maya has 8m shares\nSeed at $8m pre-money\n  North invests $2m"
+const seed_alone: List<Text> = ["Maya 8000000", "North 2000000"]
+const seed_with_pool: List<Text> = ["Maya 8000000", "North 2666666", "Option pool 2666667"]
+
+// The lines that are listed as left out, by the numbers that the page gives them.
+fn listed(story: Story) -> List<Int> { story.problems.map(problem => problem.line + 1) }
+
+test "commenting out a round leaves out its lines, and says why" {
+  terms = "  Harbor invests $10m\n  Pool to 10%"
+  story = tell("{start}\n# Series A at $40m pre-money\n{terms}")
+  expect story.scenes.last().map(holders) == seed_alone
+  expect story.scenes[1].outcome.company.price == 1_000_000
+  expect complaints(story)
+    == ["5: This line’s round is commented out.", "6: This line’s round is commented out."]
+
+  whole = tell("{start}\n# Series A at $40m pre-money\n{terms.replace("  ", each("#  ", "  # "))}")
+  expect whole.scenes == story.scenes and whole.problems.is_empty()
+}
+
+test "a second valuation just under a round is a plain comment" {
+  story = tell("""
+    Maya has 8m shares
+    Seed at $8m pre-money
+    # Seed at $12m pre-money
+      North invests $2m
+    # Hiring
+      Pool to 20%
+    """)
+  expect story.problems.is_empty()
+  expect story.scenes.last().map(holders) == seed_with_pool
+  expect story.scenes[1].outcome.company.price == 750_000
+}
+
 test "a refused event above the founders doesn't make them dilute each other" {
   too_soon = each(
     "Pool to 10%",
