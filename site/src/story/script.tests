@@ -356,27 +356,46 @@ test "typed terms are read back exactly, each with its own line" (raises: [Raise
   expect script.entries.map(entry => entry.event) == events
 }
 
-table Row    | text: Str {
-  round      | "Seed at $8m pre"
-  investor   | "Fund invests $2m"
-  pool       | "Pool to 10%"
-  grant      | "Kim gets 5 options"
-  unreadable | "Series A at $30m"
+table Row         | text: Str {
+  round           | "Seed at $8m pre"
+  investor        | "Fund invests $2m"
+  pool            | "Pool to 10%"
+  grant           | "Kim gets 5 options"
+  unreadable      | "Series A at $30m"
+  commented_round | "# Series B at $90m pre"
+  comment         | "# Series B at some point"
 }
 
 type Depth = Int where 0 <= it <= 2
 
-// The nearest line that `line` is indented under, of those that are a round or were left out. A
-// round ends whatever is above it.
-fn heading_of(rows: [(Depth, Row)], line: Int, faulty: [Int]) -> Int? {
-  for above in reverse 0..line {
-    (depth, row) = rows[above]
-    is_under = rows[above + 1..=line].all(((other, _)) => other > depth)
-    if is_under and (row == :round or faulty.has(above)) { return above }
-    if row == :round { break }
+// The lines that others can be under, or that can come between. A commented-out round is one of
+// them, unless it's a second valuation for a round that has no lines yet.
+fn lines_that_count(rows: [(Depth, Row)]) -> List<Int> {
+  var lines = List<Int>()
+  for line, (_, row) in rows {
+    follows_a_round = lines.last() is some(last) and rows[last].1 == :round
+    if row == :comment or (row == :commented_round and follows_a_round) { continue }
+    lines.push(line)
   }
 
-  none
+  lines
+}
+
+// The lines that `line` is indented under, nearest first, of those that are a round, are a
+// commented-out round or were left out. A round ends whatever is above it.
+fn headings_of(rows: [(Depth, Row)], line: Int, faulty: [Int]) -> List<Int> {
+  var headings = List<Int>(), least = rows[line].0
+  for above in lines_that_count(rows[..line]).reversed() {
+    (depth, row) = rows[above]
+    if depth < least and (row is :round | :commented_round or faulty.has(above)) {
+      headings.push(above)
+    }
+
+    if row == :round { break }
+    least = min(least, depth)
+  }
+
+  headings
 }
 
 fn has_term(entry: Entry, line: Int) -> Bool {
@@ -384,20 +403,66 @@ fn has_term(entry: Entry, line: Int) -> Bool {
     and (round.pool?.line == line or round.investments.any(it => it.line == line))
 }
 
+const commented_advice = "This line’s round is commented out."
+
 test "however lines are indented, each goes with the one that it's under" (
-  rows: [(Depth, Row); 12],
+  rows: [(Depth, Row); 20],
 ) {
   text = rows.map(((depth, row)) => "{"  ".repeat(depth)}{row.text}").join("\n")
-  (entries, faulty) = (read_script(text).entries, left_out(text))
+  (script, faulty) = (read_script(text), left_out(text))
   for line, (_, row) in rows {
-    joined = entries.first_where(entry => has_term(entry, line))?.first_line
-    is_event = entries.any(entry => entry.first_line == line)
-    heading = heading_of(rows, line, faulty)
+    joined = script.entries.first_where(entry => has_term(entry, line))?.first_line
+    is_event = script.entries.any(entry => entry.first_line == line)
+    is_comment = row is :comment | :commented_round
+    headings = headings_of(rows, line, faulty)
+    heading = headings.first()
     expect is_event == (row == :round or (heading is none and row is :pool | :grant))
-    expect faulty.has(line) == (not is_event and joined is none)
+    expect faulty.has(line) == (not is_comment and not is_event and joined is none)
     expect joined is none or joined == heading
     if row == :investor and heading is some(above) and rows[above].1 == :round {
       expect joined == above
     }
+
+    expect script.problems.has(Problem { line, fault: :mistake(commented_advice) })
+      == (faulty.has(line) and headings.any(above => rows[above].1 == :commented_round))
   }
+}
+
+// Two rounds, with `middle` between them as line 2, and lines of its own on lines 3 to 5.
+fn around(middle: Str) -> Text {
+  "{seed}{middle}\n  Harbor invests $8m\n  Pool to 10%\n  2x preference\nSeries B at $90m pre\n  Kim invests $9m"
+}
+
+const without_the_middle = "{seed}\n\n\n\nSeries B at $90m pre\n  Kim invests $9m"
+
+test "however a round is commented out, the other rounds are as if it had been erased" {
+  mark = each("#", "# ", "## ", "#\t", " # ", "\u{200b}#\u{a0}")
+  round = each(
+    "Series A at $30m pre-money",
+    "2027 Preferred at a 30,000,000 post valuation.",
+    "Series A at $30m pre # or $35m",
+    "Series A at £30m pre",
+  )
+  text = around("{mark}{round}")
+  expect read_script(text).entries == read_script(without_the_middle).entries
+  expect left_out(text) == [3, 4, 5]
+  expect advice(text) == List<Text>.filled(3, commented_advice)
+}
+
+test "any other comment changes nothing" {
+  comment = each(
+    "#",
+    "# Hiring",
+    "# Series A at $30m",
+    "# Ana invests $1m at $5m cap",
+    "# Harbor invests $1m at $8m pre-money",
+    "# Sell for $40m",
+    "# Later # Series A at $30m pre",
+  )
+  expect read_script(around(comment)) == read_script(around(""))
+}
+
+test "a line that was left out is still its round's own, so no second valuation follows it" {
+  expect left_out("Seed at $8m pre\n  Fund invest $2m\n# Series A at $30m pre\n  Kim invests $1m")
+    == [1, 3]
 }
