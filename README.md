@@ -38,6 +38,13 @@ is left out, and the story goes on without it. The preview lists those lines ove
 - A line that can't be read or is out of place takes the lines indented under it with it, unless
   it's a preference.
 - A round still closes without a line of its own that can't be read.
+- If a line would be a round but for its leading "#" or "##", the lines that are indented further than
+  the "#" are left out, and told that their round is commented out. The comment isn't listed, and may
+  be in any currency.
+- It stays a plain comment if the round above is still waiting for its first line, since people keep
+  a second valuation there. A line that can't be read counts as a first line, but a comment doesn't.
+  Other comments change nothing, even a round that's both mistyped and commented out. So the lines
+  under any of these do join the round above.
 
 ## Selling the company
 

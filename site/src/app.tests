@@ -42,6 +42,7 @@ test "the help opens and closes" {
   expect tab.is_visible("Rounding")
   expect tab.has_text(css("dialog"), "a sale leaves out debts, fees and tax")
   expect tab.is_visible("Exercise prices")
+  expect tab.has_text(css("dialog"), "To see the company without a round, put # before it.")
   tab.click("Done")
   expect not tab.is_visible("Rounding")
 }

@@ -11,6 +11,8 @@ import ./statement { Mistake, Statement, is_preference_line, name_words, read_st
 // This is how the notepad's field draws a tab.
 const tab_width = 4
 
+const comment_marks = ascii_set("#")
+
 pub data Entry { first_line: Int, last_line: Int, event: Event }
 
 pub type Fault = mistake(advice: Text) | refused(Refusal)
@@ -18,9 +20,10 @@ pub data Problem { key line: Int, fault: Fault }
 
 pub data Script { currency: Currency, entries: List<Entry> = [], problems: List<Problem> = [] }
 
-// A line that later ones may be indented under, which is a round or a line that was left out. In
-// that case they're left out with it, so that they never join an earlier round.
-type Heading { indent: Int, is_round: Bool }
+// A line that later ones may be indented under. Unless it's a round, they're left out with it, so
+// that they never join an earlier round.
+type Heading { indent: Int, kind: HeadingKind, has_lines: Bool = false }
+type HeadingKind = round | commented_round | left_out
 
 // `headings` has those that the line being read is under, with the nearest last. A round with
 // an impossible term is in `refused_rounds`, by its first line.
@@ -32,10 +35,11 @@ type Reader {
 }
 
 pub fn read_script(text: Str) -> Script {
-  lines = text.lines().map(line => visible_text(line))
+  typed = text.lines()
+  lines = typed.map(line => visible_text(line))
   var reader = Reader { script: Script { currency: first_currency(lines) } }
   for line, words in lines {
-    if not words.is_blank() { reader.read_line(line, words) }
+    if words.is_blank() { reader.read_comment(typed[line]) } else { reader.read_line(line, words) }
   }
 
   reader.script.entries.retain(entry => not reader.refused_rounds.has(entry.first_line))
@@ -84,15 +88,38 @@ fn reads_in(line: Str, currency: Currency) -> Bool {
   true
 }
 
+fn indent_of(text: Str) -> Int { text.size - text.trim_start().size }
+
+// `typed` has nothing to see before its "#", if it has one.
+fn Reader.read_comment(edit self, typed: Str) {
+  (margin, some(comment)) = typed.cut('#') else return
+
+  // People keep a second valuation just under a round.
+  if @headings.any(heading => heading.kind == :round and not heading.has_lines) { return }
+
+  // A comment has no say in the story's currency, so it's read in its own.
+  text = visible_text(margin + comment.trim_start_chars(comment_marks).trim_prefix(" "))
+  statement = read_statement(text, first_currency([text])) catch _ { return }
+  if statement is not :round(_, _) { return }
+
+  indent = visible_text(margin).size
+  @headings.retain(heading => heading.indent < indent)
+  @headings.push(Heading { indent, kind: :commented_round })
+}
+
 fn Reader.read_line(edit self, line: Int, text: Str) {
-  indent = text.size - text.trim_start().size
+  indent = indent_of(text)
   above = @headings
   @headings.retain(heading => heading.indent < indent)
-  is_under_round = @headings.any(heading => heading.is_round)
+  for edit heading in @headings { heading.has_lines = true }
+
+  is_under_round = @headings.any(heading => heading.kind == :round)
+  is_commented_out = @headings.any(heading => heading.kind == :commented_round)
   @place(line, indent, read_statement(text, @script.currency, is_under_round)) catch error {
     @script.problems.push(Problem {
       line,
       fault: match error {
+        _ if is_commented_out => :mistake("This line’s round is commented out.")
         Mistake(mistake) => :mistake(mistake.advice)
         Refusal(refusal) => :refused(refusal)
       },
@@ -102,17 +129,17 @@ fn Reader.read_line(edit self, line: Int, text: Str) {
     if is_preference_line(text) {
       @headings = above
     } else {
-      @headings.push(Heading { indent, is_round: false })
+      @headings.push(Heading { indent, kind: :left_out })
     }
   }
 }
 
 fn Reader.place(edit self, line: Int, indent: Int, statement: Statement) {
   if statement is :round(_, _) {
-    @headings = [Heading { indent, is_round: true }]
+    @headings = [Heading { indent, kind: :round }]
     @add_event(line, statement)
   } else if @headings.last() is some(heading) {
-    if not heading.is_round {
+    if heading.kind != :round {
       fail Mistake { advice: "This is indented under a line that was left out." }
     }
 

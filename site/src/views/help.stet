@@ -9,6 +9,11 @@ pub view Help(on.close) {
       "and preference under it. Numbers may end in k, m or b, money may be in $, £ or €, and # "
       "begins a comment. Tab indents, so press Escape first to tab out of the notepad."
     </p>
+    <p>
+      "To see the company without a round, put # before it. The lines indented under it are then "
+      "left out too. Just under a round that has no lines yet, it’s only a comment, so you can keep "
+      "a second valuation there."
+    </p>
     <h3>"Shares"</h3>
     <p>
       "“Has”, “holds” and “owns” give shares to someone who has none yet, and the line is left out "

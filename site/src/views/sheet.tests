@@ -89,3 +89,19 @@ test "the margin beside a sale has the followed holder's payout" {
       == List.filled_by(4, i => "Line {i + 4}: {payouts[i]}")
   }
 }
+
+test "a round that's commented out has its lines listed, and isn't listed itself" {
+  tab = open_with([
+    "Maya has 8m shares",
+    "Seed at $8m pre-money",
+    "  North invests $2m",
+    "# Series A at $40m pre-money",
+    "  Harbor invests $10m",
+    "  Pool to 10%",
+  ])
+  expect holdings(tab) == ["Maya 8,000,000 80.00% −20.00 $8m", "North 2,000,000 20.00% +20.00 $2m"]
+  expect tab.texts(css(".margin li"))[1..]
+    == ["Line 2: $1.00", "Line 3: 20.00%", "Line 5: left out", "Line 6: left out"]
+  expect tab.texts(css(".problems li"))
+    == ["Line 5 This line’s round is commented out.", "Line 6 This line’s round is commented out."]
+}
