@@ -15,14 +15,16 @@ pub table Phrase | label: Str      | sample: Str {
 pub fn Phrase.text(self, currency: Currency) -> Text { @sample.replace("$", currency.symbol) }
 
 // The line that a new event should follow. That's the cursor's, unless it would split an event
-// or come before an indented line.
+// or come before an indented line. It never passes into a round that's commented out.
 pub fn line_to_follow(lines: [Str], cursor_line: Int) -> Int {
   var last = min(cursor_line, lines.size - 1)
-  for entry in read_script(lines.join("\n")).entries {
+  script = read_script(lines.join("\n"))
+  for entry in script.entries {
     if entry.first_line <= last < entry.last_line { last = entry.last_line }
   }
 
   for line in last + 1..lines.size {
+    if lines[line].starts_with("#") and script.commented_rounds.has(line) { break }
     text = visible_text(lines[line])
     if text.is_blank() { continue }
     if not text[0].is_space() { break }

@@ -18,7 +18,13 @@ pub data Entry { first_line: Int, last_line: Int, event: Event }
 pub type Fault = mistake(advice: Text) | refused(Refusal)
 pub data Problem { key line: Int, fault: Fault }
 
-pub data Script { currency: Currency, entries: List<Entry> = [], problems: List<Problem> = [] }
+// `commented_rounds` has the lines of the comments that leave out whatever is under them.
+pub data Script {
+  currency: Currency,
+  entries: List<Entry> = [],
+  problems: List<Problem> = [],
+  commented_rounds: List<Int> = [],
+}
 
 // A line that later ones may be indented under. Unless it's a round, they're left out with it, so
 // that they never join an earlier round.
@@ -39,7 +45,7 @@ pub fn read_script(text: Str) -> Script {
   lines = typed.map(line => visible_text(line))
   var reader = Reader { script: Script { currency: first_currency(lines) } }
   for line, words in lines {
-    if words.is_blank() { reader.read_comment(typed[line]) } else { reader.read_line(line, words) }
+    if words.is_blank() { reader.read_comment(line, typed[line]) } else { reader.read_line(line, words) }
   }
 
   reader.script.entries.retain(entry => not reader.refused_rounds.has(entry.first_line))
@@ -91,7 +97,7 @@ fn reads_in(line: Str, currency: Currency) -> Bool {
 fn indent_of(text: Str) -> Int { text.size - text.trim_start().size }
 
 // `typed` has nothing to see before its "#", if it has one.
-fn Reader.read_comment(edit self, typed: Str) {
+fn Reader.read_comment(edit self, line: Int, typed: Str) {
   (margin, some(comment)) = typed.cut('#') else return
 
   // People keep a second valuation just under a round.
@@ -105,6 +111,7 @@ fn Reader.read_comment(edit self, typed: Str) {
   indent = visible_text(margin).size
   @headings.retain(heading => heading.indent < indent)
   @headings.push(Heading { indent, kind: :commented_round })
+  @script.commented_rounds.push(line)
 }
 
 fn Reader.read_line(edit self, line: Int, text: Str) {

@@ -47,3 +47,11 @@ test "the preference sample joins the round that the cursor is in" {
   tab.click("Add preference")
   expect tab.texts(css(".headline dd")).last() == "1.5x"
 }
+
+test "the preference sample joins the cursor's round, and not a commented-out one below it" {
+  tab = open_with([small_story.join("\n"), "# Series A at $40k pre", "  Harbor invests $10k"])
+  tab.click("Show Seed")
+  tab.click("Add preference")
+  expect tab.texts(css(".headline dd")).last() == "1.5x"
+  expect tab.texts(css(".problems li button")) == ["Line 9"]
+}
