@@ -131,6 +131,29 @@ test "a second valuation just under a round is a plain comment" {
   expect story.scenes[1].outcome.company.price == 750_000
 }
 
+test "a mistyped round that mentions a preference takes its investor with it" {
+  round = each(
+    "2027 Series A Preferred at $40m",
+    "2nd round at $40m, 2x preference",
+    "Apex preferred round at $40m",
+    "Senior preferred round at $40m premoney",
+  )
+  story = tell("{start}\n{round}\n  Harbor invests $5m")
+  expect story.scenes.last().map(holders) == seed_alone
+  expect complaints(story) == [
+    "4: End with a valuation, as in “$8m pre-money” or “post-money”.",
+    "5: This is indented under a line that was left out.",
+  ]
+}
+
+test "only a preference that reads in full spares the line under it" {
+  spared = tell("{start}\n2x preference\n  Pool to 20%")
+  expect listed(spared) == [4] and spared.scenes.last().map(holders) == seed_with_pool
+
+  taken = tell("{start}\n11x preference\n  Pool to 20%")
+  expect listed(taken) == [4, 5] and taken.scenes.last().map(holders) == seed_alone
+}
+
 test "a refused event above the founders doesn't make them dilute each other" {
   too_soon = each(
     "Pool to 10%",
