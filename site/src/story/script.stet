@@ -45,7 +45,11 @@ pub fn read_script(text: Str) -> Script {
   lines = typed.map(line => visible_text(line))
   var reader = Reader { script: Script { currency: first_currency(lines) } }
   for line, words in lines {
-    if words.is_blank() { reader.read_comment(line, typed[line]) } else { reader.read_line(line, words) }
+    if words.is_blank() {
+      reader.read_comment(line, typed[line])
+    } else {
+      reader.read_line(line, words)
+    }
   }
 
   reader.script.entries.retain(entry => not reader.refused_rounds.has(entry.first_line))

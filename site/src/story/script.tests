@@ -362,6 +362,8 @@ table Row         | text: Str {
   pool            | "Pool to 10%"
   grant           | "Kim gets 5 options"
   unreadable      | "Series A at $30m"
+  preference      | "2x preference"
+  bad_preference  | "11x preference"
   commented_round | "# Series B at $90m pre"
   comment         | "# Series B at some point"
 }
@@ -369,12 +371,14 @@ table Row         | text: Str {
 type Depth = Int where 0 <= it <= 2
 
 // The lines that others can be under, or that can come between. A commented-out round is one of
-// them, unless it's a second valuation for a round that has no lines yet.
-fn lines_that_count(rows: [(Depth, Row)]) -> List<Int> {
+// them, unless it's a second valuation for a round that has no lines yet. A preference that reads
+// in full isn't, if it was left out.
+fn lines_that_count(rows: [(Depth, Row)], faulty: [Int]) -> List<Int> {
   var lines = List<Int>()
   for line, (_, row) in rows {
     follows_a_round = lines.last() is some(last) and rows[last].1 == :round
     if row == :comment or (row == :commented_round and follows_a_round) { continue }
+    if row == :preference and faulty.has(line) { continue }
     lines.push(line)
   }
 
@@ -385,7 +389,7 @@ fn lines_that_count(rows: [(Depth, Row)]) -> List<Int> {
 // commented-out round or were left out. A round ends whatever is above it.
 fn headings_of(rows: [(Depth, Row)], line: Int, faulty: [Int]) -> List<Int> {
   var headings = List<Int>(), least = rows[line].0
-  for above in lines_that_count(rows[..line]).reversed() {
+  for above in lines_that_count(rows[..line], faulty).reversed() {
     (depth, row) = rows[above]
     if depth < least and (row is :round | :commented_round or faulty.has(above)) {
       headings.push(above)
@@ -398,9 +402,13 @@ fn headings_of(rows: [(Depth, Row)], line: Int, faulty: [Int]) -> List<Int> {
   headings
 }
 
-fn has_term(entry: Entry, line: Int) -> Bool {
-  entry.event is :round(round)
-    and (round.pool?.line == line or round.investments.any(it => it.line == line))
+// A preference doesn't keep its line, so it's taken to be the first that wasn't left out.
+fn has_term(entry: Entry, line: Int, preferences: [Int]) -> Bool {
+  :round(round) = entry.event else return false
+  preference = preferences.first_where(it => it > entry.first_line)
+  round.pool?.line == line
+    or round.investments.any(it => it.line == line)
+    or (round.preference is not none and preference == line)
 }
 
 const commented_advice = "This line’s round is commented out."
@@ -410,8 +418,11 @@ test "however lines are indented, each goes with the one that it's under" (
 ) {
   text = rows.map(((depth, row)) => "{"  ".repeat(depth)}{row.text}").join("\n")
   (script, faulty) = (read_script(text), left_out(text))
+  preferences = List
+    .filled_by(rows.size, line => line)
+    .filter(line => rows[line].1 == :preference and not faulty.has(line))
   for line, (_, row) in rows {
-    joined = script.entries.first_where(entry => has_term(entry, line))?.first_line
+    joined = script.entries.first_where(entry => has_term(entry, line, preferences))?.first_line
     is_event = script.entries.any(entry => entry.first_line == line)
     is_comment = row is :comment | :commented_round
     headings = headings_of(rows, line, faulty)
@@ -447,6 +458,49 @@ test "however a round is commented out, the other rounds are as if it had been e
   expect read_script(text).entries == read_script(without_the_middle).entries
   expect left_out(text) == [3, 4, 5]
   expect advice(text) == List<Text>.filled(3, commented_advice)
+}
+
+table Word       | text: Str {
+  year           | "2027"
+  ordinal        | "2nd"
+  multiple       | "2x"
+  large_multiple | "11x"
+  apex           | "Apex"
+  series         | "Series A"
+  senior         | "senior"
+  participating  | "participating"
+  preferred      | "Preferred"
+  preference     | "preference"
+  at             | "at"
+  amount         | "$40m"
+  pre_money      | "pre-money"
+  misspelled     | "premoney"
+  verb           | "invests"
+}
+
+fn phrase(words: [Word?]) -> Text { words.filter_map(it => it).map(it => it.text).join(" ") }
+
+test "whatever is typed for a round, its lines join no other unless it reads as a preference" (
+  first: Word,
+  rest: [Word?; 5],
+) {
+  middle = "{first.text} {phrase(rest)}"
+  statement = some(read_statement(middle, :dollars)) catch _ { none }
+  if statement is some(:preference(_)) { return }
+
+  text = around(middle)
+  expect read_script(text).entries.filter(entry => entry.first_line is not 2..=5)
+    == read_script(without_the_middle).entries
+  if statement is none { expect left_out(text) == [2, 3, 4, 5] }
+}
+
+test "an unindented line with “at” and an amount isn't told how to write a preference" (
+  before: [Word?; 3],
+  after: [Word?; 3],
+) {
+  amount = each("$40m", "40m", "£40m,", "$40mm", "40 million")
+  line = "{phrase(before)} at {amount} {phrase(after)}".trim()
+  expect not advice("{seed}{line}").any(it => it == preference_advice or it.contains("multiple"))
 }
 
 test "any other comment changes nothing" {
