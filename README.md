@@ -35,8 +35,10 @@ is left out, and the story goes on without it. The preview lists those lines ove
 
 - A readable round starts a round whatever it's indented under, even a line that was left out, and
   ends whatever was above it.
-- A line that can't be read or is out of place takes the lines indented under it with it, unless
-  it's a preference.
+- A line that can't be read or is out of place takes the lines indented under it with it, and they're
+  listed. Only a line that reads in full as a preference spares them. So "2x preference" with no
+  indent is left out alone, but "11x preference" isn't.
+- An unreadable line with "at", an amount and no indent is never told how to write a preference.
 - A round still closes without a line of its own that can't be read.
 - If a line would be a round but for its leading "#" or "##", the lines that are indented further than
   the "#" are left out, and told that their round is commented out. The comment isn't listed, and may
@@ -45,6 +47,9 @@ is left out, and the story goes on without it. The preview lists those lines ove
   a second valuation there. A line that can't be read counts as a first line, but a comment doesn't.
   Other comments change nothing, even a round that's both mistyped and commented out. So the lines
   under any of these do join the round above.
+
+In those rules, an amount is a figure with a currency's sign, a number from 1,000 up such as "40m",
+or the word "thousand", "million" or "billion". A bare number from 1900 to 2099 is taken for a year.
 
 ## Selling the company
 
@@ -82,8 +87,7 @@ Where the ticket was silent:
   in a moment of their own, which the chart draws as a drop for the others.
 - The trillion limit counts every cap's shares, taken or not, and leaves out the pool's.
 - Someone enters the story at their first line that counts, even if that's money that waits.
-- The multiple comes first, and can't be left off. A preference line that's left out takes no other
-  line with it, even one that's indented under it.
+- The multiple comes first, and can't be left off.
 - The pool has a row, with nothing in it. A stake is the usual one, so it counts the pool and not a
   cap's shares. Figures other than payouts are rounded down, so one may be a spare cent short.
 - The margin has a payout in short, such as $4.08m. The download has two more columns if there's a

@@ -136,7 +136,7 @@ fn Reader.read_line(edit self, line: Int, text: Str) {
       },
     })
 
-    // A preference is left out alone. It can't be a mistyped round, so the lines below are safe.
+    // A line that reads as a preference can't be a mistyped round, so the lines below are safe.
     if is_preference_line(text) {
       @headings = above
     } else {

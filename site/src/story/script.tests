@@ -218,12 +218,24 @@ test "a second or misplaced preference is told which it is" {
     == ["A preference belongs to a round. Put it just under one, with an indent."]
 }
 
-test "a preference that's left out takes no other line with it" {
-  faulty = each("2x preference", "11x preference", "  2x preference", "  2x senior")
+test "a preference that's out of place takes no other line with it" {
+  faulty = each("2x preference", "  2x preference")
   text = "{seed}  1.5x preference\nFAULTY\n    Kim invests $1m"
   expect left_out(text.replace("FAULTY", faulty)) == [3]
   expect read_script(text.replace("FAULTY", faulty)).entries
     == read_script(text.replace("FAULTY", "")).entries
+}
+
+test "a preference that can't be read takes the lines under it" {
+  faulty = each("11x preference", "  2x senior")
+  text = "{seed}  1.5x preference\n{faulty}\n    Kim invests $1m"
+  expect left_out(text) == [3, 4]
+  expect read_script(text).entries == read_script("{seed}  1.5x preference").entries
+}
+
+test "a preference is still told how to write one if it's indented, or has no amount" {
+  expect advice(each("{seed}  2x preference at $5m", "{seed}2x preference capped at 3x"))
+    == [preference_advice]
 }
 
 test "a mistyped round that sounds like a preference keeps its lines from the round before" {

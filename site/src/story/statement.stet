@@ -42,7 +42,11 @@ pub fn read_statement(text: Str, currency: Currency, is_under_round: Bool = fals
   typed = text.words().list()
   words = typed.map(word => plain(word))
 
-  if is_meant_as_preference(words) { return :preference(read_preference(words)) }
+  // Such a line is likelier a mistyped round, even if it mentions a preference.
+  may_be_preference = text.starts_with(" ") or not (words.has("at") and words.any(is_amount))
+  if may_be_preference and is_meant_as_preference(words) {
+    return :preference(read_preference(words))
+  }
 
   if words.find_where(is_verb) is some(verb) {
     if verb == 0 {
@@ -51,20 +55,17 @@ pub fn read_statement(text: Str, currency: Currency, is_under_round: Bool = fals
 
     name = typed[..verb].join(" ")
     holder = read_holder(name)
-    if words[verb + 1..].any(is_multiple) and mentions_a_preference(words[verb + 1..]) {
+    rest = words[verb + 1..]
+    if may_be_preference and rest.any(is_multiple) and mentions_a_preference(rest) {
       fail unreadable_preference()
     }
 
-    if words[verb] == "gets" {
-      return read_holding(holder, :gets, words[verb + 1..], currency)
-    }
+    if words[verb] == "gets" { return read_holding(holder, :gets, rest, currency) }
 
-    if share_verbs.has(words[verb]) {
-      return read_holding(holder, :has, words[verb + 1..], currency)
-    }
+    if share_verbs.has(words[verb]) { return read_holding(holder, :has, rest, currency) }
 
     if holder == :pool { fail Mistake { advice: "The option pool can't invest." } }
-    return read_investment(name, words[verb + 1..], currency, is_under_round)
+    return read_investment(name, rest, currency, is_under_round)
   }
 
   if words is [.., "to", target] and names_the_pool(typed[..words.size - 2].join(" ")) {
@@ -81,7 +82,7 @@ pub fn read_statement(text: Str, currency: Currency, is_under_round: Bool = fals
     return :round(typed[..at].join(" "), read_valuation(words[at + 1..], currency))
   }
 
-  if mentions_a_preference(words) { fail unreadable_preference() }
+  if may_be_preference and mentions_a_preference(words) { fail unreadable_preference() }
 
   fail Mistake {
     advice: "Try “Maya has 4m shares”, “Ana invests {currency.symbol}100k at 20% discount”, "
@@ -92,6 +93,19 @@ pub fn read_statement(text: Str, currency: Currency, is_under_round: Bool = fals
 fn is_verb(word: Text) -> Bool { share_verbs.has(word) or money_verbs.has(word) }
 
 fn is_valuation_kind(word: Text) -> Bool { word is "pre" | "pre-money" | "post" | "post-money" }
+
+// Whether a word is meant as money, even if it can't be read. With no sign, a small number or a
+// year is taken for part of a name, as in "Series 2" or "2027 Bridge".
+fn is_amount(word: Text) -> Bool {
+  if Currency.all.any(currency => word.contains(currency.symbol)) {
+    return word.bytes.any(letter => letter.is_digit())
+  }
+
+  if word is "thousand" | "million" | "billion" { return true }
+  read_number(word, 1) is some(number)
+    and number >= 1_000
+    and word.to_int() is not some(1900..=2099)
+}
 
 // A word in lower case, without the punctuation that a sentence would put after it.
 fn plain(word: Str) -> Text {
@@ -233,9 +247,10 @@ fn read_sale(words: [Text], currency: Currency) -> Cents {
   price / cent
 }
 
-// Whether a line is a round's preference, even if it can't be read.
+// Whether a line reads in full as a preference.
 pub fn is_preference_line(text: Str) -> Bool {
-  is_meant_as_preference(text.words().list().map(word => plain(word)))
+  _ = read_preference(text.words().list().map(word => plain(word))) catch _ { return false }
+  true
 }
 
 // Only the start and the words together tell it from "10x Fund invests $1m" or "Senior round $8m".
