@@ -154,6 +154,25 @@ test "only a preference that reads in full spares the line under it" {
   expect listed(taken) == [4, 5] and taken.scenes.last().map(holders) == seed_alone
 }
 
+test "a mistyped investor is left out alone, and the round keeps its pool" {
+  verb = each("invest", "puts in", "invests")
+  story = tell("{start}\n  Harbor {verb} $1m at $8m pre-money\n  Pool to 20%")
+  expect story.scenes.last().map(holders) == seed_with_pool
+  expect story.scenes.map(scene => scene.title()) == ["Founding", "Seed"]
+  expect complaints(story)
+    == ["4: Write a round’s investment as in “Harbor invests $2m”, with nothing after the amount."]
+}
+
+test "the investors and the preference below a mistyped investor are still the round's" {
+  rest = "  Lee invests $1m\n  2x preference\nSell for $5m"
+  story = tell("{start}\n  Harbor invest $1m at $8m pre-money\n{rest}")
+  expect listed(story) == [4]
+  proceeds = story.scenes[2].outcome.proceeds else panic("the third moment is the sale")
+  expect proceeds.preferences_in_cents() == 6_000_000_00
+  expect ["North", "Lee", "Maya"].map(name => proceeds.paid_to(name))
+    == [3_333_333_33, 1_666_666_67, 0]
+}
+
 test "a refused event above the founders doesn't make them dilute each other" {
   too_soon = each(
     "Pool to 10%",
