@@ -376,6 +376,7 @@ table Row         | text: Str {
   unreadable      | "Series A at $30m"
   preference      | "2x preference"
   bad_preference  | "11x preference"
+  bad_investor    | "Lee invest $1m at $8m pre"
   commented_round | "# Series B at $90m pre"
   comment         | "# Series B at some point"
 }
@@ -414,6 +415,18 @@ fn headings_of(rows: [(Depth, Row)], line: Int, faulty: [Int]) -> List<Int> {
   headings
 }
 
+// A mistyped investor reads as a round, unless they're under one, however that was typed.
+fn as_read(typed: [(Depth, Row)], faulty: [Int]) -> List<(Depth, Row)> {
+  var rows: List<(Depth, Row)> = typed
+  for line, (depth, row) in typed {
+    is_under_round = headings_of(rows, line, faulty)
+      .any(above => rows[above].1 is :round | :commented_round | :unreadable)
+    if row == :bad_investor and not is_under_round { rows[line] = (depth, :round) }
+  }
+
+  rows
+}
+
 // A preference doesn't keep its line, so it's taken to be the first that wasn't left out.
 fn has_term(entry: Entry, line: Int, preferences: [Int]) -> Bool {
   :round(round) = entry.event else return false
@@ -426,10 +439,11 @@ fn has_term(entry: Entry, line: Int, preferences: [Int]) -> Bool {
 const commented_advice = "This line’s round is commented out."
 
 test "however lines are indented, each goes with the one that it's under" (
-  rows: [(Depth, Row); 20],
+  typed: [(Depth, Row); 20],
 ) {
-  text = rows.map(((depth, row)) => "{"  ".repeat(depth)}{row.text}").join("\n")
+  text = typed.map(((depth, row)) => "{"  ".repeat(depth)}{row.text}").join("\n")
   (script, faulty) = (read_script(text), left_out(text))
+  rows = as_read(typed, faulty)
   preferences = List
     .filled_by(rows.size, line => line)
     .filter(line => rows[line].1 == :preference and not faulty.has(line))
@@ -515,6 +529,52 @@ test "an unindented line with “at” and an amount isn't told how to write a p
   expect not advice("{seed}{line}").any(it => it == preference_advice or it.contains("multiple"))
 }
 
+const investment_advice =
+  "Write a round’s investment as in “Harbor invests $2m”, with nothing after the amount."
+
+test "whatever is typed around an investor's money and “at”, the round goes on without it" (
+  name: [Word?; 2],
+  ending: [Word?; 2],
+) {
+  amount = each("$1m", "1m", "£5", "(US$1.5mm)", "500,000", "5000", "2 million")
+  line = "Harbor {phrase(name)} {amount} at {each("$8m pre-money", "")} {phrase(ending)}"
+  rest = "  Lee invests $1m\n  Pool to 20%\n  2x preference"
+  expect read_script("{seed}  {line}\n{rest}").entries == read_script("{seed}\n{rest}").entries
+  expect left_out("{seed}  {line}\n{rest}") == [2]
+}
+
+test "an unreadable line with money before “at” is told how to write an investment" {
+  line = each(
+    "Harbor invest $1m at $8m pre-money",
+    "Harbor invests $1m at $8m pre-money",
+    "Harbor gets $1m at $8m pre-money",
+    "Harbor buys 1m shares at $1",
+    "Harbor invests $1m at $8m pre with a 2x preference",
+    "10x Fund puts $1m at $8m, preferred",
+    "Sam at Harbor puts $1m in at $8m post",
+  )
+  expect advice("{seed}  {line}") == [investment_advice]
+  expect advice("{seed}  Lee gets 5,000 options at cost") == [price_advice]
+}
+
+test "commenting out a mistyped investor changes nothing else" {
+  comment = "{each("#  ", "#   ", "#\t", "  # ")}Harbor invest $1m at $8m pre-money"
+  rest = "    Lee invests $1m"
+  expect read_script("{seed}{comment}\n{rest}") == read_script("{seed}\n{rest}")
+}
+
+test "any other readable round starts a round, whatever it's indented under" {
+  (above, round) = each(
+    (seed, "Series 2"),
+    (seed, "2027 Bridge"),
+    (seed, "Ke$ha round"),
+    ("Series A at $30m\n\n", "Bridge"),
+    ("# Series A at $30m pre\n\n", "Bridge"),
+    ("Plan B, not agreed:\n\n", "$2m bridge"),
+  )
+  expect spans("{above}  {round} at $9m pre\n    Kim invests $2m").last() == (2, 3)
+}
+
 test "any other comment changes nothing" {
   comment = each(
     "#",
@@ -526,6 +586,11 @@ test "any other comment changes nothing" {
     "# Later # Series A at $30m pre",
   )
   expect read_script(around(comment)) == read_script(around(""))
+}
+
+test "a round with money in its name can be commented out too" {
+  text = around("{each("#", "# ")}$8m Series A at $30m pre")
+  expect read_script(text).entries == read_script(without_the_middle).entries
 }
 
 test "a line that was left out is still its round's own, so no second valuation follows it" {
