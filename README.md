@@ -33,8 +33,12 @@ tried only in Chromium.
 A round's lines are those indented under it. A line that can't be read, or an event that's refused,
 is left out, and the story goes on without it. The preview lists those lines over its figures.
 
-- A readable round starts a round whatever it's indented under, even a line that was left out, and
-  ends whatever was above it.
+- A line that's indented under a round, and has an amount before its last "at", never starts a round.
+  If it can't be read, it's told how to write an investment, and the round goes on with its other
+  lines. That holds under a commented-out round too, and under an unreadable line that looks like a
+  round, by having no verb and either "at" and an amount, or a word such as "pre-money".
+- Apart from that, a readable round starts a round whatever it's indented under, even a line that was
+  left out or a commented-out round, and ends whatever was above it.
 - A line that can't be read or is out of place takes the lines indented under it with it, and they're
   listed. Only a line that reads in full as a preference spares them. So "2x preference" with no
   indent is left out alone, but "11x preference" isn't.
@@ -50,6 +54,7 @@ is left out, and the story goes on without it. The preview lists those lines ove
 
 In those rules, an amount is a figure with a currency's sign, a number from 1,000 up such as "40m",
 or the word "thousand", "million" or "billion". A bare number from 1900 to 2099 is taken for a year.
+So a round named "Series 1b" can't be indented under another, though "Series 2" and "2027 Bridge" can.
 
 ## Selling the company
 
@@ -229,9 +234,10 @@ REVIEWS.md lists the bugs that have been found in these parts.
   price, the discount is said to apply.
 - Money that buys no whole share changes no figure, and still counts as raised. Where it's 1% or more
   of a line's money, new or converting, the round shows the exact amount under its table.
-- An unreadable investment under a round is told how to write an amount, unless it mentions a cap or
-  a discount, or a preference's multiple. One in the wrong currency, or with no investor's name, is
-  still told just that.
+- A line with "invests" or "lends" that can't be read under a round is told how to give its terms if
+  it mentions a cap or a discount. Otherwise it's told how to write an investment if "at" follows its
+  money, or a preference if it mentions one's multiple, or else an amount. One with a bad amount, in
+  the wrong currency or with no investor's name is still told just that.
 - The first run of lines that give out shares is one moment, the founding. A line that would count a
   holding twice, or take the total past the limit, is left out alone, and doesn't end it. Any other
   event does, even one that's then refused, so that mending it later doesn't regroup the story. A line

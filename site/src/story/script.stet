@@ -6,7 +6,9 @@ import ../rules/event {
 import ../rules/refusal { Refusal }
 import ../rules/units { cent }
 import ./figures { Currency }
-import ./statement { Mistake, Statement, is_preference_line, name_words, read_statement }
+import ./statement {
+  Mistake, Statement, is_meant_as_round, is_preference_line, name_words, read_statement,
+}
 
 // This is how the notepad's field draws a tab.
 const tab_width = 4
@@ -29,7 +31,7 @@ pub data Script {
 // A line that later ones may be indented under. Unless it's a round, they're left out with it, so
 // that they never join an earlier round.
 type Heading { indent: Int, kind: HeadingKind, has_lines: Bool = false }
-type HeadingKind = round | commented_round | left_out
+type HeadingKind = round | commented_round | mistyped_round | other
 
 // `headings` has those that the line being read is under, with the nearest last. A round with
 // an impossible term is in `refused_rounds`, by its first line.
@@ -100,6 +102,11 @@ fn reads_in(line: Str, currency: Currency) -> Bool {
 
 fn indent_of(text: Str) -> Int { text.size - text.trim_start().size }
 
+// Whether a line is under a round, even one that's commented out or mistyped.
+fn Reader.is_under_round(self, text: Str) -> Bool {
+  @headings.any(heading => heading.indent < indent_of(text) and heading.kind != :other)
+}
+
 // `typed` has nothing to see before its "#", if it has one.
 fn Reader.read_comment(edit self, line: Int, typed: Str) {
   (margin, some(comment)) = typed.cut('#') else return
@@ -109,7 +116,7 @@ fn Reader.read_comment(edit self, line: Int, typed: Str) {
 
   // A comment has no say in the story's currency, so it's read in its own.
   text = visible_text(margin + comment.trim_start_chars(comment_marks).trim_prefix(" "))
-  statement = read_statement(text, first_currency([text])) catch _ { return }
+  statement = read_statement(text, first_currency([text]), @is_under_round(text)) catch _ { return }
   if statement is not :round(_, _) { return }
 
   indent = visible_text(margin).size
@@ -124,9 +131,8 @@ fn Reader.read_line(edit self, line: Int, text: Str) {
   @headings.retain(heading => heading.indent < indent)
   for edit heading in @headings { heading.has_lines = true }
 
-  is_under_round = @headings.any(heading => heading.kind == :round)
   is_commented_out = @headings.any(heading => heading.kind == :commented_round)
-  @place(line, indent, read_statement(text, @script.currency, is_under_round)) catch error {
+  @place(line, indent, read_statement(text, @script.currency, @is_under_round(text))) catch error {
     @script.problems.push(Problem {
       line,
       fault: match error {
@@ -140,7 +146,8 @@ fn Reader.read_line(edit self, line: Int, text: Str) {
     if is_preference_line(text) {
       @headings = above
     } else {
-      @headings.push(Heading { indent, kind: :left_out })
+      kind: HeadingKind = if is_meant_as_round(text) { :mistyped_round } else { :other }
+      @headings.push(Heading { indent, kind })
     }
   }
 }

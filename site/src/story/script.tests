@@ -149,6 +149,10 @@ fn advice(text: Str) -> List<Text> {
 }
 
 const amount_advice = "Write an amount such as $5,000, $250k or $1.5m."
+
+const investment_advice =
+  "Write a round’s investment as in “Harbor invests $2m”, with nothing after the amount."
+
 const terms_advice = "Give the terms as in “at $5m cap or 20% discount”."
 
 table Filler | text: Str {
@@ -165,9 +169,11 @@ test "a round's investor isn't told to give terms that they didn't mention" (
   first: Filler,
   rest: [Filler?; 3],
 ) {
-  words = ([first] + rest.filter_map(it => it)).map(it => it.text).join(" ")
+  fillers = [first] + rest.filter_map(it => it)
+  words = fillers.map(it => it.text).join(" ")
   line = "{each("Harbor", "Discount Cap")} {each("invests", "lends")} $1 {words}"
-  expect advice("{seed}  {line}") == [amount_advice]
+  expect advice("{seed}  {line}")
+    == [if fillers.has(:at) { investment_advice } else { amount_advice }]
   expect advice("{seed}{line}") == [terms_advice]
 }
 
@@ -528,9 +534,6 @@ test "an unindented line with “at” and an amount isn't told how to write a p
   line = "{phrase(before)} at {amount} {phrase(after)}".trim()
   expect not advice("{seed}{line}").any(it => it == preference_advice or it.contains("multiple"))
 }
-
-const investment_advice =
-  "Write a round’s investment as in “Harbor invests $2m”, with nothing after the amount."
 
 test "whatever is typed around an investor's money and “at”, the round goes on without it" (
   name: [Word?; 2],

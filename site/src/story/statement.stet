@@ -40,10 +40,16 @@ const not_letters = ascii_set_where(letter => letter is not 'a'..='z')
 // `text` has no comment, and isn't blank.
 pub fn read_statement(text: Str, currency: Currency, is_under_round: Bool = false) -> Statement {
   typed = text.words().list()
-  words = typed.map(word => plain(word))
+  words = plain_words(text)
 
-  // Such a line is likelier a mistyped round, even if it mentions a preference.
-  may_be_preference = text.starts_with(" ") or not (words.has("at") and words.any(is_amount))
+  // Without its verb, an investment at a valuation would read as another round.
+  is_investment = is_under_round and is_meant_as_investment(words)
+  if is_investment and not words.any(word => money_verbs.has(word)) {
+    fail unreadable_investment(currency)
+  }
+
+  // An investment or a mistyped round may well mention a preference.
+  may_be_preference = not is_investment and (text.starts_with(" ") or not has_at_and_amount(words))
   if may_be_preference and is_meant_as_preference(words) {
     return :preference(read_preference(words))
   }
@@ -94,6 +100,22 @@ fn is_verb(word: Text) -> Bool { share_verbs.has(word) or money_verbs.has(word) 
 
 fn is_valuation_kind(word: Text) -> Bool { word is "pre" | "pre-money" | "post" | "post-money" }
 
+// Whether a line that was left out looks like a round.
+pub fn is_meant_as_round(text: Str) -> Bool {
+  words = plain_words(text)
+  not words.any(is_verb) and (has_at_and_amount(words) or words.any(is_valuation_kind))
+}
+
+fn has_at_and_amount(words: [Text]) -> Bool { words.has("at") and words.any(is_amount) }
+
+// It has money before its "at", and not a count, as in "Lee gets 5,000 options at $1".
+fn is_meant_as_investment(words: [Text]) -> Bool {
+  at = words.find_last_where(word => word == "at") else return false
+  is_holding = words.any(word => share_verbs.has(word))
+    and words.any(word => word is "shares" | "share" | "options" | "option")
+  words[..at].any(is_amount) and not is_holding
+}
+
 // Whether a word is meant as money, even if it can't be read. With no sign, a small number or a
 // year is taken for part of a name, as in "Series 2" or "2027 Bridge".
 fn is_amount(word: Text) -> Bool {
@@ -106,6 +128,8 @@ fn is_amount(word: Text) -> Bool {
     and number >= 1_000
     and word.to_int() is not some(1900..=2099)
 }
+
+fn plain_words(text: Str) -> List<Text> { text.words().list().map(word => plain(word)) }
 
 // A word in lower case, without the punctuation that a sentence would put after it.
 fn plain(word: Str) -> Text {
@@ -189,12 +213,21 @@ fn read_investment(
 
   amount = read_money(words.first() else "", currency)
   terms = read_terms(amount, words[1..], currency) catch Mistake(mistake) {
-    // A round takes no terms, so the rest is likely part of the amount, as in "$1 million".
-    if is_under_round and not mentions_a_term(words) { fail unreadable_amount(currency) }
-    fail mistake
+    if not is_under_round or mentions_a_term(words) { fail mistake }
+
+    // A round takes no terms, so the rest is likely a valuation, or else part of the amount, as in
+    // "$1 million".
+    fail if words.has("at") { unreadable_investment(currency) } else { unreadable_amount(currency) }
   }
 
   :early(investor, terms)
+}
+
+fn unreadable_investment(currency: Currency) -> Mistake {
+  Mistake {
+    advice: "Write a round’s investment as in “Harbor invests {currency.symbol}2m”, "
+      + "with nothing after the amount.",
+  }
 }
 
 fn mentions_a_term(words: [Text]) -> Bool {
@@ -249,7 +282,7 @@ fn read_sale(words: [Text], currency: Currency) -> Cents {
 
 // Whether a line reads in full as a preference.
 pub fn is_preference_line(text: Str) -> Bool {
-  _ = read_preference(text.words().list().map(word => plain(word))) catch _ { return false }
+  _ = read_preference(plain_words(text)) catch _ { return false }
   true
 }
 
