@@ -44,3 +44,32 @@ test "ten rows to a page, chosen on a long table, hide nobody in a shorter one" 
   paste_over(tab, founders[..11])
   expect reachable(tab, ".ownership") == List.filled_by(11, i => "P{i + 1} 1,000 9.09% +9.09 —")
 }
+
+// A story whose last moment has `count` rows in the table. There are few payouts beside the grants.
+fn story_for(table: Str, count: Int) -> List<Text> {
+  holders = List.filled_by(count, i => "P{i} has 1 share")
+  match table {
+    ".ownership" => holders
+    ".payouts" => holders + ["Sell for $1m"]
+    else =>
+      List.filled_by(count, _ => "Pool gets 1 option\nLee gets 1 option at $1") + ["Sell for $1m"]
+  }
+}
+
+test "whatever was chosen before, a table shows every row, or counts them and leads to them all" {
+  set_time_limit(120s)
+  table = each(".ownership", ".payouts", ".grants")
+  page_size = each(10, 25, 50)
+  tab = open_with([story_for(table, 51).join("\n")])
+  tab.type("Rows per page", "{page_size}")
+  tab.click("Page 2")
+
+  // Each table is left on its last page, which the next may not have.
+  for count in [51, 50, 26, 25, 11, 10, 1, 11] {
+    paste_over(tab, story_for(table, count))
+    shown = tab.count(css("{table} tbody tr:has(.swatch)"))
+    expect shown == count or tab.has_text(css(table), " of {count}")
+    rows = reachable(tab, table)
+    expect rows.size == count and Set.of(rows).size == count
+  }
+}
