@@ -254,6 +254,9 @@ REVIEWS.md lists the bugs that have been found in these parts.
 - The limits are a trillion shares, a trillion in money, and a least price of 0.0001. Prices keep six
   places even there, where rounding can turn 50% into 50.23%. A round is refused if a cap or a
   discount would convert below that price, since six places can't quote it fairly.
+- The tables of ownership, payouts and priced grants each show every row, or say how many there are
+  and have buttons for their other pages. A page has 25 rows unless another size is chosen, which
+  lasts while that table is on show. A table of up to 25 rows that fits on its page has no buttons.
 - A link that has lost the end of its story isn't opened. If the story can't be saved, the browser
   asks before the tab is closed.
 - There's no interest, vesting or anti-dilution.

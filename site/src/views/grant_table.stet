@@ -3,8 +3,7 @@ import extra/data_table { column }
 import ../notepad
 import ../rules/sale { Proceeds }
 import ./holder { HolderName }
-
-const rows_on_a_page = data_table.Query {}.page_size
+import ./pages { Pages }
 
 pub view GrantTable(proceeds: Proceeds) {
   live rows = proceeds.exercises()
@@ -47,6 +46,6 @@ pub view GrantTable(proceeds: Proceeds) {
         }
       }
     </data_table.Table>
-    if @rows.size > rows_on_a_page { <data_table.Footer table={@table}/> }
+    <Pages table={@table}/>
   </div>
 }

@@ -6,8 +6,7 @@ import ../story/figures
 import ../story/ownership { Holding, holdings_at }
 import ../story/story { Scene }
 import ./holder { HolderName }
-
-const rows_on_a_page = data_table.Query {}.page_size
+import ./pages { Pages }
 
 pub view OwnershipTable(scene: Scene) {
   live rows = if notepad.told.scenes.is_empty() {
@@ -37,7 +36,7 @@ pub view OwnershipTable(scene: Scene) {
         }
       }
     </data_table.Table>
-    if @rows.size > rows_on_a_page { <data_table.Footer table={@table}/> }
+    <Pages table={@table}/>
     <p class="total">
       <strong>"{figures.shares(scene.table().issued)} in all"</strong>
       <span class="muted">", counting options and the pool"</span>

@@ -5,8 +5,7 @@ import ../rules/sale { Proceeds }
 import ../story/figures
 import ../story/payouts { payout_rows }
 import ./holder { HolderName }
-
-const rows_on_a_page = data_table.Query {}.page_size
+import ./pages { Pages }
 
 pub view PayoutTable(proceeds: Proceeds, holdings: CapTable) {
   live rows = payout_rows(proceeds, holdings)
@@ -33,7 +32,7 @@ pub view PayoutTable(proceeds: Proceeds, holdings: CapTable) {
         }
       }
     </data_table.Table>
-    if @rows.size > rows_on_a_page { <data_table.Footer table={@table}/> }
+    <Pages table={@table}/>
     <p class="muted">"Payouts are after any exercise costs. Debts, fees and tax are left out."</p>
   </div>
 }

@@ -52,7 +52,7 @@ fn story_for(table: Str, count: Int) -> List<Text> {
     ".ownership" => holders
     ".payouts" => holders + ["Sell for $1m"]
     else =>
-      List.filled_by(count, _ => "Pool gets 1 option\nLee gets 1 option at $1") + ["Sell for $1m"]
+      List.filled_by(count, _ => "Pool gets 1 share\nLee gets 1 option at $1") + ["Sell for $1m"]
   }
 }
 
