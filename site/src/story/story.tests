@@ -173,6 +173,31 @@ test "the investors and the preference below a mistyped investor are still the r
     == [3_333_333_33, 1_666_666_67, 0]
 }
 
+// A $10m sale after `name` is given a fifth of the shares.
+fn sale_with(name: Str) -> Story {
+  tell("Maya has 8m shares\n{name} has 2m shares\nSell for $10m")
+}
+
+fn paid(story: Story) -> List<(Text, Int)> {
+  proceeds = story.scenes.last()?.outcome.proceeds else panic("the last moment is a sale")
+  proceeds.payouts.map(it => (it.holder, it.cents))
+}
+
+test "an ESOP or an equity pool is the pool, and isn't paid in a sale" {
+  story = sale_with(each("ESOP", "Equity pool"))
+  expect paid(story) == [("Maya", 10_000_000_00)]
+  expect story.scenes.last().map(holders) == ["Maya 8000000", "Option pool 2000000"]
+  expect story.problems.is_empty()
+}
+
+test "an unfamiliar name for the pool is left out, but Tim Pool is paid" {
+  story = sale_with(each("Option pool (unallocated)", "Option pool:", "2027 ESOP"))
+  expect paid(story) == [("Maya", 10_000_000_00)]
+  expect story.scenes.last().map(holders) == ["Maya 8000000"]
+  expect complaints(story) == ["2: There’s one pool, so call it just “Option pool”."]
+  expect paid(sale_with("Tim Pool")) == [("Maya", 8_000_000_00), ("Tim Pool", 2_000_000_00)]
+}
+
 test "a refused event above the founders doesn't make them dilute each other" {
   too_soon = each(
     "Pool to 10%",
