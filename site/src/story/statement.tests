@@ -27,6 +27,73 @@ test "whatever comes before “option pool”, its shares never go to a person" 
   expect statement == :shares(:pool, :has, 5)
 }
 
+table Gap    | text: Str {
+  space      | " "
+  hyphen     | "-"
+  dash       | " — "
+  colon      | ": "
+  open       | " ("
+  close      | ") "
+  quote      | "”"
+  apostrophe | "’"
+  slash      | "/"
+  stop       | "."
+  underscore | "_"
+}
+
+table Extra | text: Str {
+  nothing   | ""
+  the       | "The"
+  year      | "2027"
+  company   | "Zoë"
+  state     | "unallocated"
+}
+
+test "however a name with “ESOP” or “option pool” is dressed, it's the pool or is told to be" (
+  extras: [Extra; 2],
+  gaps: [Gap; 3],
+) {
+  core = each("ESOP", "eSoP", "Option{gaps[1].text}pool", "OPTIONS{gaps[1].text}Pool")
+  name = "{extras[0].text}{gaps[0].text}{core}{gaps[2].text}{extras[1].text}"
+  statement = line("{name} {each("has 5 shares", "gets 5 options")}") catch error {
+    expect error is Mistake(mistake) and mistake.advice.contains("“Option pool”")
+    return
+  }
+
+  expect statement is :shares(:pool, _, 5)
+}
+
+test "punctuation within the word “ESOP” doesn't make it a person" {
+  expect line("{each("E.S.O.P.", "2027 E-S-O-P", "ESOP2027")} has 5 shares") fails Mistake { .. }
+}
+
+fn reading(text: Str) -> Text {
+  "{line(text)}" catch error { "{error}" }
+}
+
+test "“ESOP” and “Equity pool” work wherever “Pool” does" {
+  sentence = each(
+    "N has 5 shares",
+    "The N, gets 5 options",
+    "Employee N. holds 5 shares",
+    "N gets 5 options at $1",
+    "N to 10%",
+    "N to 100%",
+    "N invests $1m",
+  )
+  expect reading(sentence.replace("N", each("ESOP", "esop", "Equity pool")))
+    == reading(sentence.replace("N", "Pool"))
+}
+
+test "a name that's only like the pool's is a person's" {
+  name = each("Tim Pool", "Aesop", "Esopé", "E. Sop", "Adoption pool", "Option Poole", "Equity")
+  expect line("{name} has 5 shares") == :shares(:person(name), :has, 5)
+}
+
+test "an investor may have “ESOP” in their name" {
+  expect line("ESOP Partners invests $1m") == :invests("ESOP Partners", million)
+}
+
 test "an early investment's terms may come in either order" {
   terms = each("at $5m cap or 20% discount", "with a 20% discount, and a 5m cap")
   expect line("Ana invests $1m {terms}")
