@@ -248,8 +248,13 @@ REVIEWS.md lists the bugs that have been found in these parts.
   thousands, and a figure that seems to be the other way round, such as 500.000 or 0,250m, isn't read.
 - Names that differ only in capitals, or in commas or full stops at the ends of words, are one holder,
   who goes by the first spelling. So "Acme Inc" is "Acme, Inc.", but "JP" isn't "J.P."
-- The pool goes by names such as "Pool" and "Stock option pool". An unfamiliar name that ends in
-  "option pool" is left out, and any other, such as "Tim Pool" or plain "ESOP", is a person's.
+- The pool's names end in "pool" or "ESOP", and have no words but those and "the", "staff",
+  "employee", "equity", "stock", "share", "option" and "options". So "Pool", "ESOP" and "Equity pool"
+  all work alike, and none is paid in a sale.
+- A line that gives shares or options to any other name with "ESOP" or "option pool" among its words,
+  whatever their capitals or punctuation, is left out and told to say "Option pool". Such a name may
+  still invest, unless it ends in "option pool". Any other name is a person's, and is paid in a sale.
+  That's "Tim Pool", but also "Pool:" and "Equity pool (unallocated)".
 - A drop is divided in proportion to the new shares that each line caused.
 - The limits are a trillion shares, a trillion in money, and a least price of 0.0001. Prices keep six
   places even there, where rounding can turn 50% into 50.23%. A round is refused if a cap or a

@@ -43,6 +43,7 @@ test "the help opens and closes" {
   expect tab.has_text(css("dialog"), "a sale leaves out debts, fees and tax")
   expect tab.is_visible("Exercise prices")
   expect tab.has_text(css("dialog"), "To see the company without a round, put # before it.")
+  expect tab.has_text(css("dialog"), "“Equity pool” and “ESOP” all mean the one pool")
   tab.click("Done")
   expect not tab.is_visible("Rounding")
 }

@@ -27,7 +27,7 @@ const share_verbs = ["has", "holds", "owns", "gets"]
 const money_verbs = ["invests", "lends"]
 
 const pool_words = [
-  "the", "staff", "employee", "esop", "stock", "share", "option", "options", "pool",
+  "the", "staff", "employee", "esop", "equity", "stock", "share", "option", "options", "pool",
 ]
 
 const joining_words = ["early", "at", "on", "with", "a", "an", "or", "and", "safe"]
@@ -66,9 +66,10 @@ pub fn read_statement(text: Str, currency: Currency, is_under_round: Bool = fals
       fail unreadable_preference()
     }
 
-    if words[verb] == "gets" { return read_holding(holder, :gets, rest, currency) }
-
-    if share_verbs.has(words[verb]) { return read_holding(holder, :has, rest, currency) }
+    if share_verbs.has(words[verb]) {
+      if holder != :pool and mentions_the_pool(name) { fail unfamiliar_pool() }
+      return read_holding(holder, if words[verb] == "gets" { :gets } else { :has }, rest, currency)
+    }
 
     if holder == :pool { fail Mistake { advice: "The option pool can't invest." } }
     return read_investment(name, rest, currency, is_under_round)
@@ -145,16 +146,31 @@ pub fn name_words(name: Str) -> List<Text> {
 
 fn names_the_pool(name: Str) -> Bool {
   words = name_words(name)
-  words.last() == "pool" and words.all(word => pool_words.has(word))
+  words.last() is some("pool" | "esop") and words.all(word => pool_words.has(word))
 }
 
 fn read_holder(name: Str) -> Holder {
   if names_the_pool(name) { return :pool }
-  if name_words(name) is [.., "option" | "options", "pool"] {
-    fail Mistake { advice: "There’s one pool, so call it just “Option pool”." }
-  }
-
+  if name_words(name) is [.., "option" | "options", "pool"] { fail unfamiliar_pool() }
   :person(name)
+}
+
+// Whether a name has "ESOP" or "option pool" among its words, however they're punctuated.
+fn mentions_the_pool(name: Str) -> Bool {
+  key = unicode.name_key(name)
+  spaced = " {runs_of_letters(key).join(" ")} "
+  [" esop ", " option pool ", " options pool "].any(words => spaced.contains(words))
+    or key.words().list().any(word => runs_of_letters(word).join("") == "esop")
+}
+
+fn runs_of_letters(text: Str) -> List<Str> {
+  unicode
+    .split_where(text, letter => not unicode.is_letter(letter))
+    .filter(run => not run.is_empty())
+}
+
+fn unfamiliar_pool() -> Mistake {
+  Mistake { advice: "There’s one pool, so call it just “Option pool”." }
 }
 
 fn read_holding(holder: Holder, verb: Verb, words: [Text], currency: Currency) -> Statement {

@@ -27,6 +27,11 @@ test "whatever comes before “option pool”, its shares never go to a person" 
   expect statement == :shares(:pool, :has, 5)
 }
 
+// What a line is read as, or why it can't be.
+fn reading(text: Str) -> Text {
+  "{line(text)}" catch error { "{error}" }
+}
+
 table Gap    | text: Str {
   space      | " "
   hyphen     | "-"
@@ -55,20 +60,13 @@ test "however a name with “ESOP” or “option pool” is dressed, it's the p
 ) {
   core = each("ESOP", "eSoP", "Option{gaps[1].text}pool", "OPTIONS{gaps[1].text}Pool")
   name = "{extras[0].text}{gaps[0].text}{core}{gaps[2].text}{extras[1].text}"
-  statement = line("{name} {each("has 5 shares", "gets 5 options")}") catch error {
-    expect error is Mistake(mistake) and mistake.advice.contains("“Option pool”")
-    return
-  }
-
-  expect statement is :shares(:pool, _, 5)
+  rest = each("has 5 shares", "gets 5 options")
+  answer = reading("{name} {rest}")
+  expect answer == reading("Pool {rest}") or answer.contains("call it just “Option pool”")
 }
 
 test "punctuation within the word “ESOP” doesn't make it a person" {
   expect line("{each("E.S.O.P.", "2027 E-S-O-P", "ESOP2027")} has 5 shares") fails Mistake { .. }
-}
-
-fn reading(text: Str) -> Text {
-  "{line(text)}" catch error { "{error}" }
 }
 
 test "“ESOP” and “Equity pool” work wherever “Pool” does" {

@@ -20,6 +20,11 @@ pub view Help(on.close) {
       "if they already hold shares or options. Write “gets” to issue more. That goes for the pool too."
       " Names that differ only in capitals, or in commas and full stops after words, are one holder."
     </p>
+    <p>
+      "“Pool”, “Option pool”, “Equity pool” and “ESOP” all mean the one pool. A line that gives "
+      "shares or options to a name such as “2027 ESOP” or “Option pool (unallocated)” is left out, "
+      "so write “Option pool” there."
+    </p>
     <h3>"Rounds"</h3>
     <p>
       "A pre-money valuation leaves out the round’s new money, and a post-money one includes it. "

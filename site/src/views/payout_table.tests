@@ -45,6 +45,11 @@ test "waiting investors and the pool have rows, and the preferences count a disc
   expect tab.count(css(".waiting")) == 1
 }
 
+test "an ESOP has the pool's row, with nothing in it" {
+  tab = open_with(["Maya has 8m shares", "ESOP has 2m shares", "Sell for $10m"])
+  expect rows(tab) == ["Maya $10,000,000.00 100.00% 80.00%", "Option pool $0.00 0.00% 20.00%"]
+}
+
 test "the opening story's sale has one row for each holder, and fits a phone" {
   tab = open_with([Example.lumen.text, "Sell for $40m"])
   expect tab.texts(css(".headline dd")) == ["$40,000,000.00", "$0.816407", "$32,200,000.00"]
