@@ -104,18 +104,21 @@ fn indent_of(text: Str) -> Int { text.size - text.trim_start().size }
 
 // Whether a line is under a round, even one that's commented out or mistyped.
 fn Reader.is_under_round(self, text: Str) -> Bool {
-  @headings.any(heading => heading.indent < indent_of(text) and heading.kind != :other)
+  indent = indent_of(text)
+  @headings.any(heading => heading.indent < indent and heading.kind != :other)
 }
 
-// `typed` has nothing to see before its "#", if it has one.
+// Looks for a round that's commented out. `typed` has nothing to see before its "#", if it has one.
 fn Reader.read_comment(edit self, line: Int, typed: Str) {
   (margin, some(comment)) = typed.cut('#') else return
 
   // People keep a second valuation just under a round.
   if @headings.any(heading => heading.kind == :round and not heading.has_lines) { return }
 
-  // A comment has no say in the story's currency, so it's read in its own.
+  // One space goes with the "#", and any more are the line's own indent.
   text = visible_text(margin + comment.trim_start_chars(comment_marks).trim_prefix(" "))
+
+  // A comment has no say in the story's currency, so it's read in its own.
   statement = read_statement(text, first_currency([text]), @is_under_round(text)) catch _ { return }
   if statement is not :round(_, _) { return }
 

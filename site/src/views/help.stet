@@ -9,6 +9,7 @@ pub view Help(on.close) {
       "and preference under it. Numbers may end in k, m or b, money may be in $, £ or €, and # "
       "begins a comment. Tab indents, so press Escape first to tab out of the notepad."
     </p>
+    <h3>"Leaving out a round"</h3>
     <p>
       "To see the company without a round, put # before it. The lines indented under it are then "
       "left out too. Just under a round that has no lines yet, it’s only a comment, so you can keep "
@@ -20,6 +21,7 @@ pub view Help(on.close) {
       "if they already hold shares or options. Write “gets” to issue more. That goes for the pool too."
       " Names that differ only in capitals, or in commas and full stops after words, are one holder."
     </p>
+    <h3>"The pool"</h3>
     <p>
       "“Pool”, “Option pool”, “Equity pool” and “ESOP” all mean the one pool. A line that gives "
       "shares or options to a name such as “2027 ESOP” or “Option pool (unallocated)” is left out, "
