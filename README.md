@@ -199,12 +199,13 @@ These are **only tested**:
 
 - Reading the notepad. Generated terms are typed out and read back.
 - Which lines make up a round or the founding, which are left out as unreadable, and the story's
-  currency. So a line can still change how others are read, even if it's a sale, is refused or only
-  adds an exercise price.
+  currency. So a line can still change how others are read, even if it's a sale or a comment, is
+  refused or only adds an exercise price. Generated stories, with mistyped and commented-out rounds
+  at any indent, agree with a model of which line goes with which.
 - The refusals that are made while reading: a 100% pool or discount, an investment as large as its
   cap, and a figure that's past the limit. A round is refused whole if its pool is 100%, or if one
   investor's money is past the limit.
-- Which spellings of a name are one holder, and which verbs mean "has".
+- Which spellings of a name are one holder, which names are the pool's, and which verbs mean "has".
 - That a round agrees with a model that goes round the circular sum as a spreadsheet would.
 - That a sale's holders are listed in the order that they entered the story, which settles a tie for
   a cent.
@@ -216,9 +217,9 @@ These are **only tested**:
   claims share with the code.
 - That extreme figures don't overflow or panic. Arithmetic that the compiler couldn't prove safe is
   **checked at run time**, so it would stop, and not give a wrong figure.
-- Everything that the page draws, saves and shares, including the margin, the chart and whether a
-  table shows every row that it's given. That a story outlasts a killed browser was tried by hand,
-  and a test only checks where it's kept.
+- Everything that the page draws, saves and shares, including the margin, the chart and whether
+  every row that a table is given can be reached. That a story outlasts a killed browser was tried by
+  hand, and a test only checks where it's kept.
 
 REVIEWS.md lists the bugs that have been found in these parts.
 

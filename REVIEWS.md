@@ -1,5 +1,8 @@
 # Reviews
 
+Of the bugs below, 4 and 6 are open. 1, 2 and 5 are fixed, and the owner kept 3 as it is. README.md
+has today's rules, including those for a commented-out round and a pool by another name.
+
 ## 2027-01-08, of 5152a9a
 
 I read the code and its claims, and drove the built page in Chromium. On 3,288 generated stories, the
