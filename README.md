@@ -50,7 +50,7 @@ is left out, and the story goes on without it. The preview lists those lines ove
 - It stays a plain comment if the round above is still waiting for its first line, since people keep
   a second valuation there. A line that can't be read counts as a first line, but a comment doesn't.
   Other comments change nothing, even a round that's both mistyped and commented out. So the lines
-  under any of these do join the round above.
+  under any of these do join the round above, if there is one.
 
 In those rules, an amount is a figure with a currency's sign, a number from 1,000 up such as "40m",
 or the word "thousand", "million" or "billion". A bare number from 1900 to 2099 is taken for a year.

@@ -542,8 +542,18 @@ test "whatever is typed around an investor's money and “at”, the round goes 
   amount = each("$1m", "1m", "£5", "(US$1.5mm)", "500,000", "5000", "2 million")
   line = "Harbor {phrase(name)} {amount} at {each("$8m pre-money", "")} {phrase(ending)}"
   rest = "  Lee invests $1m\n  Pool to 20%\n  2x preference"
-  expect read_script("{seed}  {line}\n{rest}").entries == read_script("{seed}\n{rest}").entries
-  expect left_out("{seed}  {line}\n{rest}") == [2]
+  text = "{seed}  {line}\n{rest}"
+
+  // One that ends in "invests $40m" or "invests 2027" can be read, with the rest as a name.
+  is_readable = ending is [some(:verb), some(:amount | :year)] and not name.has(:verb)
+  expect spans(text) == [(0, 5)]
+  expect left_out(text) == if is_readable { [] } else { [2] }
+  expect is_readable or read_script(text).entries == read_script("{seed}\n{rest}").entries
+}
+
+test "an investor with money and “at” in their name is still read" {
+  text = "{seed}  Harbor $1m at $8m pre-money invests $40m"
+  expect spans(text) == [(0, 2)] and left_out(text).is_empty()
 }
 
 test "an unreadable line with money before “at” is told how to write an investment" {
