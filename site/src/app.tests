@@ -17,6 +17,39 @@ test "the page opens on the example's seed round" {
   expect tab.texts(css(".total strong")) == ["14,016,394 shares in all"]
 }
 
+test "the story in README.md gives the figures that are quoted there" {
+  tab = open_with([
+    "Maya has 5,000,000 shares",
+    "Tom has 3,500,000 shares\n",
+    "Ana invests $500k at $5m cap or 20% discount\n",
+    "Seed at $10m pre-money",
+    "  Northwind invests $2.5m",
+    "  Pool to 10%\n",
+    "Priya gets 600,000 options at $0.25\n",
+    "Sell for $40m",
+  ])
+  expect tab.count(css(".problems li")) == 0
+  expect tab.texts(css(".headline dd"))[1] == "$3.150784"
+  expect tab.texts(css(".payouts tbody tr:has(.swatch)")) == [
+    "Maya $15,753,922.71 39.38% 37.06%",
+    "Tom $11,027,745.89 27.57% 25.94%",
+    "Northwind $8,502,121.12 21.26% 20.00%",
+    "Ana $2,975,739.56 7.44% 7.00%",
+    "Priya $1,740,470.72 4.35% 4.45%",
+    "Option pool $0.00 0.00% 5.55%",
+  ]
+
+  tab.click("Show Seed")
+  expect tab.texts(css(".headline dd"))[0] == "$0.92647"
+  expect holdings(tab) == [
+    "Maya 5,000,000 37.06% −21.76 $4.63m",
+    "Tom 3,500,000 25.94% −15.24 $3.24m",
+    "Northwind 2,698,414 20.00% +20.00 $2.5m",
+    "Option pool 1,349,207 10.00% +10.00 $1.25m",
+    "Ana 944,444 7.00% +7.00 $875k",
+  ]
+}
+
 test "the cursor chooses the moment, even after letters that take several bytes" {
   tab = open_with(["Zoë 🌱🌱🌱 has 800 shares", "Seed at £8k pre", "  Fund invests £2k"])
   expect holdings(tab) == ["Zoë 🌱🌱🌱 800 80.00% −20.00 £8k", "Fund 200 20.00% +20.00 £2k"]

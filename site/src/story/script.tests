@@ -244,6 +244,14 @@ test "a preference is still told how to write one if it's indented, or has no am
     == [preference_advice]
 }
 
+test "advice on a preference comes before any other, unless the name is missing or a second pool's" {
+  line = each("2027 ESOP gets", "Pool invests", "Ana invests $2000b", "Ana invests £1m")
+  expect advice("{seed}{line} 2x preference") == [preference_advice]
+  expect advice("{seed}Bonus option pool gets 2x preference")
+    == ["There’s one pool, so call it just “Option pool”."]
+  expect advice("{seed}gets 2x preference") == ["Begin with a name, as in “Maya has 4m shares”."]
+}
+
 test "a mistyped round that sounds like a preference keeps its lines from the round before" {
   round = each("Series A, 2x preference", "Senior round $8m", "2nd round at $8m pre, 2x preference")
   expect left_out("{seed}{round}\n  Harbor invests $8m") == [2, 3]

@@ -483,3 +483,66 @@ test "a round closes only if all that was typed under it leaves something over" 
 test "any text can be told" (text: Text) {
   expect tell(text).problems.all(problem => problem.line < text.lines().size)
 }
+
+test "an indented round ends a commented-out one, and the lines after it count again" {
+  story = tell("""
+    {start}
+    # Series A at $40m pre-money
+      Harbor invests $10m
+      Bridge at $15m pre-money
+        Lee invests $5m
+      Tom gets 1m shares
+    """)
+  expect listed(story) == [5]
+  expect story.scenes.filter_map(scene => scene.outcome.closing?.price) == [1_000_000, 1_500_000]
+  expect story.scenes.last().map(holders)
+    == ["Maya 8000000", "North 2000000", "Lee 3333333", "Tom 1000000"]
+  expect last_table(story).stake(:person("Maya")) == 55_81
+}
+
+test "an indented round with an amount in its name is taken for a mistyped investor" {
+  story = tell("{start}\n  Series 1b at $40m pre-money\n    Harbor invests $10m\n  Pool to 20%")
+  expect complaints(story) == [
+    "4: Write a round’s investment as in “Harbor invests $2m”, with nothing after the amount.",
+    "5: This is indented under a line that was left out.",
+  ]
+  expect story.scenes[1].outcome.company.price == 750_000
+  expect story.scenes.last().map(holders) == seed_with_pool
+}
+
+test "a line with “at” and an amount is taken for a round, unless it's indented" {
+  story = tell("""
+    {start}
+    Plan B:
+      2x preference at $5m
+    2x preference at $5m
+    Harbor invest $1m at $8m pre-money
+    """)
+  expect listed(story) == [4, 5, 6, 7]
+  expect complaints(story)[1..] == [
+    "5: Write a round’s preference as in “1.5x preference” or "
+      + "“2x senior participating preference”, with nothing else on its line.",
+    "6: End with a valuation, as in “$8m pre-money” or “post-money”.",
+    "7: Indent an investor under this round, as in “Harbor invests $2m”.",
+  ]
+  expect last_table(story).stake(:person("Maya")) == 80_00
+}
+
+test "a name that mentions the pool may invest but not be given shares, and “Pool:” is a person" {
+  story = tell("""
+    {start}
+      ESOP Partners invests $2m
+    ESOP Partners gets 1m shares
+    Bonus option pool invests $1m early
+    Pool: has 4m shares
+    Sell for $32m
+    """)
+  expect complaints(story) == [
+    "5: There’s one pool, so call it just “Option pool”.",
+    "6: There’s one pool, so call it just “Option pool”.",
+  ]
+  expect paid(story) == [
+    ("Maya", 16_000_000_00), ("North", 4_000_000_00), ("ESOP Partners", 4_000_000_00),
+    ("Pool:", 8_000_000_00),
+  ]
+}

@@ -50,6 +50,31 @@ test "the payouts and the margin are after costs, and free options aren't listed
   expect tab.count(css(".grants")) == 0
 }
 
+test "beside a participating investor, one grant is exercised and a dearer one isn't" {
+  tab = open_with([
+    "Maya has 8m shares",
+    "Pool has 2m shares",
+    "Seed at $10m pre-money",
+    "  North invests $2m",
+    "  1x participating preference",
+    "Priya gets 1m options at $0.50",
+    "Lee gets 1m options at $2",
+    "Sell for $12.5m",
+  ])
+  expect tab.texts(css(".headline dd")) == ["$12,500,000.00", "$1.00", "$2,000,000.00"]
+  expect payouts(tab) == [
+    "Maya $8,000,000.00 64.00% 66.67%",
+    "North $4,000,000.00 32.00% 16.67%",
+    "Priya $500,000.00 4.00% 8.33%",
+    "Lee $0.00 0.00% 8.33%",
+    "Option pool $0.00 0.00% 0.00%",
+  ]
+  expect grants(tab) == [
+    "Priya line 6 1,000,000 $0.50 $500,000 $500,000.00",
+    "Lee line 7 1,000,000 $2.00 $2,000,000 $0.00 not exercised",
+  ]
+}
+
 test "the grants fit a phone, even with a long name and the largest cost" {
   tab = open_with([
     three_grants,

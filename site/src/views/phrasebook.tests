@@ -55,3 +55,22 @@ test "the preference sample joins the cursor's round, and not a commented-out on
   expect tab.texts(css(".headline dd")).last() == "1.5x"
   expect tab.texts(css(".problems li button")) == ["Line 9"]
 }
+
+const start = "Maya has 8m shares\nSeed at $8m pre-money\n  North invests $2m"
+
+test "a sample goes past a commented-out round that's indented under the cursor's" {
+  tab = open_with([start, "  # Series A at $40m pre-money", "    Harbor invests $10m"])
+  tab.click("Show Seed")
+  tab.click("Add preference")
+  expect tab.value("Notepad").lines()[5..] == ["  1.5x preference"]
+  expect tab.texts(css(".headline dd")).last() == "1.5x"
+  expect tab.texts(css(".problems li button")) == ["Line 5"]
+}
+
+test "a sample goes above a commented-out round that has no indent" {
+  tab = open_with([start, "# Series A at $40m pre-money", "  Harbor invests $10m"])
+  tab.click("Show Seed")
+  tab.click("Add sale")
+  expect tab.value("Notepad").lines()[3] == "Sell for $40m"
+  expect tab.texts(css(".problems li button")) == ["Line 6"]
+}
