@@ -6,9 +6,8 @@ import ../rules/event {
 import ../rules/refusal { Refusal }
 import ../rules/units { cent }
 import ./figures { Currency }
-import ./statement {
-  Mistake, Statement, is_meant_as_round, is_preference_line, name_words, read_statement,
-}
+import ./mistake { Fault, Mistake }
+import ./statement { Statement, is_meant_as_round, is_preference_line, name_words, read_statement }
 
 // This is how the notepad's field draws a tab.
 const tab_width = 4
@@ -17,7 +16,6 @@ const comment_marks = ascii_set("#")
 
 pub data Entry { first_line: Int, last_line: Int, event: Event }
 
-pub type Fault = mistake(advice: Text) | refused(Refusal)
 pub data Problem { key line: Int, fault: Fault }
 
 // `commented_rounds` has the lines of the comments that leave out whatever is under them.
@@ -139,8 +137,8 @@ fn Reader.read_line(edit self, line: Int, text: Str) {
     @script.problems.push(Problem {
       line,
       fault: match error {
-        _ if is_commented_out => :mistake("This line’s round is commented out.")
-        Mistake(mistake) => :mistake(mistake.advice)
+        _ if is_commented_out => :mistake(:under_a_commented_round)
+        Mistake(mistake) => :mistake(mistake)
         Refusal(refusal) => :refused(refusal)
       },
     })
@@ -160,9 +158,7 @@ fn Reader.place(edit self, line: Int, indent: Int, statement: Statement) {
     @headings = [Heading { indent, kind: :round }]
     @add_event(line, statement)
   } else if @headings.last() is some(heading) {
-    if heading.kind != :round {
-      fail Mistake { advice: "This is indented under a line that was left out." }
-    }
+    if heading.kind != :round { fail Mistake.under_a_left_out_line }
 
     @add_to_round(line, statement)
   } else {
@@ -180,12 +176,8 @@ fn Reader.add_event(edit self, line: Int, statement: Statement) {
     :round(name, valuation) => :round(FundingRound { name, valuation })
     :sale(price) => :sale("Sale for {@script.currency.amount(price * cent)}", price)
     :impossible_term(refusal) => fail refusal
-    :invests(_, _) => fail Mistake {
-      advice: "Indent this under a round, or give it a cap or a discount so that it converts.",
-    }
-    :preference(_) => fail Mistake {
-      advice: "A preference belongs to a round. Put it just under one, with an indent.",
-    }
+    :invests(_, _) => fail Mistake.investment_outside_a_round
+    :preference(_) => fail Mistake.preference_outside_a_round
   }
 
   @script.entries.push(Entry { first_line: line, last_line: line, event })
@@ -215,14 +207,11 @@ fn Reader.add_to_round(edit self, line: Int, statement: Statement) {
     :invests(name, amount) =>
       round.investments.push(Investment { line, investor: @spelling(name), amount })
     :pool(percent) if round.pool is none => round.pool = PoolTarget { line, percent }
-    :pool(_) => fail Mistake { advice: "This round already has a target for the pool." }
+    :pool(_) => fail Mistake.second_target
     :preference(terms) if round.preference is none => round.preference = terms
-    :preference(_) => fail Mistake { advice: "This round already has a preference." }
+    :preference(_) => fail Mistake.second_preference
     :impossible_term(refusal) => @refuse_round(@script.entries[last].first_line, refusal)
-    else => fail Mistake {
-      advice: "A round has only new money, a pool and a preference. "
-        + "Put this before or after it, with no indent.",
-    }
+    else => fail Mistake.not_for_a_round
   }
 
   @script.entries[last].event = :round(round)

@@ -2,6 +2,7 @@ import ../rules/early { Terms }
 import ../rules/event { Valuation }
 import ../rules/preference { Preference }
 import ../rules/units { Money, Percent, Shares }
+import ./wording { explain }
 
 const founding = "Maya has 600 shares\nTom has 400 shares\n"
 const seed = "Seed at $8m pre\n  Fund invests $2m\n"
@@ -144,8 +145,9 @@ test "a line with no money to count changes nothing below it" (
 }
 
 fn advice(text: Str) -> List<Text> {
-  read_script(text).problems
-    .filter_map(it => if it.fault is :mistake(words) { words } else { none })
+  script = read_script(text)
+  mistakes = script.problems.filter(it => it.fault is :mistake(_))
+  mistakes.map(it => explain(it.fault, script.currency))
 }
 
 const amount_advice = "Write an amount such as $5,000, $250k or $1.5m."
@@ -474,7 +476,7 @@ test "however lines are indented, each goes with the one that it's under" (
       expect joined == above
     }
 
-    expect script.problems.has(Problem { line, fault: :mistake(commented_advice) })
+    expect script.problems.has(Problem { line, fault: :mistake(:under_a_commented_round) })
       == (faulty.has(line) and headings.any(above => rows[above].1 == :commented_round))
   }
 }

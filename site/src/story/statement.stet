@@ -7,6 +7,7 @@ import ../rules/preference { Multiple, Preference }
 import ../rules/refusal { Promises, Refusal }
 import ../rules/units { Cents, Money, Percent, Shares, cent, dollar, percent_of }
 import ./figures { Currency, may_be_thousands, read_number, read_quantity }
+import ./mistake { Mistake }
 
 // An `impossible_term` is new money or a pool's target that no round could have.
 pub type Statement =
@@ -19,9 +20,6 @@ pub type Statement =
   | preference(Preference)
   | sale(price: Cents)
   | impossible_term(Refusal)
-
-// A line that can't be read. An event that can be read but is impossible fails with a Refusal.
-pub data Mistake { advice: Text }
 
 const share_verbs = ["has", "holds", "owns", "gets"]
 const money_verbs = ["invests", "lends"]
@@ -37,16 +35,15 @@ const preference_words = ["senior", "participating", "preference"]
 const stops = ascii_set(",.")
 const not_letters = ascii_set_where(letter => letter is not 'a'..='z')
 
-// `text` has no comment, and isn't blank.
+// `text` has no comment, and isn't blank. It fails with a Mistake if it can't be read, and with a
+// Refusal if it can but is impossible.
 pub fn read_statement(text: Str, currency: Currency, is_under_round: Bool = false) -> Statement {
   typed = text.words().list()
   words = plain_words(text)
 
   // Without its verb, an investment at a valuation would read as another round.
   is_investment = is_under_round and is_meant_as_investment(words)
-  if is_investment and not words.any(word => money_verbs.has(word)) {
-    fail unreadable_investment(currency)
-  }
+  if is_investment and not words.any(word => money_verbs.has(word)) { fail Mistake.bad_investment }
 
   // An investment or a mistyped round may well mention a preference.
   may_be_preference = not is_investment and (text.starts_with(" ") or not has_at_and_amount(words))
@@ -55,23 +52,21 @@ pub fn read_statement(text: Str, currency: Currency, is_under_round: Bool = fals
   }
 
   if words.find_where(is_verb) is some(verb) {
-    if verb == 0 {
-      fail Mistake { advice: "Begin with a name, as in “Maya has 4m shares”." }
-    }
+    if verb == 0 { fail Mistake.no_name }
 
     name = typed[..verb].join(" ")
     holder = read_holder(name)
     rest = words[verb + 1..]
     if may_be_preference and rest.any(is_multiple) and mentions_a_preference(rest) {
-      fail unreadable_preference()
+      fail Mistake.bad_preference
     }
 
     if share_verbs.has(words[verb]) {
-      if holder != :pool and mentions_the_pool(name) { fail unfamiliar_pool() }
+      if holder != :pool and mentions_the_pool(name) { fail Mistake.mentions_the_pool }
       return read_holding(holder, if words[verb] == "gets" { :gets } else { :has }, rest, currency)
     }
 
-    if holder == :pool { fail Mistake { advice: "The option pool can't invest." } }
+    if holder == :pool { fail Mistake.pool_invests }
     return read_investment(name, rest, currency, is_under_round)
   }
 
@@ -89,12 +84,9 @@ pub fn read_statement(text: Str, currency: Currency, is_under_round: Bool = fals
     return :round(typed[..at].join(" "), read_valuation(words[at + 1..], currency))
   }
 
-  if may_be_preference and mentions_a_preference(words) { fail unreadable_preference() }
+  if may_be_preference and mentions_a_preference(words) { fail Mistake.bad_preference }
 
-  fail Mistake {
-    advice: "Try “Maya has 4m shares”, “Ana invests {currency.symbol}100k at 20% discount”, "
-      + "“Seed at {currency.symbol}8m pre-money” or “Pool to 10%”.",
-  }
+  fail Mistake.unknown_line
 }
 
 fn is_verb(word: Text) -> Bool { share_verbs.has(word) or money_verbs.has(word) }
@@ -151,7 +143,7 @@ fn names_the_pool(name: Str) -> Bool {
 
 fn read_holder(name: Str) -> Holder {
   if names_the_pool(name) { return :pool }
-  if name_words(name) is [.., "option" | "options", "pool"] { fail unfamiliar_pool() }
+  if name_words(name) is [.., "option" | "options", "pool"] { fail Mistake.second_pool }
   :person(name)
 }
 
@@ -169,10 +161,6 @@ fn runs_of_letters(text: Str) -> List<Str> {
     .filter(run => not run.is_empty())
 }
 
-fn unfamiliar_pool() -> Mistake {
-  Mistake { advice: "There’s one pool, so call it just “Option pool”." }
-}
-
 fn read_holding(holder: Holder, verb: Verb, words: [Text], currency: Currency) -> Statement {
   is_priced = words.size > 2 and is_meant_as_price(words[2..])
   match (holder, words) {
@@ -182,13 +170,9 @@ fn read_holding(holder: Holder, verb: Verb, words: [Text], currency: Currency) -
       price = read_exercise_price(words[2..], currency)
       :options(name, read_shares(count), price)
     }
-    (:person(_), [_, "shares" | "share", ..]) if is_priced => fail Mistake {
-      advice: "Only options have an exercise price, so end this line at “shares”.",
-    }
-    (:pool, _) if is_priced => fail Mistake {
-      advice: "The pool has no exercise price. Put one on each grant to a person.",
-    }
-    else => fail Mistake { advice: "End with a number of shares or options, as in “4m shares”." }
+    (:person(_), [_, "shares" | "share", ..]) if is_priced => fail Mistake.priced_shares
+    (:pool, _) if is_priced => fail Mistake.priced_pool
+    else => fail Mistake.bad_holding
   }
 }
 
@@ -197,23 +181,15 @@ fn is_meant_as_price(words: [Text]) -> Bool {
 }
 
 fn read_exercise_price(words: [Text], currency: Currency) -> Money {
-  symbol = currency.symbol
-  unreadable = Mistake {
-    advice: "Write an exercise price as in “options at {symbol}0.25”, or leave it off if they’re free.",
-  }
-
-  ["at", figure] = words else fail unreadable
+  ["at", figure] = words else fail Mistake.bad_exercise_price
 
   // Unlike other amounts, a price may well have three decimals.
-  digits = figure.strip_prefix(symbol) else figure
+  digits = figure.strip_prefix(currency.symbol) else figure
   if may_be_thousands(digits) and read_number(digits, dollar) is not none {
-    fail Mistake {
-      advice: "That might mean thousands, so write {symbol}{digits}0 or "
-        + "{symbol}{digits.replace(".", ",")}.",
-    }
+    fail Mistake.may_be_thousands(digits)
   }
 
-  read_money(figure, currency, unreadable: unreadable)
+  read_money(figure, currency, unreadable: :bad_exercise_price)
 }
 
 fn read_investment(
@@ -233,17 +209,10 @@ fn read_investment(
 
     // A round takes no terms, so the rest is likely a valuation, or else part of the amount, as in
     // "$1 million".
-    fail if words.has("at") { unreadable_investment(currency) } else { unreadable_amount(currency) }
+    fail if words.has("at") { Mistake.bad_investment } else { Mistake.bad_amount }
   }
 
   :early(investor, terms)
-}
-
-fn unreadable_investment(currency: Currency) -> Mistake {
-  Mistake {
-    advice: "Write a round’s investment as in “Harbor invests {currency.symbol}2m”, "
-      + "with nothing after the amount.",
-  }
 }
 
 fn mentions_a_term(words: [Text]) -> Bool {
@@ -251,9 +220,8 @@ fn mentions_a_term(words: [Text]) -> Bool {
 }
 
 fn read_terms(amount: Money, words: [Text], currency: Currency) -> Terms {
-  mistake = Mistake { advice: "Give the terms as in “at {currency.symbol}5m cap or 20% discount”." }
   terms = words.filter(word => not joining_words.has(word))
-  if terms.is_empty() and not words.has("early") { fail mistake }
+  if terms.is_empty() and not words.has("early") { fail Mistake.bad_terms }
 
   var cap: Money? = none, discount: Percent? = none
   for term in terms.chunks(2) {
@@ -262,7 +230,7 @@ fn read_terms(amount: Money, words: [Text], currency: Currency) -> Terms {
       [figure, "discount"] if discount is none => {
         discount = some(Percent.of(read_percent(figure)) else fail Refusal.free_shares)
       }
-      else => fail mistake
+      else => fail Mistake.bad_terms
     }
   }
 
@@ -277,21 +245,14 @@ fn read_valuation(words: [Text], currency: Currency) -> Valuation {
   match words.filter(word => word is not "a" | "an" | "valuation") {
     [figure, "pre-money" | "pre"] => :pre_money(read_money(figure, currency))
     [figure, "post-money" | "post"] => :post_money(read_money(figure, currency))
-    else => fail Mistake {
-      advice: "End with a valuation, as in “{currency.symbol}8m pre-money” or “post-money”.",
-    }
+    else => fail Mistake.bad_valuation
   }
 }
 
 fn read_sale(words: [Text], currency: Currency) -> Cents {
-  ["sell", "for", figure] = words
-    else fail Mistake { advice: "Write a sale as in “Sell for {currency.symbol}40m”." }
+  ["sell", "for", figure] = words else fail Mistake.bad_sale
   price = read_money(figure, currency)
-  if price % cent != 0 {
-    fail Mistake {
-      advice: "A sale’s price is in whole {if currency == :pounds { "pence" } else { "cents" }}.",
-    }
-  }
+  if price % cent != 0 { fail Mistake.part_of_a_cent }
 
   price / cent
 }
@@ -320,18 +281,17 @@ fn is_multiple(word: Text) -> Bool { begins_with_a_digit(word) and word.ends_wit
 fn begins_with_a_digit(word: Str) -> Bool { word.bytes.first() is some('0'..='9') }
 
 fn read_preference(words: [Text]) -> Preference {
-  [figure, .., "preference"] = words else fail unreadable_preference()
-  digits = figure.strip_suffix("x") else fail unreadable_preference()
+  [figure, .., "preference"] = words else fail Mistake.bad_preference
+  digits = figure.strip_suffix("x") else fail Mistake.bad_preference
   (is_senior, is_participating) = match words[1..words.size - 1] {
     [] => (false, false)
     ["senior"] => (true, false)
     ["participating"] => (false, true)
     ["senior", "participating"] | ["participating", "senior"] => (true, true)
-    else => fail unreadable_preference()
+    else => fail Mistake.bad_preference
   }
 
-  multiple = read_multiple(digits)
-    else fail Mistake { advice: "Write a multiple from 0x to 10x, with up to two decimals." }
+  multiple = read_multiple(digits) else fail Mistake.bad_multiple
   Preference { multiple, is_senior, is_participating }
 }
 
@@ -341,41 +301,24 @@ fn read_multiple(digits: Str) -> Multiple? {
   Multiple.of(try read_number(digits, 100))
 }
 
-fn unreadable_preference() -> Mistake {
-  Mistake {
-    advice: "Write a round’s preference as in “1.5x preference” or "
-      + "“2x senior participating preference”, with nothing else on its line.",
-  }
-}
-
 fn read_shares(word: Str) -> Shares {
   count = read_quantity(word, 1) else 0
-  if count == 0 {
-    fail Mistake { advice: "Shares are whole numbers from 1 up, such as 250,000." }
-  }
+  if count == 0 { fail Mistake.bad_count }
 
   Shares.of(count) else fail Refusal.too_many_shares
 }
 
-fn read_money(word: Str, currency: Currency, unreadable: Mistake? = none) -> Money {
+fn read_money(word: Str, currency: Currency, unreadable: Mistake = :bad_amount) -> Money {
   symbol = currency.symbol
   if Currency.all.any(other => other != currency and word.starts_with(other.symbol)) {
-    fail Mistake {
-      advice: "This story is in {currency.name}, so write every amount with {symbol}.",
-    }
+    fail Mistake.other_currency
   }
 
   amount = read_quantity(word.strip_prefix(symbol) else word, dollar) else 0
-  if amount == 0 { fail unreadable else unreadable_amount(currency) }
+  if amount == 0 { fail unreadable }
   Money.of(amount) else fail Refusal.too_much_money
 }
 
-fn unreadable_amount(currency: Currency) -> Mistake {
-  symbol = currency.symbol
-  Mistake { advice: "Write an amount such as {symbol}5,000, {symbol}250k or {symbol}1.5m." }
-}
-
 fn read_percent(word: Str) -> i128 {
-  read_number(word.strip_suffix("%") else "", 100)
-    else fail Mistake { advice: "Write a percentage such as 10% or 12.25%." }
+  read_number(word.strip_suffix("%") else "", 100) else fail Mistake.bad_percent
 }

@@ -1,3 +1,5 @@
+import ./wording { explain }
+
 const million = 1_000_000 * dollar
 
 fn line(text: Str) -> Statement { read_statement(text, :dollars) }
@@ -29,7 +31,9 @@ test "whatever comes before “option pool”, its shares never go to a person" 
 
 // What a line is read as, or why it can't be.
 fn reading(text: Str) -> Text {
-  "{line(text)}" catch error { "{error}" }
+  "{line(text)}" catch error {
+    if error is Mistake(mistake) { explain(:mistake(mistake), :dollars) } else { "{error}" }
+  }
 }
 
 table Gap    | text: Str {
@@ -66,7 +70,7 @@ test "however a name with “ESOP” or “option pool” is dressed, it's the p
 }
 
 test "punctuation within the word “ESOP” doesn't make it a person" {
-  expect line("{each("E.S.O.P.", "2027 E-S-O-P", "ESOP2027")} has 5 shares") fails Mistake { .. }
+  expect line("{each("E.S.O.P.", "2027 E-S-O-P", "ESOP2027")} has 5 shares") fails Mistake(_)
 }
 
 test "“ESOP” and “Equity pool” work wherever “Pool” does" {
@@ -128,12 +132,12 @@ test "a line that's unfinished or doubtful is a mistake" {
     "Pool to 10.125%",
     "Seed at $8m",
   )
-  expect line(text) fails Mistake { .. }
+  expect line(text) fails Mistake(_)
 }
 
 test "a number with its point and comma the other way round isn't guessed at" {
   text = each("Fund invests €500.000", "Fund invests €0,500m", "Maya has 500.000 shares")
-  expect read_statement(text, :euros) fails Mistake { .. }
+  expect read_statement(text, :euros) fails Mistake(_)
 }
 
 type Figure = Int where 1 <= it <= 999_999

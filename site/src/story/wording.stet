@@ -4,7 +4,7 @@ import ../rules/pricing { least_price }
 import ../rules/refusal { Promises, Refusal }
 import ../rules/units { whole }
 import ./figures { Currency, percent }
-import ./script { Fault }
+import ./mistake { Fault, Mistake }
 
 pub fn describe_terms(terms: Preference) -> Text {
   senior = if terms.is_senior { " senior" } else { "" }
@@ -14,8 +14,50 @@ pub fn describe_terms(terms: Preference) -> Text {
 
 pub fn explain(fault: Fault, currency: Currency) -> Text {
   match fault {
-    :mistake(advice) => advice
+    :mistake(mistake) => explain_mistake(mistake, currency)
     :refused(refusal) => explain_refusal(refusal, currency)
+  }
+}
+
+fn explain_mistake(mistake: Mistake, currency: Currency) -> Text {
+  symbol = currency.symbol
+  match mistake {
+    :unknown_line => "Try “Maya has 4m shares”, “Ana invests {symbol}100k at 20% discount”, "
+      + "“Seed at {symbol}8m pre-money” or “Pool to 10%”."
+    :bad_holding => "End with a number of shares or options, as in “4m shares”."
+    :bad_investment => "Write a round’s investment as in “Harbor invests {symbol}2m”, "
+      + "with nothing after the amount."
+    :bad_terms => "Give the terms as in “at {symbol}5m cap or 20% discount”."
+    :bad_valuation => "End with a valuation, as in “{symbol}8m pre-money” or “post-money”."
+    :bad_preference => "Write a round’s preference as in “1.5x preference” or "
+      + "“2x senior participating preference”, with nothing else on its line."
+    :bad_sale => "Write a sale as in “Sell for {symbol}40m”."
+    :bad_count => "Shares are whole numbers from 1 up, such as 250,000."
+    :bad_amount => "Write an amount such as {symbol}5,000, {symbol}250k or {symbol}1.5m."
+    :bad_percent => "Write a percentage such as 10% or 12.25%."
+    :bad_multiple => "Write a multiple from 0x to 10x, with up to two decimals."
+    :bad_exercise_price =>
+      "Write an exercise price as in “options at {symbol}0.25”, or leave it off if they’re free."
+    :may_be_thousands(digits) =>
+      "That might mean thousands, so write {symbol}{digits}0 or {symbol}{digits.replace(".", ",")}."
+    :other_currency => "This story is in {currency.name}, so write every amount with {symbol}."
+    :part_of_a_cent =>
+      "A sale’s price is in whole {if currency == :pounds { "pence" } else { "cents" }}."
+    :priced_shares => "Only options have an exercise price, so end this line at “shares”."
+    :priced_pool => "The pool has no exercise price. Put one on each grant to a person."
+    :no_name => "Begin with a name, as in “Maya has 4m shares”."
+    :second_pool | :mentions_the_pool => "There’s one pool, so call it just “Option pool”."
+    :pool_invests => "The option pool can't invest."
+    :investment_outside_a_round =>
+      "Indent this under a round, or give it a cap or a discount so that it converts."
+    :preference_outside_a_round =>
+      "A preference belongs to a round. Put it just under one, with an indent."
+    :not_for_a_round => "A round has only new money, a pool and a preference. "
+      + "Put this before or after it, with no indent."
+    :second_target => "This round already has a target for the pool."
+    :second_preference => "This round already has a preference."
+    :under_a_left_out_line => "This is indented under a line that was left out."
+    :under_a_commented_round => "This line’s round is commented out."
   }
 }
 
