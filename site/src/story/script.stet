@@ -7,7 +7,8 @@ import ../rules/refusal { Refusal }
 import ../rules/units { cent }
 import ./figures { Currency }
 import ./mistake { Fault, Mistake }
-import ./statement { Statement, is_meant_as_round, is_preference_line, name_words, read_statement }
+import ./reading { Place, read_at }
+import ./statement { Sentence, Statement, name_words }
 
 // This is how the notepad's field draws a tab.
 const tab_width = 4
@@ -85,7 +86,8 @@ fn is_layout_mark(letter: Char) -> Bool {
 fn first_currency(lines: [Text]) -> Currency {
   for line in lines {
     if line.is_blank() { continue }
-    if Currency.all.filter(currency => reads_in(line, currency)) is [only] { return only }
+    (place, sentence) = (place_under([], indent_of(line)), Sentence(line))
+    if Currency.all.filter(it => reads_in(place, sentence, it)) is [only] { return only }
   }
 
   text = lines.join(" ")
@@ -93,17 +95,17 @@ fn first_currency(lines: [Text]) -> Currency {
     else :dollars
 }
 
-fn reads_in(line: Str, currency: Currency) -> Bool {
-  _ = read_statement(line, currency) catch error { return error is not Mistake(_) }
-  true
+fn reads_in(place: Place, sentence: Sentence, currency: Currency) -> Bool {
+  read_at(place, sentence, currency) is :statement(_)
+    | :faulty(:refused(_))
+    | :mistyped_round(:refused(_))
 }
 
 fn indent_of(text: Str) -> Int { text.size - text.trim_start().size }
 
-// Whether a line is under a round, even one that's commented out or mistyped.
-fn Reader.is_under_round(self, text: Str) -> Bool {
-  indent = indent_of(text)
-  @headings.any(heading => heading.indent < indent and heading.kind != :other)
+fn place_under(headings: [Heading], indent: Int) -> Place {
+  if headings.any(it => it.indent < indent and it.kind != :other) { return :under_round }
+  if indent > 0 { :indented } else { :unindented }
 }
 
 // Looks for a round that's commented out. `typed` has nothing to see before its "#", if it has one.
@@ -116,9 +118,9 @@ fn Reader.read_comment(edit self, line: Int, typed: Str) {
   // One space goes with the "#", and any more are the line's own indent.
   text = visible_text(margin + comment.trim_start_chars(comment_marks).trim_prefix(" "))
 
-  // A comment has no say in the story's currency, so it's read in its own.
-  statement = read_statement(text, first_currency([text]), @is_under_round(text)) catch _ { return }
-  if statement is not :round(_, _) { return }
+  // A comment has no say in the story's currency, so it may be in any.
+  (place, sentence) = (place_under(@headings, indent_of(text)), Sentence(text))
+  if not Currency.all.any(it => read_at(place, sentence, it) is :statement(:round(_, _))) { return }
 
   indent = visible_text(margin).size
   @headings.retain(heading => heading.indent < indent)
@@ -132,24 +134,31 @@ fn Reader.read_line(edit self, line: Int, text: Str) {
   @headings.retain(heading => heading.indent < indent)
   for edit heading in @headings { heading.has_lines = true }
 
-  is_commented_out = @headings.any(heading => heading.kind == :commented_round)
-  @place(line, indent, read_statement(text, @script.currency, @is_under_round(text))) catch error {
-    @script.problems.push(Problem {
-      line,
-      fault: match error {
-        _ if is_commented_out => :mistake(:under_a_commented_round)
+  reading = read_at(place_under(@headings, indent), Sentence(text), @script.currency)
+  fault: Fault = match reading {
+    :faulty(found) | :mistyped_round(found) => found
+    :statement(statement) => {
+      @place(line, indent, statement)
+      return
+    } catch error {
+      match error {
         Mistake(mistake) => :mistake(mistake)
         Refusal(refusal) => :refused(refusal)
-      },
-    })
-
-    // A line that reads as a preference can't be a mistyped round, so the lines below are safe.
-    if is_preference_line(text) {
-      @headings = above
-    } else {
-      kind: HeadingKind = if is_meant_as_round(text) { :mistyped_round } else { :other }
-      @headings.push(Heading { indent, kind })
+      }
     }
+  }
+
+  is_commented_out = @headings.any(heading => heading.kind == :commented_round)
+  @script.problems.push(Problem {
+    line,
+    fault: if is_commented_out { :mistake(:under_a_commented_round) } else { fault },
+  })
+
+  match reading {
+    // A line that reads as a preference can't be a mistyped round, so the lines below are safe.
+    :statement(:preference(_)) => @headings = above
+    :mistyped_round(_) => @headings.push(Heading { indent, kind: :mistyped_round })
+    else => @headings.push(Heading { indent, kind: :other })
   }
 }
 

@@ -527,13 +527,13 @@ test "whatever is typed for a round, its lines join no other unless it reads as 
   rest: [Word?; 5],
 ) {
   middle = "{first.text} {phrase(rest)}"
-  statement = some(read_statement(middle, :dollars)) catch _ { none }
-  if statement is some(:preference(_)) { return }
+  reading = read_at(:unindented, Sentence(middle), :dollars)
+  if reading is :statement(:preference(_)) { return }
 
   text = around(middle)
   expect read_script(text).entries.filter(entry => entry.first_line is not 2..=5)
     == read_script(without_the_middle).entries
-  if statement is none { expect left_out(text) == [2, 3, 4, 5] }
+  if reading is not :statement(_) { expect left_out(text) == [2, 3, 4, 5] }
 }
 
 test "an unindented line with “at” and an amount isn't told how to write a preference" (

@@ -1,4 +1,4 @@
-// Reads one line of the notepad.
+// The grammar of one line, which is the same wherever the line stands.
 import unicode
 import ../rules/cap_table { Holder }
 import ../rules/early { Terms }
@@ -21,108 +21,77 @@ pub type Statement =
   | sale(price: Cents)
   | impossible_term(Refusal)
 
-const share_verbs = ["has", "holds", "owns", "gets"]
-const money_verbs = ["invests", "lends"]
-
 const pool_words = [
   "the", "staff", "employee", "esop", "equity", "stock", "share", "option", "options", "pool",
 ]
 
 const joining_words = ["early", "at", "on", "with", "a", "an", "or", "and", "safe"]
-const term_words = ["cap", "caps", "capped", "discount", "discounts", "discounted"]
-const preference_words = ["senior", "participating", "preference"]
 
 const stops = ascii_set(",.")
-const not_letters = ascii_set_where(letter => letter is not 'a'..='z')
 
-// `text` has no comment, and isn't blank. It fails with a Mistake if it can't be read, and with a
-// Refusal if it can but is impossible.
-pub fn read_statement(text: Str, currency: Currency, is_under_round: Bool = false) -> Statement {
+// A line's words, both as they were `typed` and as they're compared. `verb` is the position of the
+// first verb, and whatever comes before that is a name.
+pub data Sentence { typed: List<Str>, words: List<Text>, verb: Size? }
+
+// `text` has no comment.
+pub fn Sentence.new(text: Str) -> Sentence {
   typed = text.words().list()
-  words = plain_words(text)
+  words = typed.map(word => plain(word))
+  verb = words.find_where(word => is_share_verb(word) or is_money_verb(word))
+  Sentence { typed, words, verb }
+}
 
-  // Without its verb, an investment at a valuation would read as another round.
-  is_investment = is_under_round and is_meant_as_investment(words)
-  if is_investment and not words.any(word => money_verbs.has(word)) { fail Mistake.bad_investment }
+pub fn Sentence.after_verb(self) -> [Text] {
+  if @verb is some(verb) { @words[verb + 1..] } else { [] }
+}
 
-  // An investment or a mistyped round may well mention a preference.
-  may_be_preference = not is_investment and (text.starts_with(" ") or not has_at_and_amount(words))
-  if may_be_preference and is_meant_as_preference(words) {
-    return :preference(read_preference(words))
-  }
+fn Sentence.name_before(self, position: Int) -> Text { @typed[..position].join(" ") }
 
-  if words.find_where(is_verb) is some(verb) {
+// The first form that a line has is the one that it's read as. A verb settles it, since a name may
+// have any other words, as in "Sell for Good invests $1m" or "Sam at Harbor has 5 shares".
+//
+// It fails with a Mistake if the line can't be read, and with a Refusal if it's impossible.
+pub fn read_statement(sentence: Sentence, currency: Currency) -> Statement {
+  words = sentence.words
+  if sentence.verb is some(verb) {
     if verb == 0 { fail Mistake.no_name }
 
-    name = typed[..verb].join(" ")
+    (name, rest) = (sentence.name_before(verb), sentence.after_verb())
     holder = read_holder(name)
-    rest = words[verb + 1..]
-    if may_be_preference and rest.any(is_multiple) and mentions_a_preference(rest) {
-      fail Mistake.bad_preference
-    }
-
-    if share_verbs.has(words[verb]) {
+    if is_share_verb(words[verb]) {
       if holder != :pool and mentions_the_pool(name) { fail Mistake.mentions_the_pool }
       return read_holding(holder, if words[verb] == "gets" { :gets } else { :has }, rest, currency)
     }
 
     if holder == :pool { fail Mistake.pool_invests }
-    return read_investment(name, rest, currency, is_under_round)
+    return read_investment(name, rest, currency)
   }
 
-  if words is [.., "to", target] and names_the_pool(typed[..words.size - 2].join(" ")) {
-    percent = read_percent(target)
-    if Percent.of(percent) is some(possible) { return :pool(possible) }
-    return :impossible_term(:whole_company(Promises { pool: percent }))
+  if words is [.., "to", target] and names_the_pool(sentence.name_before(words.size - 2)) {
+    return read_pool_target(target)
   }
 
+  // "Sell down at $1m pre" is a round.
   if words is ["sell", ..] and not words.any(is_valuation_kind) {
     return :sale(read_sale(words, currency))
   }
 
   if words.find_last_where(word => word == "at") is some(at) and at > 0 {
-    return :round(typed[..at].join(" "), read_valuation(words[at + 1..], currency))
+    return :round(sentence.name_before(at), read_valuation(words[at + 1..], currency))
   }
 
-  if may_be_preference and mentions_a_preference(words) { fail Mistake.bad_preference }
+  if words is [figure, .., "preference"] and figure.strip_suffix("x") is some(digits) {
+    return :preference(read_preference(digits, words[1..words.size - 1]))
+  }
 
   fail Mistake.unknown_line
 }
 
-fn is_verb(word: Text) -> Bool { share_verbs.has(word) or money_verbs.has(word) }
+pub fn is_share_verb(word: Text) -> Bool { word is "has" | "holds" | "owns" | "gets" }
 
-fn is_valuation_kind(word: Text) -> Bool { word is "pre" | "pre-money" | "post" | "post-money" }
+pub fn is_money_verb(word: Text) -> Bool { word is "invests" | "lends" }
 
-// Whether a line that was left out looks like a round.
-pub fn is_meant_as_round(text: Str) -> Bool {
-  words = plain_words(text)
-  not words.any(is_verb) and (has_at_and_amount(words) or words.any(is_valuation_kind))
-}
-
-fn has_at_and_amount(words: [Text]) -> Bool { words.has("at") and words.any(is_amount) }
-
-// It has money before its "at", and not a count, as in "Lee gets 5,000 options at $1".
-fn is_meant_as_investment(words: [Text]) -> Bool {
-  at = words.find_last_where(word => word == "at") else return false
-  is_holding = words.any(word => share_verbs.has(word))
-    and words.any(word => word is "shares" | "share" | "options" | "option")
-  words[..at].any(is_amount) and not is_holding
-}
-
-// Whether a word is meant as money, even if it can't be read. With no sign, a small number or a
-// year is taken for part of a name, as in "Series 2" or "2027 Bridge".
-fn is_amount(word: Text) -> Bool {
-  if Currency.all.any(currency => word.contains(currency.symbol)) {
-    return word.bytes.any(letter => letter.is_digit())
-  }
-
-  if word is "thousand" | "million" | "billion" { return true }
-  read_number(word, 1) is some(number)
-    and number >= 1_000
-    and word.to_int() is not some(1900..=2099)
-}
-
-fn plain_words(text: Str) -> List<Text> { text.words().list().map(word => plain(word)) }
+pub fn is_valuation_kind(word: Text) -> Bool { word is "pre" | "pre-money" | "post" | "post-money" }
 
 // A word in lower case, without the punctuation that a sentence would put after it.
 fn plain(word: Str) -> Text {
@@ -192,31 +161,14 @@ fn read_exercise_price(words: [Text], currency: Currency) -> Money {
   read_money(figure, currency, unreadable: :bad_exercise_price)
 }
 
-fn read_investment(
-  investor: Str,
-  words: [Text],
-  currency: Currency,
-  is_under_round: Bool,
-) -> Statement {
+fn read_investment(investor: Str, words: [Text], currency: Currency) -> Statement {
   if words is [figure] {
     new_money = read_money(figure, currency) catch Refusal(why) { return :impossible_term(why) }
     return :invests(investor, new_money)
   }
 
   amount = read_money(words.first() else "", currency)
-  terms = read_terms(amount, words[1..], currency) catch Mistake(mistake) {
-    if not is_under_round or mentions_a_term(words) { fail mistake }
-
-    // A round takes no terms, so the rest is likely a valuation, or else part of the amount, as in
-    // "$1 million".
-    fail if words.has("at") { Mistake.bad_investment } else { Mistake.bad_amount }
-  }
-
-  :early(investor, terms)
-}
-
-fn mentions_a_term(words: [Text]) -> Bool {
-  words.join(" ").split_in(not_letters).any(word => term_words.has(word))
+  :early(investor, read_terms(amount, words[1..], currency))
 }
 
 fn read_terms(amount: Money, words: [Text], currency: Currency) -> Terms {
@@ -241,6 +193,12 @@ fn read_terms(amount: Money, words: [Text], currency: Currency) -> Terms {
   Terms { amount, cap, discount: discount else 0 }
 }
 
+fn read_pool_target(word: Str) -> Statement {
+  percent = read_percent(word)
+  if Percent.of(percent) is some(possible) { return :pool(possible) }
+  :impossible_term(:whole_company(Promises { pool: percent }))
+}
+
 fn read_valuation(words: [Text], currency: Currency) -> Valuation {
   match words.filter(word => word is not "a" | "an" | "valuation") {
     [figure, "pre-money" | "pre"] => :pre_money(read_money(figure, currency))
@@ -253,37 +211,11 @@ fn read_sale(words: [Text], currency: Currency) -> Cents {
   ["sell", "for", figure] = words else fail Mistake.bad_sale
   price = read_money(figure, currency)
   if price % cent != 0 { fail Mistake.part_of_a_cent }
-
   price / cent
 }
 
-// Whether a line reads in full as a preference.
-pub fn is_preference_line(text: Str) -> Bool {
-  _ = read_preference(plain_words(text)) catch _ { return false }
-  true
-}
-
-// Only the start and the words together tell it from "10x Fund invests $1m" or "Senior round $8m".
-fn is_meant_as_preference(words: [Text]) -> Bool {
-  first = words.first() else return false
-  if words.any(word => is_verb(word) or is_valuation_kind(word)) { return false }
-
-  begins_like_one =
-    first.ends_with("x") or begins_with_a_digit(first) or preference_words.has(first)
-  (begins_like_one and mentions_a_preference(words))
-    or words.all(word => is_multiple(word) or preference_words.has(word))
-}
-
-fn mentions_a_preference(words: [Text]) -> Bool { words.any(word => word.starts_with("pref")) }
-
-fn is_multiple(word: Text) -> Bool { begins_with_a_digit(word) and word.ends_with("x") }
-
-fn begins_with_a_digit(word: Str) -> Bool { word.bytes.first() is some('0'..='9') }
-
-fn read_preference(words: [Text]) -> Preference {
-  [figure, .., "preference"] = words else fail Mistake.bad_preference
-  digits = figure.strip_suffix("x") else fail Mistake.bad_preference
-  (is_senior, is_participating) = match words[1..words.size - 1] {
+fn read_preference(digits: Str, adjectives: [Text]) -> Preference {
+  (is_senior, is_participating) = match adjectives {
     [] => (false, false)
     ["senior"] => (true, false)
     ["participating"] => (false, true)
@@ -304,7 +236,6 @@ fn read_multiple(digits: Str) -> Multiple? {
 fn read_shares(word: Str) -> Shares {
   count = read_quantity(word, 1) else 0
   if count == 0 { fail Mistake.bad_count }
-
   Shares.of(count) else fail Refusal.too_many_shares
 }
 

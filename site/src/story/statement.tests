@@ -1,8 +1,18 @@
+import ./reading { read_at }
 import ./wording { explain }
 
 const million = 1_000_000 * dollar
 
-fn line(text: Str) -> Statement { read_statement(text, :dollars) }
+// A line by itself, as the notepad reads it.
+fn line(text: Str, currency: Currency = :dollars) -> Statement {
+  match read_at(:unindented, Sentence(text), currency) {
+    :statement(statement) => statement
+    :faulty(fault) | :mistyped_round(fault) => match fault {
+      :mistake(mistake) => fail mistake
+      :refused(refusal) => fail refusal
+    }
+  }
+}
 
 test "shares and options" {
   expect line("Maya Chen has 4,000,000 shares") == :shares(:person("Maya Chen"), :has, 4_000_000)
@@ -137,7 +147,7 @@ test "a line that's unfinished or doubtful is a mistake" {
 
 test "a number with its point and comma the other way round isn't guessed at" {
   text = each("Fund invests €500.000", "Fund invests €0,500m", "Maya has 500.000 shares")
-  expect read_statement(text, :euros) fails Mistake(_)
+  expect line(text, currency: :euros) fails Mistake(_)
 }
 
 type Figure = Int where 1 <= it <= 999_999
