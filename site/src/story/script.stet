@@ -7,8 +7,9 @@ import ../rules/refusal { Refusal }
 import ../rules/units { cent }
 import ./figures { Currency }
 import ./mistake { Fault, Mistake }
+import ./names { name_words }
 import ./reading { Place, read_at }
-import ./statement { Sentence, Statement, name_words }
+import ./statement { Sentence, Statement }
 
 // This is how the notepad's field draws a tab.
 const tab_width = 4

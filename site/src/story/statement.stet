@@ -1,5 +1,4 @@
 // The grammar of one line, which is the same wherever the line stands.
-import unicode
 import ../rules/cap_table { Holder }
 import ../rules/early { Terms }
 import ../rules/event { Valuation, Verb }
@@ -8,6 +7,7 @@ import ../rules/refusal { Promises, Refusal }
 import ../rules/units { Cents, Money, Percent, Shares, cent, dollar, percent_of }
 import ./figures { Currency, may_be_thousands, read_number, read_quantity }
 import ./mistake { Mistake }
+import ./names { names_the_pool, read_holder, read_investor }
 
 // An `impossible_term` is new money or a pool's target that no round could have.
 pub type Statement =
@@ -21,13 +21,7 @@ pub type Statement =
   | sale(price: Cents)
   | impossible_term(Refusal)
 
-const pool_words = [
-  "the", "staff", "employee", "esop", "equity", "stock", "share", "option", "options", "pool",
-]
-
 const joining_words = ["early", "at", "on", "with", "a", "an", "or", "and", "safe"]
-
-const stops = ascii_set(",.")
 
 // A line's words, both as they were `typed` and as they're compared. `verb` is the position of the
 // first verb, and whatever comes before that is a name.
@@ -57,14 +51,9 @@ pub fn read_statement(sentence: Sentence, currency: Currency) -> Statement {
     if verb == 0 { fail Mistake.no_name }
 
     (name, rest) = (sentence.name_before(verb), sentence.after_verb())
-    holder = read_holder(name)
-    if is_share_verb(words[verb]) {
-      if holder != :pool and mentions_the_pool(name) { fail Mistake.mentions_the_pool }
-      return read_holding(holder, if words[verb] == "gets" { :gets } else { :has }, rest, currency)
-    }
-
-    if holder == :pool { fail Mistake.pool_invests }
-    return read_investment(name, rest, currency)
+    if is_money_verb(words[verb]) { return read_investment(read_investor(name), rest, currency) }
+    kind: Verb = if words[verb] == "gets" { :gets } else { :has }
+    return read_holding(read_holder(name), kind, rest, currency)
   }
 
   if words is [.., "to", target] and names_the_pool(sentence.name_before(words.size - 2)) {
@@ -96,38 +85,6 @@ pub fn is_valuation_kind(word: Text) -> Bool { word is "pre" | "pre-money" | "po
 // A word in lower case, without the punctuation that a sentence would put after it.
 fn plain(word: Str) -> Text {
   (word.strip_suffix(",") else word.strip_suffix(".") else word).lower_ascii()
-}
-
-// Names with the same words are one holder, whatever their capitals, and whatever commas or full
-// stops their words end in.
-pub fn name_words(name: Str) -> List<Text> {
-  words = name.words().list().map(word => unicode.name_key(word.trim_end_chars(stops)))
-  words.filter(word => not word.is_empty())
-}
-
-fn names_the_pool(name: Str) -> Bool {
-  words = name_words(name)
-  words.last() is some("pool" | "esop") and words.all(word => pool_words.has(word))
-}
-
-fn read_holder(name: Str) -> Holder {
-  if names_the_pool(name) { return :pool }
-  if name_words(name) is [.., "option" | "options", "pool"] { fail Mistake.second_pool }
-  :person(name)
-}
-
-// Whether a name has "ESOP" or "option pool" among its words, however they're punctuated.
-fn mentions_the_pool(name: Str) -> Bool {
-  key = unicode.name_key(name)
-  spaced = " {runs_of_letters(key).join(" ")} "
-  [" esop ", " option pool ", " options pool "].any(words => spaced.contains(words))
-    or key.words().list().any(word => runs_of_letters(word).join("") == "esop")
-}
-
-fn runs_of_letters(text: Str) -> List<Str> {
-  unicode
-    .split_where(text, letter => not unicode.is_letter(letter))
-    .filter(run => not run.is_empty())
 }
 
 fn read_holding(holder: Holder, verb: Verb, words: [Text], currency: Currency) -> Statement {
