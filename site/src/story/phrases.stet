@@ -1,6 +1,6 @@
 // A sample of each kind of event, for someone to add and then change.
 import ./figures { Currency }
-import ./script { read_script, visible_text }
+import ./script { last_line_with }
 
 pub table Phrase | label: Str      | sample: Str {
   shares         | "Shares"        | "Sam gets 1,000,000 shares"
@@ -14,24 +14,10 @@ pub table Phrase | label: Str      | sample: Str {
 
 pub fn Phrase.text(self, currency: Currency) -> Text { @sample.replace("$", currency.symbol) }
 
-// The line that a new event should follow. That's the cursor's, unless it would split an event
-// or come before an indented line. It never passes into a round that's commented out.
+// The line that a new event should follow. That's the cursor's, unless it would come between lines
+// that belong together.
 pub fn line_to_follow(lines: [Str], cursor_line: Int) -> Int {
-  var last = min(cursor_line, lines.size - 1)
-  script = read_script(lines.join("\n"))
-  for entry in script.entries {
-    if entry.first_line <= last < entry.last_line { last = entry.last_line }
-  }
-
-  for line in last + 1..lines.size {
-    if lines[line].starts_with("#") and script.commented_rounds.has(line) { break }
-    text = visible_text(lines[line])
-    if text.is_blank() { continue }
-    if not text[0].is_space() { break }
-    last = line
-  }
-
-  last
+  last_line_with(lines.join("\n"), min(cursor_line, lines.size - 1))
 }
 
 expect line_to_follow([""], 3) == 0

@@ -13,3 +13,14 @@ test "wherever the cursor is, a new event leaves each of the others whole" {
   added = line_to_follow(before, each(0..before.size)) + 1
   expect passages(before[..added] + sample + before[added..], added) == passages(before, none)
 }
+
+test "a new event passes indented lines, and stops at one with nothing before its words or its “#”" {
+  (middle, last) = each(
+    ("2x preference", 1),
+    ("# Series A at $40m pre", 1),
+    (" # Series A at $40m pre", 3),
+    ("\u{200b}# Series A at $40m pre", 3),
+    ("# Hiring", 3),
+  )
+  expect line_to_follow(["Seed at $8m pre", "  Fund invests $2m", middle, "    Later?"], 0) == last
+}

@@ -6,13 +6,12 @@ import ../rules/event {
 import ../rules/refusal { Refusal }
 import ../rules/units { cent }
 import ./figures { Currency }
-import ./mistake { Fault, Mistake }
+import ./mistake { Fault }
 import ./names { name_words }
+import ./outline { Outline, Role }
 import ./reading { Place, read_at }
 import ./statement { Sentence, Statement }
-
-// This is how the notepad's field draws a tab.
-const tab_width = 4
+import ./visible { indent_of, visible_text }
 
 const comment_marks = ascii_set("#")
 
@@ -20,29 +19,26 @@ pub data Entry { first_line: Int, last_line: Int, event: Event }
 
 pub data Problem { key line: Int, fault: Fault }
 
-// `commented_rounds` has the lines of the comments that leave out whatever is under them.
-pub data Script {
-  currency: Currency,
-  entries: List<Entry> = [],
-  problems: List<Problem> = [],
-  commented_rounds: List<Int> = [],
-}
+pub data Script { currency: Currency, entries: List<Entry> = [], problems: List<Problem> = [] }
 
-// A line that later ones may be indented under. Unless it's a round, they're left out with it, so
-// that they never join an earlier round.
-type Heading { indent: Int, kind: HeadingKind, has_lines: Bool = false }
-type HeadingKind = round | commented_round | mistyped_round | other
-
-// `headings` has those that the line being read is under, with the nearest last. A round with
-// an impossible term is in `refused_rounds`, by its first line.
+// A round with an impossible term is in `refused_rounds`, by its first line.
 type Reader {
   script: Script,
-  headings: List<Heading> = [],
+  outline: Outline = Outline(),
   refused_rounds: Set<Int> = Set(),
   spellings: Map<List<Text>, Text> = Map(),
 }
 
-pub fn read_script(text: Str) -> Script {
+pub fn read_script(text: Str) -> Script { read_all(text).script }
+
+// The last line that belongs with `line`, by being in the same event or by being indented below it.
+pub fn last_line_with(text: Str, line: Int) -> Int {
+  reader = read_all(text)
+  last = reader.script.entries.first_where(it => it.first_line <= line <= it.last_line)?.last_line
+  reader.outline.end_of_passage(last else line)
+}
+
+fn read_all(text: Str) -> Reader {
   typed = text.lines()
   lines = typed.map(line => visible_text(line))
   var reader = Reader { script: Script { currency: first_currency(lines) } }
@@ -55,39 +51,17 @@ pub fn read_script(text: Str) -> Script {
   }
 
   reader.script.entries.retain(entry => not reader.refused_rounds.has(entry.first_line))
-  reader.script
-}
-
-// A line as it looks, without its comment. Text that's pasted from a document has tabs, spaces of
-// other kinds and marks that can't be seen, none of which should make a new name or another indent.
-pub fn visible_text(line: Str) -> Text {
-  var text = ""
-  for letter in line.cut('#').0.chars {
-    if letter == '\t' {
-      text.add(" ".repeat(tab_width - text.size % tab_width))
-    } else if letter.is_space() {
-      text.push(' ')
-    } else if not is_layout_mark(letter) {
-      text.push_char(letter)
-    }
-  }
-
-  text
-}
-
-// These only say where a line may break, or which way it runs. Joiners stay, as names need them.
-fn is_layout_mark(letter: Char) -> Bool {
-  letter is '\u{ad}' | '\u{200b}' | '\u{2060}' | '\u{feff}'
-    or letter is '\u{61c}' | '\u{200e}' | '\u{200f}' | '\u{202a}'..='\u{202e}'
-      | '\u{2066}'..='\u{2069}'
+  reader
 }
 
 // The first line that reads in just one currency settles it. Until there's one, the first sign
 // does, so that a half-typed line isn't told to change its own.
 fn first_currency(lines: [Text]) -> Currency {
+  // Which lines are rounds depends on the currency, so none is under a round yet.
+  outline = Outline()
   for line in lines {
     if line.is_blank() { continue }
-    (place, sentence) = (place_under([], indent_of(line)), Sentence(line))
+    (place, sentence) = (outline.place_at(indent_of(line)), Sentence(line))
     if Currency.all.filter(it => reads_in(place, sentence, it)) is [only] { return only }
   }
 
@@ -102,78 +76,56 @@ fn reads_in(place: Place, sentence: Sentence, currency: Currency) -> Bool {
     | :mistyped_round(:refused(_))
 }
 
-fn indent_of(text: Str) -> Int { text.size - text.trim_start().size }
-
-fn place_under(headings: [Heading], indent: Int) -> Place {
-  if headings.any(it => it.indent < indent and it.kind != :other) { return :under_round }
-  if indent > 0 { :indented } else { :unindented }
-}
-
 // Looks for a round that's commented out. `typed` has nothing to see before its "#", if it has one.
 fn Reader.read_comment(edit self, line: Int, typed: Str) {
   (margin, some(comment)) = typed.cut('#') else return
 
   // People keep a second valuation just under a round.
-  if @headings.any(heading => heading.kind == :round and not heading.has_lines) { return }
+  if @outline.ends_in_an_empty_round { return }
 
   // One space goes with the "#", and any more are the line's own indent.
   text = visible_text(margin + comment.trim_start_chars(comment_marks).trim_prefix(" "))
 
   // A comment has no say in the story's currency, so it may be in any.
-  (place, sentence) = (place_under(@headings, indent_of(text)), Sentence(text))
-  if not Currency.all.any(it => read_at(place, sentence, it) is :statement(:round(_, _))) { return }
-
-  indent = visible_text(margin).size
-  @headings.retain(heading => heading.indent < indent)
-  @headings.push(Heading { indent, kind: :commented_round })
-  @script.commented_rounds.push(line)
+  (place, sentence) = (@outline.place_at(indent_of(text)), Sentence(text))
+  if Currency.all.any(it => read_at(place, sentence, it) is :statement(:round(_, _))) {
+    @outline.add_commented_round(line, margin)
+  }
 }
 
 fn Reader.read_line(edit self, line: Int, text: Str) {
   indent = indent_of(text)
-  above = @headings
-  @headings.retain(heading => heading.indent < indent)
-  for edit heading in @headings { heading.has_lines = true }
-
-  reading = read_at(place_under(@headings, indent), Sentence(text), @script.currency)
-  fault: Fault = match reading {
-    :faulty(found) | :mistyped_round(found) => found
-    :statement(statement) => {
-      @place(line, indent, statement)
-      return
-    } catch error {
-      match error {
-        Mistake(mistake) => :mistake(mistake)
-        Refusal(refusal) => :refused(refusal)
-      }
-    }
+  (role, fault) = match read_at(@outline.place_at(indent), Sentence(text), @script.currency) {
+    :statement(statement) => @add_statement(line, indent, statement)
+    :mistyped_round(fault) => (Role.mistyped_round, some(fault))
+    :faulty(fault) => (Role.left_out, some(fault))
   }
 
-  is_commented_out = @headings.any(heading => heading.kind == :commented_round)
-  @script.problems.push(Problem {
-    line,
-    fault: if is_commented_out { :mistake(:under_a_commented_round) } else { fault },
-  })
-
-  match reading {
-    // A line that reads as a preference can't be a mistyped round, so the lines below are safe.
-    :statement(:preference(_)) => @headings = above
-    :mistyped_round(_) => @headings.push(Heading { indent, kind: :mistyped_round })
-    else => @headings.push(Heading { indent, kind: :other })
+  if fault is some(own) {
+    is_commented_out = @outline.is_commented_out(indent)
+    @script.problems.push(Problem {
+      line,
+      fault: if is_commented_out { :mistake(:under_a_commented_round) } else { own },
+    })
   }
+
+  @outline.add_line(line, indent, role)
 }
 
-fn Reader.place(edit self, line: Int, indent: Int, statement: Statement) {
-  if statement is :round(_, _) {
-    @headings = [Heading { indent, kind: :round }]
-    @add_event(line, statement)
-  } else if @headings.last() is some(heading) {
-    if heading.kind != :round { fail Mistake.under_a_left_out_line }
-
-    @add_to_round(line, statement)
-  } else {
-    @add_event(line, statement)
+// Returns what the line turned out to be, and why it was left out if it was.
+fn Reader.add_statement(edit self, line: Int, indent: Int, statement: Statement) -> (Role, Fault?) {
+  // A round starts a round whatever it's indented under.
+  is_round = statement is :round(_, _)
+  heading = if is_round { none } else { @outline.nearest_heading(indent) }
+  match heading {
+    none => @add_event(line, statement)
+    some(:round) => @add_to_round(line, statement)
+    some(_) => fail Fault.mistake(:under_a_left_out_line)
+  } catch fault {
+    return (if statement is :preference(_) { :stray_preference } else { :left_out }, fault)
   }
+
+  (if is_round { :round } else { :counted }, none)
 }
 
 fn Reader.add_event(edit self, line: Int, statement: Statement) {
@@ -185,9 +137,9 @@ fn Reader.add_event(edit self, line: Int, statement: Statement) {
     :early(name, terms) => :early(EarlyInvestment { line, investor: @spelling(name), terms })
     :round(name, valuation) => :round(FundingRound { name, valuation })
     :sale(price) => :sale("Sale for {@script.currency.amount(price * cent)}", price)
-    :impossible_term(refusal) => fail refusal
-    :invests(_, _) => fail Mistake.investment_outside_a_round
-    :preference(_) => fail Mistake.preference_outside_a_round
+    :impossible_term(refusal) => fail Fault.refused(refusal)
+    :invests(_, _) => fail Fault.mistake(:investment_outside_a_round)
+    :preference(_) => fail Fault.mistake(:preference_outside_a_round)
   }
 
   @script.entries.push(Entry { first_line: line, last_line: line, event })
@@ -217,11 +169,11 @@ fn Reader.add_to_round(edit self, line: Int, statement: Statement) {
     :invests(name, amount) =>
       round.investments.push(Investment { line, investor: @spelling(name), amount })
     :pool(percent) if round.pool is none => round.pool = PoolTarget { line, percent }
-    :pool(_) => fail Mistake.second_target
+    :pool(_) => fail Fault.mistake(:second_target)
     :preference(terms) if round.preference is none => round.preference = terms
-    :preference(_) => fail Mistake.second_preference
+    :preference(_) => fail Fault.mistake(:second_preference)
     :impossible_term(refusal) => @refuse_round(@script.entries[last].first_line, refusal)
-    else => fail Mistake.not_for_a_round
+    else => fail Fault.mistake(:not_for_a_round)
   }
 
   @script.entries[last].event = :round(round)
