@@ -1,5 +1,5 @@
 import test_tabs { css, open_tab }
-import ./helpers { holdings, open_with, scene_title }
+import ./helpers { holdings, open_with, payouts, scene_title }
 
 with test_tabs
 
@@ -30,7 +30,7 @@ test "the story in README.md gives the figures that are quoted there" {
   ])
   expect tab.count(css(".problems li")) == 0
   expect tab.texts(css(".headline dd"))[1] == "$3.150784"
-  expect tab.texts(css(".payouts tbody tr:has(.swatch)")) == [
+  expect payouts(tab) == [
     "Maya $15,753,922.71 39.38% 37.06%",
     "Tom $11,027,745.89 27.57% 25.94%",
     "Northwind $8,502,121.12 21.26% 20.00%",

@@ -19,9 +19,16 @@ pub fn choose(tab: BrowserTab, title: Str) {
 
 pub fn scene_title(tab: BrowserTab) -> Text { tab.texts(css(".scene h2")).join("") }
 
-pub fn holdings(tab: BrowserTab) -> List<Text> {
-  tab.texts(css(".ownership tbody tr:has(.swatch)"))
+// The rows on show in the table that `table` selects.
+pub fn rows(tab: BrowserTab, table: Str) -> List<Text> {
+  tab.texts(css("{table} tbody tr:has(.swatch)"))
 }
+
+pub fn holdings(tab: BrowserTab) -> List<Text> { rows(tab, ".ownership") }
+
+pub fn payouts(tab: BrowserTab) -> List<Text> { rows(tab, ".payouts") }
+
+pub fn grants(tab: BrowserTab) -> List<Text> { rows(tab, ".grants") }
 
 // The price is $1, so there are 10,000 shares after the round, and the stakes are easy to check.
 pub const small_story: [Str] = [

@@ -1,5 +1,5 @@
 import test_tabs { BrowserTab, css, open_tab }
-import ./helpers { choose, holdings, open_with, write }
+import ./helpers { choose, holdings, open_with, payouts, write }
 
 with test_tabs
 
@@ -52,10 +52,10 @@ test "the example of a sale does what its comment says" {
   tab = open_tab("/")
   choose(tab, Example.sale.title)
   tab.click("Show Sale for $40m")
-  expect tab.texts(css(".payouts tbody tr")).has("Maya $16,000,000.00 40.00% 64.00%")
+  expect payouts(tab).has("Maya $16,000,000.00 40.00% 64.00%")
   rewrite(tab, "x participating", "x")
   tab.click("Show Sale for $40m")
-  expect tab.texts(css(".payouts tbody tr")).has("Maya $20,000,000.00 50.00% 64.00%")
+  expect payouts(tab).has("Maya $20,000,000.00 50.00% 64.00%")
 }
 
 test "an indent made by Tab, and a sample that's added, are saved as typing is" {

@@ -1,8 +1,7 @@
 import ./early { Terms }
 import ./event { PoolTarget }
 import ./units { dollar }
-
-const million = 1_000_000 * dollar
+import ./rule_helpers { million }
 
 const seed = FundingRound {
   name: "Seed",

@@ -1,6 +1,6 @@
 import ./units { dollar }
+import ./rule_helpers { million }
 
-const million = 1_000_000 * dollar
 const both = Terms { amount: million / 2, cap: 5 * million, discount: 20_00 }
 
 fn outcome(terms: Terms, round_price: Money, base: Money) -> (Basis, Int, Int) {

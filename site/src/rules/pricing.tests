@@ -1,4 +1,4 @@
-const million = 1_000_000 * dollar
+import ./rule_helpers { million }
 
 // $2m at $8m pre-money.
 const plain = Deal {

@@ -1,6 +1,6 @@
 import ../story/examples { Example }
-import ../story/story { Story, tell }
-import ../story/wording { explain }
+import ../story/story_helpers { complaints, maya_and_north, three_grants, titles }
+import ../story/story { tell }
 
 // What each sale in a story pays, in cents, to those who get anything.
 fn paid(text: Str) -> List<Text> {
@@ -18,14 +18,8 @@ fn sold(text: Str, prices: [Str]) -> Text {
   "{text}\n{prices.map(price => "Sell for {price}").join("\n")}"
 }
 
-fn complaints(story: Story) -> List<Text> {
-  story.problems.map(problem => "{problem.line + 1}: {explain(problem.fault, story.currency)}")
-}
-
-const seed = "Maya has 8m shares\nSeed at $8m pre-money\n  North invests $2m"
-
 test "an investor takes the better of its preference and its shares" {
-  expect paid(sold(seed, ["$1.5m", "$6m", "$10m", "$50m"])) == [
+  expect paid(sold(maya_and_north, ["$1.5m", "$6m", "$10m", "$50m"])) == [
     "North 1500000",
     "Maya 4000000, North 2000000",
     "Maya 8000000, North 2000000",
@@ -57,7 +51,7 @@ test "each line chooses by itself, granted options count, and the pool doesn't" 
 }
 
 test "a senior round is paid first, along with money that waits after it" {
-  text = "{seed}\nSeries A at $40m pre-money\n  Harbor invests $10m\n"
+  text = "{maya_and_north}\nSeries A at $40m pre-money\n  Harbor invests $10m\n"
     + "  2x senior participating preference"
   expect paid(sold(text, ["$11m", "$21m", "$45m"])) == [
     "Harbor 11000000",
@@ -169,12 +163,11 @@ test "a sale's shares may reach a trillion, without the pool's" {
 }
 
 test "a sale ends the founding, unless its line is impossible by itself" {
-  titles = ["$5", "$2000b", "$0.001"].map(price => {
-    story = tell("Maya has 600 shares\nSell for {price}\nTom has 400 shares")
-    story.scenes.map(scene => scene.title()).join(", ")
+  moments = ["$5", "$2000b", "$0.001"].map(price => {
+    titles(tell("Maya has 600 shares\nSell for {price}\nTom has 400 shares")).join(", ")
   })
 
-  expect titles == ["Founding, Sale for $5, Shares for Tom", "Founding", "Founding"]
+  expect moments == ["Founding, Sale for $5, Shares for Tom", "Founding", "Founding"]
 }
 
 fn per_share(text: Str) -> List<i128> {
@@ -188,14 +181,6 @@ test "a grant's cost is shared out, and then taken from what it gets" {
   expect paid(text) == ["Maya 8000000, Priya 1000000"] and per_share(text) == [1_000_000]
   expect paid(text.replace(" at $0.50", "")) == ["Maya 7200000, Priya 1800000"]
 }
-
-const three_grants = """
-  Maya has 8m shares
-  Option pool has 3m shares
-  Priya gets 1m options at $0.10
-  Priya gets 500k options at $1
-  Lee gets 500k options
-  """
 
 test "each grant keeps its own price, and one without a price is free" {
   text = sold(three_grants, ["$19.4m"])

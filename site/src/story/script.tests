@@ -2,47 +2,38 @@ import ../rules/early { Terms }
 import ../rules/event { Valuation }
 import ../rules/preference { Preference }
 import ../rules/units { Money, Percent, Shares }
-import ./wording { explain }
-
-const founding = "Maya has 600 shares\nTom has 400 shares\n"
-const seed = "Seed at $8m pre\n  Fund invests $2m\n"
-
-fn spans(text: Str) -> List<(Int, Int)> {
-  read_script(text).entries.map(entry => (entry.first_line, entry.last_line))
-}
-
-fn left_out(text: Str) -> List<Int> { read_script(text).problems.map(problem => problem.line) }
+import ./story_helpers { advice, founding, left_out, seed, spans }
 
 test "the starting shares are one event, and later shares are each their own" {
   later = "Kim gets 5 shares\nLee gets 5 shares"
-  expect spans(founding + seed + later) == [(0, 1), (2, 3), (4, 4), (5, 5)]
+  expect spans(founding + seed + later) == [(1, 2), (3, 4), (5, 5), (6, 6)]
 }
 
 test "a pool belongs to a round only if it's indented, even past blank lines and comments" {
-  expect spans("{founding}{seed}\n# Hiring\n\tPool to 10% # agreed") == [(0, 1), (2, 6)]
-  expect spans("{founding}{seed}Pool to 10%") == [(0, 1), (2, 3), (4, 4)]
+  expect spans("{founding}{seed}\n# Hiring\n\tPool to 10% # agreed") == [(1, 2), (3, 7)]
+  expect spans("{founding}{seed}Pool to 10%") == [(1, 2), (3, 4), (5, 5)]
 }
 
 test "the lines under a mistyped round don't join the round before" {
   text = "{founding}{seed}Series A at $30\n  Harbor invests $8m\n  Pool to 10%"
-  expect spans(text) == [(0, 1), (2, 3)]
-  expect left_out(text) == [4, 5, 6]
+  expect spans(text) == [(1, 2), (3, 4)]
+  expect left_out(text) == [5, 6, 7]
 }
 
 test "a mistyped round keeps its lines from the round before, even if it's indented itself" {
   text = "{founding}{seed}  Series A at $30m\n    Harbor invests $8m\n    Pool to 10%"
-  expect spans(text) == [(0, 1), (2, 3)]
-  expect left_out(text) == [4, 5, 6]
+  expect spans(text) == [(1, 2), (3, 4)]
+  expect left_out(text) == [5, 6, 7]
 }
 
 test "a round's pool doesn't become an event when the investor above it loses their indent" {
-  expect left_out("{founding}{seed}Kim invests $1m\n  Pool to 10%") == [4, 5]
+  expect left_out("{founding}{seed}Kim invests $1m\n  Pool to 10%") == [5, 6]
 }
 
 test "a line in the wrong place is left out alone" {
-  expect left_out("{founding}Fund invests $2m") == [2]
-  expect left_out("{founding}{seed}  Pool to 5%\n  Pool to 6%\n  Kim invests $1m") == [5]
-  expect left_out("{founding}{seed}  Ana invests $1k early\n  Kim inv\n  Lee invests $1m") == [4, 5]
+  expect left_out("{founding}Fund invests $2m") == [3]
+  expect left_out("{founding}{seed}  Pool to 5%\n  Pool to 6%\n  Kim invests $1m") == [6]
+  expect left_out("{founding}{seed}  Ana invests $1k early\n  Kim inv\n  Lee invests $1m") == [5, 6]
 }
 
 test "a name is one person however it's capitalized" {
@@ -93,7 +84,7 @@ test "pasted text is read as it looks" {
 
 test "a tab indents as far as the notepad draws it" {
   expect spans("{founding}  Seed at $8m pre\n    Fund invests $2m\n\tPool to 10%")
-    == [(0, 1), (2, 4)]
+    == [(1, 2), (3, 5)]
 }
 
 const pasteable = "Maya has 9 shares\nOption pool has 1 share\nSeed at £8 pre\n Maya invests £2"
@@ -142,12 +133,6 @@ test "a line with no money to count changes nothing below it" (
   script = read_script("{above}\n{story}")
   expect script.currency == currency
   expect script.entries.last() == read_script("\n{story}").entries.last()
-}
-
-fn advice(text: Str) -> List<Text> {
-  script = read_script(text)
-  mistakes = script.problems.filter(it => it.fault is :mistake(_))
-  mistakes.map(it => explain(it.fault, script.currency))
 }
 
 const amount_advice = "Write an amount such as $5,000, $250k or $1.5m."
@@ -229,7 +214,7 @@ test "a second or misplaced preference is told which it is" {
 test "a preference that's out of place takes no other line with it" {
   faulty = each("2x preference", "  2x preference")
   text = "{seed}  1.5x preference\nFAULTY\n    Kim invests $1m"
-  expect left_out(text.replace("FAULTY", faulty)) == [3]
+  expect left_out(text.replace("FAULTY", faulty)) == [4]
   expect read_script(text.replace("FAULTY", faulty)).entries
     == read_script(text.replace("FAULTY", "")).entries
 }
@@ -237,7 +222,7 @@ test "a preference that's out of place takes no other line with it" {
 test "a preference that can't be read takes the lines under it" {
   faulty = each("11x preference", "  2x senior")
   text = "{seed}  1.5x preference\n{faulty}\n    Kim invests $1m"
-  expect left_out(text) == [3, 4]
+  expect left_out(text) == [4, 5]
   expect read_script(text).entries == read_script("{seed}  1.5x preference").entries
 }
 
@@ -256,7 +241,7 @@ test "advice on a preference comes before any other, unless the name is missing 
 
 test "a mistyped round that sounds like a preference keeps its lines from the round before" {
   round = each("Series A, 2x preference", "Senior round $8m", "2nd round at $8m pre, 2x preference")
-  expect left_out("{seed}{round}\n  Harbor invests $8m") == [2, 3]
+  expect left_out("{seed}{round}\n  Harbor invests $8m") == [3, 4]
 }
 
 test "a sale that can't be read, or is under a round, is told what to change" {
@@ -458,7 +443,8 @@ test "however lines are indented, each goes with the one that it's under" (
   typed: [(Depth, Row); 20],
 ) {
   text = typed.map(((depth, row)) => "{"  ".repeat(depth)}{row.text}").join("\n")
-  (script, faulty) = (read_script(text), left_out(text))
+  script = read_script(text)
+  faulty = script.problems.map(problem => problem.line)
   rows = as_read(typed, faulty)
   preferences = List
     .filled_by(rows.size, line => line)
@@ -498,7 +484,7 @@ test "however a round is commented out, the other rounds are as if it had been e
   )
   text = around("{mark}{round}")
   expect read_script(text).entries == read_script(without_the_middle).entries
-  expect left_out(text) == [3, 4, 5]
+  expect left_out(text) == [4, 5, 6]
   expect advice(text) == List<Text>.filled(3, commented_advice)
 }
 
@@ -533,7 +519,7 @@ test "whatever is typed for a round, its lines join no other unless it reads as 
   text = around(middle)
   expect read_script(text).entries.filter(entry => entry.first_line is not 2..=5)
     == read_script(without_the_middle).entries
-  if reading is not :statement(_) { expect left_out(text) == [2, 3, 4, 5] }
+  if reading is not :statement(_) { expect left_out(text) == [3, 4, 5, 6] }
 }
 
 test "an unindented line with “at” and an amount isn't told how to write a preference" (
@@ -556,14 +542,14 @@ test "whatever is typed around an investor's money and “at”, the round goes 
 
   // One that ends in "invests $40m" or "invests 2027" can be read, with the rest as a name.
   is_readable = ending is [some(:verb), some(:amount | :year)] and not name.has(:verb)
-  expect spans(text) == [(0, 5)]
-  expect left_out(text) == if is_readable { [] } else { [2] }
+  expect spans(text) == [(1, 6)]
+  expect left_out(text) == if is_readable { [] } else { [3] }
   expect is_readable or read_script(text).entries == read_script("{seed}\n{rest}").entries
 }
 
 test "an investor with money and “at” in their name is still read" {
   text = "{seed}  Harbor $1m at $8m pre-money invests $40m"
-  expect spans(text) == [(0, 2)] and left_out(text).is_empty()
+  expect spans(text) == [(1, 3)] and left_out(text).is_empty()
 }
 
 test "an unreadable line with money before “at” is told how to write an investment" {
@@ -595,7 +581,7 @@ test "any other readable round starts a round, whatever it's indented under" {
     ("# Series A at $30m pre\n\n", "Bridge"),
     ("Plan B, not agreed:\n\n", "$2m bridge"),
   )
-  expect spans("{above}  {round} at $9m pre\n    Kim invests $2m").last() == (2, 3)
+  expect spans("{above}  {round} at $9m pre\n    Kim invests $2m").last() == (3, 4)
 }
 
 test "any other comment changes nothing" {
@@ -618,5 +604,5 @@ test "a round with money in its name can be commented out too" {
 
 test "a line that was left out is still its round's own, so no second valuation follows it" {
   expect left_out("Seed at $8m pre\n  Fund invest $2m\n# Series A at $30m pre\n  Kim invests $1m")
-    == [1, 3]
+    == [2, 4]
 }

@@ -1,7 +1,6 @@
 import ./reading { read_at }
 import ./wording { explain }
-
-const million = 1_000_000 * dollar
+import ../rules/rule_helpers { million }
 
 // A line by itself, as the notepad reads it.
 fn line(text: Str, currency: Currency = :dollars) -> Statement {

@@ -4,14 +4,8 @@ import ./bands
 import ./examples { Example }
 import ./margin
 import ./spreadsheet
-import ./wording { explain }
-
-fn complaints(story: Story) -> List<Text> {
-  story.problems.map(problem => "{problem.line + 1}: {explain(problem.fault, story.currency)}")
-}
-
-fn holders(scene: Scene) -> List<Text> {
-  scene.table().holdings.map((holder, shares) => "{name_of(holder)} {shares}")
+import ./story_helpers {
+  complaints, holders, last_payouts, last_table, listed, maya_and_north, titles,
 }
 
 test "the first example's prices are the ones worked out by hand" {
@@ -27,7 +21,7 @@ test "the first example's prices are the ones worked out by hand" {
 
 test "refused terms say what they promised, and the story goes on without them" {
   story = tell(Example.overpromised.text)
-  expect story.scenes.map(scene => scene.title()) == ["Founding", "Ana invests", "Raj invests"]
+  expect titles(story) == ["Founding", "Ana invests", "Raj invests"]
 
   // The round leaves 45%, and Ana's cap takes two fifths of that. Raj's $1.8m is 36% of $5m.
   expect complaints(story) == [
@@ -39,8 +33,8 @@ test "refused terms say what they promised, and the story goes on without them" 
 test "a round is refused whole, even if one of its lines promises everything by itself" {
   term = each("Pool to 99%", "Pool to 100%", "Big invests $2000b")
   story = tell("Maya has 8m shares\nSeed at $10m post\n  Fund invests $2m\n  {term}")
-  expect story.scenes.map(scene => scene.title()) == ["Founding"]
-  expect story.problems.map(problem => problem.line) == [1]
+  expect titles(story) == ["Founding"]
+  expect listed(story) == [2]
 }
 
 test "an early investment waits through a refused round, and a refused one never converts" {
@@ -56,8 +50,8 @@ test "an early investment waits through a refused round, and a refused one never
     """)
 
   // Kim's line refuses the round only after Ana's and the fund's shares have been worked out.
-  expect story.problems.map(problem => problem.line) == [2, 3]
-  expect story.scenes.map(scene => scene.title()) == ["Founding", "Ana invests", "Second try"]
+  expect listed(story) == [3, 4]
+  expect titles(story) == ["Founding", "Ana invests", "Second try"]
   expect holders(story.scenes[2]) == ["Maya 9000000", "Ana 1000000", "Fund 2000000"]
 }
 
@@ -72,7 +66,7 @@ const cheap_conversion = """
 test "a conversion under the least price names its investor, and everyone still waits" {
   story = tell(cheap_conversion)
   expect complaints(story) == ["4: Ana’s terms would make a share cost less than $0.0001."]
-  expect story.scenes.map(scene => scene.title()) == ["Founding", "Raj invests", "Ana invests"]
+  expect titles(story) == ["Founding", "Raj invests", "Ana invests"]
   expect story.scenes[2].outcome.company.waiting.map(it => it.investor) == ["Raj", "Ana"]
 }
 
@@ -94,26 +88,24 @@ test "a round closes without an amount that can't be read, and says how to write
       Harbor invests $1 million
     """)
   expect complaints(story) == ["4: Write an amount such as $5,000, $250k or $1.5m."]
-  expect story.scenes.map(scene => scene.title()) == ["Founding", "Seed"]
+  expect titles(story) == ["Founding", "Seed"]
   expect holders(story.scenes[1]) == ["Maya 8000000", "North 1000000"]
 }
 
-const start = "Maya has 8m shares\nSeed at $8m pre-money\n  North invests $2m"
 const seed_alone: List<Text> = ["Maya 8000000", "North 2000000"]
 const seed_with_pool: List<Text> = ["Maya 8000000", "North 2666666", "Option pool 2666667"]
 
-// The lines that are listed as left out, by the numbers that the page gives them.
-fn listed(story: Story) -> List<Int> { story.problems.map(problem => problem.line + 1) }
-
 test "commenting out a round leaves out its lines, and says why" {
   terms = "  Harbor invests $10m\n  Pool to 10%"
-  story = tell("{start}\n# Series A at $40m pre-money\n{terms}")
+  story = tell("{maya_and_north}\n# Series A at $40m pre-money\n{terms}")
   expect story.scenes.last().map(holders) == seed_alone
   expect story.scenes[1].outcome.company.price == 1_000_000
   expect complaints(story)
     == ["5: This line’s round is commented out.", "6: This line’s round is commented out."]
 
-  whole = tell("{start}\n# Series A at $40m pre-money\n{terms.replace("  ", each("#  ", "  # "))}")
+  whole = tell(
+    "{maya_and_north}\n# Series A at $40m pre-money\n{terms.replace("  ", each("#  ", "  # "))}"
+  )
   expect whole.scenes == story.scenes and whole.problems.is_empty()
 }
 
@@ -138,7 +130,7 @@ test "a mistyped round that mentions a preference takes its investor with it" {
     "Apex preferred round at $40m",
     "Senior preferred round at $40m premoney",
   )
-  story = tell("{start}\n{round}\n  Harbor invests $5m")
+  story = tell("{maya_and_north}\n{round}\n  Harbor invests $5m")
   expect story.scenes.last().map(holders) == seed_alone
   expect complaints(story) == [
     "4: End with a valuation, as in “$8m pre-money” or “post-money”.",
@@ -147,25 +139,25 @@ test "a mistyped round that mentions a preference takes its investor with it" {
 }
 
 test "only a preference that reads in full spares the line under it" {
-  spared = tell("{start}\n2x preference\n  Pool to 20%")
+  spared = tell("{maya_and_north}\n2x preference\n  Pool to 20%")
   expect listed(spared) == [4] and spared.scenes.last().map(holders) == seed_with_pool
 
-  taken = tell("{start}\n11x preference\n  Pool to 20%")
+  taken = tell("{maya_and_north}\n11x preference\n  Pool to 20%")
   expect listed(taken) == [4, 5] and taken.scenes.last().map(holders) == seed_alone
 }
 
 test "a mistyped investor is left out alone, and the round keeps its pool" {
   verb = each("invest", "puts in", "invests")
-  story = tell("{start}\n  Harbor {verb} $1m at $8m pre-money\n  Pool to 20%")
+  story = tell("{maya_and_north}\n  Harbor {verb} $1m at $8m pre-money\n  Pool to 20%")
   expect story.scenes.last().map(holders) == seed_with_pool
-  expect story.scenes.map(scene => scene.title()) == ["Founding", "Seed"]
+  expect titles(story) == ["Founding", "Seed"]
   expect complaints(story)
     == ["4: Write a round’s investment as in “Harbor invests $2m”, with nothing after the amount."]
 }
 
 test "the investors and the preference below a mistyped investor are still the round's" {
   rest = "  Lee invests $1m\n  2x preference\nSell for $5m"
-  story = tell("{start}\n  Harbor invest $1m at $8m pre-money\n{rest}")
+  story = tell("{maya_and_north}\n  Harbor invest $1m at $8m pre-money\n{rest}")
   expect listed(story) == [4]
   proceeds = story.scenes[2].outcome.proceeds else panic("the third moment is the sale")
   expect proceeds.preferences_in_cents() == 6_000_000_00
@@ -178,24 +170,19 @@ fn sale_with(name: Str) -> Story {
   tell("Maya has 8m shares\n{name} has 2m shares\nSell for $10m")
 }
 
-fn paid(story: Story) -> List<(Text, Int)> {
-  proceeds = story.scenes.last()?.outcome.proceeds else panic("the last moment is a sale")
-  proceeds.payouts.map(it => (it.holder, it.cents))
-}
-
 test "an ESOP or an equity pool is the pool, and isn't paid in a sale" {
   story = sale_with(each("ESOP", "Equity pool"))
-  expect paid(story) == [("Maya", 10_000_000_00)]
+  expect last_payouts(story) == [("Maya", 10_000_000_00)]
   expect story.scenes.last().map(holders) == ["Maya 8000000", "Option pool 2000000"]
   expect story.problems.is_empty()
 }
 
 test "an unfamiliar name for the pool is left out, but Tim Pool is paid" {
   story = sale_with(each("Option pool (unallocated)", "Option pool:", "2027 ESOP"))
-  expect paid(story) == [("Maya", 10_000_000_00)]
+  expect last_payouts(story) == [("Maya", 10_000_000_00)]
   expect story.scenes.last().map(holders) == ["Maya 8000000"]
   expect complaints(story) == ["2: There’s one pool, so call it just “Option pool”."]
-  expect paid(sale_with("Tim Pool")) == [("Maya", 8_000_000_00), ("Tim Pool", 2_000_000_00)]
+  expect last_payouts(sale_with("Tim Pool")) == [("Maya", 8_000_000_00), ("Tim Pool", 2_000_000_00)]
 }
 
 test "a refused event above the founders doesn't make them dilute each other" {
@@ -206,15 +193,15 @@ test "a refused event above the founders doesn't make them dilute each other" {
     "Seed at $1m pre\n  Fund invests $1k",
   )
   story = tell("{too_soon}\nMaya has 600 shares\nTom has 400 shares")
-  expect story.problems.map(problem => problem.line) == [0]
-  expect story.scenes.map(scene => scene.title()) == ["Founding"]
+  expect listed(story) == [1]
+  expect titles(story) == ["Founding"]
   expect story.scenes[0].table().issued == 1000
 }
 
 test "a founding that passes the limit loses only the line that takes it there" {
   story = tell("Maya has 8m shares\nTom has 600b shares\nAna has 600b shares\nRaj has 2m shares")
   expect complaints(story) == ["3: A company can have up to a trillion shares."]
-  expect story.scenes.map(scene => scene.title()) == ["Founding"]
+  expect titles(story) == ["Founding"]
   expect holders(story.scenes[0]) == ["Maya 8000000", "Tom 600000000000", "Raj 2000000"]
   expect story.scenes[0].table().issued == 600_010_000_000
 }
@@ -222,15 +209,15 @@ test "a founding that passes the limit loses only the line that takes it there" 
 test "any other refused event between two founders ends the founding" {
   refused = each("Priya gets 5 options", "Seed at $1m pre", "Seed at $1m pre\n  Pool to 100%")
   story = tell("Maya has 600 shares\n{refused}\nTom has 400 shares")
-  expect story.problems.map(problem => problem.line) == [1]
-  expect story.scenes.map(scene => scene.title()) == ["Founding", "Shares for Tom"]
+  expect listed(story) == [2]
+  expect titles(story) == ["Founding", "Shares for Tom"]
 }
 
 test "a line that's impossible by itself isn't an event, so the founding goes on" {
   impossible = each("Pool to 100%", "Ana invests $5m at $5m cap", "Ana has 2000b shares")
   story = tell("Maya has 600 shares\n{impossible}\nTom has 400 shares")
-  expect story.problems.map(problem => problem.line) == [1]
-  expect story.scenes.map(scene => scene.title()) == ["Founding"]
+  expect listed(story) == [2]
+  expect titles(story) == ["Founding"]
 }
 
 test "saying again what a founder or the pool has is left out, and the founding goes on" {
@@ -242,7 +229,7 @@ test "saying again what a founder or the pool has is left out, and the founding 
     Tom has 2m shares
     Tom gets 3m shares
     """)
-  expect story.scenes.map(scene => scene.title()) == ["Founding"]
+  expect titles(story) == ["Founding"]
   expect holders(story.scenes[0]) == ["Maya 9000000", "Option pool 1000000", "Tom 5000000"]
   expect story.scenes[0].table().issued == 15_000_000
   expect complaints(story) == [
@@ -260,9 +247,8 @@ test "shares that were bought are held, but money that's waiting isn't" {
       North invests $2m
     North has 2m shares
     """)
-  expect story.problems.map(problem => problem.line) == [5]
-  expect story.scenes.map(scene => scene.title())
-    == ["Founding", "Ana invests", "Shares for Ana", "Seed"]
+  expect listed(story) == [6]
+  expect titles(story) == ["Founding", "Ana invests", "Shares for Ana", "Seed"]
   expect story.scenes[3].outcome.company.price == 1_000_000
   expect holders(story.scenes[3]) == ["Maya 8000000", "Ana 2125000", "North 2000000"]
 }
@@ -275,7 +261,7 @@ test "options are a holding, an emptied pool holds nothing, and “has” still 
     Priya has 10 shares
     Pool has 3 options
     """)
-  expect story.problems.map(problem => problem.line) == [3]
+  expect listed(story) == [4]
   expect story.scenes.last().map(holders) == ["Option pool 3", "Priya 10"]
 }
 
@@ -426,8 +412,6 @@ fn apart_from_grants(scene: Scene) -> Outcome {
   Outcome { ..scene.outcome, company: Company { ..scene.outcome.company, priced_grants: [] } }
 }
 
-fn last_table(story: Story) -> CapTable { story.scenes.last()?.table() else CapTable() }
-
 test "whatever came before, only “gets” adds to a holding" (passages: Passages) {
   (name, holder) = each(("maya", Holder.person("maya")), ("ana", :person("ana")), ("Pool", :pool))
   verb = each("has", "holds", "owns", "gets")
@@ -446,12 +430,12 @@ type Points = Int where 0 <= it <= 200
 
 test "a founding keeps each line that fits with those kept before it" (sizes: [Billions; 8]) {
   var lines: List<Text> = ["Maya has 1b shares"]
-  var kept: List<Int> = [0], refused = List<Int>(), total = 1
+  var kept: List<Int> = [1], refused = List<Int>(), total = 1
   for size in sizes {
     if total + size > 1_000 {
-      refused.push(lines.size)
+      refused.push(lines.size + 1)
     } else {
-      kept.push(lines.size)
+      kept.push(lines.size + 1)
       total += size
     }
 
@@ -459,8 +443,8 @@ test "a founding keeps each line that fits with those kept before it" (sizes: [B
   }
 
   story = tell(lines.join("\n"))
-  expect story.problems.map(problem => problem.line) == refused
-  expect story.scenes.map(scene => scene.outcome.issuance.issues.map(it => it.line)) == [kept]
+  expect listed(story) == refused
+  expect story.scenes.map(scene => scene.outcome.issuance.issues.map(it => it.line + 1)) == [kept]
   expect story.scenes[0].table().issued == total * 1_000_000_000
 }
 
@@ -486,7 +470,7 @@ test "any text can be told" (text: Text) {
 
 test "an indented round ends a commented-out one, and the lines after it count again" {
   story = tell("""
-    {start}
+    {maya_and_north}
     # Series A at $40m pre-money
       Harbor invests $10m
       Bridge at $15m pre-money
@@ -501,7 +485,8 @@ test "an indented round ends a commented-out one, and the lines after it count a
 }
 
 test "an indented round with an amount in its name is taken for a mistyped investor" {
-  story = tell("{start}\n  Series 1b at $40m pre-money\n    Harbor invests $10m\n  Pool to 20%")
+  story =
+    tell("{maya_and_north}\n  Series 1b at $40m pre-money\n    Harbor invests $10m\n  Pool to 20%")
   expect complaints(story) == [
     "4: Write a round’s investment as in “Harbor invests $2m”, with nothing after the amount.",
     "5: This is indented under a line that was left out.",
@@ -512,7 +497,7 @@ test "an indented round with an amount in its name is taken for a mistyped inves
 
 test "a line with “at” and an amount is taken for a round, unless it's indented" {
   story = tell("""
-    {start}
+    {maya_and_north}
     Plan B:
       2x preference at $5m
     2x preference at $5m
@@ -530,7 +515,7 @@ test "a line with “at” and an amount is taken for a round, unless it's inden
 
 test "a name that mentions the pool may invest but not be given shares, and “Pool:” is a person" {
   story = tell("""
-    {start}
+    {maya_and_north}
       ESOP Partners invests $2m
     ESOP Partners gets 1m shares
     Bonus option pool invests $1m early
@@ -541,7 +526,7 @@ test "a name that mentions the pool may invest but not be given shares, and “P
     "5: There’s one pool, so call it just “Option pool”.",
     "6: There’s one pool, so call it just “Option pool”.",
   ]
-  expect paid(story) == [
+  expect last_payouts(story) == [
     ("Maya", 16_000_000_00), ("North", 4_000_000_00), ("ESOP Partners", 4_000_000_00),
     ("Pool:", 8_000_000_00),
   ]

@@ -1,19 +1,8 @@
-import test_tabs { BrowserTab, css }
-import ../helpers { open_with, scene_title, write }
+import test_tabs { css }
+import ../helpers { grants, open_with, payouts, scene_title, write }
+import ../story/story_helpers { three_grants }
 
 with test_tabs
-
-fn grants(tab: BrowserTab) -> List<Text> { tab.texts(css(".grants tbody tr:has(.swatch)")) }
-
-fn payouts(tab: BrowserTab) -> List<Text> { tab.texts(css(".payouts tbody tr:has(.swatch)")) }
-
-const three_grants = """
-  Maya has 8m shares
-  Option pool has 3m shares
-  Priya gets 1m options at $0.10
-  Priya gets 500k options at $1
-  Lee gets 500k options
-  """
 
 test "a sale shows each priced grant's cost and what it gets, and one payout for its holder" {
   tab = open_with([three_grants, "Sell for $7.5m", "Sell for $19.4m"])

@@ -1,5 +1,6 @@
 import test_tabs { css, open_tab }
 import ../helpers { holdings, open_with, scene_title, small_story }
+import ../story/story_helpers { maya_and_north }
 
 with test_tabs
 
@@ -56,10 +57,8 @@ test "the preference sample joins the cursor's round, and not a commented-out on
   expect tab.texts(css(".problems li button")) == ["Line 9"]
 }
 
-const start = "Maya has 8m shares\nSeed at $8m pre-money\n  North invests $2m"
-
 test "a sample goes past a commented-out round that's indented under the cursor's" {
-  tab = open_with([start, "  # Series A at $40m pre-money", "    Harbor invests $10m"])
+  tab = open_with([maya_and_north, "  # Series A at $40m pre-money", "    Harbor invests $10m"])
   tab.click("Show Seed")
   tab.click("Add preference")
   expect tab.value("Notepad").lines()[5..] == ["  1.5x preference"]
@@ -68,7 +67,7 @@ test "a sample goes past a commented-out round that's indented under the cursor'
 }
 
 test "a sample goes above a commented-out round that has no indent" {
-  tab = open_with([start, "# Series A at $40m pre-money", "  Harbor invests $10m"])
+  tab = open_with([maya_and_north, "# Series A at $40m pre-money", "  Harbor invests $10m"])
   tab.click("Show Seed")
   tab.click("Add sale")
   expect tab.value("Notepad").lines()[3] == "Sell for $40m"

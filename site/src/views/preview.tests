@@ -1,5 +1,5 @@
 import test_tabs { BrowserTab, css }
-import ../helpers { open_with }
+import ../helpers { open_with, rows }
 
 with test_tabs
 
@@ -9,10 +9,10 @@ fn reachable(tab: BrowserTab, table: Str) -> List<Text> {
   next = css("{table} [aria-label='Next page']")
   while tab.is_visible(previous) and not tab.is_disabled(previous) { tab.click(previous) }
 
-  var rows = List<Text>()
+  var found = List<Text>()
   loop {
-    rows.append(tab.texts(css("{table} tbody tr:has(.swatch)")))
-    if not tab.is_visible(next) or tab.is_disabled(next) { return rows }
+    found.append(rows(tab, table))
+    if not tab.is_visible(next) or tab.is_disabled(next) { return found }
     tab.click(next)
   }
 }
@@ -67,9 +67,9 @@ test "whatever was chosen before, a table shows every row, or counts them and le
   // Each table is left on its last page, which the next may not have.
   for count in [51, 50, 26, 25, 11, 10, 1, 11] {
     paste_over(tab, story_for(table, count))
-    shown = tab.count(css("{table} tbody tr:has(.swatch)"))
+    shown = rows(tab, table).size
     expect shown == count or tab.has_text(css(table), " of {count}")
-    rows = reachable(tab, table)
-    expect rows.size == count and Set.of(rows).size == count
+    found = reachable(tab, table)
+    expect found.size == count and Set.of(found).size == count
   }
 }

@@ -1,5 +1,6 @@
 import test_tabs { css, open_tab }
 import ../helpers { holdings, open_with, scene_title }
+import ../story/story_helpers { maya_and_north }
 
 with test_tabs
 
@@ -73,9 +74,7 @@ test "a holding that's stated twice is counted once, and the second line says wh
 
 test "the margin beside a sale has the followed holder's payout" {
   tab = open_with([
-    "Maya has 8m shares",
-    "Seed at $8m pre-money",
-    "  North invests $2m",
+    maya_and_north,
     "Sell for $1.5m\nSell for $6m\nSell for $10m\nSell for $50m",
     "Tom gets 1m shares",
   ])
@@ -92,9 +91,7 @@ test "the margin beside a sale has the followed holder's payout" {
 
 test "a round that's commented out has its lines listed, and isn't listed itself" {
   tab = open_with([
-    "Maya has 8m shares",
-    "Seed at $8m pre-money",
-    "  North invests $2m",
+    maya_and_north,
     "# Series A at $40m pre-money",
     "  Harbor invests $10m",
     "  Pool to 10%",

@@ -1,5 +1,6 @@
 import test_tabs { BrowserTab, css }
 import ../helpers { holdings, open_with, write }
+import ../story/story_helpers { maya_and_north }
 
 with test_tabs
 
@@ -120,7 +121,7 @@ test "a round shows its terms unless they're the default" {
     ("1x participating senior preference", "Preference 1x senior participating"),
     ("1x preference", "Post-money $10m"),
   ] {
-    write(tab, ["Maya has 8m shares", "Seed at $8m pre", "  North invests $2m", "  {line}"])
+    write(tab, [maya_and_north, "  {line}"])
     expect tab.texts(css(".headline div")).last() == shown
   }
 }

@@ -1,5 +1,6 @@
 import test_tabs { BrowserTab, css, open_tab }
 import ../helpers { open_with, write }
+import ../story/story_helpers { maya_and_north }
 
 with test_tabs
 
@@ -48,7 +49,7 @@ test "a sale shows what an investment could take, and gives a tie to its prefere
     ("$10m", "its preference", "$2,000,000.00", "$2,000,000.00"),
     ("$50m", "its shares", "$2,000,000.00", "$10,000,000.00"),
   ] {
-    write(tab, ["Maya has 8m shares", "Seed at $8m pre", "  North invests $2m", "Sell for {price}"])
+    write(tab, [maya_and_north, "Sell for {price}"])
     expect decisions(tab)
       == ["North’s $2m takes {took} line 3 Preference {preference} 2,000,000 shares {by_shares}"]
     expect tab.texts(css(".decisions .taken dt"))
@@ -58,9 +59,7 @@ test "a sale shows what an investment could take, and gives a tie to its prefere
 
 test "each line of a sale has its own choice, and a participating one takes both" {
   tab = open_with([
-    "Maya has 8m shares",
-    "Seed at $8m pre-money",
-    "  North invests $2m",
+    maya_and_north,
     "Series A at $40m pre-money",
     "  North invests $10m",
     "  2x senior participating preference",

@@ -1,0 +1,3 @@
+import ./units { dollar }
+
+pub const million = 1_000_000 * dollar
