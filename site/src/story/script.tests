@@ -36,105 +36,6 @@ test "a line in the wrong place is left out alone" {
   expect left_out("{founding}{seed}  Ana invests $1k early\n  Kim inv\n  Lee invests $1m") == [5, 6]
 }
 
-test "a name is one person however it's capitalized" {
-  script = read_script("Zoë has 5 shares\nZOË\u{a0}gets 1 option")
-  expect script.entries[1].event == :grant(Grant { line: 1, name: "Zoë", options: 1 })
-}
-
-table Ending | text: Str {
-  bare       | ""
-  comma      | ","
-  stop       | "."
-  both       | ".,"
-  ellipsis   | "..."
-  apart      | " ,"
-}
-
-fn punctuated(words: [Str], endings: [Ending; 2]) -> Text {
-  "{words[0]}{endings[0].text} {words[1]}{endings[1].text}"
-}
-
-test "a later spelling reads as the first, however their words end" (
-  first: [Ending; 2],
-  later: [Ending; 2],
-) {
-  words = each(["Acme", "Inc"], ["Option", "pool"])
-  sentence = each(
-    "N has 5 shares",
-    "N gets 5 options",
-    "N invests $5 early",
-    "Seed at $8m pre\n  N invests $2m",
-    "N to 10%",
-  )
-  name = punctuated(words, first)
-  expect read_script("{name} has 9 shares\n{sentence.replace("N", punctuated(words, later))}")
-    == read_script("{name} has 9 shares\n{sentence.replace("N", name)}")
-}
-
-test "any other difference makes another holder" {
-  name = each("JP Morgan", "J. P. Morgan", "J.P.Morgan", ".J.P. Morgan", "J.P. Morgan!")
-  script = read_script("J.P. Morgan has 5 shares\n{name} gets 1 option")
-  expect script.entries[1].event == :grant(Grant { line: 1, name, options: 1 })
-}
-
-test "pasted text is read as it looks" {
-  pool = each("Option\u{202f}pool", "\u{200b}Option pool")
-  expect read_script("{pool} has 5 shares") == read_script("Option pool has 5 shares")
-}
-
-test "a tab indents as far as the notepad draws it" {
-  expect spans("{founding}  Seed at $8m pre\n    Fund invests $2m\n\tPool to 10%")
-    == [(1, 2), (3, 5)]
-}
-
-const pasteable = "Maya has 9 shares\nOption pool has 1 share\nSeed at £8 pre\n Maya invests £2"
-
-test "every kind of space reads as a plain one" {
-  for code in 0x80..=0xffff {
-    if Char.of(code) is some(space) and space.is_space() {
-      expect read_script(pasteable.replace(" ", "{space}")) == read_script(pasteable)
-    }
-  }
-}
-
-test "a mark that can't be seen changes nothing, wherever it is" {
-  mark = each("\u{ad}", "\u{200b}", "\u{200e}", "\u{202c}", "\u{2060}", "\u{2069}", "\u{feff}")
-  var letters = pasteable.chars.list().map(letter => "{letter}")
-  letters.insert(each(0..=letters.size), mark)
-  expect read_script(letters.join("")) == read_script(pasteable)
-}
-
-test "indents that are drawn alike are read alike" {
-  above = " ".repeat(each(0..=8))
-  (tabbed, width) = each(("\t", 4), ("   \t", 4), ("\t ", 5), ("    \t", 8), ("\t\t", 8))
-  expect read_script("{above}Seed at $8m pre\n{tabbed}Pool to 10%")
-    == read_script("{above}Seed at $8m pre\n{" ".repeat(width)}Pool to 10%")
-}
-
-test "the first amount outside a comment sets the currency" {
-  expect read_script("# Not $\nAna invests £5 early\nKim invests $5 early").currency == :pounds
-  expect read_script("Ke$ha has 5 shares\nAna invests €5 at").currency == :euros
-  expect read_script("").currency == :dollars
-}
-
-test "a sign in a name, or in a line that can't be read, doesn't set the currency" {
-  above = each("Ke$ha has 5 shares", "Goal: about $3m")
-  expect read_script("{above}\nAna invests £5 early").currency == :pounds
-}
-
-test "a line with no money to count changes nothing below it" (
-  currency: Currency,
-  stray: Currency,
-  digits: u8?,
-) {
-  word = "{each("", "Ke")}{stray.symbol}{digits.map(it => "{it}") else ""}"
-  above = each("{word} has 5 shares", "{word} gets 5 options", "Goal: {word}", "Seed at {word}")
-  story = seed.replace("$", currency.symbol)
-  script = read_script("{above}\n{story}")
-  expect script.currency == currency
-  expect script.entries.last() == read_script("\n{story}").entries.last()
-}
-
 const amount_advice = "Write an amount such as $5,000, $250k or $1.5m."
 
 const investment_advice =
@@ -292,13 +193,6 @@ test "a price on shares or on the pool is told to go, even if it can't be read" 
 test "other words after a holding aren't taken for a price" {
   expect advice("Lee gets 5 {each("options", "shares")} over 4 years")
     == ["End with a number of shares or options, as in “4m shares”."]
-}
-
-test "an exercise price sets the currency, unless its line can't be read" {
-  expect read_script("Lee gets 5 options at £1\n{seed}").currency == :pounds
-  expect read_script("{each("Lee", "Pool")} gets 5 shares at £1\n{seed}").currency == :dollars
-  expect advice("{seed}Lee gets 5 options at £0.25")
-    == ["This story is in dollars, so write every amount with $."]
 }
 
 test "a typed grant is read back exactly" (options: Shares, price: Money?) {

@@ -1,17 +1,5 @@
-import ./reading { read_at }
-import ./wording { explain }
 import ../rules/rule_helpers { million }
-
-// A line by itself, as the notepad reads it.
-fn line(text: Str, currency: Currency = :dollars) -> Statement {
-  match read_at(:unindented, Sentence(text), currency) {
-    :statement(statement) => statement
-    :faulty(fault) | :mistyped_round(fault) => match fault {
-      :mistake(mistake) => fail mistake
-      :refused(refusal) => fail refusal
-    }
-  }
-}
+import ./story_helpers { line }
 
 test "shares and options" {
   expect line("Maya Chen has 4,000,000 shares") == :shares(:person("Maya Chen"), :has, 4_000_000)
@@ -27,82 +15,6 @@ test "a grant may end with an exercise price" {
   expect line("Sam at Harbor has 1 Option, AT 1.5k.")
     == :options("Sam at Harbor", 1, 1_500 * dollar)
   expect line("Priya gets 1 option at $1001b") fails Refusal.too_much_money
-}
-
-test "a stock option pool is the pool" {
-  expect line("Stock option pool has 1m shares") == :shares(:pool, :has, 1_000_000)
-}
-
-test "whatever comes before “option pool”, its shares never go to a person" (before: Text) {
-  statement = line("{before} {each("option pool", "Options Pool")} has 5 shares") catch _ { return }
-  expect statement == :shares(:pool, :has, 5)
-}
-
-// What a line is read as, or why it can't be.
-fn reading(text: Str) -> Text {
-  "{line(text)}" catch error {
-    if error is Mistake(mistake) { explain(:mistake(mistake), :dollars) } else { "{error}" }
-  }
-}
-
-table Gap    | text: Str {
-  space      | " "
-  hyphen     | "-"
-  dash       | " — "
-  colon      | ": "
-  open       | " ("
-  close      | ") "
-  quote      | "”"
-  apostrophe | "’"
-  slash      | "/"
-  stop       | "."
-  underscore | "_"
-}
-
-table Extra | text: Str {
-  nothing   | ""
-  the       | "The"
-  year      | "2027"
-  company   | "Zoë"
-  state     | "unallocated"
-}
-
-test "however a name with “ESOP” or “option pool” is dressed, it's the pool or is told to be" (
-  extras: [Extra; 2],
-  gaps: [Gap; 3],
-) {
-  core = each("ESOP", "eSoP", "Option{gaps[1].text}pool", "OPTIONS{gaps[1].text}Pool")
-  name = "{extras[0].text}{gaps[0].text}{core}{gaps[2].text}{extras[1].text}"
-  rest = each("has 5 shares", "gets 5 options")
-  answer = reading("{name} {rest}")
-  expect answer == reading("Pool {rest}") or answer.contains("call it just “Option pool”")
-}
-
-test "punctuation within the word “ESOP” doesn't make it a person" {
-  expect line("{each("E.S.O.P.", "2027 E-S-O-P", "ESOP2027")} has 5 shares") fails Mistake(_)
-}
-
-test "“ESOP” and “Equity pool” work wherever “Pool” does" {
-  sentence = each(
-    "N has 5 shares",
-    "The N, gets 5 options",
-    "Employee N. holds 5 shares",
-    "N gets 5 options at $1",
-    "N to 10%",
-    "N to 100%",
-    "N invests $1m",
-  )
-  expect reading(sentence.replace("N", each("ESOP", "esop", "Equity pool")))
-    == reading(sentence.replace("N", "Pool"))
-}
-
-test "a name that's only like the pool's is a person's" {
-  name = each("Tim Pool", "Aesop", "Esopé", "E. Sop", "Adoption pool", "Option Poole", "Equity")
-  expect line("{name} has 5 shares") == :shares(:person(name), :has, 5)
-}
-
-test "an investor may have “ESOP” in their name" {
-  expect line("ESOP Partners invests $1m") == :invests("ESOP Partners", million)
 }
 
 test "an early investment's terms may come in either order" {

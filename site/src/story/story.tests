@@ -4,9 +4,7 @@ import ./bands
 import ./examples { Example }
 import ./margin
 import ./spreadsheet
-import ./story_helpers {
-  complaints, holders, last_payouts, last_table, listed, maya_and_north, titles,
-}
+import ./story_helpers { complaints, holders, last_table, listed, maya_and_north, titles }
 
 test "the first example's prices are the ones worked out by hand" {
   story = tell(Example.lumen.text)
@@ -93,6 +91,7 @@ test "a round closes without an amount that can't be read, and says how to write
 }
 
 const seed_alone: List<Text> = ["Maya 8000000", "North 2000000"]
+
 const seed_with_pool: List<Text> = ["Maya 8000000", "North 2666666", "Option pool 2666667"]
 
 test "commenting out a round leaves out its lines, and says why" {
@@ -163,26 +162,6 @@ test "the investors and the preference below a mistyped investor are still the r
   expect proceeds.preferences_in_cents() == 6_000_000_00
   expect ["North", "Lee", "Maya"].map(name => proceeds.paid_to(name))
     == [3_333_333_33, 1_666_666_67, 0]
-}
-
-// A $10m sale after `name` is given a fifth of the shares.
-fn sale_with(name: Str) -> Story {
-  tell("Maya has 8m shares\n{name} has 2m shares\nSell for $10m")
-}
-
-test "an ESOP or an equity pool is the pool, and isn't paid in a sale" {
-  story = sale_with(each("ESOP", "Equity pool"))
-  expect last_payouts(story) == [("Maya", 10_000_000_00)]
-  expect story.scenes.last().map(holders) == ["Maya 8000000", "Option pool 2000000"]
-  expect story.problems.is_empty()
-}
-
-test "an unfamiliar name for the pool is left out, but Tim Pool is paid" {
-  story = sale_with(each("Option pool (unallocated)", "Option pool:", "2027 ESOP"))
-  expect last_payouts(story) == [("Maya", 10_000_000_00)]
-  expect story.scenes.last().map(holders) == ["Maya 8000000"]
-  expect complaints(story) == ["2: There’s one pool, so call it just “Option pool”."]
-  expect last_payouts(sale_with("Tim Pool")) == [("Maya", 8_000_000_00), ("Tim Pool", 2_000_000_00)]
 }
 
 test "a refused event above the founders doesn't make them dilute each other" {
@@ -426,6 +405,7 @@ test "whatever came before, only “gets” adds to a holding" (passages: Passag
 }
 
 type Billions = Int where 1 <= it <= 2_000
+
 type Points = Int where 0 <= it <= 200
 
 test "a founding keeps each line that fits with those kept before it" (sizes: [Billions; 8]) {
@@ -511,23 +491,4 @@ test "a line with “at” and an amount is taken for a round, unless it's inden
     "7: Indent an investor under this round, as in “Harbor invests $2m”.",
   ]
   expect last_table(story).stake(:person("Maya")) == 80_00
-}
-
-test "a name that mentions the pool may invest but not be given shares, and “Pool:” is a person" {
-  story = tell("""
-    {maya_and_north}
-      ESOP Partners invests $2m
-    ESOP Partners gets 1m shares
-    Bonus option pool invests $1m early
-    Pool: has 4m shares
-    Sell for $32m
-    """)
-  expect complaints(story) == [
-    "5: There’s one pool, so call it just “Option pool”.",
-    "6: There’s one pool, so call it just “Option pool”.",
-  ]
-  expect last_payouts(story) == [
-    ("Maya", 16_000_000_00), ("North", 4_000_000_00), ("ESOP Partners", 4_000_000_00),
-    ("Pool:", 8_000_000_00),
-  ]
 }

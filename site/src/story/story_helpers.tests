@@ -1,6 +1,9 @@
 // Stories and questions that several files of tests share. Lines count from 1, as on the page.
 import ../rules/cap_table { CapTable }
+import ./figures { Currency }
+import ./reading { read_at }
 import ./script { read_script }
+import ./statement { Sentence, Statement }
 import ./story { Scene, Story, name_of }
 import ./wording { explain }
 
@@ -18,6 +21,17 @@ pub const three_grants = """
 // These are two lines each, to begin a text with.
 pub const founding = "Maya has 600 shares\nTom has 400 shares\n"
 pub const seed = "Seed at $8m pre\n  Fund invests $2m\n"
+
+// A line by itself, as the notepad reads it.
+pub fn line(text: Str, currency: Currency = :dollars) -> Statement {
+  match read_at(:unindented, Sentence(text), currency) {
+    :statement(statement) => statement
+    :faulty(fault) | :mistyped_round(fault) => match fault {
+      :mistake(mistake) => fail mistake
+      :refused(refusal) => fail refusal
+    }
+  }
+}
 
 // These three only read a text, so it needn't make sense as a story.
 
