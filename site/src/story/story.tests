@@ -4,7 +4,7 @@ import ./bands
 import ./examples { Example }
 import ./margin
 import ./spreadsheet
-import ./story_helpers { complaints, holders, last_table, listed, maya_and_north, titles }
+import ./story_helpers { complaints, holders, last_table, listed, titles }
 
 test "the first example's prices are the ones worked out by hand" {
   story = tell(Example.lumen.text)
@@ -76,92 +76,6 @@ test "of several conversions under the least price, the first is named and not t
 test "nobody is named if the round's own price is too low" {
   story = tell(cheap_conversion.replace("$10m", "$200k"))
   expect complaints(story) == ["4: A share would cost less than $0.0001."]
-}
-
-test "a round closes without an amount that can't be read, and says how to write one" {
-  story = tell("""
-    Maya has 8m shares
-    Seed at $8m pre-money
-      North invests $1m
-      Harbor invests $1 million
-    """)
-  expect complaints(story) == ["4: Write an amount such as $5,000, $250k or $1.5m."]
-  expect titles(story) == ["Founding", "Seed"]
-  expect holders(story.scenes[1]) == ["Maya 8000000", "North 1000000"]
-}
-
-const seed_alone: List<Text> = ["Maya 8000000", "North 2000000"]
-
-const seed_with_pool: List<Text> = ["Maya 8000000", "North 2666666", "Option pool 2666667"]
-
-test "commenting out a round leaves out its lines, and says why" {
-  terms = "  Harbor invests $10m\n  Pool to 10%"
-  story = tell("{maya_and_north}\n# Series A at $40m pre-money\n{terms}")
-  expect story.scenes.last().map(holders) == seed_alone
-  expect story.scenes[1].outcome.company.price == 1_000_000
-  expect complaints(story)
-    == ["5: This line’s round is commented out.", "6: This line’s round is commented out."]
-
-  whole = tell(
-    "{maya_and_north}\n# Series A at $40m pre-money\n{terms.replace("  ", each("#  ", "  # "))}"
-  )
-  expect whole.scenes == story.scenes and whole.problems.is_empty()
-}
-
-test "a second valuation just under a round is a plain comment" {
-  story = tell("""
-    Maya has 8m shares
-    Seed at $8m pre-money
-    # Seed at $12m pre-money
-      North invests $2m
-    # Hiring
-      Pool to 20%
-    """)
-  expect story.problems.is_empty()
-  expect story.scenes.last().map(holders) == seed_with_pool
-  expect story.scenes[1].outcome.company.price == 750_000
-}
-
-test "a mistyped round that mentions a preference takes its investor with it" {
-  round = each(
-    "2027 Series A Preferred at $40m",
-    "2nd round at $40m, 2x preference",
-    "Apex preferred round at $40m",
-    "Senior preferred round at $40m premoney",
-  )
-  story = tell("{maya_and_north}\n{round}\n  Harbor invests $5m")
-  expect story.scenes.last().map(holders) == seed_alone
-  expect complaints(story) == [
-    "4: End with a valuation, as in “$8m pre-money” or “post-money”.",
-    "5: This is indented under a line that was left out.",
-  ]
-}
-
-test "only a preference that reads in full spares the line under it" {
-  spared = tell("{maya_and_north}\n2x preference\n  Pool to 20%")
-  expect listed(spared) == [4] and spared.scenes.last().map(holders) == seed_with_pool
-
-  taken = tell("{maya_and_north}\n11x preference\n  Pool to 20%")
-  expect listed(taken) == [4, 5] and taken.scenes.last().map(holders) == seed_alone
-}
-
-test "a mistyped investor is left out alone, and the round keeps its pool" {
-  verb = each("invest", "puts in", "invests")
-  story = tell("{maya_and_north}\n  Harbor {verb} $1m at $8m pre-money\n  Pool to 20%")
-  expect story.scenes.last().map(holders) == seed_with_pool
-  expect titles(story) == ["Founding", "Seed"]
-  expect complaints(story)
-    == ["4: Write a round’s investment as in “Harbor invests $2m”, with nothing after the amount."]
-}
-
-test "the investors and the preference below a mistyped investor are still the round's" {
-  rest = "  Lee invests $1m\n  2x preference\nSell for $5m"
-  story = tell("{maya_and_north}\n  Harbor invest $1m at $8m pre-money\n{rest}")
-  expect listed(story) == [4]
-  proceeds = story.scenes[2].outcome.proceeds else panic("the third moment is the sale")
-  expect proceeds.preferences_in_cents() == 6_000_000_00
-  expect ["North", "Lee", "Maya"].map(name => proceeds.paid_to(name))
-    == [3_333_333_33, 1_666_666_67, 0]
 }
 
 test "a refused event above the founders doesn't make them dilute each other" {
@@ -446,49 +360,4 @@ test "a round closes only if all that was typed under it leaves something over" 
 
 test "any text can be told" (text: Text) {
   expect tell(text).problems.all(problem => problem.line < text.lines().size)
-}
-
-test "an indented round ends a commented-out one, and the lines after it count again" {
-  story = tell("""
-    {maya_and_north}
-    # Series A at $40m pre-money
-      Harbor invests $10m
-      Bridge at $15m pre-money
-        Lee invests $5m
-      Tom gets 1m shares
-    """)
-  expect listed(story) == [5]
-  expect story.scenes.filter_map(scene => scene.outcome.closing?.price) == [1_000_000, 1_500_000]
-  expect story.scenes.last().map(holders)
-    == ["Maya 8000000", "North 2000000", "Lee 3333333", "Tom 1000000"]
-  expect last_table(story).stake(:person("Maya")) == 55_81
-}
-
-test "an indented round with an amount in its name is taken for a mistyped investor" {
-  story =
-    tell("{maya_and_north}\n  Series 1b at $40m pre-money\n    Harbor invests $10m\n  Pool to 20%")
-  expect complaints(story) == [
-    "4: Write a round’s investment as in “Harbor invests $2m”, with nothing after the amount.",
-    "5: This is indented under a line that was left out.",
-  ]
-  expect story.scenes[1].outcome.company.price == 750_000
-  expect story.scenes.last().map(holders) == seed_with_pool
-}
-
-test "a line with “at” and an amount is taken for a round, unless it's indented" {
-  story = tell("""
-    {maya_and_north}
-    Plan B:
-      2x preference at $5m
-    2x preference at $5m
-    Harbor invest $1m at $8m pre-money
-    """)
-  expect listed(story) == [4, 5, 6, 7]
-  expect complaints(story)[1..] == [
-    "5: Write a round’s preference as in “1.5x preference” or "
-      + "“2x senior participating preference”, with nothing else on its line.",
-    "6: End with a valuation, as in “$8m pre-money” or “post-money”.",
-    "7: Indent an investor under this round, as in “Harbor invests $2m”.",
-  ]
-  expect last_table(story).stake(:person("Maya")) == 80_00
 }

@@ -69,3 +69,23 @@ pub fn last_payouts(story: Story) -> List<(Text, Int)> {
   proceeds = story.scenes.last()?.outcome.proceeds else panic("the last moment is a sale")
   proceeds.payouts.map(it => (it.holder, it.cents))
 }
+
+pub table Word   | text: Str {
+  year           | "2027"
+  ordinal        | "2nd"
+  multiple       | "2x"
+  large_multiple | "11x"
+  apex           | "Apex"
+  series         | "Series A"
+  senior         | "senior"
+  participating  | "participating"
+  preferred      | "Preferred"
+  preference     | "preference"
+  at             | "at"
+  amount         | "$40m"
+  pre_money      | "pre-money"
+  misspelled     | "premoney"
+  verb           | "invests"
+}
+
+pub fn phrase(words: [Word?]) -> Text { words.filter_map(it => it).map(it => it.text).join(" ") }
