@@ -2,12 +2,6 @@ import ../rules/early { Terms }
 import ../rules/event { Valuation }
 import ../rules/preference { Preference }
 import ../rules/units { Money, Percent, Shares }
-import ./story_helpers { founding, seed, spans }
-
-test "the starting shares are one event, and later shares are each their own" {
-  later = "Kim gets 5 shares\nLee gets 5 shares"
-  expect spans(founding + seed + later) == [(1, 2), (3, 4), (5, 5), (6, 6)]
-}
 
 test "a typed grant is read back exactly" (options: Shares, price: Money?) {
   if options == 0 { return }

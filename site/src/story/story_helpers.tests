@@ -89,3 +89,5 @@ pub table Word   | text: Str {
 }
 
 pub fn phrase(words: [Word?]) -> Text { words.filter_map(it => it).map(it => it.text).join(" ") }
+
+pub type Billions = Int where 1 <= it <= 2_000
