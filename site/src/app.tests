@@ -107,13 +107,6 @@ test "clicking and typing at random breaks nothing" {
   expect tab.run_random_steps(60) succeeds
 }
 
-test "a long list of holders goes on to a second page" {
-  tab = open_with([List.filled_by(26, i => "Founder {i + 1} has {i + 1} shares").join("\n")])
-  expect holdings(tab).size == 25
-  tab.click("Next page")
-  expect holdings(tab) == ["Founder 1 1 0.28% +0.28 —"]
-}
-
 test "an investor has one row, with or without the punctuation in their name" {
   tab = open_with([
     "Maya has 8m shares",

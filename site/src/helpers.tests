@@ -6,6 +6,10 @@ pub fn write(tab: BrowserTab, lines: [Str]) {
   tab.paste("Notepad", lines.join("\n"))
 }
 
+pub fn rewrite(tab: BrowserTab, from: Str, to: Str) {
+  write(tab, [tab.value("Notepad").replace(from, to)])
+}
+
 pub fn open_with(lines: [Str]) -> BrowserTab {
   tab = open_tab("/")
   write(tab, lines)

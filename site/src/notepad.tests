@@ -1,5 +1,5 @@
 import test_tabs { open_tab }
-import ./helpers { choose, open_with, write }
+import ./helpers { choose, holdings, open_with, rewrite, write }
 
 with test_tabs
 
@@ -7,6 +7,31 @@ with test_tabs
 test "the story is kept where a crash can't take it" {
   tab = open_with(["Kim has 7 shares"])
   expect tab.stored_keys(:unsent).any(key => tab.stored(:unsent, key) == `"Kim has 7 shares"`)
+}
+
+test "the notepad outlasts a reload, even when it's empty" {
+  story = each("Kim has 7 shares", "")
+  tab = open_with([story])
+  tab.reload()
+  expect tab.value("Notepad") == story
+}
+
+test "two tabs take turns without losing each other's lines" {
+  (first, second) = (open_tab("/"), open_tab("/"))
+  write(first, ["Kim has 1 share"])
+  rewrite(second, "share", "share\nLee has 3 shares")
+  expect holdings(first) == ["Lee 3 75.00% +75.00 —", "Kim 1 25.00% +25.00 —"]
+}
+
+test "an indent made by Tab, and a sample that's added, are saved as typing is" {
+  tab = open_with(["Kim has 7 shares"])
+  tab.press("home")
+  tab.press("tab")
+  tab.reload()
+  expect tab.value("Notepad") == "  Kim has 7 shares"
+  tab.click("Add pool top-up")
+  tab.reload()
+  expect tab.value("Notepad") == "  Kim has 7 shares\nPool to 15%"
 }
 
 test "the browser asks before leaving only while the story couldn't be saved" {

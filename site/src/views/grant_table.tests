@@ -77,11 +77,3 @@ test "the grants fit a phone, even with a long name and the largest cost" {
   expect table.x + table.width <= 390.0 and not tab.overflows_horizontally(css(".grants table"))
   expect not tab.overflows_horizontally(css("html"))
 }
-
-test "a long list of grants goes on to a second page" {
-  lines = List.filled_by(26, i => "Lee gets {i + 1} options at $1")
-  tab = open_with(["Pool has 351 shares", lines.join("\n"), "Sell for $351"])
-  expect grants(tab).size == 25
-  tab.click("Next page")
-  expect grants(tab) == ["Lee line 27 26 $1.00 $26 $26.00"]
-}

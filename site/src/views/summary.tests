@@ -1,4 +1,4 @@
-import test_tabs { BrowserTab, css }
+import test_tabs { BrowserTab, css, open_tab }
 import ../helpers { holdings, open_with, write }
 import ../story/story_helpers { maya_and_north }
 
@@ -38,6 +38,17 @@ test "a grant shows its exercise price and its cost in full, unless it's free" {
 
   write(tab, ["Maya has 8m shares", "Option pool has 2m shares", "Priya gets 2m options"])
   expect tab.count(css(".headline")) == 0
+}
+
+test "money that hasn't converted is named under the table until it does" {
+  tab = open_tab("/")
+  tab.click("Show Ana invests")
+  expect tab.has_text(css(".scene header"), "The cap promises at least 10% of the company")
+  tab.click("Show Raj invests")
+  expect tab.texts(css(".waiting"))
+    == ["Not counted until the next round: $500k from Ana, $200k from Raj."]
+  tab.click("Show Seed")
+  expect tab.count(css(".waiting")) == 0
 }
 
 fn leftovers(tab: BrowserTab) -> List<Text> { tab.texts(css(".leftovers li")) }

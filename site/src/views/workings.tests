@@ -28,17 +28,6 @@ test "the cap applies in a dear round and the discount in a cheap one" {
     == ["Ana turns $500k into 1,000,000 shares", "$5m cap applies $0.50", "20% discount $0.80"]
 }
 
-test "money that hasn't converted is named under the table until it does" {
-  tab = open_tab("/")
-  tab.click("Show Ana invests")
-  expect tab.has_text(css(".scene header"), "The cap promises at least 10% of the company")
-  tab.click("Show Raj invests")
-  expect tab.texts(css(".waiting"))
-    == ["Not counted until the next round: $500k from Ana, $200k from Raj."]
-  tab.click("Show Seed")
-  expect tab.count(css(".waiting")) == 0
-}
-
 fn decisions(tab: BrowserTab) -> List<Text> { tab.texts(css(".decisions article")) }
 
 test "a sale shows what an investment could take, and gives a tie to its preference" {

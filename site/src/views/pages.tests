@@ -1,7 +1,22 @@
 import test_tabs { BrowserTab, css }
-import ../helpers { open_with, rows }
+import ../helpers { grants, holdings, open_with, rows }
 
 with test_tabs
+
+test "a long list of holders goes on to a second page" {
+  tab = open_with([List.filled_by(26, i => "Founder {i + 1} has {i + 1} shares").join("\n")])
+  expect holdings(tab).size == 25
+  tab.click("Next page")
+  expect holdings(tab) == ["Founder 1 1 0.28% +0.28 —"]
+}
+
+test "a long list of grants goes on to a second page" {
+  lines = List.filled_by(26, i => "Lee gets {i + 1} options at $1")
+  tab = open_with(["Pool has 351 shares", lines.join("\n"), "Sell for $351"])
+  expect grants(tab).size == 25
+  tab.click("Next page")
+  expect grants(tab) == ["Lee line 27 26 $1.00 $26 $26.00"]
+}
 
 // Every row that the buttons under a table lead to, from its first page to its last.
 fn reachable(tab: BrowserTab, table: Str) -> List<Text> {
