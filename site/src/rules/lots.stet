@@ -44,24 +44,24 @@ pub fn other_shares(company: Company) -> List<Lot> {
     others[it.name] = (others.get(it.name) else 0) - it.options
   }
 
-  others.map((holder, shares) => Lot { holder, shares, takes: :both })
+  others.map((holder, shares) => Lot { holder, shares, stance: :always_in })
 }
 
 pub fn grant_lot(grant: Grant, parts: Integer) -> Lot {
-  claim is_grant_lot(result, grant, 100 * cent * parts.value()) and result.takes == :shares
+  claim is_grant_lot(result, grant, 100 * cent * parts.value()) and result.stance == :opted_in
 
   Lot {
     holder: grant.name,
     origin: :grant(grant),
     shares: grant.options,
     cost: parts.mul(Integer.from_i128(grant.cost())).mul_int(100),
-    takes: :shares,
+    stance: :opted_in,
   }
 }
 
 pub fn invested_lot(invested: Invested, parts: Integer) -> Lot {
   claim is_invested_lot(result, invested, 100 * cent * parts.value())
-    and result.takes != :preference
+    and result.stance != :opted_out
 
   Invested { line, investor, money, shares, terms, rank } = invested
   Lot {
@@ -70,7 +70,7 @@ pub fn invested_lot(invested: Invested, parts: Integer) -> Lot {
     shares,
     rank,
     ranked: parts.mul_int(money).mul_int(terms.multiple),
-    takes: if terms.is_participating { :both } else { :shares },
+    stance: if terms.is_participating { :always_in } else { :opted_in },
   }
 }
 
@@ -82,7 +82,7 @@ pub fn waiting_lots(company: Company, parts: Integer) -> List<Lot> {
   }
 
   claim if succeeds {
-    every lot in result { lot.takes == :shares }
+    every lot in result { lot.stance == :opted_in }
   }
 
   spec held = company.table.issued - company.table.held_by(:pool)
@@ -101,7 +101,7 @@ pub fn waiting_lots(company: Company, parts: Integer) -> List<Lot> {
 fn waiting_lot(investment: EarlyInvestment, shares: Shares, rank: Size, parts: Integer) -> Lot {
   proved require parts.value() > 0 and parts.value() % (whole - investment.terms.discount) == 0
   claim is_waiting_lot(result, investment, 100 * cent * parts.value())
-  claim result.shares == shares and result.rank == rank and result.takes == :shares
+  claim result.shares == shares and result.rank == rank and result.stance == :opted_in
 
   EarlyInvestment { line, investor, terms } = investment
   Lot {
@@ -111,14 +111,14 @@ fn waiting_lot(investment: EarlyInvestment, shares: Shares, rank: Size, parts: I
     rank,
     ranked: parts.mul_int(terms.amount).mul_int(100),
     extra: discount_extra(terms, parts).mul_int(100),
-    takes: :shares,
+    stance: :opted_in,
   }
 }
 
 // Each person has a lot of the shares that they didn't buy and needn't pay for. The pool has none.
 pub spec fn are_other_shares(lots: [Lot], company: Company) -> Bool {
   (every lot in lots {
-    lot.origin is none and lot.due() == 0 and lot.cost.value() == 0 and lot.takes == :both
+    lot.origin is none and lot.due() == 0 and lot.cost.value() == 0 and lot.stance == :always_in
   })
     and every name: Text {
       lots.sum(lot => if lot.holder == name { lot.shares } else { 0 })
@@ -142,7 +142,7 @@ pub spec fn is_grant_lot(lot: Lot, it: Grant, cent_size: Int) -> Bool {
     and lot.origin == Origin.grant(it)
     and lot.cost.value() * cent == it.options * (it.price else 0) * cent_size
     and lot.due() == 0
-    and lot.takes != :both
+    and lot.stance != :always_in
 }
 
 // Its preference is its money times the multiple.
@@ -152,7 +152,7 @@ pub spec fn is_invested_lot(lot: Lot, it: Invested, cent_size: Int) -> Bool {
     and lot.ranked.value() * cent * 100 == it.money * it.terms.multiple * cent_size
     and lot.extra.value() == 0
     and lot.cost.value() == 0
-    and (lot.takes == :both) == it.terms.is_participating
+    and (lot.stance == :always_in) == it.terms.is_participating
 }
 
 pub spec fn are_waiting_lots(lots: [Lot], company: Company, cent_size: Int) -> Bool {
@@ -172,5 +172,5 @@ spec fn is_waiting_lot(lot: Lot, it: EarlyInvestment, cent_size: Int) -> Bool {
     and lot.ranked.value() * cent == it.terms.amount * cent_size
     and lot.due() * (whole - it.terms.discount) == lot.ranked.value() * whole
     and lot.cost.value() == 0
-    and lot.takes != :both
+    and lot.stance != :always_in
 }

@@ -11,7 +11,7 @@ import ./rounding { are_rounded, round_to_cents }
 import ./unconverted { caps_pass_the_limit, parts_for_discounts }
 import ./unexercised { Unexercised }
 import ./units { Cents, Money, Shares, cent }
-import ./waterfall { Choice, Level, Lot, Origin, Surplus, Waterfall, pour, zero }
+import ./waterfall { Level, Lot, Origin, Stance, Surplus, Waterfall, pour, zero }
 
 pub data Payout { holder: Text, cents: Int }
 
@@ -181,6 +181,14 @@ pub fn Proceeds.preferences_in_cents(self) -> i128 {
 // What one share gets in millionths, which is what ten thousand of them get in cents.
 pub fn Proceeds.per_share(self) -> i128 { part_of(@waterfall.surplus, cent, @cent_size) }
 
+pub type Choice = preference | shares | both
+
+table investors_choice(stance: Stance) -> Choice {
+  :always_in => :both
+  :opted_in  => :shares
+  :opted_out => :preference
+}
+
 // What one investment line could take, in cents, and what it does.
 pub data Decision {
   key line: Int,
@@ -204,7 +212,7 @@ pub fn Proceeds.decisions(self) -> List<Decision> {
       shares: lot.shares,
       preference: rounded_down(lot.preference(), @cent_size),
       by_shares: part_of(surplus, lot.shares, @cent_size),
-      takes: lot.takes,
+      takes: investors_choice(lot.stance),
     }
   })
 }
@@ -232,7 +240,7 @@ pub fn Proceeds.exercises(self) -> List<Exercise> {
       options: grant.options,
       price: try grant.price,
       cost: grant.cost(),
-      is_exercised: lot.takes == :shares,
+      is_exercised: lot.stance == :opted_in,
       cents: Int(rounded_down(level.pays(lot), @cent_size.mul(level.weight))),
     }
   })

@@ -10,7 +10,7 @@ data Step { cost: Integer, options: Shares, added: Surplus }
 pub type Unexercised { steps: List<Step> }
 
 pub fn Unexercised.new(lots: [Lot]) -> Unexercised {
-  grants = lots.filter(lot => lot.takes == :preference and exercise_price(lot) is not none)
+  grants = lots.filter(lot => lot.stance == :opted_out and exercise_price(lot) is not none)
   var steps = List<Step>(), added = Surplus { money: zero, shares: 0 }
   for lot in grants.sorted_by(lot => exercise_price(lot) else 0) {
     added = added.plus(Surplus { money: lot.cost, shares: lot.shares })

@@ -14,15 +14,23 @@ const shares_rank = -2
 
 pub const zero = Integer.from_int(0)
 
-pub type Choice = preference | shares | both
+// Whether a lot's shares take part in the sale.
+pub type Stance =
+  // It has nothing to give up for them. These are plain shares, or a participating investment,
+  // which keeps its preference too.
+  | always_in
+  // An investment gives up its preference for them, or a grant is exercised.
+  | opted_in
+  // An investment takes its preference instead, or a grant isn't exercised.
+  | opted_out
 
 pub type Origin = investment(line: Int, money: Money) | grant(Grant)
 
 // One investment line or priced grant, or the shares that someone has apart from those, which have
 // no `origin`. Its preference is `ranked`, which is paid at its `rank`, and a discount's `extra`.
 //
-// To take its shares it pays its `cost`, which joins the money that goes to the shares. Only a
-// grant has one. If that isn't exercised, it takes its preference, which is nothing.
+// To opt in it pays its `cost`, which joins the money that goes to the shares. Only a grant has a
+// cost, and only an investment has a preference.
 pub data Lot {
   holder: Text,
   origin: Origin? = none,
@@ -31,7 +39,7 @@ pub data Lot {
   ranked: Integer = zero,
   extra: Integer = zero,
   cost: Integer = zero,
-  takes: Choice,
+  stance: Stance,
 } where not ranked.negative and not extra.negative and not cost.negative
 
 pub fn Lot.preference(self) -> Integer {
@@ -48,7 +56,7 @@ fn Lot.hurdle(self) -> Integer {
 }
 
 pub fn Lot.shares_taken(self) -> Shares {
-  if @takes == :preference { 0 } else { @shares }
+  if @stance == :opted_out { 0 } else { @shares }
 }
 
 // What it's owed at one rank, by which that rank's money is divided.
@@ -56,14 +64,14 @@ fn Lot.weight_at(self, rank: Int) -> Integer {
   claim result.value() == @exact_weight_at(rank)
 
   if rank == shares_rank { return Integer.from_int(@shares_taken()) }
-  if @takes == :shares { return zero }
+  if @stance == :opted_in { return zero }
   if rank == @rank { @ranked } else if rank == extra_rank { @extra } else { zero }
 }
 
 fn Lot.owed_above(self, rank: Int) -> Integer {
   claim result.value() == @exact_owed_above(rank)
 
-  if @takes == :shares { return zero }
+  if @stance == :opted_in { return zero }
   if rank < extra_rank { @preference() } else if rank < @rank { @ranked } else { zero }
 }
 
@@ -81,14 +89,14 @@ pub fn Level.pays(self, lot: Lot) -> Integer {
   claim result.value() == @exact_net(lot)
 
   var fixed = lot.owed_above(@rank)
-  if lot.takes == :shares { fixed = fixed.sub(lot.cost) }
+  if lot.stance == :opted_in { fixed = fixed.sub(lot.cost) }
   fixed.mul(@weight).add(lot.weight_at(@rank).mul(@left))
 }
 
-// Each lot arrives taking its shares, or both if it's participating.
+// Each lot arrives with its shares in.
 pub fn pour(price: Integer, take lots: List<Lot>) -> Waterfall {
   require price.sign() > 0
-  require lots.any(lot => lot.shares > 0), lots.all(lot => lot.takes != :preference)
+  require lots.any(lot => lot.shares > 0), lots.all(lot => lot.stance != :opted_out)
   claim are_decided(result.lots, old lots) and result.divides(price.value())
 
   surplus = choose(edit lots, price)
@@ -101,15 +109,15 @@ fn with_costs(price: Integer, lots: [Lot]) -> Integer {
 
   var money = price
   for lot in lots {
-    if lot.takes == :shares { money = money.add(lot.cost) }
+    if lot.stance == :opted_in { money = money.add(lot.cost) }
   }
 
   money
 }
 
-// A lot that turns to its preference only lowers what a share gets, so none ever has to turn back.
+// A lot that opts out only lowers what a share gets, so none ever has to turn back.
 fn choose(edit lots: List<Lot>, price: Integer) -> Surplus {
-  proved require every lot in lots { lot.takes != :preference }
+  proved require every lot in lots { lot.stance != :opted_out }
   claim are_decided(lots, old lots) and result.is_left_by(lots, price.value())
   claim every lot in lots { result.justifies(lot) }
 
@@ -118,7 +126,7 @@ fn choose(edit lots: List<Lot>, price: Integer) -> Surplus {
     invariant money.value()
       == price.value() + costs_paid(lots) - lots[..done].sum(it => it.due_taken())
 
-    if lot.takes == :both { money = money.sub(lot.preference()) }
+    if lot.stance == :always_in { money = money.sub(lot.preference()) }
   }
 
   var is_settled = false
@@ -137,11 +145,11 @@ fn choose(edit lots: List<Lot>, price: Integer) -> Surplus {
         every lot in lots[..i] { keeps_its_shares(lot, money.value(), shares) }
       }
 
-      if lots[i].takes != :shares { continue }
+      if lots[i].stance != :opted_in { continue }
       (hurdle, held) = (lots[i].hurdle(), lots[i].shares)
       if money.mul_int(held).compare(hurdle.mul_int(shares)) > 0 { continue }
       proof none_turns_back(lots, i, price.value(), money.value(), shares)
-      lots[i].takes = :preference
+      lots[i].stance = :opted_out
       money = money.sub(hurdle)
       shares -= held
       is_settled = false
@@ -186,9 +194,9 @@ pub fn Surplus.plus(self, other: Surplus) -> Surplus {
   Surplus { money: @money.add(other.money), shares: @shares + other.shares }
 }
 
-// The surplus that a lot's shares would have their part of, if it alone turned to them.
+// The surplus that a lot's shares would have their part of, if it alone opted in.
 pub fn Surplus.with_shares_of(self, lot: Lot) -> Surplus {
-  if lot.takes != :preference { return self }
+  if lot.stance != :opted_out { return self }
   @plus(Surplus { money: lot.hurdle(), shares: lot.shares })
 }
 
@@ -200,7 +208,7 @@ pub spec fn Lot.due(self) -> Int {
 }
 
 pub spec fn Lot.due_taken(self) -> Int {
-  if @takes == :shares { 0 } else { @due() }
+  if @stance == :opted_in { 0 } else { @due() }
 }
 
 spec fn Lot.exact_hurdle(self) -> Int {
@@ -212,7 +220,7 @@ spec fn Lot.exact_hurdle(self) -> Int {
 pub spec fn Lot.cost_paid(self) -> Int {
   claim result >= 0
 
-  if @takes == :shares { @cost.value() } else { 0 }
+  if @stance == :opted_in { @cost.value() } else { 0 }
 }
 
 pub spec fn costs_paid(lots: [Lot]) -> Int { lots.sum(lot => lot.cost_paid()) }
@@ -221,17 +229,17 @@ spec fn Lot.exact_weight_at(self, rank: Int) -> Int {
   claim result >= 0
 
   if rank == shares_rank {
-    return if @takes == :preference { 0 } else { @shares }
+    return if @stance == :opted_out { 0 } else { @shares }
   }
 
-  if @takes == :shares { return 0 }
+  if @stance == :opted_in { return 0 }
   if rank == extra_rank { @extra.value() } else if rank == @rank { @ranked.value() } else { 0 }
 }
 
 spec fn Lot.exact_owed_above(self, rank: Int) -> Int {
   claim result >= 0
 
-  if @takes == :shares { return 0 }
+  if @stance == :opted_in { return 0 }
   (if @rank > rank { @ranked.value() } else { 0 })
     + if extra_rank > rank { @extra.value() } else { 0 }
 }
@@ -260,17 +268,17 @@ spec fn Surplus.is_left_by(self, lots: [Lot], price: Int) -> Bool {
     and @shares == lots.sum(lot => lot.shares_taken())
 }
 
-// A lot takes its shares only if they get more than its preference and its cost.
+// A lot opts in only if its shares get more than its preference and its cost.
 spec fn Surplus.justifies(self, lot: Lot) -> Bool {
-  lot.takes == :both
-    or (lot.takes == :shares) == (@money.value() * lot.shares > lot.exact_hurdle() * @shares)
+  lot.stance == :always_in
+    or (lot.stance == :opted_in) == (@money.value() * lot.shares > lot.exact_hurdle() * @shares)
 }
 
-// Nothing changes but what each lot takes, and just the participating ones take both.
+// Nothing changes but the stances, and only those of the lots that have a choice.
 pub spec fn are_decided(lots: [Lot], offered: [Lot]) -> Bool {
   lots.size == offered.size and every i, lot in lots {
-    lot == Lot { ..offered[i], takes: lot.takes }
-      and (lot.takes == :both) == (offered[i].takes == :both)
+    lot == Lot { ..offered[i], stance: lot.stance }
+      and (lot.stance == :always_in) == (offered[i].stance == :always_in)
   }
 }
 
@@ -316,12 +324,16 @@ pub proof fn Waterfall.pays_preferences_first(self, price: Int) {
 
 // If one lot made its other choice, it would get no more from the `other` level that the money
 // then reached. That's so whether the rest kept their choices or changed them for the better, as a
-// grant might. And one that takes its shares gets more than its whole preference, after its cost.
+// grant might. And one that opts in gets more than its whole preference, after its cost.
 pub proof fn Waterfall.leaves_no_regret(self, price: Int, at: Int, others: [Lot], other: Level) {
-  require @divides(price), 0 <= at < @lots.size, @lots[at].takes != :both
+  require @divides(price), 0 <= at < @lots.size, @lots[at].stance != :always_in
 
   spec lot = @lots[at]
-  spec switched = Lot { ..lot, takes: if lot.takes == :shares { :preference } else { :shares } }
+  spec switched = Lot {
+    ..lot,
+    stance: if lot.stance == :opted_in { :opted_out } else { :opted_in },
+  }
+
   spec is_possible = other.is_reached(others, price + costs_paid(others))
     and other.pays_no_less(others, @lots.with_item_at(at, switched))
   claim if is_possible {
@@ -329,12 +341,12 @@ pub proof fn Waterfall.leaves_no_regret(self, price: Int, at: Int, others: [Lot]
       <= @level.exact_net(lot) * other.weight.value()
   }
 
-  claim if lot.takes == :shares { @level.exact_net(lot) > lot.due() * @level.weight.value() }
+  claim if lot.stance == :opted_in { @level.exact_net(lot) > lot.due() * @level.weight.value() }
 
   loses_nothing(self, price, lot)
   if is_possible {
     pay_by_level(other, switched)
-    if lot.takes == :shares {
+    if lot.stance == :opted_in {
       is_no_more(
         other.exact_net(switched),
         other.weight.value(),

@@ -1,24 +1,26 @@
 // The arithmetic behind the rules in waterfall.stet.
 part of waterfall
 
-// Partway through the choices, each lot that has turned to its preference is content with it.
+// Partway through the choices, each lot that has opted out is content with that.
 spec fn is_under_way(lots: [Lot], price: Int, money: Int, shares: Int) -> Bool {
   money == price + costs_paid(lots) - lots.sum(lot => lot.due_taken())
     and shares == lots.sum(lot => lot.shares_taken())
     and every lot in lots {
-      lot.takes != :preference or money * lot.shares <= lot.exact_hurdle() * shares
+      lot.stance != :opted_out or money * lot.shares <= lot.exact_hurdle() * shares
     }
 }
 
 spec fn keeps_its_shares(lot: Lot, money: Int, shares: Int) -> Bool {
-  lot.takes != :shares or money * lot.shares > lot.exact_hurdle() * shares
+  lot.stance != :opted_in or money * lot.shares > lot.exact_hurdle() * shares
 }
 
 proof fn none_turns_back(lots: [Lot], at: Int, price: Int, money: Int, shares: Int) {
-  require 0 <= at < lots.size, lots[at].takes == :shares, is_under_way(lots, price, money, shares)
+  require 0 <= at < lots.size,
+    lots[at].stance == :opted_in,
+    is_under_way(lots, price, money, shares)
   require money * lots[at].shares <= lots[at].exact_hurdle() * shares
 
-  spec turned = lots.with_item_at(at, Lot { ..lots[at], takes: :preference })
+  spec turned = lots.with_item_at(at, Lot { ..lots[at], stance: :opted_out })
   claim is_under_way(turned, price, money - lots[at].exact_hurdle(), shares - lots[at].shares)
 
   (due, held) = (lots[at].exact_hurdle(), lots[at].shares)
@@ -80,7 +82,7 @@ proof fn loses_nothing(waterfall: Waterfall, price: Int, lot: Lot) {
 
   spec level = waterfall.level
   claim level.exact_net(lot) >= 0
-  claim if lot.takes == :shares { level.exact_net(lot) > lot.due() * level.weight.value() }
+  claim if lot.stance == :opted_in { level.exact_net(lot) > lot.due() * level.weight.value() }
 
   shares_are_reached_if_there_is_a_surplus(
     level,
@@ -220,10 +222,10 @@ proof fn shares_would_get_no_more(
 ) {
   require waterfall.divides(price),
     0 <= at < waterfall.lots.size,
-    waterfall.lots[at].takes == :preference
+    waterfall.lots[at].stance == :opted_out
 
   spec lot = waterfall.lots[at]
-  spec switched = Lot { ..lot, takes: :shares }
+  spec switched = Lot { ..lot, stance: :opted_in }
 
   require other.is_reached(others, price + costs_paid(others))
   require other.pays_no_less(others, waterfall.lots.with_item_at(at, switched))
