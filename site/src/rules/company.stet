@@ -2,7 +2,7 @@
 import ./cap_table { CapTable, Holder }
 import ./closing { Closing, close, is_reason_to_refuse }
 import ./early { Terms }
-import ./event { Allotment, EarlyInvestment, Event, Grant }
+import ./event { Allotment, EarlyInvestment, Event, PricedGrant }
 import ./invested { Invested, are_invested_in, invested_in }
 import ./issuance { Issuance, Issue }
 import ./refusal { Promises, Refusal }
@@ -16,7 +16,7 @@ pub data Company {
   waiting: List<EarlyInvestment> = [],
   price: Money? = none,
   invested: List<Invested> = [],
-  priced_grants: List<Grant> = [],
+  priced_grants: List<PricedGrant> = [],
   entrants: List<Text> = [],
 }
 
@@ -100,7 +100,7 @@ pub fn Company.after(self, event: Event) -> Outcome {
     :grant(grant) => {
       next.table.grant(grant.name, grant.options)
       next.entrants.push(grant.name)
-      if grant.price is not none { next.priced_grants.push(grant) }
+      if grant.priced() is some(priced) { next.priced_grants.push(priced) }
       issuance = Issuance(next.table)
     }
     :top_up(target) => {
@@ -156,10 +156,11 @@ pub spec fn Outcome.follows(self, before: Company, event: Event) -> Bool {
     :grant(grant) => changes_only_the_table
       and @issuance.issues.is_empty()
       and is_granted(before.table, @company.table, grant.name, grant.options)
-      and if grant.price is none {
-        @company.priced_grants == before.priced_grants
+      and if grant.price is some(price) {
+        priced = PricedGrant { line: grant.line, name: grant.name, options: grant.options, price }
+        @company.priced_grants == before.priced_grants + [priced]
       } else {
-        @company.priced_grants == before.priced_grants + [grant]
+        @company.priced_grants == before.priced_grants
       }
     :top_up(target) =>
       changes_only_the_table and before.table.issued > 0 and @issuance.ends_by_topping_up(0, target)

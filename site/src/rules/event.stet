@@ -16,7 +16,13 @@ pub data Investment { line: Int, investor: Text, amount: Money }
 // `price` is what each option costs to exercise, and there's none if they're free.
 pub data Grant { line: Int, name: Text, options: Shares, price: Money? = none }
 
-pub fn Grant.cost(self) -> i128 { i128(@options) * (@price else 0) }
+pub data PricedGrant { line: Int, name: Text, options: Shares, price: Money }
+
+pub fn Grant.priced(self) -> PricedGrant? {
+  PricedGrant { line: @line, name: @name, options: @options, price: try @price }
+}
+
+pub fn PricedGrant.cost(self) -> i128 { i128(@options) * @price }
 
 pub type Valuation = pre_money(Money) | post_money(Money)
 

@@ -4,7 +4,7 @@
 // into a hundred units, so that the multiples are. A cent is `cent_size` units.
 import big { Integer }
 import ./company { Company }
-import ./event { EarlyInvestment, Grant }
+import ./event { EarlyInvestment, PricedGrant }
 import ./invested { Invested, latest_rank }
 import ./unconverted { are_cap_shares, cap_shares, caps_pass_the_limit, discount_extra }
 import ./units { Shares, cent, whole }
@@ -47,7 +47,7 @@ pub fn other_shares(company: Company) -> List<Lot> {
   others.map((holder, shares) => Lot { holder, shares, stance: :always_in })
 }
 
-pub fn grant_lot(grant: Grant, parts: Integer) -> Lot {
+pub fn grant_lot(grant: PricedGrant, parts: Integer) -> Lot {
   claim is_grant_lot(result, grant, 100 * cent * parts.value()) and result.stance == :opted_in
 
   Lot {
@@ -132,15 +132,15 @@ spec fn bought_by(name: Text, invested: [Invested]) -> Int {
   invested.sum(it => if it.investor == name { it.shares } else { 0 })
 }
 
-spec fn granted_to(name: Text, grants: [Grant]) -> Int {
+spec fn granted_to(name: Text, grants: [PricedGrant]) -> Int {
   grants.sum(it => if it.name == name { it.options } else { 0 })
 }
 
 // Its cost is its options times its price, and it has no preference.
-pub spec fn is_grant_lot(lot: Lot, it: Grant, cent_size: Int) -> Bool {
+pub spec fn is_grant_lot(lot: Lot, it: PricedGrant, cent_size: Int) -> Bool {
   (lot.holder, lot.shares) == (it.name, it.options)
     and lot.origin == Origin.grant(it)
-    and lot.cost.value() * cent == it.options * (it.price else 0) * cent_size
+    and lot.cost.value() * cent == it.options * it.price * cent_size
     and lot.due() == 0
     and lot.stance != :always_in
 }

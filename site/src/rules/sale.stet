@@ -143,8 +143,7 @@ pub proof fn Proceeds.pays_a_grant_its_gain(self, company: Company, price: Cents
 
   spec grant = company.priced_grants[at]
   spec (surplus, level) = (@waterfall.surplus, @waterfall.level)
-  spec gain =
-    surplus.money.value() * cent - (grant.price else 0) * @cent_size.value() * surplus.shares
+  spec gain = surplus.money.value() * cent - grant.price * @cent_size.value() * surplus.shares
   claim any lot in @waterfall.lots {
     lot.holder == grant.name
       and lot.origin == Origin.grant(grant)
@@ -238,7 +237,7 @@ pub fn Proceeds.exercises(self) -> List<Exercise> {
       line: grant.line,
       name: grant.name,
       options: grant.options,
-      price: try grant.price,
+      price: grant.price,
       cost: grant.cost(),
       is_exercised: lot.stance == :opted_in,
       cents: Int(rounded_down(level.pays(lot), @cent_size.mul(level.weight))),

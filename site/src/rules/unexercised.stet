@@ -1,6 +1,6 @@
 // The grants that a sale leaves unexercised, which might not be if a share got more.
 import big { Integer }
-import ./units { Money, Shares }
+import ./units { Shares }
 import ./waterfall { Lot, Surplus, zero }
 
 // One such grant, and what it and all those before it would add to a surplus.
@@ -10,18 +10,18 @@ data Step { cost: Integer, options: Shares, added: Surplus }
 pub type Unexercised { steps: List<Step> }
 
 pub fn Unexercised.new(lots: [Lot]) -> Unexercised {
-  grants = lots.filter(lot => lot.stance == :opted_out and exercise_price(lot) is not none)
+  grants = lots.filter_map(lot => {
+    some(:grant(grant)) = lot.origin else return none
+    if lot.stance == :opted_out { (grant.price, lot.cost, lot.shares) } else { none }
+  })
+
   var steps = List<Step>(), added = Surplus { money: zero, shares: 0 }
-  for lot in grants.sorted_by(lot => exercise_price(lot) else 0) {
-    added = added.plus(Surplus { money: lot.cost, shares: lot.shares })
-    steps.push(Step { cost: lot.cost, options: lot.shares, added })
+  for (_, cost, options) in grants.sorted_by(((price, _, _)) => price) {
+    added = added.plus(Surplus { money: cost, shares: options })
+    steps.push(Step { cost, options, added })
   }
 
   Unexercised { steps }
-}
-
-fn exercise_price(lot: Lot) -> Money? {
-  if lot.origin is some(:grant(grant)) { grant.price } else { none }
 }
 
 // A larger surplus, once it's joined by each grant that would gain by it. Each one lowers what a

@@ -3,7 +3,7 @@
 // Nothing is rounded here. Every amount is in a unit that the caller chooses, which may have to be
 // so small that a count of them outgrows an i128.
 import big { Integer }
-import ./event { Grant }
+import ./event { PricedGrant }
 import ./units { Money, Shares }
 
 part proofs/waterfall
@@ -24,7 +24,7 @@ pub type Stance =
   // An investment takes its preference instead, or a grant isn't exercised.
   | opted_out
 
-pub type Origin = investment(line: Int, money: Money) | grant(Grant)
+pub type Origin = investment(line: Int, money: Money) | grant(PricedGrant)
 
 // One investment line or priced grant, or the shares that someone has apart from those, which have
 // no `origin`. Its preference is `ranked`, which is paid at its `rank`, and a discount's `extra`.

@@ -34,10 +34,10 @@ pub view Summary(scene: Scene) {
 view Granted(grant: Grant) {
   currency = notepad.told.currency
 
-  if grant.price is some(price) {
+  if grant.priced() is some(priced) {
     <dl class="headline">
-      <div><dt>"Exercise price"</dt><dd>{currency.price(price)}</dd></div>
-      <div><dt>"Cost to exercise"</dt><dd>{currency.exactly(grant.cost())}</dd></div>
+      <div><dt>"Exercise price"</dt><dd>{currency.price(priced.price)}</dd></div>
+      <div><dt>"Cost to exercise"</dt><dd>{currency.exactly(priced.cost())}</dd></div>
     </dl>
   }
   <p class.whole-line={grant.price is not none}>
