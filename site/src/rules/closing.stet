@@ -1,4 +1,4 @@
-// Closes a round: prices it, converts the early investments, sells shares and tops up the pool.
+// Closes a round: prices it, converts the early money, issues new shares and tops up the pool.
 import ./cap_table { CapTable }
 import ./early { Conversion }
 import ./event { EarlyInvestment, FundingRound, Investment }
@@ -63,7 +63,7 @@ fn deal_for(round: FundingRound, table: CapTable, waiting: [EarlyInvestment]) ->
 }
 
 // The whole shares that an investor's money buys. Nobody's money is taken for nothing.
-fn sale(line: Int, investor: Str, amount: Money, price: Money, cause: Cause) -> Issue {
+fn buy_shares(line: Int, investor: Str, amount: Money, price: Money, cause: Cause) -> Issue {
   claim if succeeds {
     result.shares * price <= amount < (result.shares + 1) * price
   }
@@ -112,14 +112,14 @@ fn convert_all(
 
     // A cap or a discount can go far below the round's price, to where six places can't quote it.
     if conversion.price < least_price { fail Refusal.conversion_too_cheap(investor) }
-    issuance.add(sale(line, investor, terms.amount, conversion.price, :conversion))
+    issuance.add(buy_shares(line, investor, terms.amount, conversion.price, :conversion))
     converted.push(Converted { investment, conversion })
   }
 
   converted
 }
 
-fn sell_to_all(edit issuance: Issuance, investments: [Investment], price: Money) {
+fn buy_all(edit issuance: Issuance, investments: [Investment], price: Money) {
   proved require price >= least_price
   spec start = old issuance
   spec money = investments.sum(it => it.amount)
@@ -146,7 +146,7 @@ fn sell_to_all(edit issuance: Issuance, investments: [Investment], price: Money)
     invariant (issuance.after.issued - start.after.issued) * price
       <= money - investments[done..].sum(it => it.amount)
 
-    issuance.add(sale(line, investor, amount, price, :purchase))
+    issuance.add(buy_shares(line, investor, amount, price, :purchase))
   }
 }
 
@@ -173,7 +173,7 @@ pub fn close(round: FundingRound, table: CapTable, waiting: [EarlyInvestment]) -
 
   var issuance = Issuance(table)
   converted = convert_all(edit issuance, waiting, price, base)
-  sell_to_all(edit issuance, round.investments, price)
+  buy_all(edit issuance, round.investments, price)
 
   // The price left room for the pool, so a top-up passes the limit only if the valuation does.
   proof deal.leaves_room_for_the_pool(price, issuance.after.issued - table.issued)
@@ -242,8 +242,8 @@ spec fn has_gained(
   investments: [Investment],
   price: Money,
 ) -> Bool {
-  sold = converted.sum(it => it.conversion.shares) + investments.sum(it => it.amount / price)
-  after.issued - after.held_by(:pool) == before.issued - before.held_by(:pool) + sold
+  bought = converted.sum(it => it.conversion.shares) + investments.sum(it => it.amount / price)
+  after.issued - after.held_by(:pool) == before.issued - before.held_by(:pool) + bought
     and every name: Text {
       after.held_by(:person(name))
         == before.held_by(:person(name))

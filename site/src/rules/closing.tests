@@ -16,7 +16,7 @@ fn founded(shares: Shares) -> CapTable {
   table
 }
 
-test "a round converts, sells and tops up" {
+test "a round converts, issues new shares and tops up" {
   terms = Terms { amount: million / 2, cap: 5 * million, discount: 20_00 }
   closing = close(seed, founded(9_000_000), [EarlyInvestment { line: 1, investor: "Ana", terms }])
 
