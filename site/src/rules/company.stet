@@ -128,7 +128,7 @@ pub fn Company.after(self, event: Event) -> Outcome {
 
       return Outcome { company, issuance: closing.issuance, closing }
     }
-    :sale(_, price) => return Outcome { company: self, issuance, proceeds: sell(self, price) }
+    :sale(price) => return Outcome { company: self, issuance, proceeds: sell(self, price) }
   }
 
   next.table = issuance.after
@@ -145,7 +145,7 @@ pub spec fn Outcome.follows(self, before: Company, event: Event) -> Bool {
   if event is not :founding(_) and not @refused.is_empty() { return false }
   if event is not :round(_) and @company.invested != before.invested { return false }
   if event is not :grant(_) and @company.priced_grants != before.priced_grants { return false }
-  if event is not :sale(_, _) and @proceeds is not none { return false }
+  if event is not :sale(_) and @proceeds is not none { return false }
 
   starts_from_the_table and identical(@company.table, @issuance.after) and match event {
     :founding(allotments) =>
@@ -183,7 +183,7 @@ pub spec fn Outcome.follows(self, before: Company, event: Event) -> Bool {
         closing,
         before.invested,
       )
-    :sale(_, price) => identical(@company, before)
+    :sale(price) => identical(@company, before)
       and @closing is none
       and @issuance.issues.is_empty()
       and @proceeds is some(proceeds)
@@ -255,7 +255,7 @@ pub spec fn Company.has_reason_to_refuse(self, event: Event, refusal: Refusal) -
     (:top_up(target), :too_many_shares) => @table.is_out_of_reach(target.percent)
     (:early(investment), :whole_company(_)) => caps_promise_everything(@waiting + [investment])
     (:round(round), _) => is_reason_to_refuse(refusal, round, @table, @waiting)
-    (:sale(_, _), _) => is_reason_not_to_sell(refusal, self)
+    (:sale(_), _) => is_reason_not_to_sell(refusal, self)
     else => false
   }
 }

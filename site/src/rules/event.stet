@@ -59,4 +59,4 @@ pub type Event =
   | top_up(PoolTarget)
   | early(EarlyInvestment)
   | round(FundingRound)
-  | sale(name: Text, price: Cents)
+  | sale(price: Cents)

@@ -105,7 +105,7 @@ test "a sale between any events pays out its price, and changes no other moment"
   texts = passages.map(it => if it is :round(..) { "{it.text()}\n  {terms}" } else { it.text() })
   text = "maya has 1m shares\nPool to 5%\nSALE\n{texts.join("\nSALE\n")}\nSALE"
   story = tell(text.replace("SALE", "Sell for {price.text}"))
-  others = story.scenes.filter(scene => scene.event is not :sale(_, _))
+  others = story.scenes.filter(scene => scene.event is not :sale(_))
   expect others == tell(text.replace("SALE", "")).scenes
 
   for position, scene in story.scenes {

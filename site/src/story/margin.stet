@@ -8,7 +8,7 @@ pub fn margin_notes(story: Story, followed: Str) -> Map<Int, Text> {
   var notes = Map<Int, Text>()
   for scene in story.scenes {
     match scene.event {
-      :founding(_) | :allot(_) | :sale(_, _) => {}
+      :founding(_) | :allot(_) | :sale(_) => {}
       :grant(grant) => notes[scene.first_line] = stake_of(grant.options, scene)
       :early(_) => notes[scene.first_line] = "waiting"
       :top_up(target) => notes[target.line] = "has enough"

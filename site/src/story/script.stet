@@ -4,7 +4,6 @@ import ../rules/event {
   Allotment, EarlyInvestment, Event, FundingRound, Grant, Investment, PoolTarget,
 }
 import ../rules/refusal { Refusal }
-import ../rules/units { cent }
 import ./figures { Currency }
 import ./mistake { Fault }
 import ./names { name_words }
@@ -136,7 +135,7 @@ fn Reader.add_event(edit self, line: Int, statement: Statement) {
     :pool(percent) => :top_up(PoolTarget { line, percent })
     :early(name, terms) => :early(EarlyInvestment { line, investor: @spelling(name), terms })
     :round(name, valuation) => :round(FundingRound { name, valuation })
-    :sale(price) => :sale("Sale for {@script.currency.amount(price * cent)}", price)
+    :sale(price) => :sale(price)
     :impossible_term(refusal) => fail Fault.refused(refusal)
     :invests(_, _) => fail Fault.mistake(:investment_outside_a_round)
     :preference(_) => fail Fault.mistake(:preference_outside_a_round)

@@ -18,7 +18,7 @@ pub fn to_csv(story: Story) -> Text {
   var out = csv.Writer.for_people(',')
   out.write_row(header[..width])
   for position, scene in story.scenes {
-    (line, title) = ("{scene.first_line + 1}", scene.title())
+    (line, title) = ("{scene.first_line + 1}", scene.title(story.currency))
     price = scene.outcome.company.price.map(it => story.currency.price(it)) else ""
     if scene.outcome.proceeds is some(proceeds) {
       for row in payout_rows(proceeds, scene.table()) {

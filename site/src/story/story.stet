@@ -2,6 +2,7 @@
 import ../rules/cap_table { CapTable, Holder }
 import ../rules/company { Company, Outcome }
 import ../rules/event { Event }
+import ../rules/units { cent }
 import ./figures { Currency, percent }
 import ./script { Entry, Problem, read_script }
 
@@ -9,7 +10,7 @@ pub data Scene { first_line: Int, last_line: Int, event: Event, outcome: Outcome
 
 pub fn Scene.table(self) -> read CapTable { @outcome.company.table }
 
-pub fn Scene.title(self) -> Text {
+pub fn Scene.title(self, currency: Currency) -> Text {
   match @event {
     :founding(_) => "Founding"
     :allot(allotment) => "Shares for {name_of(allotment.holder)}"
@@ -17,7 +18,7 @@ pub fn Scene.title(self) -> Text {
     :top_up(target) => "Pool to {percent(target.percent)}"
     :early(investment) => "{investment.investor} invests"
     :round(round) => round.name
-    :sale(name, _) => name
+    :sale(price) => "Sale for {currency.amount(price * cent)}"
   }
 }
 

@@ -56,7 +56,7 @@ pub fn complaints(story: Story) -> List<Text> {
   story.problems.map(it => "{it.line + 1}: {explain(it.fault, story.currency)}")
 }
 
-pub fn titles(story: Story) -> List<Text> { story.scenes.map(scene => scene.title()) }
+pub fn titles(story: Story) -> List<Text> { story.scenes.map(scene => scene.title(story.currency)) }
 
 pub fn holders(scene: Scene) -> List<Text> {
   scene.table().holdings.map((holder, shares) => "{name_of(holder)} {shares}")

@@ -76,10 +76,12 @@ pub view Chart() {
 }
 
 view Column(position: Int, scene: Scene, bands: [Band]) {
+  title = scene.title(notepad.told.currency)
+
   <button
     class="plain column"
     class.later={position > notepad.position}
-    aria-label="Show {scene.title()}"
+    aria-label="Show {title}"
     aria-pressed={position == notepad.position}
     on.click={notepad.go_to(scene.first_line)}
   >
@@ -103,7 +105,7 @@ view Column(position: Int, scene: Scene, bands: [Band]) {
       }
     </span>
     <span class="caption" class.round={scene.outcome.closing is not none}>
-      {scene.title()}
+      {title}
       if scene.outcome.closing is some(closing) {
         <small>"{notepad.told.currency.amount(closing.deal.post_money)} post"</small>
       }
@@ -123,7 +125,7 @@ view DropMarker(position: Int, scene: Scene) {
     class="plain marker"
     style.--column={position}
     style.--level={css_percent(scene.table().stake(following.holder) + drop / 2)}
-    aria-label="{following.name}’s drop at {scene.title()}"
+    aria-label="{following.name}’s drop at {scene.title(notepad.told.currency)}"
     aria-expanded={is_open}
     on.click={
       if is_open { following.stop_dividing() } else { following.divide_drop(following.name, scene) }

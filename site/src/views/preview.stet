@@ -17,7 +17,7 @@ pub view Preview() {
         <Drop scene={scene} previous={previous}/>
       }
       <section class="scene">
-        <header><h2>{scene.title()}</h2><Summary scene={scene}/></header>
+        <header><h2>{scene.title(notepad.told.currency)}</h2><Summary scene={scene}/></header>
         if scene.outcome.proceeds is some(proceeds) {
           <PayoutTable proceeds={proceeds} holdings={scene.table()}/>
         } else {

@@ -25,7 +25,7 @@ pub view Summary(scene: Scene) {
     :round(round) => if scene.outcome.closing is some(closing) {
       <Headline closing={closing} terms={round.terms()}/>
     }
-    :sale(_, _) => if scene.outcome.proceeds is some(proceeds) {
+    :sale(_) => if scene.outcome.proceeds is some(proceeds) {
       <SaleHeadline proceeds={proceeds}/>
     }
   }
