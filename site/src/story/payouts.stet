@@ -5,13 +5,9 @@ import ../rules/sale { Proceeds }
 import ../rules/units { percent_of, whole }
 import ./story { name_of }
 
-// `part` is of the sale's price, in hundredths of a point.
-pub data PayoutRow { name: Text, is_pool: Bool, shares: Int, stake: Int, cents: Int, part: Int }
+// `name` is what the table sorts by. `part` is of the sale's price, in hundredths of a point.
+pub data PayoutRow { holder: Holder, name: Text, shares: Int, stake: Int, cents: Int, part: Int }
 pub PayoutRow is fields.Fields
-
-pub fn PayoutRow.holder(self) -> Holder {
-  if @is_pool { :pool } else { :person(@name) }
-}
 
 // The pool gets nothing, but has a row so that the stakes add up.
 pub fn payout_rows(proceeds: Proceeds, table: CapTable) -> List<PayoutRow> {
@@ -20,15 +16,19 @@ pub fn payout_rows(proceeds: Proceeds, table: CapTable) -> List<PayoutRow> {
   claim result.size == proceeds.payouts.size + Int(table.holdings.has(:pool))
   claim every i, row in result {
     if proceeds.payouts.get(i) is some(it) {
-      row.holder() == :person(it.holder) and row.cents == it.cents
+      row.holder == :person(it.holder) and row.cents == it.cents
     } else {
-      row.holder() == :pool and row.cents == 0
+      row.holder == :pool and row.cents == 0
     }
   }
 
   claim every row in result {
-    row.stake == table.stake(row.holder())
+    row.stake == table.stake(row.holder)
       and 2 * (row.part * proceeds.price - row.cents * whole).abs() <= proceeds.price
+  }
+
+  claim every row in result {
+    if row.holder is :person(name) { row.name == name }
   }
 
   var rows = proceeds.payouts.map(it => row_for(:person(it.holder), it.cents, proceeds, table))
@@ -38,8 +38,8 @@ pub fn payout_rows(proceeds: Proceeds, table: CapTable) -> List<PayoutRow> {
 
 fn row_for(holder: Holder, cents: Int, proceeds: Proceeds, table: CapTable) -> PayoutRow {
   PayoutRow {
+    holder,
     name: name_of(holder),
-    is_pool: holder == :pool,
     shares: table.held_by(holder),
     stake: table.stake(holder),
     cents,

@@ -35,7 +35,7 @@ li {
 
 .what { overflow-wrap: anywhere }
 
-.link {
+.what :global(.link) {
   font-size: 0.78rem;
   white-space: nowrap;
 }

@@ -7,6 +7,7 @@ import ../rules/issuance { Issue }
 import ../story/figures
 import ../story/story { Scene, name_of }
 import ./holder { color_class }
+import ./line_link { LineLink }
 
 fn describe(issue: Issue) -> Text {
   name = name_of(issue.holder)
@@ -59,9 +60,7 @@ view Cause(part: Part, largest: Int) {
     <span class="what">
       {describe(part.issue)}
       " "
-      <button class="link" on.click={notepad.edit_line(part.issue.line)}>
-        "line {part.issue.line + 1}"
-      </button>
+      <LineLink line={part.issue.line}/>
     </span>
     <div
       class="bar {color_class(notepad.people, part.issue.holder)}"

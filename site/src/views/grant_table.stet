@@ -3,6 +3,7 @@ import extra/data_table { column }
 import ../notepad
 import ../rules/sale { Proceeds }
 import ./holder { HolderName }
+import ./line_link { LineLink }
 import ./pages { Pages }
 
 pub view GrantTable(proceeds: Proceeds) {
@@ -32,9 +33,7 @@ pub view GrantTable(proceeds: Proceeds) {
           "name" => <div class="name">
             <HolderName holder={:person(row.name)}/>
             " "
-            <button class="link" on.click={notepad.edit_line(row.line)}>
-              "line {row.line + 1}"
-            </button>
+            <LineLink line={row.line}/>
           </div>
           "options" => "{row.options.with_commas()}"
           "price" => "{currency.price(row.price)}"

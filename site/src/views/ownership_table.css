@@ -2,26 +2,3 @@
   color: var(--destructive);
   text-decoration: underline dotted;
 }
-
-.total {
-  margin: 0;
-  padding-top: 0.6rem;
-}
-
-.ownership :global(td) {
-  height: auto;
-  padding-block: 0.35rem;
-}
-
-.name {
-  width: max-content;
-  max-width: 24vw;
-  overflow-wrap: anywhere;
-  white-space: normal;
-}
-
-@media (max-width: 480px) {
-  .ownership :global(:is(td, th, button)) { font-size: 0.78rem }
-
-  .ownership :global(:is(td, th)) { padding-inline: 0.2rem }
-}

@@ -5,8 +5,7 @@ import ../rules/company { Company }
 import ../story/figures
 import ../story/ownership { Holding, holdings_at }
 import ../story/story { Scene }
-import ./holder { HolderName }
-import ./pages { Pages }
+import ./holder_table { HolderTable, NameCell }
 
 pub view OwnershipTable(scene: Scene) {
   live rows = if notepad.told.scenes.is_empty() {
@@ -24,28 +23,25 @@ pub view OwnershipTable(scene: Scene) {
   ]
   live table = data_table.table(@rows, row => row.name, @columns, default_sort: "-shares")
 
-  <div class="ownership">
-    <data_table.Table table={@table} label="Ownership" cards={false}>
-      view cell(row, field) {
-        match field {
-          "name" => <div class="name"><HolderName holder={row.holder()}/></div>
-          "shares" => "{row.shares.with_commas()}"
-          "stake" => <strong>{figures.stake(row.stake)}</strong>
-          "change" => <Change row={row} scene={scene}/>
-          else => <Worth company={scene.outcome.company} shares={row.shares}/>
-        }
+  <HolderTable class="ownership" table={@table} label="Ownership">
+    view cell(row, field) {
+      match field {
+        "name" => <NameCell holder={row.holder}/>
+        "shares" => "{row.shares.with_commas()}"
+        "stake" => <strong>{figures.stake(row.stake)}</strong>
+        "change" => <Change row={row} scene={scene}/>
+        else => <Worth company={scene.outcome.company} shares={row.shares}/>
       }
-    </data_table.Table>
-    <Pages table={@table}/>
+    }
     <p class="total">
       <strong>"{figures.shares(scene.table().issued)} in all"</strong>
       <span class="muted">", counting options and the pool"</span>
     </p>
-  </div>
+  </HolderTable>
 }
 
 view Change(row: Holding, scene: Scene) {
-  if row.change < 0 and not row.is_pool {
+  if row.change < 0 and row.holder != :pool {
     <button
       class="link fall"
       data-tip="See what caused it"

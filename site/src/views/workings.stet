@@ -5,6 +5,7 @@ import ../rules/closing { Closing, Converted }
 import ../rules/sale { Decision, Proceeds }
 import ../story/figures { percent }
 import ./holder { HolderName }
+import ./line_link { LineLink }
 
 pub view Workings(closing: Closing) {
   <div class="workings">
@@ -119,9 +120,7 @@ view Decided(decision: Decision) {
         :both => "both"
       }
       " "
-      <button class="link" on.click={notepad.edit_line(decision.line)}>
-        "line {decision.line + 1}"
-      </button>
+      <LineLink line={decision.line}/>
     </p>
     <dl>
       <div class.taken={decision.takes != :shares}>

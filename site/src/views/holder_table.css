@@ -1,9 +1,9 @@
-p {
+.holders > :global(p) {
   margin: 0;
   padding-top: 0.6rem;
 }
 
-.payouts :global(td) {
+.holders :global(td) {
   height: auto;
   padding-block: 0.35rem;
 }
@@ -16,7 +16,7 @@ p {
 }
 
 @media (max-width: 480px) {
-  .payouts :global(:is(td, th, button)) { font-size: 0.78rem }
+  .holders :global(:is(td, th, button)) { font-size: 0.78rem }
 
-  .payouts :global(:is(td, th)) { padding-inline: 0.2rem }
+  .holders :global(:is(td, th)) { padding-inline: 0.2rem }
 }
