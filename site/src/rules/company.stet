@@ -2,12 +2,12 @@
 import ./cap_table { CapTable, Holder }
 import ./closing { Closing, close, is_reason_to_refuse }
 import ./early { Terms }
-import ./event { Allotment, EarlyInvestment, Event, PricedGrant }
+import ./event { Allotment, EarlyInvestment, Event, FundingRound, Grant, PoolTarget, PricedGrant }
 import ./invested { Invested, are_invested_in, invested_in }
 import ./issuance { Issuance, Issue }
 import ./refusal { Promises, Refusal }
 import ./sale { Proceeds, is_reason_not_to_sell, sell }
-import ./units { Money, divide_up, max_money, max_shares, percent_of }
+import ./units { Cents, Money, divide_up, max_money, max_shares, percent_of }
 
 // `waiting` has the early investments that haven't converted, and `price` is the last round's.
 // `entrants` names someone each time that they get shares or options or invest, in order.
@@ -60,17 +60,7 @@ pub fn Company.after(self, event: Event) -> Outcome {
   claim if succeeds { result.follows(self, event) }
   claim if fails refusal { @has_reason_to_refuse(event, refusal) }
 
-  // Caps that add up to the whole company are refused at once, without waiting for a round.
-  claim if succeeds and event is :early(_) { not caps_promise_everything(result.company.waiting) }
-
-  // An early investment waits until the next round, and never converts twice.
-  claim if succeeds {
-    match event {
-      :round(_) => result.company.waiting.is_empty()
-      :early(investment) => result.company.waiting == @waiting + [investment]
-      else => result.company.waiting == @waiting
-    }
-  }
+  // The other two claims say what `follows` doesn't.
 
   // A round is worked out from the holdings and the waiting money alone, so no exercise price
   // changes it.
@@ -87,53 +77,84 @@ pub fn Company.after(self, event: Event) -> Outcome {
     }
   }
 
-  var next = self, issuance = Issuance(@table), refused = List<RefusedLine>()
   match event {
-    :founding(allotments) => for done, it in allotments {
-      invariant identical(issuance.before, @table)
-        and are_allotted(allotments[..done], @table, issuance.issues, refused)
-      invariant counts_nobody_twice(allotments[..done], @table, issuance.after)
+    :founding(allotments) => @after_founding(allotments)
+    :allot(allotment) => @after_allotment(allotment)
+    :grant(grant) => @after_grant(grant)
+    :top_up(target) => @after_top_up(target)
+    :early(investment) => @after_early(investment)
+    :round(round) => @after_round(round)
+    :sale(price) => @after_sale(price)
+  }
+}
 
-      issuance.allot(it) catch refusal { refused.push(RefusedLine { line: it.line, refusal }) }
-    }
-    :allot(allotment) => issuance.allot(allotment)
-    :grant(grant) => {
-      next.table.grant(grant.name, grant.options)
-      next.entrants.push(grant.name)
-      if grant.priced() is some(priced) { next.priced_grants.push(priced) }
-      issuance = Issuance(next.table)
-    }
-    :top_up(target) => {
-      if @table.issued == 0 { fail Refusal.no_shares_yet }
-      issuance.top_up(target)
-    }
-    :early(investment) => {
-      if @table.issued == 0 { fail Refusal.no_shares_yet }
-      next.waiting.push(investment)
-      next.entrants.push(investment.investor)
-      promised = promised_by_caps(next.waiting)
-      if promised >= max_money {
-        fail Refusal.whole_company(Promises { early: percent_of(promised, max_money) })
-      }
-    }
-    :round(round) => {
-      closing = close(round, @table, @waiting)
-      company = Company {
-        table: closing.issuance.after,
-        price: closing.price,
-        invested: @invested + invested_in(round, closing, @invested),
-        priced_grants: @priced_grants,
-        entrants: @entrants + closing.issuance.recipients(),
-      }
+fn Company.after_founding(self, allotments: [Allotment]) -> Outcome {
+  var issuance = Issuance(@table), refused = List<RefusedLine>()
+  for done, it in allotments {
+    invariant identical(issuance.before, @table)
+      and are_allotted(allotments[..done], @table, issuance.issues, refused)
+    invariant counts_nobody_twice(allotments[..done], @table, issuance.after)
 
-      return Outcome { company, issuance: closing.issuance, closing }
-    }
-    :sale(price) => return Outcome { company: self, issuance, proceeds: sell(self, price) }
+    issuance.allot(it) catch refusal { refused.push(RefusedLine { line: it.line, refusal }) }
   }
 
-  next.table = issuance.after
-  next.entrants += issuance.recipients()
-  Outcome { company: next, issuance, refused }
+  Outcome { company: @with_issued(issuance), issuance, refused }
+}
+
+fn Company.after_allotment(self, allotment: Allotment) -> Outcome {
+  var issuance = Issuance(@table)
+  issuance.allot(allotment)
+  Outcome { company: @with_issued(issuance), issuance }
+}
+
+fn Company.after_grant(self, grant: Grant) -> Outcome {
+  var company = self
+  company.table.grant(grant.name, grant.options)
+  company.entrants.push(grant.name)
+  if grant.priced() is some(priced) { company.priced_grants.push(priced) }
+  Outcome.with_no_issues(company)
+}
+
+fn Company.after_top_up(self, target: PoolTarget) -> Outcome {
+  if @table.issued == 0 { fail Refusal.no_shares_yet }
+  var issuance = Issuance(@table)
+  issuance.top_up(target)
+  Outcome { company: @with_issued(issuance), issuance }
+}
+
+fn Company.after_early(self, investment: EarlyInvestment) -> Outcome {
+  if @table.issued == 0 { fail Refusal.no_shares_yet }
+  var company = self
+  company.waiting.push(investment)
+  company.entrants.push(investment.investor)
+  promised = promised_by_caps(company.waiting)
+  if promised >= max_money {
+    fail Refusal.whole_company(Promises { early: percent_of(promised, max_money) })
+  }
+
+  Outcome.with_no_issues(company)
+}
+
+fn Company.after_round(self, round: FundingRound) -> Outcome {
+  closing = close(round, @table, @waiting)
+  var company = @with_issued(closing.issuance)
+  company.waiting = []
+  company.price = closing.price
+  company.invested += invested_in(round, closing, @invested)
+  Outcome { company, issuance: closing.issuance, closing }
+}
+
+fn Company.after_sale(self, price: Cents) -> Outcome {
+  Outcome { ..Outcome.with_no_issues(self), proceeds: sell(self, price) }
+}
+
+fn Company.with_issued(self, issuance: Issuance) -> Company {
+  Company { ..self, table: issuance.after, entrants: @entrants + issuance.recipients() }
+}
+
+fn Outcome.with_no_issues(take company: Company) -> Outcome {
+  issuance = Issuance(company.table)
+  Outcome { company, issuance }
 }
 
 // All that an event does to the company that it finds.
@@ -164,12 +185,14 @@ pub spec fn Outcome.follows(self, before: Company, event: Event) -> Bool {
       }
     :top_up(target) =>
       changes_only_the_table and before.table.issued > 0 and @issuance.ends_by_topping_up(0, target)
+    // It waits. Caps that add up to the whole company are refused at once, without a round.
     :early(investment) => keeps_the_price
       and before.table.issued > 0
       and identical(@company.table, before.table)
       and @issuance.issues.is_empty()
       and @company.waiting == before.waiting + [investment]
       and not caps_promise_everything(@company.waiting)
+    // All that was waiting converts, and never does so twice.
     :round(round) => @closing is some(closing)
       and closing.settles(round, before.table, before.waiting)
       and identical(@issuance, closing.issuance)
