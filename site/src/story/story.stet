@@ -67,6 +67,7 @@ pub fn tell(text: Str) -> Story {
   founders = scenes
     .flat_map(scene => scene.outcome.refused)
     .map(it => Problem { line: it.line, fault: :refused(it.refusal) })
+  prove accounts_for(script.entries, scenes, refused) and founders == refused_founders(scenes)
   problems = (script.problems + refused + founders).sorted_by(problem => problem.line)
   Story { currency: script.currency, scenes, problems }
 }
